@@ -1,0 +1,3 @@
+# A Lawn of Eels
+
+A tank of shy garden eels, written in Stet. SPEC.md has the brief.
