@@ -1,0 +1,146 @@
+// The colony and its burrows. Only this file can add an eel or move one.
+import ./current { Current }
+import ./eel { Day, Eel }
+import ./needs { Company, Outlook }
+import ./seabed { Sand, Site }
+
+pub const capacity = 36
+
+// An unhappy eel will swim this far in a night.
+pub const roaming_range = 600
+
+// Eels never leave, so each is known by its position in `eels`.
+pub type Colony {
+  pub sand: Sand = Sand.level(),
+  pub flow: Current = Current {},
+  pub readonly day: Day = 1,
+  pub readonly eels: List<Eel> = [],
+}
+  claim @eels.size <= capacity
+  // Each eel has one burrow, and no two share one.
+  claim every i, a in @eels {
+    every j, b in @eels { i == j or a.site != b.site }
+  }
+  // An eel's mate is another eel, whose mate it is in turn.
+  claim every i, one in @eels {
+    if one.mate is some(j) { 0 <= j < @eels.size and j != i and @eels[j].mate == i }
+  }
+
+pub fn Colony.empty() -> Colony { Colony {} }
+
+pub fn Colony.is_free(self, site: Site) -> Bool { not @eels.any(one => one.site == site) }
+
+// Returns false if the site is taken or the tank is full.
+pub fn Colony.admit(edit self, newcomer: Eel) -> Bool {
+  claim result == (old @is_free(newcomer.site) and old @eels.size < capacity)
+  claim @eels == if result { old @eels + [Eel { ..newcomer, mate: none }] } else { old @eels }
+
+  if not @is_free(newcomer.site) or @eels.size == capacity { return false }
+  @eels.push(Eel { ..newcomer, mate: none })
+  true
+}
+
+pub fn Colony.pair(edit self, a: Int, b: Int) {
+  require 0 <= a < @eels.size and 0 <= b < @eels.size and a != b
+  require @eels[a].mate is none and @eels[b].mate is none
+  claim nobody_moved(old @eels, @eels)
+
+  @eels[a].mate = b
+  @eels[b].mate = a
+}
+
+pub spec fn nobody_moved(before: [Eel], after: [Eel]) -> Bool {
+  after.size == before.size and every i, one in before { after[i].site == one.site }
+}
+
+// Everyone but the eel at `index`.
+pub fn Colony.company_of(self, index: Int) -> Company {
+  var company = Company {}
+  for i, other in @eels {
+    if @eels[index].mate == i {
+      company.mate = other.site
+    } else if i != index {
+      company.strangers.push(other.site)
+    }
+  }
+
+  company
+}
+
+// What an eel expects if it lives at `site`, and the others stay where they are.
+pub fn Colony.outlook_at(self, index: Int, site: Site) -> Outlook {
+  needs.outlook(@sand, @flow, site, @company_of(index))
+}
+
+pub fn Colony.outlook(self, index: Int) -> Outlook { @outlook_at(index, @eels[index].site) }
+
+// How good an eel expects a site to be. Any site that meets its needs beats any that doesn't, and
+// among those that do, all that matters is being near its mate.
+pub fn Colony.appeal(self, index: Int, site: Site) -> Int {
+  claim (result > 5000) == @outlook_at(index, site).is_content()
+
+  comfort(@outlook_at(index, site)) - @longing(index, site)
+}
+
+fn comfort(outlook: Outlook) -> Int {
+  if outlook.is_content() { return 10_000 }
+  worst = min(outlook.room, min(outlook.food, outlook.lookout))
+  4 * (2 * worst + outlook.room + outlook.food + outlook.lookout)
+}
+
+fn Colony.longing(self, index: Int, site: Site) -> Int {
+  claim 0 <= result < 5000
+
+  mate = @eels[index].mate else return 0
+  if site.is_beside(@eels[mate].site) { 0 } else { site.distance(@eels[mate].site) }
+}
+
+// The free sites that an eel would consider tonight. A content one only edges along.
+pub fn Colony.options(self, index: Int) -> List<Site> {
+  home = @eels[index].site
+  is_content = @outlook(index).is_content()
+  seabed.all_sites.filter(site => @is_free(site) and is_within_reach(home, site, is_content))
+}
+
+fn is_within_reach(home: Site, site: Site, is_content: Bool) -> Bool {
+  if is_content { return home.is_beside(site) }
+  home.spot().squared_distance(site.spot()) <= roaming_range * roaming_range
+}
+
+// Moves an eel to the best of its options, if that beats its burrow. Of equals, it takes the
+// nearest. Returns whether it moved.
+pub fn Colony.resettle(edit self, index: Int) -> Bool {
+  require 0 <= index < @eels.size
+  spec before = old self
+  spec home = old @eels[index].site
+
+  // It moves only to a free site that it expects to be better.
+  claim result == (@eels[index].site != home)
+  claim if result {
+    before.is_free(@eels[index].site)
+      and before.appeal(index, @eels[index].site) > before.appeal(index, home)
+  }
+
+  // It passes up nothing better.
+  claim every site in before.options(index) {
+    before.appeal(index, site) <= before.appeal(index, @eels[index].site)
+  }
+
+  // Nobody is lost or pushed out, and nothing else changes.
+  claim @eels.size == before.eels.size
+  claim @eels[index] == Eel { ..before.eels[index], site: @eels[index].site }
+  claim every i, other in before.eels { i == index or @eels[i] == other }
+  claim identical(self, Colony { ..before, eels: @eels })
+
+  // A content eel never moves into want, and moves only if it has a mate.
+  claim if result and before.outlook(index).is_content() {
+    before.outlook_at(index, @eels[index].site).is_content() and @eels[index].mate is not none
+  }
+
+  from = @eels[index].site
+  options = @options(index)
+  best = options.max_by(site => (@appeal(index, site), -from.distance(site))) else return false
+  if @appeal(index, best) <= @appeal(index, from) { return false }
+  @eels[index].site = best
+  true
+}

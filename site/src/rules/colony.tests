@@ -1,0 +1,49 @@
+import ./samples { burrows, colony_at, site }
+
+test "a burrow that's taken is refused, and so is a 37th eel" {
+  expect colony_at([site(3, 3), site(3, 3)]).eels.size == 1
+  expect colony_at(seabed.all_sites).eels.size == 36
+}
+
+test "a content eel stays where it is" {
+  var tank = colony_at([site(10, 3), site(10, 6)])
+  expect not tank.resettle(0) and not tank.resettle(1)
+}
+
+test "an eel in another's wake sidesteps by as little as will feed it" {
+  var tank = colony_at([site(6, 5), site(10, 5)])
+  expect tank.outlook(1).food == 0
+  expect tank.resettle(1)
+  expect burrows(tank) == [site(6, 5), site(10, 4)] and tank.outlook(1).is_content()
+}
+
+test "once one crowded eel has moved, the other needn't" {
+  var tank = colony_at([site(10, 5), site(10, 6)])
+  expect tank.resettle(0) and not tank.resettle(1)
+  expect burrows(tank) == [site(10, 4), site(10, 6)]
+}
+
+test "a lonely eel moves into sight of another, unless that's too far to swim" {
+  var near = colony_at([site(2, 2), site(11, 5)])
+  expect near.resettle(0) and near.outlook(0).is_content()
+  var far = colony_at([site(2, 2), site(18, 5)])
+  expect not far.resettle(0)
+}
+
+test "mates edge closer a site at a time, and stop when they're side by side" {
+  var tank = colony_at([site(10, 2), site(10, 7)])
+  tank.pair(0, 1)
+  expect tank.resettle(0) and tank.resettle(1)
+  expect burrows(tank) == [site(10, 3), site(10, 6)]
+  expect tank.resettle(0) and tank.resettle(1)
+  expect burrows(tank) == [site(10, 4), site(10, 5)]
+  expect not tank.resettle(0) and not tank.resettle(1)
+}
+
+test "an eel finds at its new burrow just what it expected" (sites: [Site; 8], flow: Current) {
+  var tank = colony_at(sites)
+  tank.flow = flow
+  before = copy tank
+  _ = tank.resettle(0)
+  expect tank.outlook(0) == before.outlook_at(0, tank.eels[0].site)
+}

@@ -1,0 +1,23 @@
+// Small colonies for tests to start from.
+import ./colony { Colony }
+import ./eel { Eel, Trust }
+import ./needs { Percent }
+import ./seabed { Column, Row, Site }
+
+pub fn site(column: Column, row: Row) -> Site { Site { column, row } }
+
+// A site that's named twice gets one eel.
+pub fn colony_at(sites: [Site], trust: Percent = 0) -> Colony {
+  var result = Colony.empty()
+  for one in sites {
+    _ = result.admit(Eel { species: :spotted, site: one, trust: Trust(trust) })
+  }
+
+  result
+}
+
+pub fn burrows(of: Colony) -> List<Site> { of.eels.map(one => one.site) }
+
+pub fn raise_dune(edit of: Colony, top: Site, strokes: Int = 13) {
+  for _ in 0..strokes { of.sand.heap(top.spot()) }
+}
