@@ -1,7 +1,7 @@
 // The colony and its burrows. Only this file can add an eel or move one.
 import ./current { Current }
 import ./eel { Day, Eel }
-import ./needs { Company, Outlook }
+import ./needs { Company, Outlook, Percent }
 import ./seabed { Sand, Site }
 
 pub const capacity = 36
@@ -49,6 +49,28 @@ pub fn Colony.pair(edit self, a: Int, b: Int) {
   @eels[b].mate = a
 }
 
+pub fn Colony.feed(edit self, index: Int) {
+  claim nobody_moved(old @eels, @eels)
+
+  @eels[index].meals = min(@eels[index].meals + 1, eel.appetite)
+}
+
+pub fn Colony.record_brood(edit self, index: Int) {
+  claim nobody_moved(old @eels, @eels)
+
+  @eels[index].last_brood = @day
+}
+
+pub fn Colony.begin_next_day(edit self) {
+  claim nobody_moved(old @eels, @eels)
+
+  @day += 1
+  for edit one in @eels {
+    one.meals = 0
+    one.trust.sleep()
+  }
+}
+
 pub spec fn nobody_moved(before: [Eel], after: [Eel]) -> Bool {
   after.size == before.size and every i, one in before { after[i].site == one.site }
 }
@@ -74,6 +96,13 @@ pub fn Colony.outlook_at(self, index: Int, site: Site) -> Outlook {
 
 pub fn Colony.outlook(self, index: Int) -> Outlook { @outlook_at(index, @eels[index].site) }
 
+pub fn Colony.outlooks(self) -> List<Outlook> { List.filled_by(@eels.size, i => @outlook(i)) }
+
+// The average, rounded down.
+pub fn Colony.trust(self) -> Percent {
+  if @eels.is_empty() { 0 } else { @eels.sum(one => Int(one.trust.level())) / @eels.size }
+}
+
 // How good an eel expects a site to be. Any site that meets its needs beats any that doesn't, and
 // among those that do, all that matters is being near its mate.
 pub fn Colony.appeal(self, index: Int, site: Site) -> Int {
@@ -82,7 +111,7 @@ pub fn Colony.appeal(self, index: Int, site: Site) -> Int {
   comfort(@outlook_at(index, site)) - @longing(index, site)
 }
 
-fn comfort(outlook: Outlook) -> Int {
+pub fn comfort(outlook: Outlook) -> Int {
   if outlook.is_content() { return 10_000 }
   worst = min(outlook.room, min(outlook.food, outlook.lookout))
   4 * (2 * worst + outlook.room + outlook.food + outlook.lookout)
@@ -95,19 +124,41 @@ fn Colony.longing(self, index: Int, site: Site) -> Int {
   if site.is_beside(@eels[mate].site) { 0 } else { site.distance(@eels[mate].site) }
 }
 
-// The free sites that an eel would consider tonight. A content one only edges along.
+// The free sites that an eel could have tonight, and would prefer to its burrow.
 pub fn Colony.options(self, index: Int) -> List<Site> {
   home = @eels[index].site
   is_content = @outlook(index).is_content()
-  seabed.all_sites.filter(site => @is_free(site) and is_within_reach(home, site, is_content))
+  to_beat = @appeal(index, home)
+  comforts = @outlooks().map(comfort)
+  seabed.all_sites.filter(
+    site => @is_free(site)
+      and is_within_reach(home, site, is_content)
+      and @appeal(index, site) > to_beat
+      and @moved(index, site).suits_others(index, comforts)
+  )
 }
 
+fn Colony.moved(self, index: Int, site: Site) -> Colony {
+  require @is_free(site)
+
+  var after = copy self
+  after.eels[index].site = site
+  after
+}
+
+// Neighbors drive off an eel whose move would cost them anything. Otherwise the hungry would
+// leapfrog one another until the whole colony was jammed against the upstream glass.
+fn Colony.suits_others(self, mover: Int, comforts: [Int]) -> Bool {
+  @eels.size.all_below(i => i == mover or comfort(@outlook(i)) >= comforts[i])
+}
+
+// A content eel only edges along.
 fn is_within_reach(home: Site, site: Site, is_content: Bool) -> Bool {
   if is_content { return home.is_beside(site) }
   home.spot().squared_distance(site.spot()) <= roaming_range * roaming_range
 }
 
-// Moves an eel to the best of its options, if that beats its burrow. Of equals, it takes the
+// Moves an eel to the best of its options, if it has any. Of equals, it takes the
 // nearest. Returns whether it moved.
 pub fn Colony.resettle(edit self, index: Int) -> Bool {
   require 0 <= index < @eels.size
@@ -132,6 +183,11 @@ pub fn Colony.resettle(edit self, index: Int) -> Bool {
   claim every i, other in before.eels { i == index or @eels[i] == other }
   claim identical(self, Colony { ..before, eels: @eels })
 
+  // No neighbor is left worse off.
+  claim every i in 0..@eels.size {
+    i == index or comfort(@outlook(i)) >= comfort(before.outlook(i))
+  }
+
   // A content eel never moves into want, and moves only if it has a mate.
   claim if result and before.outlook(index).is_content() {
     before.outlook_at(index, @eels[index].site).is_content() and @eels[index].mate is not none
@@ -140,7 +196,6 @@ pub fn Colony.resettle(edit self, index: Int) -> Bool {
   from = @eels[index].site
   options = @options(index)
   best = options.max_by(site => (@appeal(index, site), -from.distance(site))) else return false
-  if @appeal(index, best) <= @appeal(index, from) { return false }
-  @eels[index].site = best
+  self = @moved(index, best)
   true
 }

@@ -47,3 +47,11 @@ test "an eel finds at its new burrow just what it expected" (sites: [Site; 8], f
   _ = tank.resettle(0)
   expect tank.outlook(0) == before.outlook_at(0, tank.eels[0].site)
 }
+
+test "an eel won't take a site that would cost a neighbor its food" {
+  // The nearest sites that would feed eel 1 are a row to either side, and eel 2 is downstream of
+  // one.
+  var tank = colony_at([site(6, 5), site(10, 5), site(14, 4)])
+  expect tank.appeal(1, site(10, 4)) > tank.appeal(1, site(10, 5))
+  expect tank.resettle(1) and tank.eels[1].site == site(10, 6)
+}

@@ -21,3 +21,9 @@ pub fn burrows(of: Colony) -> List<Site> { of.eels.map(one => one.site) }
 pub fn raise_dune(edit of: Colony, top: Site, strokes: Int = 13) {
   for _ in 0..strokes { of.sand.heap(top.spot()) }
 }
+
+pub fn feed_everyone(edit of: Colony) {
+  for i in 0..of.eels.size {
+    for _ in 0..eel.appetite { of.feed(i) }
+  }
+}
