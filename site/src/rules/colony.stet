@@ -55,6 +55,18 @@ pub fn Colony.feed(edit self, index: Int) {
   @eels[index].meals = min(@eels[index].meals + 1, eel.appetite)
 }
 
+pub fn Colony.reassure(edit self, index: Int) {
+  claim nobody_moved(old @eels, @eels)
+
+  @eels[index].trust.grow()
+}
+
+pub fn Colony.frighten(edit self, index: Int) {
+  claim nobody_moved(old @eels, @eels)
+
+  @eels[index].trust.shake()
+}
+
 pub fn Colony.record_brood(edit self, index: Int) {
   claim nobody_moved(old @eels, @eels)
 

@@ -1,0 +1,67 @@
+// When eels duck into their burrows, and when they come out again.
+import ./colony { Colony }
+import ./hand { Hand }
+import ./sight
+
+// An eel is `bolting` for the one beat in which its neighbors can see it go.
+pub type Nerve = out | bolting(panic: Int) | hiding(beats: Int)
+
+// An eel follows a neighbor whose panic is greater than its own trust. Panic fades as it's passed
+// on.
+const first_panic = 70
+const fading = 6
+
+// An eel that's ready to come out looks again this often, while the hand still frightens it.
+const peek_beats = 6
+
+// Each eel has its own idea of how long is safe, so they don't all come up together.
+pub fn patience(index: Int) -> Int { 4 + index * 7 % 17 }
+
+// The first neighbor that an eel sees bolting in enough of a panic, and what's left of that panic.
+pub fn alarm_seen(tank: Colony, nerves: [Nerve], index: Int) -> (Int, Int)? {
+  watcher = tank.eels[index]
+  for i, nerve in nerves {
+    if nerve is :bolting(panic)
+        and panic > watcher.trust.level()
+        and sight.can_see(tank.sand, watcher.site, tank.eels[i].site) {
+      return (i, panic - fading)
+    }
+  }
+
+  none
+}
+
+// What one eel does in the next beat.
+pub fn react(tank: Colony, nerves: [Nerve], visitor: Hand?, index: Int) -> Nerve {
+  require nerves.size == tank.eels.size and 0 <= index < nerves.size
+  spec watcher = tank.eels[index]
+  spec is_warned = any i, nerve in nerves {
+    nerve is :bolting(panic)
+      and panic > watcher.trust.level()
+      and sight.can_see(tank.sand, watcher.site, tank.eels[i].site)
+  }
+
+  claim (result is :bolting(_))
+    == (nerves[index] is :out and (is_frightened(tank, visitor, index) or is_warned))
+  claim if nerves[index] is :out { result is not :hiding(_) }
+
+  match nerves[index] {
+    :out if is_frightened(tank, visitor, index) => :bolting(first_panic)
+    :out => if alarm_seen(tank, nerves, index) is some((_, panic)) { :bolting(panic) } else { :out }
+    :bolting(_) => :hiding(26 + patience(index))
+    :hiding(beats) if beats > 0 =>
+      :hiding(beats - (if sees_one_out(tank, nerves, index) { 2 } else { 1 }))
+    :hiding(_) => if is_frightened(tank, visitor, index) { :hiding(peek_beats) } else { :out }
+  }
+}
+
+pub fn is_frightened(tank: Colony, visitor: Hand?, index: Int) -> Bool {
+  visitor is some(near) and near.frightens(tank.eels[index])
+}
+
+// A neighbor that's feeding is a sign that it's safe.
+fn sees_one_out(tank: Colony, nerves: [Nerve], index: Int) -> Bool {
+  nerves.size.any_below(
+    i => nerves[i] is :out and sight.can_see(tank.sand, tank.eels[index].site, tank.eels[i].site)
+  )
+}

@@ -1,0 +1,47 @@
+// The visitor's hand, and what an eel makes of it.
+import ./eel { Eel }
+import ./seabed { Spot }
+
+// How much the water is disturbed. A moving hand stirs it by the units that it covers in a beat.
+pub type Stir = Int where 0 <= it <= 400
+
+pub const splash: Stir = 50
+pub const digging: Stir = 200
+
+// Eels this near get used to a hand, as long as it's stirring the water by no more than `calm`.
+pub const company_range = 750
+const calm = 20
+
+// Stirring can't be felt from further than this.
+const felt_range = 1200
+
+pub data Hand { spot: Spot, stir: Stir = splash, travel: Stir = 0 }
+
+pub fn Hand.move_to(edit self, spot: Spot, distance: Int) {
+  @spot = spot
+  @travel = (@travel + distance).clamp(0, 400)
+  @stir = max(@stir, @travel)
+}
+
+pub fn Hand.dig(edit self) { @stir = max(@stir, digging) }
+
+// The water settles a little with each beat.
+pub fn Hand.settle(edit self) {
+  @stir = @stir * 2 / 3
+  @travel = 0
+}
+
+pub fn Hand.is_calm(self) -> Bool { @stir <= calm }
+
+// An eel won't stay out with even a still hand this close.
+pub fn personal_space(of: Eel) -> Int { max(0, 300 - 4 * of.trust.level()) }
+
+pub fn Hand.frightens(self, target: Eel) -> Bool {
+  distance = @spot.distance(target.site.spot())
+  felt = @stir * max(0, felt_range - distance) / felt_range
+  distance < personal_space(target) or felt > 12 + 3 * target.trust.level() / 2
+}
+
+pub fn Hand.keeps_company(self, target: Eel) -> Bool {
+  @is_calm() and @spot.distance(target.site.spot()) <= company_range
+}

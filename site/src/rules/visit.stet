@@ -1,0 +1,106 @@
+// A day in the tank, a tenth of a second at a time.
+import ./alarm { Nerve }
+import ./colony { Colony, nobody_moved }
+import ./current { Place }
+import ./hand { Hand }
+import ./plankton { Catch, Plankton }
+import ./sight
+
+pub const beats_per_second = 10
+
+// A content eel gains a point of trust this often, and an unhappy one half as often.
+const beats_to_warm = 5
+
+pub type Visit {
+  pub readonly water: Plankton = Plankton(),
+  pub readonly nerves: List<Nerve>,  // One for each eel.
+  pub visitor: Hand? = none,
+  beats: Int = 0,
+}
+
+// One eel bolted because it saw another do so.
+pub data Warning { from: Int, to: Int }
+
+// What happened in a beat, for the picture to show.
+pub data Beat { catches: List<Catch>, warnings: List<Warning>, warmed: List<Int> }
+
+// At dawn every eel is still in its burrow.
+pub fn Visit.new(tank: Colony) -> Visit {
+  Visit { nerves: List.filled_by(tank.eels.size, i => Nerve.hiding(alarm.patience(i))) }
+}
+
+pub fn Visit.out_count(self) -> Size { @nerves.count(nerve => nerve is :out) }
+
+pub fn Visit.beat(edit self, edit tank: Colony) -> Beat {
+  require @nerves.size == tank.eels.size
+  spec before = old tank
+  spec was = old @nerves
+  spec visitor = old @visitor
+
+  // An eel ducks only for the hand, or for a bolting neighbor when each can see the other.
+  claim every i, watcher in before.eels {
+    if was[i] is :out and @nerves[i] is not :out and not alarm.is_frightened(before, visitor, i) {
+      any j, other in before.eels {
+        was[j] is :bolting(_) and sight.can_see(before.sand, watcher.site, other.site)
+      }
+    }
+  }
+
+  // Eels feed without leaving their burrows, and not while they're hiding.
+  claim nobody_moved(before.eels, tank.eels)
+  claim every caught in result.catches { @nerves[caught.eater] is :out }
+
+  warnings = @warnings(tank)
+  @nerves = List.filled_by(@nerves.size, i => alarm.react(tank, @nerves, @visitor, i))
+  @beats += 1
+  warmed = @update_trust(edit tank)
+  if edit @visitor is some(near) { near.settle() }
+
+  @water.replenish(tank.flow)
+  catches = @water.drift(tank.flow, tank.sand, @mouths(tank))
+  for caught in catches { tank.feed(caught.eater) }
+  Beat { catches, warnings, warmed }
+}
+
+pub fn Visit.mouths(self, tank: Colony) -> List<Place?> {
+  List.filled_by(@nerves.size, i => if @nerves[i] is :out {
+    some(tank.flow.mouth_at(tank.sand, tank.eels[i].site))
+  } else {
+    none
+  })
+}
+
+fn Visit.warnings(self, tank: Colony) -> List<Warning> {
+  var warnings = List<Warning>()
+  for i, nerve in @nerves {
+    if nerve is not :out or alarm.is_frightened(tank, @visitor, i) { continue }
+    if alarm.alarm_seen(tank, @nerves, i) is some((from, _)) {
+      warnings.push(Warning { from, to: i })
+    }
+  }
+
+  warnings
+}
+
+// Returns the eels whose trust has grown.
+fn Visit.update_trust(self, edit tank: Colony) -> List<Int> {
+  var warmed = List<Int>()
+  for i, nerve in @nerves {
+    if nerve is :bolting(_) { tank.frighten(i) }
+    if nerve is :out and @is_warming(tank, i) {
+      tank.reassure(i)
+      warmed.push(i)
+    }
+  }
+
+  warmed
+}
+
+fn Visit.is_warming(self, tank: Colony, index: Int) -> Bool {
+  near = @visitor else return false
+  turn = @beats + index
+  turn % beats_to_warm == 0
+    and tank.eels[index].trust.can_grow()
+    and near.keeps_company(tank.eels[index])
+    and (turn % (2 * beats_to_warm) == 0 or tank.outlook(index).is_content())
+}
