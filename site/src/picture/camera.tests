@@ -1,0 +1,21 @@
+import ../rules/seabed { Site }
+
+test "pointing at a site on level sand picks that site" (site: Site) {
+  expect spot_at(Sand.level(), above(Sand.level(), site.spot())).distance(site.spot()) <= 6
+}
+
+test "pointing at the top of a dune picks the dune, and not the sand behind it" {
+  var sand = Sand.level()
+  top = Spot { x: 600, y: 400 }
+  for _ in 0..13 { sand.heap(top) }
+  expect spot_at(sand, above(sand, top) + Point { y: 1.0 }).distance(top) <= 100
+}
+
+expect spot_at(Sand.level(), Point { x: 500.0, y: 0.0 }) == Spot { x: 1000, y: 1000 }
+expect spot_at(Sand.level(), Point { x: -50.0, y: 900.0 }) == Spot { x: 0, y: 0 }
+
+test "every site is in the picture, with room for its eel on the highest sand" (site: Site) {
+  (x, y) = (F64(site.spot().x), F64(site.spot().y))
+  expect 30.0 < project(x, y, 0.0).x < width - 30.0 and project(x, y, 0.0).y < height - 10.0
+  expect project(x, y, F64(seabed.highest_sand) + 300.0).y > 10.0
+}
