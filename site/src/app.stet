@@ -1,13 +1,17 @@
 import browser
 import ./picture/painter { Painter }
-import ./rules/night
+import ./tank
 
 fn animate(canvas: HTMLCanvasElement) {
   var painter = Painter(canvas) else return
-  tank = night.founders()
+  var last_frame = await Window.next_frame()
   loop {
     now = await Window.next_frame()
-    painter.paint(tank, now / 1000.0)
+
+    // A hidden tab gets no frames, so a long gap counts as a short one.
+    tank.advance(min(now - last_frame, 250.0) / 1000.0)
+    last_frame = now
+    painter.paint(tank.colony, tank.today, tank.scene, tank.beat_fraction)
   }
 }
 

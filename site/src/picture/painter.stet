@@ -2,10 +2,14 @@
 import browser
 import ./camera
 import ./dunes { Relief }
+import ./eels
 import ./pens { Pen }
+import ./scene { Scene }
+import ./specks
 import ./water
 import ../rules/colony { Colony }
 import ../rules/seabed { Sand }
+import ../rules/visit { Visit }
 
 // The sand is slow to paint and seldom changes, so it's kept on a canvas of its own.
 pub type Painter { pen: Pen, sand_pen: Pen, sand: Sand, relief: Relief }
@@ -20,12 +24,38 @@ pub fn Painter.new(canvas: HTMLCanvasElement) -> Painter? {
   }
 }
 
-pub fn Painter.paint(edit self, tank: Colony, seconds: F64) {
+pub fn Painter.paint(edit self, tank: Colony, today: Visit, scene: Scene, beat_fraction: F64) {
   @prepare(tank.sand)
-  water.draw_backdrop(@pen, seconds)
+  water.draw_backdrop(@pen, scene.seconds)
   @pen.draw_image(@sand_pen.canvas, 0, 0, camera.width, camera.height)
-  water.draw_caustics(@pen, tank.sand, seconds)
-  water.draw_sunbeams(@pen, seconds)
+  water.draw_caustics(@pen, tank.sand, scene.seconds)
+  back_to_front = List.filled_by(tank.eels.size, i => i).sorted_by(i => -tank.eels[i].site.row)
+  for index in back_to_front { @draw_resident(tank, scene, index) }
+  speed = F64(tank.flow.strength.speed)
+  specks.draw(@pen, today.water.specks, scene.flow_angle, speed, speed * beat_fraction)
+  water.draw_sunbeams(@pen, scene.seconds)
+}
+
+fn Painter.draw_resident(self, tank: Colony, scene: Scene, index: Int) {
+  (one, pose) = (tank.eels[index], scene.poses[index])
+  spot = one.site.spot()
+  burrow = camera.above(tank.sand, spot)
+  size = 1.15 * camera.scale(F64(spot.y)) * (if one.is_young(tank.day) { 0.66 } else { 1.0 })
+  @pen.save()
+  @relief.clip(@pen, burrow.x, F64(spot.y))
+  @pen.translate(burrow.x, burrow.y)
+  @pen.scale(size, size)
+  eels.draw_burrow(@pen)
+  if pose.rise > 0.02 {
+    // The sway travels downstream, as wind does over grass.
+    var phase = scene.seconds * 1.3 - F64(tank.flow.mouth_at(tank.sand, one.site).along) / 260.0
+    phase += 1.6 * camera.scatter(index, 2)
+    lean = scene.flow_angle.cos() * F64(tank.flow.strength.speed) / 15.0
+    eels.clip_to_burrow(@pen)
+    eels.draw(@pen, one.species, index, pose.spine(lean, phase), pose)
+  }
+
+  @pen.restore()
 }
 
 // Matches the canvases to the screen, and repaints the sand if it's out of date.

@@ -12,6 +12,7 @@ const layer = seabed.highest_sand + 2 * current.upward_reach
 
 // One speck enters for each this many units that the water moves.
 const gap = 5
+const longest_lag = 400
 
 pub data Speck { id: Int, place: Place }
 
@@ -30,13 +31,15 @@ pub fn Plankton.new() -> Plankton {
   Plankton { specks: List.filled_by(count, id => new_speck(id, extent - id * gap)), next_id: count }
 }
 
-// These strides scatter the specks evenly, so no eel goes hungry by bad luck.
+// These strides scatter the specks evenly, so no eel goes hungry by bad luck. Each also lags by its
+// own amount, or they would march in ranks.
 fn new_speck(id: Int, along: Int) -> Speck {
   period = 10_007
   turn = id.floor_mod(period)
   across = turn * 7554 % period * 2 * extent / period - extent
   height = turn * 5702 % period * layer / period + lowest
-  Speck { id, place: Place { along, across, height } }
+  lag = turn * turn * 4801 % period * longest_lag / period
+  Speck { id, place: Place { along: along - lag, across, height } }
 }
 
 // Lets in the specks that arrive during one beat.

@@ -51,12 +51,13 @@ test "specks settle on a tall dune, and don't reach its lee" {
   expect meals(Current {}, sand, [mouth(500)]) == [0]
 }
 
-test "the water stays as full as it began" (strength: current.Strength) {
+test "the water holds as many specks at any speed" (strength: current.Strength) {
   var plankton = Plankton()
   for _ in 0..400 {
     plankton.replenish(Current { strength })
     _ = plankton.drift(Current { strength }, Sand.level(), [])
   }
 
-  expect 475 <= plankton.specks.size <= 485
+  // There's one for every 5 units: 2,400 across the tank, and on average 200 of lag.
+  expect 515 <= plankton.specks.size <= 525
 }

@@ -1,0 +1,35 @@
+// The plankton.
+import browser
+import ./camera { ease }
+import ./pens { Pen }
+import ../rules/current { Place }
+import ../rules/plankton { Speck }
+import ../rules/seabed
+
+// Each speck has a tail, which shows how the water is moving. `lead` is how far the water has gone
+// since the last beat.
+pub fn draw(pen: Pen, specks: [Speck], angle: F64, speed: F64, lead: F64) {
+  (dx, dy) = (angle.cos(), angle.sin())
+  for speck in specks {
+    (x, y) = position(speck.place, angle, lead)
+    beyond = max(max(-y, y - F64(seabed.depth)), max(-x, x - F64(seabed.width)))
+    if beyond > 180.0 { continue }
+    height = F64(speck.place.height)
+    point = camera.project(x, y, height)
+    pen.global_alpha = 1.0 - ease(beyond / 180.0)
+    tail = camera.project(x - 1.6 * speed * dx, y - 1.6 * speed * dy, height)
+    pens.line(pen, [point, tail], "rgb(255 190 180 / 0.3)", 3.6 * camera.scale(y))
+    pens.dot(pen, point, 4.6 * camera.scale(y), "#ffb3a3")
+  }
+
+  pen.global_alpha = 1.0
+}
+
+// A place's x and y in the tank.
+pub fn position(place: Place, angle: F64, lead: F64 = 0.0) -> (F64, F64) {
+  (along, across) = (F64(place.along) + lead, F64(place.across))
+  (
+    along * angle.cos() - across * angle.sin() + F64(seabed.width) / 2.0,
+    along * angle.sin() + across * angle.cos() + F64(seabed.depth) / 2.0,
+  )
+}

@@ -1,0 +1,36 @@
+// Steps and questions that the page tests share.
+import test_tabs { BrowserTab, TestColor, css, open_tab, wait }
+import ./picture/camera { Point }
+import ./rules/seabed { Column, Row, Sand, Site }
+
+pub fn glass() -> Text { css("canvas") }
+
+// Opens the page, and waits until the eels have come out.
+pub fn open_tank() -> BrowserTab {
+  tab = open_tab("/")
+  tab.set_frame_rate(5)
+  wait(4s)
+  tab
+}
+
+// Where a site is in the picture, on level sand.
+pub fn at(column: Column, row: Row) -> Point {
+  camera.above(Sand.level(), Site { column, row }.spot())
+}
+
+pub fn on_screen(tab: BrowserTab, point: Point) -> Point {
+  point * (tab.bounding_box(glass()).width / camera.width)
+}
+
+pub fn color(tab: BrowserTab, point: Point) -> TestColor {
+  pixel = on_screen(tab, point)
+  tab.color_at(glass(), pixel.x, pixel.y)
+}
+
+// Whether a splendid eel's orange shows just above a burrow.
+pub fn shows_orange(tab: BrowserTab, burrow: Point) -> Bool {
+  4.any_below(i => {
+    shade = color(tab, burrow - Point { y: 4.0 + 4.0 * F64(i) })
+    shade.r > shade.b + 130
+  })
+}
