@@ -8,6 +8,7 @@
   --deep: #06202e;
   --panel: #0b2e40;
   --edge: #1b4a5f;
+  --soft: #a3c3d1;
   --good: #74dcb4;
   --want: #ff9d7a;
 }
@@ -30,4 +31,8 @@ main > header { grid-column: 1 / -1; display: flex; flex-wrap: wrap; align-items
 h1 { margin: 0; font-size: 1.65rem; font-weight: 500 }
 
 .glass { position: relative; overflow: hidden; border-radius: 14px; box-shadow: 0 0 0 1px var(--edge) }
-canvas { display: block; width: 100%; aspect-ratio: 1000 / 640; background: #0a4468 }
+canvas { display: block; width: 100%; aspect-ratio: 1000 / 640; background: #0a4468; cursor: none; touch-action: none }
+
+.tally { display: flex; flex-wrap: wrap; gap: 0 1.25rem; margin: 0; padding: 0; list-style: none; color: var(--soft) }
+.tally li { margin: 0; white-space: nowrap }
+.tally b { color: var(--foreground); font-size: 1.1rem; font-variant-numeric: tabular-nums }

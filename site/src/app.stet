@@ -1,4 +1,5 @@
 import browser
+import ./controls
 import ./picture/painter { Painter }
 import ./tank
 
@@ -17,11 +18,32 @@ fn animate(canvas: HTMLCanvasElement) {
 
 view Page() {
   <main class="dark">
-    <header><h1>"A Lawn of Eels"</h1></header>
+    <header><h1>"A Lawn of Eels"</h1><Tally/></header>
     <div class="stage">
       <div class="glass">
-        <canvas role="img" aria-label="The tank" on.mount={await animate(element)}></canvas>
+        <canvas
+          role="img"
+          aria-label="The tank"
+          on.mount={await animate(element)}
+          on.pointerdown={controls.press(event)}
+          on.pointermove={controls.move(event)}
+          on.pointerup={controls.lift(event)}
+          on.pointercancel={controls.leave(event)}
+          on.pointerleave={controls.leave(event)}
+        ></canvas>
       </div>
     </div>
   </main>
+}
+
+view Tally() {
+  live size = tank.colony.eels.size
+
+  <ul class="tally">
+    <li>"Day " <b>{tank.colony.day}</b></li>
+    <li><b>{tank.today.out_count()}</b> " of {@size} out"</li>
+    <li><b>{tank.colony.eels.count(one => one.is_fed())}</b> " fed"</li>
+    <li><b>{tank.content_count}</b> " content"</li>
+    <li><b>"{tank.colony.trust()}%"</b> " trust"</li>
+  </ul>
 }

@@ -1,5 +1,5 @@
 import test_tabs { css, open_tab, wait }
-import ./screens { at, shows_orange }
+import ./screens { at, open_tank, point_at, shows_orange, tally, touch }
 
 with test_tabs
 
@@ -20,4 +20,37 @@ test "the eels rise from their own burrows" {
   wait(4s)
   expect shows_orange(tab, at(10, 2)) and shows_orange(tab, at(14, 4))
   expect not shows_orange(tab, at(9, 2))
+}
+
+test "the tank empties at the first movement, and fills again while the hand keeps still" {
+  tab = open_tank()
+  expect tally(tab, "out") == "7 of 7 out" and tally(tab, "content") == "4 content"
+  point_at(tab, at(10, 9))
+  wait(1s)
+  expect tally(tab, "out") == "0 of 7 out" and tally(tab, "trust") == "0% trust"
+  expect not shows_orange(tab, at(10, 2))
+
+  // The eel at column 11, row 6 is 316 away, which is just far enough. All are within 750.
+  wait(22s)
+  expect tally(tab, "out") == "7 of 7 out" and tally(tab, "trust") == "15% trust"
+}
+
+test "a finger is in the water only while it's down, and a second finger is ignored" {
+  tab = open_tank()
+  touch(tab, at(10, 2))
+  touch(tab, at(1, 1), finger: 2)
+  tab.finger_up(finger: 2)
+  wait(7s)
+  expect tally(tab, "out") == "6 of 7 out"
+  if each(true, false) { tab.finger_up() } else { tab.cancel_touch() }
+  wait(2s)
+  expect tally(tab, "out") == "7 of 7 out"
+}
+
+test "a mouse that leaves the tank takes the hand with it" {
+  tab = open_tank()
+  point_at(tab, at(10, 2))
+  tab.hover(css("h1"))
+  wait(7s)
+  expect tally(tab, "out") == "7 of 7 out" and tally(tab, "trust") == "0% trust"
 }

@@ -34,3 +34,18 @@ pub fn shows_orange(tab: BrowserTab, burrow: Point) -> Bool {
     shade.r > shade.b + 130
   })
 }
+
+pub fn point_at(tab: BrowserTab, point: Point) {
+  pixel = on_screen(tab, point)
+  tab.point_at(glass(), pixel.x, pixel.y)
+}
+
+pub fn touch(tab: BrowserTab, point: Point, finger: Int = 1) {
+  pixel = on_screen(tab, point)
+  tab.finger_down(glass(), pixel.x, pixel.y, finger)
+}
+
+// The figure in the header that ends with this word.
+pub fn tally(tab: BrowserTab, word: Str) -> Text {
+  tab.texts(css(".tally li")).first_where(text => text.ends_with(word)) else panic("no such figure")
+}

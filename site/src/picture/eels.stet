@@ -4,7 +4,7 @@ import math
 import ./camera { Point, scatter }
 import ./pens { Pen }
 import ./poses { Pose }
-import ../rules/eel { Species }
+import ../rules/eel { Species, Trust }
 
 const girth = 27.0
 
@@ -18,6 +18,19 @@ pub fn draw_burrow(pen: Pen) {
   pens.oval(pen, Point { x: 4.0, y: 6.0 }, 46.0, 19.0, "rgb(30 60 66 / 0.16)")
   pens.oval(pen, Point { y: 1.0 }, 36.0, 15.0, "rgb(255 244 210 / 0.38)")
   pens.oval(pen, Point {}, 19.0, 8.5, "#24343a")
+}
+
+// A ring round the burrow, which fills with the trust that's been won today.
+pub fn draw_warmth(pen: Pen, trust: Trust) {
+  full = if trust.can_grow() { F64(trust.today) / F64(eel.daily_trust) } else { 1.0 }
+  gold = if trust.can_grow() { "#ffc94d" } else { "#fff6c9" }
+  for (part, color, width) in [(1.0, "rgb(16 52 64 / 0.3)", 10.0), (full, gold, 7.0)] {
+    pen.begin_path()
+    pen.ellipse(0, 2, 50, 23, 0, math.pi / 2.0, math.pi / 2.0 + part * math.tau)
+    pen.stroke_style = color
+    pen.line_width = width
+    pen.stroke()
+  }
 }
 
 // Hides whatever of an eel is below the near lip of its burrow.

@@ -3,6 +3,7 @@ import browser
 import ./camera
 import ./dunes { Relief }
 import ./eels
+import ./glove
 import ./pens { Pen }
 import ./scene { Scene }
 import ./specks
@@ -34,6 +35,10 @@ pub fn Painter.paint(edit self, tank: Colony, today: Visit, scene: Scene, beat_f
   speed = F64(tank.flow.strength.speed)
   specks.draw(@pen, today.water.specks, scene.flow_angle, speed, speed * beat_fraction)
   water.draw_sunbeams(@pen, scene.seconds)
+  for flash in scene.flashes { flash.draw(@pen) }
+  if scene.fingertip is some(tip) and today.visitor is some(near) {
+    glove.draw(@pen, tip, near, scene.seconds)
+  }
 }
 
 fn Painter.draw_resident(self, tank: Colony, scene: Scene, index: Int) {
@@ -46,6 +51,7 @@ fn Painter.draw_resident(self, tank: Colony, scene: Scene, index: Int) {
   @pen.translate(burrow.x, burrow.y)
   @pen.scale(size, size)
   eels.draw_burrow(@pen)
+  if scene.fingertip is not none { eels.draw_warmth(@pen, one.trust) }
   if pose.rise > 0.02 {
     // The sway travels downstream, as wind does over grass.
     var phase = scene.seconds * 1.3 - F64(tank.flow.mouth_at(tank.sand, one.site).along) / 260.0

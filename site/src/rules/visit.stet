@@ -22,7 +22,7 @@ pub type Visit {
 pub data Warning { from: Int, to: Int }
 
 // What happened in a beat, for the picture to show.
-pub data Beat { catches: List<Catch>, warnings: List<Warning>, warmed: List<Int> }
+pub data Beat { catches: List<Catch>, warnings: List<Warning> }
 
 // At dawn every eel is still in its burrow.
 pub fn Visit.new(tank: Colony) -> Visit {
@@ -53,13 +53,13 @@ pub fn Visit.beat(edit self, edit tank: Colony) -> Beat {
   warnings = @warnings(tank)
   @nerves = List.filled_by(@nerves.size, i => alarm.react(tank, @nerves, @visitor, i))
   @beats += 1
-  warmed = @update_trust(edit tank)
+  @update_trust(edit tank)
   if edit @visitor is some(near) { near.settle() }
 
   @water.replenish(tank.flow)
   catches = @water.drift(tank.flow, tank.sand, @mouths(tank))
   for caught in catches { tank.feed(caught.eater) }
-  Beat { catches, warnings, warmed }
+  Beat { catches, warnings }
 }
 
 pub fn Visit.mouths(self, tank: Colony) -> List<Place?> {
@@ -82,18 +82,11 @@ fn Visit.warnings(self, tank: Colony) -> List<Warning> {
   warnings
 }
 
-// Returns the eels whose trust has grown.
-fn Visit.update_trust(self, edit tank: Colony) -> List<Int> {
-  var warmed = List<Int>()
+fn Visit.update_trust(self, edit tank: Colony) {
   for i, nerve in @nerves {
     if nerve is :bolting(_) { tank.frighten(i) }
-    if nerve is :out and @is_warming(tank, i) {
-      tank.reassure(i)
-      warmed.push(i)
-    }
+    if nerve is :out and @is_warming(tank, i) { tank.reassure(i) }
   }
-
-  warmed
 }
 
 fn Visit.is_warming(self, tank: Colony, index: Int) -> Bool {
