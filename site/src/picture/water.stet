@@ -74,21 +74,13 @@ pub fn draw_sunbeams(pen: Pen, seconds: F64) {
 pub fn draw_caustics(pen: Pen, sand: Sand, seconds: F64) {
   (across, deep) = (19, 10)
   knots = List.filled_by(across * deep, i => knot(sand, i % across, i / across, seconds))
-  pen.begin_path()
+  pen.line_width = 3.5
   for row in 0..deep - 1 {
+    pen.stroke_style = "rgb(255 253 235 / {0.15 - 0.015 * F64(row)})"
     for column in 0..across - 1 {
       i = row * across + column
-      trace_cell(pen, [knots[i], knots[i + 1], knots[i + across + 1], knots[i + across]])
+      draw_cell(pen, [knots[i], knots[i + 1], knots[i + across + 1], knots[i + across]])
     }
-  }
-
-  fade = pen.create_linear_gradient(0, 270, 0, 520)
-  fade.add_color_stop(0, "rgb(255 253 235 / 0)")
-  fade.add_color_stop(1, "rgb(255 253 235 / 0.085)")
-  pen.stroke_style = fade
-  for width in [7.0, 2.0] {
-    pen.line_width = width
-    pen.stroke()
   }
 }
 
@@ -100,11 +92,14 @@ fn knot(sand: Sand, column: Int, row: Int, seconds: F64) -> Point {
 }
 
 // A rounded loop, through the middle of each side of a cell.
-fn trace_cell(pen: Pen, corners: [Point; 4]) {
+fn draw_cell(pen: Pen, corners: [Point; 4]) {
+  pen.begin_path()
   start = (corners[3] + corners[0]) / 2.0
   pen.move_to(start.x, start.y)
   for i, corner in corners {
     next = (corner + corners[(i + 1) % 4]) / 2.0
     pen.quadratic_curve_to(corner.x, corner.y, next.x, next.y)
   }
+
+  pen.stroke()
 }
