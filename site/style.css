@@ -36,3 +36,11 @@ canvas { display: block; width: 100%; aspect-ratio: 1000 / 640; background: #0a4
 .tally { display: flex; flex-wrap: wrap; gap: 0 1.25rem; margin: 0; padding: 0; list-style: none; color: var(--soft) }
 .tally li { margin: 0; white-space: nowrap }
 .tally b { color: var(--foreground); font-size: 1.1rem; font-variant-numeric: tabular-nums }
+
+.toolbar { display: flex; flex-wrap: wrap; justify-content: space-between; gap: 0.5rem 0.75rem; margin-top: 0.6rem }
+.toolbar fieldset { display: flex; flex-flow: row wrap; gap: 0.4rem; min-width: 0; margin: 0; padding: 0; border: 0 }
+.toolbar legend { margin: 0 0 0.2rem; padding: 0; color: var(--soft); font-size: 0.8rem; font-weight: 400 }
+.segmented { align-items: center; background: var(--panel) }
+.segmented button { padding-inline: 0.6rem; color: var(--soft) }
+.segmented button[aria-pressed="true"] { background: #d9eef2; color: var(--deep) }
+.dial { flex: none; width: 1.5rem; height: 1.5rem; padding: 0; fill: none; stroke: #ffc94d; stroke-width: 2.5; stroke-linecap: round; stroke-linejoin: round }

@@ -2,6 +2,7 @@ import browser
 import ./controls
 import ./picture/painter { Painter }
 import ./tank
+import ./toolbar { Toolbar }
 
 fn animate(canvas: HTMLCanvasElement) {
   var painter = Painter(canvas) else return
@@ -12,7 +13,7 @@ fn animate(canvas: HTMLCanvasElement) {
     // A hidden tab gets no frames, so a long gap counts as a short one.
     tank.advance(min(now - last_frame, 250.0) / 1000.0)
     last_frame = now
-    painter.paint(tank.colony, tank.today, tank.scene, tank.beat_fraction)
+    painter.paint(tank.colony, tank.today, tank.scene, controls.guide)
   }
 }
 
@@ -32,6 +33,7 @@ view Page() {
           on.pointerleave={controls.leave(event)}
         ></canvas>
       </div>
+      <Toolbar/>
     </div>
   </main>
 }

@@ -1,6 +1,58 @@
 // What the pointer does in the tank.
 import ./picture/camera { Point }
+import ./picture/guides { Guide }
+import ./rules/current
+import ./rules/hand
 import ./tank
+
+pub table Tool | label: Str {
+  visit        | "Visit"
+  heap         | "Heap"
+  scoop        | "Scoop"
+  aim          | "Aim"
+}
+
+pub var tool = Tool.visit
+
+// Where the drag that's aiming the current began.
+var aim_from: Point? = none
+
+// A drag has to be this long to have a direction.
+const shortest_drag = 20.0
+
+pub live guide: Guide? = match (@tool, tank.today.visitor) {
+  (:aim, _) => :arrow(tank.scene.flow_angle)
+  (:visit, some(near)) if near.is_calm() => :ring(near.spot, hand.company_range)
+  (:heap | :scoop, some(near)) => :ring(near.spot, 130)
+  else => none
+}
+
+pub fn choose(chosen: Tool) {
+  stop_using_tool()
+  @tool = chosen
+}
+
+fn use_tool(point: Point) {
+  match @tool {
+    :visit => return
+    :heap => tank.start_digging(:heap)
+    :scoop => tank.start_digging(:scoop)
+    :aim => @aim_from = point
+  }
+}
+
+fn stop_using_tool() {
+  @aim_from = none
+  tank.stop_digging()
+}
+
+fn move_to(point: Point) {
+  tank.move_hand(point)
+  drag = point - (@aim_from else return)
+  if drag.length() >= shortest_drag {
+    tank.aim_current(current.heading_toward(drag.x, -drag.y / camera.foreshortening))
+  }
+}
 
 fn point_of(event: PointerEvent) -> Point {
   Point { x: event.x, y: event.y } * (camera.width / event.width)
@@ -14,18 +66,20 @@ fn is_other_finger(event: PointerEvent) -> Bool { @pressed_id is some(id) and id
 pub fn press(event: PointerEvent) {
   if event.button != 0 or is_other_finger(event) { return }
   @pressed_id = event.id
-  tank.move_hand(point_of(event))
+  move_to(point_of(event))
+  use_tool(point_of(event))
 }
 
 pub fn move(event: PointerEvent) {
   if is_other_finger(event) or (event.touch and @pressed_id is none) { return }
-  tank.move_hand(point_of(event))
+  move_to(point_of(event))
 }
 
 // A mouse stays in the water when its button is let go, but a finger doesn't.
 pub fn lift(event: PointerEvent) {
   if is_other_finger(event) { return }
   @pressed_id = none
+  stop_using_tool()
   if event.touch { withdraw() }
 }
 
@@ -35,6 +89,7 @@ pub fn leave(event: PointerEvent) {
 
 pub fn withdraw() {
   @pressed_id = none
+  stop_using_tool()
   tank.withdraw_hand()
 }
 

@@ -5,6 +5,9 @@ import ../rules/seabed { Sand, Spot }
 pub const width = 1000.0
 pub const height = 640.0
 
+// About how much shorter a step toward the back looks than a step to the side.
+pub const foreshortening = 0.7
+
 const middle = F64(seabed.width) / 2.0
 
 // A point of the picture, with y pointing down.
@@ -22,6 +25,12 @@ pub fn project(x: F64, y: F64, z: F64) -> Point {
 
 // The x in the tank that appears at `picture_x`, at a distance from the front glass.
 pub fn unproject(picture_x: F64, y: F64) -> F64 { middle + (picture_x - width / 2.0) / scale(y) }
+
+// The x and y in the tank of a place that's measured along and across a current.
+pub fn from_flow(angle: F64, along: F64, across: F64) -> (F64, F64) {
+  (cos, sin) = (angle.cos(), angle.sin())
+  (along * cos - across * sin + middle, along * sin + across * cos + F64(seabed.depth) / 2.0)
+}
 
 // The height of the sand as it's drawn. Its corners are rounded off, and beyond the bed it runs
 // down to the level.

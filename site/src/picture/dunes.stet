@@ -99,7 +99,7 @@ fn Relief.color(self, strip: Int, column: Int) -> Color {
   across = F64(right - left) * column_width / camera.scale(y)
   rise_right = (@heights[strip][right] - @heights[strip][left]) / across
   rise_back = (@heights[far][column] - @heights[near][column]) / (F64(near - far) * strip_depth)
-  light = 0.68 + 0.42 * rise_right - 0.2 * rise_back + @heights[strip][column] / 1100.0
+  light = 0.66 + 0.55 * rise_right + 0.12 * rise_back + @heights[strip][column] / 1100.0
   side = (F64(column) / F64(column_count - 1) - 0.45).abs()
   mist = 0.06 + y / 3300.0 + 0.5 * ease((y - 950.0) / 470.0) + 0.6 * side * side
   shaded.toward(sunlit, light).toward(water.haze, mist)

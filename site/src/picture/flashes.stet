@@ -3,7 +3,6 @@ import browser
 import math { tau }
 import ./camera { Point }
 import ./pens { Pen }
-import ./specks
 import ../rules/colony { Colony }
 import ../rules/sight
 import ../rules/visit { Beat }
@@ -15,8 +14,9 @@ pub data Flash { mark: Mark, age: F64 = 0.0 }
 
 pub fn of_beat(beat: Beat, tank: Colony) -> List<Flash> {
   gulps = beat.catches.map(caught => {
-    (x, y) = specks.position(caught.speck.place, tank.flow.angle())
-    Flash { mark: :gulp(camera.project(x, y, F64(caught.speck.place.height))) }
+    place = caught.speck.place
+    (x, y) = camera.from_flow(tank.flow.angle(), F64(place.along), F64(place.across))
+    Flash { mark: :gulp(camera.project(x, y, F64(place.height))) }
   })
 
   gulps + beat.warnings.map(it => Flash { mark: :warning(eyes(tank, it.from), eyes(tank, it.to)) })

@@ -4,6 +4,7 @@ import ./camera
 import ./dunes { Relief }
 import ./eels
 import ./glove
+import ./guides { Guide }
 import ./pens { Pen }
 import ./scene { Scene }
 import ./specks
@@ -25,15 +26,16 @@ pub fn Painter.new(canvas: HTMLCanvasElement) -> Painter? {
   }
 }
 
-pub fn Painter.paint(edit self, tank: Colony, today: Visit, scene: Scene, beat_fraction: F64) {
+pub fn Painter.paint(edit self, tank: Colony, today: Visit, scene: Scene, guide: Guide?) {
   @prepare(tank.sand)
   water.draw_backdrop(@pen, scene.seconds)
   @pen.draw_image(@sand_pen.canvas, 0, 0, camera.width, camera.height)
   water.draw_caustics(@pen, tank.sand, scene.seconds)
+  if guide is some(shown) { shown.draw(@pen, tank.sand) }
   back_to_front = List.filled_by(tank.eels.size, i => i).sorted_by(i => -tank.eels[i].site.row)
   for index in back_to_front { @draw_resident(tank, scene, index) }
   speed = F64(tank.flow.strength.speed)
-  specks.draw(@pen, today.water.specks, scene.flow_angle, speed, speed * beat_fraction)
+  specks.draw(@pen, today.water.specks, scene.flow_angle, speed, speed * scene.beat_fraction)
   water.draw_sunbeams(@pen, scene.seconds)
   for flash in scene.flashes { flash.draw(@pen) }
   if scene.fingertip is some(tip) and today.visitor is some(near) {

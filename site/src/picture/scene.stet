@@ -10,8 +10,9 @@ pub data Scene {
   fingertip: Point? = none,
   flashes: List<Flash> = [],
   seconds: F64 = 0.0,
-  poses: List<Pose> = [],  // One for each eel.
-  flow_angle: F64 = 0.0,   // This follows the current, so that the water swings round smoothly.
+  beat_fraction: F64 = 0.0,  // How far the clock is toward the next beat.
+  poses: List<Pose> = [],    // One for each eel.
+  flow_angle: F64 = 0.0,     // This follows the current, so that the water swings round smoothly.
 }
 
 pub fn Scene.advance(edit self, tank: Colony, today: Visit, seconds: F64) {

@@ -2,7 +2,6 @@
 import browser
 import ./camera { ease }
 import ./pens { Pen }
-import ../rules/current { Place }
 import ../rules/plankton { Speck }
 import ../rules/seabed
 
@@ -11,7 +10,7 @@ import ../rules/seabed
 pub fn draw(pen: Pen, specks: [Speck], angle: F64, speed: F64, lead: F64) {
   (dx, dy) = (angle.cos(), angle.sin())
   for speck in specks {
-    (x, y) = position(speck.place, angle, lead)
+    (x, y) = camera.from_flow(angle, F64(speck.place.along) + lead, F64(speck.place.across))
     beyond = max(max(-y, y - F64(seabed.depth)), max(-x, x - F64(seabed.width)))
     if beyond > 180.0 { continue }
     height = F64(speck.place.height)
@@ -23,13 +22,4 @@ pub fn draw(pen: Pen, specks: [Speck], angle: F64, speed: F64, lead: F64) {
   }
 
   pen.global_alpha = 1.0
-}
-
-// A place's x and y in the tank.
-pub fn position(place: Place, angle: F64, lead: F64 = 0.0) -> (F64, F64) {
-  (along, across) = (F64(place.along) + lead, F64(place.across))
-  (
-    along * angle.cos() - across * angle.sin() + F64(seabed.width) / 2.0,
-    along * angle.sin() + across * angle.cos() + F64(seabed.depth) / 2.0,
-  )
 }
