@@ -31,7 +31,8 @@ main > header { grid-column: 1 / -1; display: flex; flex-wrap: wrap; align-items
 h1 { margin: 0; font-size: 1.65rem; font-weight: 500 }
 
 .glass { position: relative; overflow: hidden; border-radius: 14px; box-shadow: 0 0 0 1px var(--edge) }
-canvas { display: block; width: 100%; aspect-ratio: 1000 / 640; background: #0a4468; cursor: none; touch-action: none }
+canvas { display: block; width: 100%; aspect-ratio: 1000 / 640; background: #0a4468; touch-action: none }
+canvas.reaching { cursor: none }
 
 .tally { display: flex; flex-wrap: wrap; gap: 0 1.25rem; margin: 0; padding: 0; list-style: none; color: var(--soft) }
 .tally li { margin: 0; white-space: nowrap }
@@ -44,3 +45,11 @@ canvas { display: block; width: 100%; aspect-ratio: 1000 / 640; background: #0a4
 .segmented button { padding-inline: 0.6rem; color: var(--soft) }
 .segmented button[aria-pressed="true"] { background: #d9eef2; color: var(--deep) }
 .dial { flex: none; width: 1.5rem; height: 1.5rem; padding: 0; fill: none; stroke: #ffc94d; stroke-width: 2.5; stroke-linecap: round; stroke-linejoin: round }
+
+aside { display: flex; flex-direction: column; gap: 0.65rem; font-size: 0.875rem }
+aside section { margin: 0; padding: 0.7rem 0.9rem; border-radius: 14px; background: var(--panel) }
+aside h2 { margin: 0 0 0.3rem; font-size: 1.15rem; font-weight: 500 }
+aside p { margin: 0; color: var(--soft) }
+aside > button { flex: none; min-height: 2.6rem }
+.diary ul { margin: 0; padding: 0; list-style: none; color: var(--soft) }
+.diary li { margin: 0.15rem 0 }

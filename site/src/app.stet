@@ -1,5 +1,6 @@
 import browser
 import ./controls
+import ./panel { Panel }
 import ./picture/painter { Painter }
 import ./tank
 import ./toolbar { Toolbar }
@@ -23,6 +24,7 @@ view Page() {
     <div class="stage">
       <div class="glass">
         <canvas
+          class.reaching={tank.today.visitor is not none}
           role="img"
           aria-label="The tank"
           on.mount={await animate(element)}
@@ -35,6 +37,7 @@ view Page() {
       </div>
       <Toolbar/>
     </div>
+    <Panel/>
   </main>
 }
 

@@ -32,7 +32,13 @@ pub fn choose(chosen: Tool) {
   @tool = chosen
 }
 
+pub fn end_day() {
+  withdraw()
+  tank.begin_night()
+}
+
 fn use_tool(point: Point) {
+  if not tank.is_day { return }
   match @tool {
     :visit => return
     :heap => tank.start_digging(:heap)

@@ -49,3 +49,10 @@ pub fn touch(tab: BrowserTab, point: Point, finger: Int = 1) {
 pub fn tally(tab: BrowserTab, word: Str) -> Text {
   tab.texts(css(".tally li")).first_where(text => text.ends_with(word)) else panic("no such figure")
 }
+
+pub fn pass_night(tab: BrowserTab) {
+  tab.click("Let night fall")
+  wait(5s)
+}
+
+pub fn day(tab: BrowserTab) -> Text { tab.texts(css(".tally li"))[0] }

@@ -1,17 +1,28 @@
 // The tank's state, and the clock that drives it.
 import ./picture/camera { Point }
 import ./picture/flashes
+import ./picture/journeys
 import ./picture/scene { Scene }
 import ./rules/current { Heading, Strength }
 import ./rules/hand { Hand }
-import ./rules/night
+import ./rules/night { Event }
 import ./rules/visit { Visit }
 
 const beat_seconds = 1.0 / F64(visit.beats_per_second)
 
+const dusk_beats = 10
+const night_beats = 32
+
+// Each holds how many beats it has left. The eels move at midnight, which ends the dusk.
+type Phase = day | dusk(Int) | small_hours(Int)
+
 pub var colony = night.founders()
 pub var today = Visit(@colony)
 pub var scene = Scene {}
+pub var last_night: List<Event>? = none
+
+var phase = Phase.day
+pub live is_day = @phase == :day
 
 // What the hand does to the sand in each beat, for as long as it's pressed.
 pub type Digging = heap | scoop
@@ -24,16 +35,43 @@ pub fn advance(seconds: F64) {
   @scene.beat_fraction += seconds / beat_seconds
   while @scene.beat_fraction >= 1.0 {
     @scene.beat_fraction -= 1.0
+    follow_the_clock()
     dig()
     beat = @today.beat(edit @colony)
     @scene.flashes.append(flashes.of_beat(beat, @colony))
   }
 
-  @scene.advance(@colony, @today, seconds)
+  @scene.advance(@colony, @today, @is_day, seconds)
+}
+
+pub fn begin_night() {
+  if not @is_day { return }
+  @today.turn_in(@colony, dusk_beats + night_beats)
+  @phase = :dusk(dusk_beats)
+}
+
+fn follow_the_clock() {
+  match @phase {
+    :day => return
+    :dusk(0) => pass_midnight()
+    :dusk(left) => @phase = :dusk(left - 1)
+    :small_hours(0) => @phase = :day
+    :small_hours(left) => @phase = :small_hours(left - 1)
+  }
+}
+
+fn pass_midnight() {
+  events = night.pass(edit @colony)
+  @today.turn_in(@colony, night_beats)
+  @scene.journeys = journeys.of_night(events, @colony)
+  @scene.since_midnight = 0.0
+  @last_night = events
+  @phase = :small_hours(night_beats)
 }
 
 // The stir comes from how far the hand is seen to move, so waving it in open water counts too.
 pub fn move_hand(to: Point) {
+  if not @is_day { return }
   spot = camera.spot_at(@colony.sand, to)
   if edit @today.visitor is some(near) and @scene.fingertip is some(from) {
     near.move_to(spot, ((to - from).length() / camera.scale(0.0)).round().to_int_clamped(0, 400))

@@ -28,26 +28,47 @@ pub fn Painter.new(canvas: HTMLCanvasElement) -> Painter? {
 
 pub fn Painter.paint(edit self, tank: Colony, today: Visit, scene: Scene, guide: Guide?) {
   @prepare(tank.sand)
-  water.draw_backdrop(@pen, scene.seconds)
-  @pen.draw_image(@sand_pen.canvas, 0, 0, camera.width, camera.height)
-  water.draw_caustics(@pen, tank.sand, scene.seconds)
+  @draw_ground(tank, scene)
   if guide is some(shown) { shown.draw(@pen, tank.sand) }
   back_to_front = List.filled_by(tank.eels.size, i => i).sorted_by(i => -tank.eels[i].site.row)
   for index in back_to_front { @draw_resident(tank, scene, index) }
-  speed = F64(tank.flow.strength.speed)
-  specks.draw(@pen, today.water.specks, scene.flow_angle, speed, speed * scene.beat_fraction)
   water.draw_sunbeams(@pen, scene.seconds)
+  water.draw_night(@pen, scene.darkness)
+  @draw_afloat(tank, today, scene)
+}
+
+fn Painter.draw_ground(self, tank: Colony, scene: Scene) {
+  water.draw_backdrop(@pen, scene.seconds)
+  @pen.draw_image(@sand_pen.canvas, 0, 0, camera.width, camera.height)
+  water.draw_caustics(@pen, tank.sand, scene.seconds)
+  for journey in scene.journeys { journey.draw_trail(@pen, tank, scene.since_midnight) }
+}
+
+// These are drawn over the dark, so they show at night.
+fn Painter.draw_afloat(self, tank: Colony, today: Visit, scene: Scene) {
+  for journey in scene.journeys {
+    journey.draw_swimmer(@pen, tank, size_of(tank, journey.swimmer), scene.since_midnight)
+  }
+
+  speed = F64(tank.flow.strength.speed)
+  lead = speed * scene.beat_fraction
+  specks.draw(@pen, today.water.specks, scene.flow_angle, speed, lead, scene.darkness)
   for flash in scene.flashes { flash.draw(@pen) }
   if scene.fingertip is some(tip) and today.visitor is some(near) {
     glove.draw(@pen, tip, near, scene.seconds)
   }
 }
 
+fn size_of(tank: Colony, index: Int) -> F64 {
+  one = tank.eels[index]
+  camera.scale(F64(one.site.spot().y)) * (if one.is_young(tank.day) { 0.78 } else { 1.15 })
+}
+
 fn Painter.draw_resident(self, tank: Colony, scene: Scene, index: Int) {
   (one, pose) = (tank.eels[index], scene.poses[index])
   spot = one.site.spot()
   burrow = camera.above(tank.sand, spot)
-  size = 1.15 * camera.scale(F64(spot.y)) * (if one.is_young(tank.day) { 0.66 } else { 1.0 })
+  size = size_of(tank, index)
   @pen.save()
   @relief.clip(@pen, burrow.x, F64(spot.y))
   @pen.translate(burrow.x, burrow.y)

@@ -2,6 +2,7 @@
 import math { pi, tau }
 import ./camera { Point }
 import ./flashes { Flash }
+import ./journeys { Journey }
 import ./poses { Pose }
 import ../rules/colony { Colony }
 import ../rules/visit { Visit }
@@ -9,14 +10,19 @@ import ../rules/visit { Visit }
 pub data Scene {
   fingertip: Point? = none,
   flashes: List<Flash> = [],
+  darkness: F64 = 0.0,           // From 0 by day to 1 at night.
+  journeys: List<Journey> = [],  // Last night's.
+  since_midnight: F64 = 0.0,
   seconds: F64 = 0.0,
   beat_fraction: F64 = 0.0,  // How far the clock is toward the next beat.
   poses: List<Pose> = [],    // One for each eel.
   flow_angle: F64 = 0.0,     // This follows the current, so that the water swings round smoothly.
 }
 
-pub fn Scene.advance(edit self, tank: Colony, today: Visit, seconds: F64) {
+pub fn Scene.advance(edit self, tank: Colony, today: Visit, is_day: Bool, seconds: F64) {
   @seconds += seconds
+  @since_midnight += seconds
+  @darkness = (@darkness + (if is_day { -seconds } else { seconds })).clamp(0.0, 1.0)
   for edit flash in @flashes { flash.age += seconds }
   @flashes.retain(flash => flash.age < 1.0)
   turn = (tank.flow.angle() - @flow_angle + pi).floor_mod(tau) - pi

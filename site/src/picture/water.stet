@@ -52,6 +52,12 @@ fn draw_school(pen: Pen, seconds: F64) {
   pen.fill()
 }
 
+pub fn draw_night(pen: Pen, darkness: F64) {
+  if darkness == 0.0 { return }
+  pen.fill_style = "rgb(2 18 62 / {0.78 * camera.ease(darkness)})"
+  pen.fill_rect(0, 0, camera.width, camera.height)
+}
+
 pub fn draw_sunbeams(pen: Pen, seconds: F64) {
   glow = pen.create_linear_gradient(0, 0, 0, 420)
   glow.add_color_stop(0, "rgb(200 245 255 / 0.075)")

@@ -24,9 +24,14 @@ pub data Warning { from: Int, to: Int }
 // What happened in a beat, for the picture to show.
 pub data Beat { catches: List<Catch>, warnings: List<Warning> }
 
-// At dawn every eel is still in its burrow.
-pub fn Visit.new(tank: Colony) -> Visit {
-  Visit { nerves: List.filled_by(tank.eels.size, i => Nerve.hiding(alarm.patience(i))) }
+// At first every eel is still in its burrow.
+pub fn Visit.new(tank: Colony) -> Visit { Visit { nerves: asleep(tank, 0) } }
+
+// Every eel goes down for at least this many beats. It's no fright, so it alarms nobody.
+pub fn Visit.turn_in(edit self, tank: Colony, beats: Int) { @nerves = asleep(tank, beats) }
+
+fn asleep(tank: Colony, beats: Int) -> List<Nerve> {
+  List.filled_by(tank.eels.size, i => Nerve.hiding(beats + alarm.patience(i)))
 }
 
 pub fn Visit.out_count(self) -> Size { @nerves.count(nerve => nerve is :out) }

@@ -1,0 +1,56 @@
+// What the page calls the eels, and how it tells of their nights.
+import ./rules/colony
+import ./rules/needs { Need }
+import ./rules/night { Event }
+
+const names: List<Text> = [
+  "Noodle", "Tango", "Wicket", "Pickle", "Clementine", "Spigot", "Fennel", "Udon", "Bootlace",
+  "Periscope", "Reed", "Marzipan", "Siphon", "Chive", "Linguine", "Tassel", "Wick", "Soba",
+  "Hyphen", "Tendril", "Bobbin", "Leek", "Flute", "Twizzle", "Ziti", "Sprig", "Comma", "Nozzle",
+  "Bucatini", "Thimble", "Oboe", "Parsnip", "Ribbon", "Crochet", "Straw", "Tilde",
+]
+
+expect Set.of(names).size == colony.capacity
+
+pub fn name(index: Int) -> Text { names[index] }
+
+table motive(complaint: Need?) -> Str {
+  some(:room)    => "moved to have more room"
+  some(:food)    => "moved to find more food"
+  some(:lookout) => "moved to be in sight of a neighbor"
+  none           => "edged closer to its mate"
+}
+
+// Those who stayed unhappy share one line at the end, since there may be many.
+pub fn diary(events: [Event]) -> List<Text> {
+  var lines = List<Text>(), stuck = List<Text>()
+  for event in events {
+    match event {
+      :paired(first, second) => lines.push("{name(first)} and {name(second)} began courting.")
+      :moved(move) => lines.push("{name(move.mover)} {motive(move.complaint)}.")
+      :hatched(child, parent) => lines.push("{name(child)} hatched, a child of {name(parent)}.")
+      :arrived(newcomer) => lines.push("{name(newcomer)} drifted in and dug a burrow.")
+      :stuck(resident, _) => stuck.push(name(resident))
+    }
+  }
+
+  if not stuck.is_empty() { lines.push("{some_of(stuck)} couldn't get a better site.") }
+  if lines.is_empty() { ["Everyone stayed put."] } else { lines }
+}
+
+fn some_of(eels: [Text]) -> Text {
+  match eels {
+    [one] => one
+    [first, second] => "{first} and {second}"
+    else => "{eels[0]} and {eels.size - 1} others"
+  }
+}
+
+expect diary([]) == ["Everyone stayed put."]
+
+expect diary([:stuck(1, :food), :paired(0, 2), :hatched(7, 0), :stuck(3, :room), :stuck(4, :food)])
+  == [
+    "Noodle and Wicket began courting.",
+    "Udon hatched, a child of Noodle.",
+    "Tango and 2 others couldn't get a better site.",
+  ]
