@@ -9,6 +9,7 @@
   --panel: #0b2e40;
   --edge: #1b4a5f;
   --soft: #a3c3d1;
+  --gold: #ffc94d;
   --good: #74dcb4;
   --want: #ff9d7a;
 }
@@ -44,7 +45,7 @@ canvas.reaching { cursor: none }
 .segmented { align-items: center; background: var(--panel) }
 .segmented button { padding-inline: 0.6rem; color: var(--soft) }
 .segmented button[aria-pressed="true"] { background: #d9eef2; color: var(--deep) }
-.dial { flex: none; width: 1.5rem; height: 1.5rem; padding: 0; fill: none; stroke: #ffc94d; stroke-width: 2.5; stroke-linecap: round; stroke-linejoin: round }
+.dial { flex: none; width: 1.5rem; height: 1.5rem; padding: 0; fill: none; stroke: var(--gold); stroke-width: 2.5; stroke-linecap: round; stroke-linejoin: round }
 
 aside { display: flex; flex-direction: column; gap: 0.65rem; font-size: 0.875rem }
 aside section { margin: 0; padding: 0.7rem 0.9rem; border-radius: 14px; background: var(--panel) }
@@ -53,3 +54,26 @@ aside p { margin: 0; color: var(--soft) }
 aside > button { flex: none; min-height: 2.6rem }
 .diary ul { margin: 0; padding: 0; list-style: none; color: var(--soft) }
 .diary li { margin: 0.15rem 0 }
+
+.hint {
+  position: absolute;
+  inset: 0.7rem 0.7rem auto;
+  width: fit-content;
+  margin: 0 auto;
+  padding: 0.35rem 1rem;
+  border-radius: 1.2rem;
+  background: rgb(4 28 42 / 0.6);
+  font-size: 0.95rem;
+  text-align: center;
+  pointer-events: none;
+}
+
+.steps { display: flex; gap: 4px; margin-bottom: 0.5rem }
+.steps span { flex: 1; height: 4px; border-radius: 2px; background: var(--edge) }
+.steps .reached { background: var(--gold) }
+
+.gauge { display: grid; grid-template-columns: 3.6rem 1fr 5.2rem; align-items: center; gap: 0.5rem; margin-top: 0.15rem }
+.gauge b { font-weight: 500; font-variant-numeric: tabular-nums; text-align: end; white-space: nowrap }
+.bar { height: 7px; border-radius: 4px; background: var(--edge) }
+.bar div { height: 100%; border-radius: 4px; background: var(--gold); transition: width 0.3s }
+.full .bar div { background: var(--good) }

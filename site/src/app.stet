@@ -4,6 +4,13 @@ import ./panel { Panel }
 import ./picture/painter { Painter }
 import ./tank
 import ./toolbar { Toolbar }
+import ./words
+
+live hint: Text = if tank.is_day {
+  controls.tool.hint else words.advice(tank.advice)
+} else {
+  "Night falls, and those who can do better move."
+}
 
 fn animate(canvas: HTMLCanvasElement) {
   var painter = Painter(canvas) else return
@@ -34,6 +41,7 @@ view Page() {
           on.pointercancel={controls.leave(event)}
           on.pointerleave={controls.leave(event)}
         ></canvas>
+        <p class="hint" role="status">{@hint}</p>
       </div>
       <Toolbar/>
     </div>
@@ -49,6 +57,6 @@ view Tally() {
     <li><b>{tank.today.out_count()}</b> " of {@size} out"</li>
     <li><b>{tank.colony.eels.count(one => one.is_fed())}</b> " fed"</li>
     <li><b>{tank.content_count}</b> " content"</li>
-    <li><b>"{tank.colony.trust()}%"</b> " trust"</li>
+    <li><b>"{tank.trust}%"</b> " trust"</li>
   </ul>
 }

@@ -5,11 +5,11 @@ import ./rules/current
 import ./rules/hand
 import ./tank
 
-pub table Tool | label: Str {
-  visit        | "Visit"
-  heap         | "Heap"
-  scoop        | "Scoop"
-  aim          | "Aim"
+pub table Tool | label: Str | hint: Str? {
+  visit        | "Visit"    | none
+  heap         | "Heap"     | "Press and hold to heap sand. A higher eel feeds over the heads of those upstream."
+  scoop        | "Scoop"    | "Press and hold to scoop sand away. A tall dune blocks both food and sight."
+  aim          | "Aim"      | "Drag the way that you want the water to flow."
 }
 
 pub var tool = Tool.visit

@@ -1,6 +1,6 @@
 import test_tabs { BrowserTab, css, wait }
 import ./picture/camera { Point }
-import ./screens { at, color, day, open_tank, point_at, tally }
+import ./screens { at, color, day, open_tank, pass_night, point_at, tally }
 
 with test_tabs
 
@@ -46,4 +46,21 @@ test "the night is dark, and can't be started twice or dug in" {
   wait(6s)
   expect color(tab, at(2, 1)).r > 130 and day(tab) == "Day 2"
   expect color(tab, at(3, 10) - Point { y: 80.0 }).r < 90
+}
+
+test "a patient visit and a night bring the first stage, and the hints lead the way" {
+  tab = open_tank()
+  expect tab.texts(css(".progress h2")) == ["Bare sand"]
+  expect tab.texts(css(".progress .gauge")) == ["Content 4 of 6", "Trust 0 of 10%"]
+  expect tab.has_text(css(".hint"), "Reach into the tank")
+  point_at(tab, at(10, 9))
+  wait(1s)
+  expect tab.has_text(css(".hint"), "They're hiding")
+  wait(22s)
+  expect tab.has_text(css(".hint"), "Many are underfed")
+  pass_night(tab)
+
+  // Seven eels have 15 each, and the newcomer has 7.
+  expect tab.texts(css(".progress h2")) == ["A few wary heads"]
+  expect tab.texts(css(".progress .gauge")) == ["Content 7 of 10", "Trust 14 of 35%"]
 }

@@ -6,6 +6,7 @@ import ./picture/scene { Scene }
 import ./rules/current { Heading, Strength }
 import ./rules/hand { Hand }
 import ./rules/night { Event }
+import ./rules/progress
 import ./rules/visit { Visit }
 
 const beat_seconds = 1.0 / F64(visit.beats_per_second)
@@ -30,6 +31,9 @@ var digging: Digging? = none
 
 pub live outlooks = @colony.outlooks()
 pub live content_count = @outlooks.count(outlook => outlook.is_content())
+pub live trust = @colony.trust()
+pub live stage = progress.stage(@content_count, @trust)
+pub live advice = progress.advice(@colony, @today, @outlooks)
 
 pub fn advance(seconds: F64) {
   @scene.beat_fraction += seconds / beat_seconds

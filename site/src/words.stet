@@ -2,6 +2,7 @@
 import ./rules/colony
 import ./rules/needs { Need }
 import ./rules/night { Event }
+import ./rules/progress { Advice }
 
 const names: List<Text> = [
   "Noodle", "Tango", "Wicket", "Pickle", "Clementine", "Spigot", "Fennel", "Udon", "Bootlace",
@@ -13,6 +14,19 @@ const names: List<Text> = [
 expect Set.of(names).size == colony.capacity
 
 pub fn name(index: Int) -> Text { names[index] }
+
+pub table advice(given: Advice) -> Str {
+  :reach_in          => "Reach into the tank, then keep your hand very still."
+  :hold_still        => "They're hiding. Hold still, and they'll come back up."
+  :keep_still        => "Stay still. Each gold ring fills as an eel gets used to you."
+  :back_off          => "You're too close for this one to come out. Ease away a little."
+  :move_on           => "Nobody here can warm to you any more today. Drift slowly to the others."
+  :let_them_eat      => "That's all the trust they have to give today. Let them finish eating."
+  :provide(:food)    => "Many are underfed. Aim the current across the bed, or heap a bank downstream."
+  :provide(:room)    => "Many are crowded. Slow the current, or give them a night to spread out."
+  :provide(:lookout) => "Many are lonely. Scoop away the sand that hides them from each other."
+  :end_the_day       => "A good day's visit. Let night fall."
+}
 
 table motive(complaint: Need?) -> Str {
   some(:room)    => "moved to have more room"

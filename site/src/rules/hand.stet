@@ -33,15 +33,18 @@ pub fn Hand.settle(edit self) {
 
 pub fn Hand.is_calm(self) -> Bool { @stir <= calm }
 
-// An eel won't stay out with even a still hand this close.
-pub fn personal_space(of: Eel) -> Int { max(0, 300 - 4 * of.trust.level()) }
+fn Hand.distance_to(self, target: Eel) -> Int { @spot.distance(target.site.spot()) }
+
+// A wary eel won't stay out with even a still hand too close.
+pub fn Hand.crowds(self, target: Eel) -> Bool {
+  @distance_to(target) < 300 - 4 * target.trust.level()
+}
 
 pub fn Hand.frightens(self, target: Eel) -> Bool {
-  distance = @spot.distance(target.site.spot())
-  felt = @stir * max(0, felt_range - distance) / felt_range
-  distance < personal_space(target) or felt > 12 + 3 * target.trust.level() / 2
+  felt = @stir * max(0, felt_range - @distance_to(target)) / felt_range
+  @crowds(target) or felt > 12 + 3 * target.trust.level() / 2
 }
 
-pub fn Hand.keeps_company(self, target: Eel) -> Bool {
-  @is_calm() and @spot.distance(target.site.spot()) <= company_range
-}
+pub fn Hand.is_near(self, target: Eel) -> Bool { @distance_to(target) <= company_range }
+
+pub fn Hand.keeps_company(self, target: Eel) -> Bool { @is_calm() and @is_near(target) }
