@@ -14,6 +14,18 @@
   --want: #ff9d7a;
 }
 
+/* The look's own surfaces take the color of the water. */
+.dark {
+  --background: var(--deep);
+  --card: var(--panel);
+  --popover: var(--panel);
+  --muted: var(--panel);
+  --secondary: var(--edge);
+  --accent: var(--edge);
+  --border: var(--edge);
+  --muted-foreground: var(--soft);
+}
+
 html, body { background: var(--deep) }
 
 main {
@@ -77,3 +89,8 @@ aside > button { flex: none; min-height: 2.6rem }
 .bar { height: 7px; border-radius: 4px; background: var(--edge) }
 .bar div { height: 100%; border-radius: 4px; background: var(--gold); transition: width 0.3s }
 .full .bar div { background: var(--good) }
+
+.resident > header, dialog > header { display: flex; align-items: baseline; justify-content: space-between; gap: 1rem }
+.resident p b { color: var(--good); font-weight: 600 }
+.resident p b.unhappy { color: var(--want) }
+.roll-call { width: min(46rem, 100vw - 1.5rem); max-width: none }

@@ -1,7 +1,7 @@
 import browser
 import ./controls
 import ./panel { Panel }
-import ./picture/painter { Painter }
+import ./picture/painter { Overlay, Painter }
 import ./tank
 import ./toolbar { Toolbar }
 import ./words
@@ -21,7 +21,8 @@ fn animate(canvas: HTMLCanvasElement) {
     // A hidden tab gets no frames, so a long gap counts as a short one.
     tank.advance(min(now - last_frame, 250.0) / 1000.0)
     last_frame = now
-    painter.paint(tank.colony, tank.today, tank.scene, controls.guide)
+    overlay = Overlay { guide: controls.guide, outlooks: tank.outlooks, selected: tank.selected }
+    painter.paint(tank.colony, tank.today, tank.scene, overlay)
   }
 }
 

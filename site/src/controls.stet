@@ -40,11 +40,23 @@ pub fn end_day() {
 fn use_tool(point: Point) {
   if not tank.is_day { return }
   match @tool {
-    :visit => return
+    :visit => tank.select(eel_at(point))
     :heap => tank.start_digging(:heap)
     :scoop => tank.start_digging(:scoop)
     :aim => @aim_from = point
   }
+}
+
+// The eel whose burrow or body is nearest to a point, if any is close.
+fn eel_at(point: Point) -> Int? {
+  gaps = tank.colony.eels.map(one => {
+    burrow = camera.above(tank.colony.sand, one.site.spot())
+    (Point { x: burrow.x, y: point.y.clamp(burrow.y - 100.0, burrow.y) } - point).length()
+      + 0.1 * (burrow - point).length()
+  })
+
+  nearest = try gaps.min()
+  if nearest < 45.0 { gaps.find(nearest) } else { none }
 }
 
 fn stop_using_tool() {

@@ -1,5 +1,5 @@
 import test_tabs { BrowserTab, css, wait }
-import ./screens { at, color, glass, open_tank, point_at, tally, touch }
+import ./screens { at, click_at, color, open_tank, point_at, tally, touch }
 
 with test_tabs
 
@@ -59,8 +59,7 @@ test "dragging with Aim points the current, and a click or a later move doesn't"
   point_at(tab, at(10, 8))
   tab.pointer_up()
   expect bearing(tab) == "Current, to the back"
-  point_at(tab, at(2, 8))
-  tab.click(glass())
+  click_at(tab, at(2, 8))
   expect bearing(tab) == "Current, to the back"
 
   // Nobody is in a wake now, so only the two who are side by side are unhappy.

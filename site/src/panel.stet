@@ -1,6 +1,10 @@
 // The column beside the tank.
 import icons { Icon }
 import ./controls
+import ./profiles
+import ./roll_call { RollCall }
+import ./rules/eel
+import ./rules/needs { Need }
 import ./rules/progress { Stage }
 import ./tank
 import ./words
@@ -12,6 +16,7 @@ pub view Panel() {
       "Let night fall"
     </button>
     <Progress/>
+    <Residents/>
     <Diary/>
   </aside>
 }
@@ -42,6 +47,46 @@ view Progress() {
       <p>"They know you now. Move gently among them, and they'll lean in to meet your hand."</p>
     }
   </section>
+}
+
+view Residents() {
+  var shows_roll_call = false
+
+  <section class="resident">
+    <header>
+      <h2>
+        if tank.selected is some(index) { {words.name(index)} } else { "The residents" }
+      </h2>
+      <button class="link" on.click={@shows_roll_call = true}>"Roll call"</button>
+    </header>
+    if tank.selected is some(index) {
+      <Card index={index}/>
+    } else {
+      <p>
+        "Each eel needs room to sway, a share of the plankton and a neighbor in sight. Choose one in the tank to see how it's doing."
+      </p>
+    }
+    if @shows_roll_call { <RollCall on.close={@shows_roll_call = false}/> }
+  </section>
+}
+
+view Card(index: Int) {
+  outlook = tank.outlooks.get(index) else return
+  profile = profiles.of(tank.colony, index, outlook)
+  meals = tank.colony.eels[index].meals
+
+  <p>{profile.kind}</p>
+  <p><b class.unhappy={not outlook.is_content()}>{profile.mood}</b> " · {profile.family}"</p>
+  for need in Need.all {
+    <Gauge
+      label={need.label}
+      amount={outlook.of(need)}
+      of={100}
+      text={words.how_well(need, outlook.of(need))}
+    />
+  }
+  <Gauge label="Eaten" amount={meals} of={eel.appetite} text="{meals} of {eel.appetite}"/>
+  <Gauge label="Trust" amount={profile.trust} of={100} text="{profile.trust}%"/>
 }
 
 view Gauge(label: Str, amount: Int, of: Int, text: Str) {

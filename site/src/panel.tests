@@ -1,12 +1,12 @@
 import test_tabs { BrowserTab, css, wait }
 import ./picture/camera { Point }
-import ./screens { at, color, day, open_tank, pass_night, point_at, tally }
+import ./screens { at, click_at, color, day, open_tank, pass_night, point_at, tally }
 
 with test_tabs
 
 // A hole is darker than the sand beside it, even at night.
 fn has_burrow(tab: BrowserTab, point: Point) -> Bool {
-  color(tab, point).g + 20 < color(tab, point + Point { y: 16.0 }).g
+  color(tab, point).g + 20 < color(tab, point + Point { x: 30.0 }).g
 }
 
 test "after a night, the diary tells who moved, and the tank shows it" {
@@ -63,4 +63,39 @@ test "a patient visit and a night bring the first stage, and the hints lead the 
   // Seven eels have 15 each, and the newcomer has 7.
   expect tab.texts(css(".progress h2")) == ["A few wary heads"]
   expect tab.texts(css(".progress .gauge")) == ["Content 7 of 10", "Trust 14 of 35%"]
+}
+
+test "pressing on an eel shows its card, and pressing on bare sand puts it away" {
+  tab = open_tank()
+  click_at(tab, at(12, 6) - Point { y: 60.0 })
+  expect tab.texts(css(".resident h2")) == ["Pickle"]
+  expect tab.texts(css(".resident p")) == ["Taylor's garden eel", "Underfed · Single"]
+
+  // Wicket is 100 away, where a gentle current calls for 200, and is directly upstream.
+  // Pickle rose a second sooner, and caught one speck then.
+  expect tab.texts(css(".resident .gauge"))
+    == ["Room 50%", "Food 0%", "Lookout in sight", "Eaten 1 of 3", "Trust 0%"]
+  click_at(tab, at(1, 1))
+  expect tab.texts(css(".resident h2")) == ["The residents"]
+}
+
+test "the roll call lists every eel, and leads to its card" {
+  tab = open_tank()
+  tab.click("Lazy")
+  tab.click("Roll call")
+
+  // A lazy current calls for 140 of room, and for 75% of the food in reach. A neighbor that's
+  // upstream and one row over takes 40% of that.
+  expect tab.texts(css("tbody tr")) == [
+    "Noodle Content 100 100 0 Single",
+    "Tango Underfed 100 80 0 Single",
+    "Wicket Crowded 71 80 0 Single",
+    "Pickle Underfed 71 0 0 Single",
+    "Clementine Underfed 100 80 0 Single",
+    "Spigot Content 100 100 0 Single",
+    "Fennel Underfed 100 0 0 Single",
+  ]
+
+  tab.click("Wicket")
+  expect tab.count(css("dialog")) == 0 and tab.texts(css(".resident h2")) == ["Wicket"]
 }

@@ -40,6 +40,12 @@ pub fn point_at(tab: BrowserTab, point: Point) {
   tab.point_at(glass(), pixel.x, pixel.y)
 }
 
+pub fn click_at(tab: BrowserTab, point: Point) {
+  point_at(tab, point)
+  tab.pointer_down()
+  tab.pointer_up()
+}
+
 pub fn touch(tab: BrowserTab, point: Point, finger: Int = 1) {
   pixel = on_screen(tab, point)
   tab.finger_down(glass(), pixel.x, pixel.y, finger)

@@ -22,6 +22,9 @@ pub var today = Visit(@colony)
 pub var scene = Scene {}
 pub var last_night: List<Event>? = none
 
+// The eel whose card is showing.
+pub var selected: Int? = none
+
 var phase = Phase.day
 pub live is_day = @phase == :day
 
@@ -117,3 +120,5 @@ pub fn turn_current(steps: Int) {
 }
 
 pub fn set_strength(strength: Strength) { @colony.flow.strength = strength }
+
+pub fn select(index: Int?) { @selected = index }

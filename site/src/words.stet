@@ -28,6 +28,13 @@ pub table advice(given: Advice) -> Str {
   :end_the_day       => "A good day's visit. Let night fall."
 }
 
+pub table how_well(need: Need, percent: Int) -> Text {
+  :lookout | 100 => "in sight"
+  :lookout | _   => "nobody"
+  _        | 100 => "enough"
+  _        | _   => "{percent}%"
+}
+
 table motive(complaint: Need?) -> Str {
   some(:room)    => "moved to have more room"
   some(:food)    => "moved to find more food"

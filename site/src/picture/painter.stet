@@ -8,10 +8,16 @@ import ./guides { Guide }
 import ./pens { Pen }
 import ./scene { Scene }
 import ./specks
+import ./tags
 import ./water
 import ../rules/colony { Colony }
+import ../rules/needs { Outlook }
 import ../rules/seabed { Sand }
 import ../rules/visit { Visit }
+import ../words
+
+// What's drawn over the tank to explain it.
+pub data Overlay { guide: Guide?, outlooks: List<Outlook>, selected: Int? }
 
 // The sand is slow to paint and seldom changes, so it's kept on a canvas of its own.
 pub type Painter { pen: Pen, sand_pen: Pen, sand: Sand, relief: Relief }
@@ -26,12 +32,14 @@ pub fn Painter.new(canvas: HTMLCanvasElement) -> Painter? {
   }
 }
 
-pub fn Painter.paint(edit self, tank: Colony, today: Visit, scene: Scene, guide: Guide?) {
+pub fn Painter.paint(edit self, tank: Colony, today: Visit, scene: Scene, overlay: Overlay) {
   @prepare(tank.sand)
   @draw_ground(tank, scene)
-  if guide is some(shown) { shown.draw(@pen, tank.sand) }
+  if overlay.guide is some(shown) { shown.draw(@pen, tank.sand) }
+  tags.draw_moods(@pen, tank, overlay.outlooks, scene.seconds)
   back_to_front = List.filled_by(tank.eels.size, i => i).sorted_by(i => -tank.eels[i].site.row)
   for index in back_to_front { @draw_resident(tank, scene, index) }
+  if overlay.selected is some(index) { tags.draw_name(@pen, tank, index, words.name(index)) }
   water.draw_sunbeams(@pen, scene.seconds)
   water.draw_night(@pen, scene.darkness)
   @draw_afloat(tank, today, scene)
