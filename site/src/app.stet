@@ -1,5 +1,6 @@
 import browser
 import ./controls
+import ./lenses
 import ./panel { Panel }
 import ./picture/painter { Overlay, Painter }
 import ./tank
@@ -7,7 +8,7 @@ import ./toolbar { Toolbar }
 import ./words
 
 live hint: Text = if tank.is_day {
-  controls.tool.hint else words.advice(tank.advice)
+  lenses.lens.hint else controls.tool.hint else words.advice(tank.advice)
 } else {
   "Night falls, and those who can do better move."
 }
@@ -21,7 +22,7 @@ fn animate(canvas: HTMLCanvasElement) {
     // A hidden tab gets no frames, so a long gap counts as a short one.
     tank.advance(min(now - last_frame, 250.0) / 1000.0)
     last_frame = now
-    overlay = Overlay { guide: controls.guide, outlooks: tank.outlooks, selected: tank.selected }
+    overlay = Overlay { guide: controls.guide, chart: lenses.chart, selected: tank.selected }
     painter.paint(tank.colony, tank.today, tank.scene, overlay)
   }
 }

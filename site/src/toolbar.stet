@@ -1,6 +1,7 @@
 // The controls under the tank.
 import icons { Icon }
 import ./controls { Tool }
+import ./lenses { Lens }
 import ./rules/current { Strength }
 import ./tank
 
@@ -18,6 +19,16 @@ pub view Toolbar() {
       </div>
     </fieldset>
     <CurrentControls/>
+    <fieldset>
+      <legend>"Show"</legend>
+      <div class="segmented">
+        for lens in Lens.all {
+          <button aria-pressed={lenses.lens == lens} on.click={lenses.choose(lens)}>
+            {lens.label}
+          </button>
+        }
+      </div>
+    </fieldset>
   </div>
 }
 

@@ -1,6 +1,7 @@
 // Paints a frame, layer by layer.
 import browser
 import ./camera
+import ./charts { Chart }
 import ./dunes { Relief }
 import ./eels
 import ./glove
@@ -11,13 +12,12 @@ import ./specks
 import ./tags
 import ./water
 import ../rules/colony { Colony }
-import ../rules/needs { Outlook }
 import ../rules/seabed { Sand }
 import ../rules/visit { Visit }
 import ../words
 
 // What's drawn over the tank to explain it.
-pub data Overlay { guide: Guide?, outlooks: List<Outlook>, selected: Int? }
+pub data Overlay { guide: Guide?, chart: Chart?, selected: Int? }
 
 // The sand is slow to paint and seldom changes, so it's kept on a canvas of its own.
 pub type Painter { pen: Pen, sand_pen: Pen, sand: Sand, relief: Relief }
@@ -36,7 +36,7 @@ pub fn Painter.paint(edit self, tank: Colony, today: Visit, scene: Scene, overla
   @prepare(tank.sand)
   @draw_ground(tank, scene)
   if overlay.guide is some(shown) { shown.draw(@pen, tank.sand) }
-  tags.draw_moods(@pen, tank, overlay.outlooks, scene.seconds)
+  if overlay.chart is some(chart) and scene.darkness < 0.5 { chart.draw(@pen, tank, scene.seconds) }
   back_to_front = List.filled_by(tank.eels.size, i => i).sorted_by(i => -tank.eels[i].site.row)
   for index in back_to_front { @draw_resident(tank, scene, index) }
   if overlay.selected is some(index) { tags.draw_name(@pen, tank, index, words.name(index)) }

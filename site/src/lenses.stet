@@ -1,0 +1,28 @@
+// What the person has chosen to see over the tank.
+import ./picture/charts { Chart }
+import ./rules/survey { Layout }
+import ./tank
+
+pub table Lens | label: Str | hint: Str? {
+  moods        | "Moods"    | none
+  food         | "Food"     | "Green sites get enough plankton. Red ones are in the wake of an eel or a dune."
+  sight        | "Sight"    | "Lines join the eels that can see each other. Alarm travels only along these."
+  clear        | "Clear"    | none
+}
+
+pub var lens = Lens.moods
+
+pub fn choose(chosen: Lens) { @lens = chosen }
+
+live layout = Layout {
+  sand: tank.colony.sand,
+  flow: tank.colony.flow,
+  burrows: tank.colony.eels.map(one => one.site),
+}
+
+pub live chart: Chart? = match @lens {
+  :moods => :moods(tank.outlooks)
+  :food => :food(@layout.food_map())
+  :sight => :sight(@layout.sight_lines())
+  :clear => none
+}

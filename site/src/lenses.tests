@@ -1,0 +1,47 @@
+import test_tabs { BrowserTab, wait }
+import ./picture/camera { Point }
+import ./screens { at, color, open_tank }
+
+with test_tabs
+
+fn is_red(tab: BrowserTab, point: Point) -> Bool { color(tab, point).r > color(tab, point).g + 40 }
+
+fn is_green(tab: BrowserTab, point: Point) -> Bool {
+  color(tab, point).g > color(tab, point).r + 60
+}
+
+fn is_blue(tab: BrowserTab, point: Point) -> Bool { color(tab, point).b > color(tab, point).r + 40 }
+
+fn click_and_look(tab: BrowserTab, button: Str) {
+  tab.click(button)
+  wait(200ms)
+}
+
+test "the food map shows the wakes, and follows the current" {
+  tab = open_tank()
+  click_and_look(tab, "Food")
+  expect is_red(tab, at(18, 2)) and is_green(tab, at(2, 2)) and is_green(tab, at(18, 0))
+  for _ in 0..8 { click_and_look(tab, "Turn the current clockwise") }
+  expect is_green(tab, at(18, 2)) and is_red(tab, at(2, 2))
+}
+
+fn between(a: Point, b: Point) -> Point { (a + b) / 2.0 }
+
+fn eyes(column: F64, row: F64) -> Point { camera.project(column * 100.0, row * 100.0, 170.0) }
+
+test "a sight line joins eels that are in range, and no others" {
+  tab = open_tank()
+  near = between(eyes(7.0, 3.0), eyes(10.0, 2.0))
+  expect not is_blue(tab, near)
+  click_and_look(tab, "Sight")
+  expect is_blue(tab, near)
+  expect not is_blue(tab, between(eyes(5.0, 7.0), eyes(11.0, 6.0)))
+}
+
+test "an unhappy eel has a tag until the view is cleared, and a content one has none" {
+  tab = open_tank()
+  under = Point { x: -8.0, y: 26.0 }
+  expect is_red(tab, at(15, 7) + under) and not is_red(tab, at(7, 3) + under)
+  click_and_look(tab, "Clear")
+  expect not is_red(tab, at(15, 7) + under)
+}
