@@ -1,4 +1,5 @@
 import browser
+import widgets/dialog
 import ./controls
 import ./lenses
 import ./panel { Panel }
@@ -27,9 +28,29 @@ fn animate(canvas: HTMLCanvasElement) {
   }
 }
 
+action ask_to_start_over() {
+  skip if running
+
+  detail = "This colony, its sand and its trust in you will be gone for good."
+  if await dialog.confirm(
+    "Start a new tank?",
+    detail,
+    accept: "Start a new tank",
+    is_destructive: true,
+  ) {
+    tank.start_over()
+  }
+}
+
 view Page() {
   <main class="dark">
-    <header><h1>"A Lawn of Eels"</h1><Tally/></header>
+    <header>
+      <h1>"A Lawn of Eels"</h1>
+      <Tally/>
+      <div class="row end">
+        <button class="ghost small" on.click={ask_to_start_over()}>"Start over"</button>
+      </div>
+    </header>
     <div class="stage">
       <div class="glass">
         <canvas
@@ -48,6 +69,7 @@ view Page() {
       <Toolbar/>
     </div>
     <Panel/>
+    <dialog.ConfirmDialog/>
   </main>
 }
 

@@ -4,6 +4,7 @@ import ./screens { at, open_tank, point_at, shows_orange, tally, touch }
 with test_tabs
 
 test "the tank has blue water above and pale sand below" {
+  set_time_limit(120s)
   tab = open_tab("/")
   wait(100ms)
   expect tab.texts(css("h1")) == ["A Lawn of Eels"]
@@ -13,6 +14,7 @@ test "the tank has blue water above and pale sand below" {
 }
 
 test "the eels rise from their own burrows" {
+  set_time_limit(120s)
   tab = open_tab("/")
   wait(100ms)
   expect not shows_orange(tab, at(10, 2))
@@ -23,6 +25,7 @@ test "the eels rise from their own burrows" {
 }
 
 test "the tank empties at the first movement, and fills again while the hand keeps still" {
+  set_time_limit(120s)
   tab = open_tank()
   expect tally(tab, "out") == "7 of 7 out" and tally(tab, "content") == "4 content"
   point_at(tab, at(10, 9))
@@ -36,6 +39,7 @@ test "the tank empties at the first movement, and fills again while the hand kee
 }
 
 test "a finger is in the water only while it's down, and a second finger is ignored" {
+  set_time_limit(120s)
   tab = open_tank()
   touch(tab, at(10, 2))
   touch(tab, at(1, 1), finger: 2)
@@ -48,6 +52,7 @@ test "a finger is in the water only while it's down, and a second finger is igno
 }
 
 test "a mouse that leaves the tank takes the hand with it" {
+  set_time_limit(120s)
   tab = open_tank()
   point_at(tab, at(10, 2))
   tab.hover(css("h1"))

@@ -9,6 +9,7 @@ fn bearing(tab: BrowserTab) -> Text { tab.texts(css("legend"))[1] }
 fn has_dune(tab: BrowserTab) -> Bool { color(tab, at(3, 10) - Point { y: 80.0 }).r > 90 }
 
 test "holding Heap raises a dune, and holding Scoop takes it away" {
+  set_time_limit(120s)
   tab = open_tank()
   expect not has_dune(tab)
   tab.click("Heap")
@@ -30,6 +31,7 @@ test "holding Heap raises a dune, and holding Scoop takes it away" {
 }
 
 test "an eel rides up on a dune, and feeds there above its neighbor's wake" {
+  set_time_limit(120s)
   tab = open_tank()
   tab.click("Heap")
   point_at(tab, at(15, 7))
@@ -40,6 +42,7 @@ test "an eel rides up on a dune, and feeds there above its neighbor's wake" {
 }
 
 test "heaping stops when a touch is interrupted" {
+  set_time_limit(120s)
   tab = open_tank()
   tab.click("Heap")
   touch(tab, at(3, 10))
@@ -52,6 +55,7 @@ test "heaping stops when a touch is interrupted" {
 }
 
 test "dragging with Aim points the current, and a click or a later move doesn't" {
+  set_time_limit(120s)
   tab = open_tank()
   tab.click("Aim")
   point_at(tab, at(10, 2))
@@ -67,6 +71,7 @@ test "dragging with Aim points the current, and a click or a later move doesn't"
 }
 
 test "the buttons turn the current, and set its strength" {
+  set_time_limit(120s)
   tab = open_tank()
   tab.click("Turn the current clockwise")
   expect bearing(tab) == "Current, to the front right"

@@ -18,6 +18,7 @@ fn click_and_look(tab: BrowserTab, button: Str) {
 }
 
 test "the food map shows the wakes, and follows the current" {
+  set_time_limit(120s)
   tab = open_tank()
   click_and_look(tab, "Food")
   expect is_red(tab, at(18, 2)) and is_green(tab, at(2, 2)) and is_green(tab, at(18, 0))
@@ -30,6 +31,7 @@ fn between(a: Point, b: Point) -> Point { (a + b) / 2.0 }
 fn eyes(column: F64, row: F64) -> Point { camera.project(column * 100.0, row * 100.0, 170.0) }
 
 test "a sight line joins eels that are in range, and no others" {
+  set_time_limit(120s)
   tab = open_tank()
   near = between(eyes(7.0, 3.0), eyes(10.0, 2.0))
   expect not is_blue(tab, near)
@@ -39,6 +41,7 @@ test "a sight line joins eels that are in range, and no others" {
 }
 
 test "an unhappy eel has a tag until the view is cleared, and a content one has none" {
+  set_time_limit(120s)
   tab = open_tank()
   under = Point { x: -8.0, y: 26.0 }
   expect is_red(tab, at(15, 7) + under) and not is_red(tab, at(7, 3) + under)

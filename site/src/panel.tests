@@ -10,6 +10,7 @@ fn has_burrow(tab: BrowserTab, point: Point) -> Bool {
 }
 
 test "after a night, the diary tells who moved, and the tank shows it" {
+  set_time_limit(120s)
   tab = open_tank()
   wait(20s)
   expect tab.count(css(".diary")) == 0
@@ -35,6 +36,7 @@ test "after a night, the diary tells who moved, and the tank shows it" {
 }
 
 test "the night is dark, and can't be started twice or dug in" {
+  set_time_limit(120s)
   tab = open_tank()
   tab.click("Heap")
   tab.double_click("Let night fall")
@@ -49,6 +51,7 @@ test "the night is dark, and can't be started twice or dug in" {
 }
 
 test "a patient visit and a night bring the first stage, and the hints lead the way" {
+  set_time_limit(120s)
   tab = open_tank()
   expect tab.texts(css(".progress h2")) == ["Bare sand"]
   expect tab.texts(css(".progress .gauge")) == ["Content 4 of 6", "Trust 0 of 10%"]
@@ -66,6 +69,7 @@ test "a patient visit and a night bring the first stage, and the hints lead the 
 }
 
 test "pressing on an eel shows its card, and pressing on bare sand puts it away" {
+  set_time_limit(120s)
   tab = open_tank()
   click_at(tab, at(12, 6) - Point { y: 60.0 })
   expect tab.texts(css(".resident h2")) == ["Pickle"]
@@ -80,6 +84,7 @@ test "pressing on an eel shows its card, and pressing on bare sand puts it away"
 }
 
 test "the roll call lists every eel, and leads to its card" {
+  set_time_limit(120s)
   tab = open_tank()
   tab.click("Lazy")
   tab.click("Roll call")

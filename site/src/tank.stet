@@ -1,8 +1,10 @@
 // The tank's state, and the clock that drives it.
+import storage
 import ./picture/camera { Point }
 import ./picture/flashes
 import ./picture/journeys
 import ./picture/scene { Scene }
+import ./rules/colony { Colony }
 import ./rules/current { Heading, Strength }
 import ./rules/hand { Hand }
 import ./rules/night { Event }
@@ -17,7 +19,9 @@ const night_beats = 32
 // Each holds how many beats it has left. The eels move at midnight, which ends the dusk.
 type Phase = day | dusk(Int) | small_hours(Int)
 
-pub var colony = night.founders()
+live saved = storage.slot("colony", night.founders(), on.outside_change: follow_other_tab())
+
+pub var colony = @saved.value
 pub var today = Visit(@colony)
 pub var scene = Scene {}
 pub var last_night: List<Event>? = none
@@ -37,6 +41,34 @@ pub live content_count = @outlooks.count(outlook => outlook.is_content())
 pub live trust = @colony.trust()
 pub live stage = progress.stage(@content_count, @trust)
 pub live advice = progress.advice(@colony, @today, @outlooks)
+
+task keep_saved {
+  restart on @colony
+
+  if @colony != @saved.value { @saved.set(@colony) }
+}
+
+// If the other tab is on the same day, the eels here carry on undisturbed.
+fn follow_other_tab() {
+  theirs = @saved.value
+  if theirs.day == @colony.day and theirs.eels.size == @colony.eels.size {
+    @colony = theirs
+  } else {
+    begin_with(theirs)
+  }
+}
+
+pub fn start_over() { begin_with(night.founders()) }
+
+fn begin_with(take other: Colony) {
+  @colony = other
+  @today = Visit(@colony)
+  @scene = Scene {}
+  @last_night = none
+  @selected = none
+  @phase = :day
+  @digging = none
+}
 
 pub fn advance(seconds: F64) {
   @scene.beat_fraction += seconds / beat_seconds

@@ -1,4 +1,5 @@
 // The colony and its burrows. Only this file can add an eel or move one.
+import json { Json }
 import ./current { Current }
 import ./eel { Day, Eel }
 import ./needs { Company, Outlook, Percent }
@@ -25,6 +26,8 @@ pub type Colony {
   claim every i, one in @eels {
     if one.mate is some(j) { 0 <= j < @eels.size and j != i and @eels[j].mate == i }
   }
+
+pub Colony is Json
 
 pub fn Colony.empty() -> Colony { Colony {} }
 

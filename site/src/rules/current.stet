@@ -1,4 +1,5 @@
 // The current, and what an eel can reach in it.
+import json { Json }
 import math { tau }
 import ./seabed { Sand, Site, Spot }
 
@@ -16,6 +17,8 @@ pub table Strength | label: Str | speed: Int | share_needed: Int | room_needed: 
 }
 
 pub data Current { heading: Heading = 0, strength: Strength = :gentle }
+pub Strength is Json
+pub Current is Json
 
 // A place in the water, measured from the middle of the bed: `along` grows downstream, and `across`
 // grows to the left of the flow. Plankton keeps its `across` and its `height` as it drifts.

@@ -1,4 +1,5 @@
 // One eel, and how its trust in the visitor grows.
+import json { Json }
 import ./needs { Percent }
 import ./seabed { Site }
 
@@ -59,6 +60,10 @@ pub data Eel {
   hatched: Day? = none,  // This is none for an eel that came as an adult.
   last_brood: Day? = none,
 }
+
+pub Species is Json
+pub Trust is Json
+pub Eel is Json
 
 pub fn Eel.is_fed(self) -> Bool { @meals == appetite }
 

@@ -2,6 +2,7 @@
 //
 // The rules measure everything in whole units. Sites are 100 units apart, and an eel stands about
 // 250 tall. x runs from left to right, and y from the front glass to the back.
+import json { Json }
 
 pub const spacing = 100
 pub const columns = 21
@@ -24,6 +25,7 @@ pub data Spot { x: Int, y: Int } where 0 <= x <= width and 0 <= y <= depth
 
 // A place where an eel can dig.
 pub data Site { column: Column, row: Row }
+pub Site is Json
 
 pub const all_sites: List<Site> =
   List.filled_by(columns * rows, i => Site { column: i % columns, row: i / columns })
@@ -47,6 +49,7 @@ pub fn Site.is_beside(self, other: Site) -> Bool {
 
 // The height of the sand at each site, row by row from the front.
 pub type Sand { heights: List<Height> } where heights.size == columns * rows
+pub Sand is Json
 
 pub fn Sand.level() -> Sand { Sand { heights: List.filled(columns * rows, level_sand) } }
 
