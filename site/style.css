@@ -43,8 +43,8 @@ main {
 main > header { grid-column: 1 / -1; display: flex; flex-wrap: wrap; align-items: center; gap: 0.25rem 1.5rem }
 h1 { margin: 0; font-size: 1.65rem; font-weight: 500 }
 
-.glass { position: relative; overflow: hidden; border-radius: 14px; box-shadow: 0 0 0 1px var(--edge) }
-canvas { display: block; width: 100%; aspect-ratio: 1000 / 640; background: #0a4468; touch-action: none }
+.glass { position: relative }
+canvas { display: block; border-radius: 14px; box-shadow: 0 0 0 1px var(--edge); user-select: none; width: 100%; aspect-ratio: 1000 / 640; background: #0a4468; touch-action: none }
 canvas.reaching { cursor: none }
 
 .tally { display: flex; flex-wrap: wrap; gap: 0 1.25rem; margin: 0; padding: 0; list-style: none; color: var(--soft) }
@@ -94,3 +94,11 @@ aside > button { flex: none; min-height: 2.6rem }
 .resident p b { color: var(--good); font-weight: 600 }
 .resident p b.unhappy { color: var(--want) }
 .roll-call { width: min(46rem, 100vw - 1.5rem); max-width: none }
+
+.guide { width: min(46rem, 100vw - 1.5rem); max-width: none }
+.guide h3 { margin: 0.75rem 0 0.2rem; color: var(--gold); font-size: 1.05rem }
+.guide p { margin: 0; color: var(--soft) }
+.topics { display: grid; grid-template-columns: repeat(auto-fit, minmax(15rem, 1fr)); gap: 0 2rem }
+.guide dl.shortcuts { columns: 15rem; column-gap: 2rem; display: block }
+.guide dl.shortcuts > div { break-inside: avoid }
+dialog h2 { font-family: var(--font-heading); font-size: 1.4rem; font-weight: 500 }

@@ -1,6 +1,7 @@
 import browser
 import widgets/dialog
 import ./controls
+import ./help
 import ./lenses
 import ./panel { Panel }
 import ./picture/painter { Overlay, Painter }
@@ -43,34 +44,45 @@ action ask_to_start_over() {
 }
 
 view Page() {
-  <main class="dark">
+  <main class="dark" on.keydown={help.run_shortcut(event)}>
     <header>
       <h1>"A Lawn of Eels"</h1>
       <Tally/>
       <div class="row end">
+        <button class="ghost small" on.click={help.open()}>"Guide"</button>
         <button class="ghost small" on.click={ask_to_start_over()}>"Start over"</button>
       </div>
     </header>
     <div class="stage">
-      <div class="glass">
-        <canvas
-          class.reaching={tank.today.visitor is not none}
-          role="img"
-          aria-label="The tank"
-          on.mount={await animate(element)}
-          on.pointerdown={controls.press(event)}
-          on.pointermove={controls.move(event)}
-          on.pointerup={controls.lift(event)}
-          on.pointercancel={controls.leave(event)}
-          on.pointerleave={controls.leave(event)}
-        ></canvas>
-        <p class="hint" role="status">{@hint}</p>
-      </div>
+      <Glass/>
       <Toolbar/>
     </div>
     <Panel/>
+    <help.Guide/>
     <dialog.ConfirmDialog/>
   </main>
+}
+
+view Glass() {
+  <div class="glass">
+    <canvas
+      class.reaching={tank.today.visitor is not none}
+      role="application"
+      aria-label="The tank. The arrow keys move your hand, and Space presses."
+      tabindex="0"
+      on.mount={await animate(element)}
+      on.pointerdown={controls.press(event)}
+      on.pointermove={controls.move(event)}
+      on.pointerup={controls.lift(event)}
+      on.pointercancel={controls.leave(event)}
+      on.pointerleave={controls.leave(event)}
+      on.keydown={controls.key_down(event)}
+      on.keyup={controls.key_up(event)}
+      on.blur={controls.withdraw()}
+      on.contextmenu={if event.touch { event.prevent_default() }}
+    ></canvas>
+    <p class="hint" role="status">{@hint}</p>
+  </div>
 }
 
 view Tally() {

@@ -1,4 +1,4 @@
-// What the pointer does in the tank.
+// What the pointer and the keys do in the tank.
 import ./picture/camera { Point }
 import ./picture/guides { Guide }
 import ./rules/current
@@ -37,8 +37,9 @@ pub fn end_day() {
   tank.begin_night()
 }
 
-fn use_tool(point: Point) {
+fn press_at(point: Point) {
   if not tank.is_day { return }
+  move_to(point)
   match @tool {
     :visit => tank.select(eel_at(point))
     :heap => tank.start_digging(:heap)
@@ -84,8 +85,7 @@ fn is_other_finger(event: PointerEvent) -> Bool { @pressed_id is some(id) and id
 pub fn press(event: PointerEvent) {
   if event.button != 0 or is_other_finger(event) { return }
   @pressed_id = event.id
-  move_to(point_of(event))
-  use_tool(point_of(event))
+  press_at(point_of(event))
 }
 
 pub fn move(event: PointerEvent) {
@@ -111,7 +111,34 @@ pub fn withdraw() {
   tank.withdraw_hand()
 }
 
-// A button that's let go in another window is never reported.
+// How far an arrow key moves the hand. It's little enough that single presses are gentle.
+const key_step = 8.0
+
+pub fn key_down(event: KeyEvent) {
+  if event.ctrl or event.alt or event.meta { return }
+  tip = tank.scene.fingertip else Point { x: camera.width / 2.0, y: camera.height * 0.6 }
+  match event.key {
+    "ArrowLeft" => move_to(within_picture(tip - Point { x: key_step }))
+    "ArrowRight" => move_to(within_picture(tip + Point { x: key_step }))
+    "ArrowUp" => move_to(within_picture(tip - Point { y: key_step }))
+    "ArrowDown" => move_to(within_picture(tip + Point { y: key_step }))
+    " " => if not event.repeat { press_at(tip) }
+    "Escape" => withdraw()
+    else => return
+  }
+
+  event.prevent_default()
+}
+
+pub fn key_up(event: KeyEvent) {
+  if event.key == " " { stop_using_tool() }
+}
+
+fn within_picture(point: Point) -> Point {
+  Point { x: point.x.clamp(0.0, camera.width), y: point.y.clamp(0.0, camera.height) }
+}
+
+// A button or a key that's let go in another window is never reported.
 task withdraw_on_blur {
   loop {
     await Window.wait_for(["blur"])

@@ -1,5 +1,8 @@
+import json
 import test_tabs { BrowserTab, css, wait }
-import ./screens { at, click_at, color, open_tank, point_at, tally, touch }
+import ./rules/colony { Colony }
+import ./rules/seabed { Sand, Site }
+import ./screens { at, click_at, color, day, glass, open_tank, point_at, tally, touch }
 
 with test_tabs
 
@@ -81,4 +84,39 @@ test "the buttons turn the current, and set its strength" {
   tab.click("Lazy")
   expect tab.attribute("Lazy", "aria-pressed") == "true"
   expect tab.attribute("Gentle", "aria-pressed") == "false"
+}
+
+fn saved_sand(tab: BrowserTab) -> Sand {
+  json.decode<Colony>(tab.stored(:local, "colony") else "").sand
+}
+
+test "the keys move the hand and dig, and digging stops when Space is let go or the focus leaves" {
+  set_time_limit(120s)
+  tab = open_tank()
+  tab.press("h")
+  expect tab.attribute("Heap", "aria-pressed") == "true"
+  tab.focus(glass())
+  for _ in 0..20 { tab.press("left") }
+  tab.key_down("space")
+  wait(400ms)
+  if each(true, false) { tab.key_up("space") } else { tab.focus("Visit") }
+  sand = saved_sand(tab)
+  expect sand.height(Site { column: 6, row: 6 }) > 100
+  expect sand.height(Site { column: 10, row: 6 }) == 60
+  wait(2s)
+  expect saved_sand(tab) == sand
+}
+
+test "N brings the night once, and ? opens the guide" {
+  set_time_limit(120s)
+  tab = open_tank()
+  tab.press("n")
+  wait(2s)
+  tab.press("n")
+  wait(6s)
+  expect day(tab) == "Day 2"
+  tab.press("?")
+  expect tab.is_visible("Be patient")
+  tab.click("Close")
+  expect not tab.is_visible("Be patient")
 }

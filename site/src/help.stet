@@ -1,0 +1,81 @@
+// The keyboard shortcuts, and the guide that explains the tank.
+import widgets/dialog
+import widgets/shortcuts { Command }
+import ./controls { Tool }
+import ./lenses { Lens }
+import ./rules/eel
+
+type Action = use(Tool) | show(Lens) | end_day | open_guide
+
+const commands: List<Command<Action>> = [
+  Command { id: :use(:visit), label: "Visit", keys: "v" },
+  Command { id: :use(:heap), label: "Heap sand", keys: "h" },
+  Command { id: :use(:scoop), label: "Scoop sand", keys: "s" },
+  Command { id: :use(:aim), label: "Aim the current", keys: "a" },
+  Command { id: :end_day, label: "Let night fall", keys: "n" },
+  Command { id: :show(:moods), label: "Show moods", keys: "1" },
+  Command { id: :show(:food), label: "Show food", keys: "2" },
+  Command { id: :show(:sight), label: "Show sight", keys: "3" },
+  Command { id: :show(:clear), label: "Show just the tank", keys: "4" },
+  Command { id: :open_guide, label: "Open this guide", keys: "?" },
+]
+
+var listener = shortcuts.Listener()
+var is_open = false
+
+pub fn open() {
+  controls.withdraw()
+  @is_open = true
+}
+
+pub fn run_shortcut(event: KeyEvent) {
+  command = @listener.press(event, commands) else return
+  match command {
+    :use(tool) => controls.choose(tool)
+    :show(lens) => lenses.choose(lens)
+    :end_day => controls.end_day()
+    :open_guide => open()
+  }
+}
+
+pub view Guide() {
+  if @is_open {
+    <dialog.Dialog class="guide" aria-label="Keeping garden eels" on.close={@is_open = false}>
+      <header>
+        <h2>"Keeping garden eels"</h2>
+        <button on.click={@is_open = false}>"Close"</button>
+      </header>
+      <div class="topics">
+        <Topic title="Be patient">
+          "Hold your hand still near the eels, and each will trust you up to {eel.daily_trust}% more in a day. "
+          "A sudden move sends them down, with the warier neighbors who see them go, and undoes a little of the day's trust."
+        </Topic>
+        <Topic title="Share out the food">
+          "Each speck goes to the first eel in its way, so those behind go without. "
+          "Aim the current across the bed, and heap the sand higher downstream, like the seats of a theater."
+        </Topic>
+        <Topic title="Mind the neighbors">
+          "A brisk current brings more food, but swings the eels wider, so they need more room. "
+          "Each also wants a neighbor in sight, and a tall dune can hide one."
+        </Topic>
+        <Topic title="Let them sleep on it">
+          "At night, an unhappy eel moves to a better site, if no neighbor would lose by it. "
+          "Those that are content and have eaten may court, edge closer and have young. "
+          "If half of the colony is doing that well, a newcomer settles too."
+        </Topic>
+      </div>
+      <h3>"Keys"</h3>
+      <p>
+        "With the focus on the tank, the arrow keys move your hand, Space presses, and Escape takes it out."
+      </p>
+      <shortcuts.Sheet commands={commands}/>
+    </dialog.Dialog>
+  }
+}
+
+view Topic(title: Str, children: view()) {
+  <div>
+    <h3>{title}</h3>
+    <p>children()</p>
+  </div>
+}
