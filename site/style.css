@@ -102,3 +102,21 @@ aside > button { flex: none; min-height: 2.6rem }
 .guide dl.shortcuts { columns: 15rem; column-gap: 2rem; display: block }
 .guide dl.shortcuts > div { break-inside: avoid }
 dialog h2 { font-family: var(--font-heading); font-size: 1.4rem; font-weight: 500 }
+
+@media (max-width: 60rem) {
+  main { grid-template-columns: minmax(0, 1fr); padding: 0.6rem }
+  aside { display: grid; grid-template-columns: repeat(auto-fit, minmax(16rem, 1fr)) }
+  aside > button { grid-column: 1 / -1 }
+  .tally { order: 1; width: 100%; gap: 0 0.9rem }
+}
+
+/* On a phone the tank runs from edge to edge, and the hint moves off it. */
+@media (max-width: 40rem) {
+  main > header { column-gap: 0.5rem }
+  h1 { font-size: 1.4rem }
+  .tally { justify-content: space-between; gap: 0 0.5rem; font-size: 0.85rem }
+  canvas { width: calc(100% + 1.2rem); max-width: none; margin-inline: -0.6rem; border-radius: 0 }
+  .hint { position: static; display: grid; place-items: center; width: auto; min-height: 3.2rem; padding: 0.3rem 0 0; background: none; font-size: 0.875rem }
+  .toolbar { margin-top: 0 }
+  .toolbar fieldset, .segmented, .segmented button { flex-grow: 1 }
+}

@@ -1,5 +1,6 @@
 import test_tabs { css, open_tab, wait }
-import ./screens { at, open_tank, point_at, shows_orange, tally, touch }
+import ./rules/samples
+import ./screens { at, open_saved, open_tank, point_at, shows_orange, tally, touch }
 
 with test_tabs
 
@@ -58,4 +59,26 @@ test "a mouse that leaves the tank takes the hand with it" {
   tab.hover(css("h1"))
   wait(7s)
   expect tally(tab, "out") == "7 of 7 out" and tally(tab, "trust") == "0% trust"
+}
+
+test "a well kept colony is a meadow that stays out when the hand comes in" {
+  set_time_limit(120s)
+  tab = open_saved(samples.well_kept(12))
+  wait(4s)
+  expect tab.texts(css(".progress h2")) == ["A waving meadow"]
+  all_out = tally(tab, "out")
+  point_at(tab, at(10, 5))
+  wait(1s)
+  expect tally(tab, "out") == all_out and not all_out.starts_with("0 ")
+}
+
+test "the page fits a phone, and its controls fit a laptop's window" {
+  set_time_limit(120s)
+  tab = open_saved(samples.well_kept(12))
+  toolbar = tab.bounding_box(css(".toolbar"))
+  expect toolbar.y + toolbar.height < 800.0
+  tab.resize(360, 740)
+  expect not tab.overflows_horizontally(css("html"))
+  tab.click(each("Guide", "Roll call"))
+  expect not tab.overflows_horizontally(css("dialog"))
 }

@@ -1,6 +1,8 @@
 // Steps and questions that the page tests share.
-import test_tabs { BrowserTab, TestColor, css, open_tab, wait }
+import json
+import test_tabs { BrowserTab, TestColor, css, open_blank_tab, open_tab, wait }
 import ./picture/camera { Point }
+import ./rules/colony { Colony }
 import ./rules/seabed { Column, Row, Sand, Site }
 
 pub fn glass() -> Text { css("canvas") }
@@ -10,6 +12,14 @@ pub fn open_tank() -> BrowserTab {
   tab = open_tab("/")
   tab.set_frame_rate(5)
   wait(4s)
+  tab
+}
+
+pub fn open_saved(saved: Colony) -> BrowserTab {
+  tab = open_blank_tab()
+  tab.store(:local, "colony", json.encode(saved))
+  tab.visit("/")
+  tab.set_frame_rate(5)
   tab
 }
 

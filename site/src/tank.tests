@@ -2,7 +2,7 @@ import json
 import test_tabs { css, open_blank_tab, wait }
 import ./rules/samples { colony_at, raise_dune, site }
 import ./rules/seabed
-import ./screens { at, click_at, day, open_tank, pass_night, tally }
+import ./screens { at, click_at, day, open_saved, open_tank, pass_night, tally }
 
 with test_tabs
 
@@ -47,10 +47,7 @@ test "starting over asks first, and works in the middle of a night" {
   set_time_limit(120s)
   var large = colony_at(seabed.all_sites[..12], trust: 50)
   raise_dune(edit large, site(5, 5))
-  tab = open_blank_tab()
-  tab.store(:local, "colony", json.encode(large))
-  tab.visit("/")
-  tab.set_frame_rate(5)
+  tab = open_saved(large)
   tab.click("Start over")
   tab.click("Cancel")
   expect tally(tab, "trust") == "50% trust"

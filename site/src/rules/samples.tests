@@ -2,6 +2,7 @@
 import ./colony { Colony }
 import ./eel { Eel, Trust }
 import ./needs { Percent }
+import ./night
 import ./seabed { Column, Row, Site }
 
 pub fn site(column: Column, row: Row) -> Site { Site { column, row } }
@@ -26,4 +27,25 @@ pub fn feed_everyone(edit of: Colony) {
   for i in 0..of.eels.size {
     for _ in 0..eel.appetite { of.feed(i) }
   }
+}
+
+// The colony of someone who has banked the sand, aimed the current up it and visited every day.
+pub fn well_kept(days: Int) -> Colony {
+  var kept = night.founders()
+  kept.flow.heading = 3
+  for _ in 0..3 {
+    for column in 2..19 { kept.sand.heap(site(column, 9).spot()) }
+  }
+
+  raise_dune(edit kept, site(16, 9), strokes: 4)
+  for _ in 0..days {
+    feed_everyone(edit kept)
+    for i in 0..kept.eels.size {
+      for _ in 0..eel.daily_trust { kept.reassure(i) }
+    }
+
+    _ = night.pass(edit kept)
+  }
+
+  kept
 }
