@@ -29,7 +29,6 @@ test "after a night, the diary tells who moved, and the tank shows it" {
     "Noodle edged closer to its mate.",
     "Wicket moved to have more room.",
     "Pickle moved to find more food.",
-    "Spigot edged closer to its mate.",
     "Fennel moved to find more food.",
     "Udon drifted in and dug a burrow.",
   ]

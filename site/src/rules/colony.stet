@@ -7,8 +7,10 @@ import ./seabed { Sand, Site }
 
 pub const capacity = 36
 
-// An unhappy eel will swim this far in a night.
-pub const roaming_range = 600
+// An unhappy eel will swim this far in a night. A content one only edges toward its mate, though
+// far enough to hop over a neighbor's wake.
+const roaming_range = 600
+const edging_range = 225
 
 // Eels never leave, so each is known by its position in `eels`.
 pub type Colony {
@@ -19,6 +21,7 @@ pub type Colony {
 }
   claim @eels.size <= capacity
   // Each eel has one burrow, and no two share one.
+  // allow(slow-guard): a colony has at most 36 eels.
   claim every i, a in @eels {
     every j, b in @eels { i == j or a.site != b.site }
   }
@@ -142,12 +145,12 @@ fn Colony.longing(self, index: Int, site: Site) -> Int {
 // The free sites that an eel could have tonight, and would prefer to its burrow.
 pub fn Colony.options(self, index: Int) -> List<Site> {
   home = @eels[index].site
-  is_content = @outlook(index).is_content()
+  range = if @outlook(index).is_content() { edging_range } else { roaming_range }
   to_beat = @appeal(index, home)
   comforts = @outlooks().map(comfort)
   seabed.all_sites.filter(
     site => @is_free(site)
-      and is_within_reach(home, site, is_content)
+      and home.distance(site) <= range
       and @appeal(index, site) > to_beat
       and @moved(index, site).suits_others(index, comforts)
   )
@@ -165,12 +168,6 @@ fn Colony.moved(self, index: Int, site: Site) -> Colony {
 // leapfrog one another until the whole colony was jammed against the upstream glass.
 fn Colony.suits_others(self, mover: Int, comforts: [Int]) -> Bool {
   @eels.size.all_below(i => i == mover or comfort(@outlook(i)) >= comforts[i])
-}
-
-// A content eel only edges along.
-fn is_within_reach(home: Site, site: Site, is_content: Bool) -> Bool {
-  if is_content { return home.is_beside(site) }
-  home.spot().squared_distance(site.spot()) <= roaming_range * roaming_range
 }
 
 // Moves an eel to the best of its options, if it has any. Of equals, it takes the

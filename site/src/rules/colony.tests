@@ -30,12 +30,12 @@ test "a lonely eel moves into sight of another, unless that's too far to swim" {
   expect not far.resettle(0)
 }
 
-test "mates edge closer a site at a time, and stop when they're side by side" {
+test "mates edge closer two sites at a time, and stop when they're side by side" {
   var tank = colony_at([site(10, 2), site(10, 7)])
   tank.pair(0, 1)
-  expect tank.resettle(0) and tank.resettle(1)
-  expect burrows(tank) == [site(10, 3), site(10, 6)]
-  expect tank.resettle(0) and tank.resettle(1)
+  expect tank.resettle(0)
+  expect burrows(tank) == [site(10, 4), site(10, 7)]
+  expect tank.resettle(1)
   expect burrows(tank) == [site(10, 4), site(10, 5)]
   expect not tank.resettle(0) and not tank.resettle(1)
 }

@@ -46,7 +46,7 @@ pub fn pass(edit tank: Colony) -> List<Event> {
 
   parents = positions(tank).filter(i => is_ready_to_spawn(tank, i, is_thriving))
   var events = List<Event>()
-  if first_couple(tank, is_thriving) is some((first, second)) {
+  if nearest_couple(tank, is_thriving) is some((first, second)) {
     tank.pair(first, second)
     events.push(:paired(first, second))
   }
@@ -75,22 +75,20 @@ fn resettle_everyone(edit tank: Colony) -> List<Event> {
   events
 }
 
-// Two single adults of one kind, who are thriving and can see each other.
-fn first_couple(tank: Colony, is_thriving: [Bool]) -> (Int, Int)? {
+// The nearest two single adults of one kind, who are thriving and can see each other.
+fn nearest_couple(tank: Colony, is_thriving: [Bool]) -> (Int, Int)? {
   singles = positions(tank).filter(
     i => is_thriving[i] and tank.eels[i].mate is none and not tank.eels[i].is_young(tank.day)
   )
 
-  for first in singles {
-    for second in singles {
-      (a, b) = (tank.eels[first], tank.eels[second])
-      if a.species == b.species and sight.can_see(tank.sand, a.site, b.site) {
-        return (first, second)
-      }
-    }
-  }
+  couples = singles.flat_map(first => singles.map(second => (first, second)))
+  couples
+    .filter(((first, second)) => is_match(tank, tank.eels[first], tank.eels[second]))
+    .min_by(((first, second)) => tank.eels[first].site.distance(tank.eels[second].site))
+}
 
-  none
+fn is_match(tank: Colony, a: Eel, b: Eel) -> Bool {
+  a.species == b.species and sight.can_see(tank.sand, a.site, b.site)
 }
 
 // The elder of a pair stands for both.

@@ -26,7 +26,7 @@ test "two thriving eels pair, edge together and have young every third night" {
   var tank = colony_at([site(10, 3), site(10, 6)], trust: 40)
   events = good_day(edit tank)
   expect events[0] == :paired(0, 1) and events.last() == :arrived(2)
-  expect burrows(tank)[..2] == [site(10, 4), site(10, 5)]
+  expect burrows(tank)[..2] == [site(10, 5), site(10, 6)]
   expect tank.eels[2].trust.level() == 20 and tank.eels.all(one => one.meals == 0)
 
   var birthdays = List<Int>()
@@ -45,12 +45,18 @@ test "two thriving eels pair, edge together and have young every third night" {
 test "eels don't pair with another kind, or through a dune" {
   var mixed = colony_at([site(10, 3)])
   _ = mixed.admit(Eel { species: :splendid, site: site(10, 6) })
-  expect first_couple(mixed, [true, true]) is none
+  expect nearest_couple(mixed, [true, true]) is none
 
   var parted = colony_at([site(10, 3), site(10, 8)])
-  expect first_couple(parted, [true, true]) == some((0, 1))
+  expect nearest_couple(parted, [true, true]) == some((0, 1))
   raise_dune(edit parted, site(10, 5))
-  expect first_couple(parted, [true, true]) is none
+  expect nearest_couple(parted, [true, true]) is none
+}
+
+test "of several who could pair, the nearest two do" {
+  tank = colony_at([site(10, 1), site(10, 5), site(10, 7)])
+  expect nearest_couple(tank, [true, true, true]) == some((1, 2))
+  expect nearest_couple(tank, [true, true, false]) == some((0, 1))
 }
 
 expect is_inviting([true, false]) and not is_inviting([true, false, false])
