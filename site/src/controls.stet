@@ -22,7 +22,8 @@ const shortest_drag = 20.0
 
 pub live guide: Guide? = match (@tool, tank.today.visitor) {
   (:aim, _) => :arrow(tank.scene.flow_angle)
-  (:visit, some(near)) if near.is_calm() => :ring(near.spot, hand.company_range)
+  (:visit, some(near)) if near.is_calm() and tank.is_trust_growing =>
+    :ring(near.spot, hand.company_range)
   (:heap | :scoop, some(near)) => :ring(near.spot, 130)
   else => none
 }

@@ -39,6 +39,7 @@ var digging: Digging? = none
 pub live outlooks = @colony.outlooks()
 pub live content_count = @outlooks.count(outlook => outlook.is_content())
 pub live trust = @colony.trust()
+pub live is_trust_growing = @colony.eels.any(one => one.trust.can_grow())
 pub live stage = progress.stage(@content_count, @trust)
 pub live advice = progress.advice(@colony, @today, @outlooks)
 

@@ -99,9 +99,10 @@ fn Relief.color(self, strip: Int, column: Int) -> Color {
   across = F64(right - left) * column_width / camera.scale(y)
   rise_right = (@heights[strip][right] - @heights[strip][left]) / across
   rise_back = (@heights[far][column] - @heights[near][column]) / (F64(near - far) * strip_depth)
-  light = 0.66 + 0.55 * rise_right + 0.12 * rise_back + @heights[strip][column] / 1100.0
+  height = @heights[strip][column]
+  light = 0.58 + 0.5 * rise_right - 0.28 * rise_back + height / 480.0
   side = (F64(column) / F64(column_count - 1) - 0.45).abs()
-  mist = 0.06 + y / 3300.0 + 0.5 * ease((y - 950.0) / 470.0) + 0.6 * side * side
+  mist = 0.06 + y / (3000.0 + 12.0 * height) + 0.5 * ease((y - 950.0) / 470.0) + 0.6 * side * side
   shaded.toward(sunlit, light).toward(water.haze, mist)
 }
 
@@ -123,6 +124,6 @@ fn Relief.draw_ripple(self, pen: Pen, strip: Int) {
     @point(strip, column) + Point { y: 2.6 * phase.sin() }
   })
 
-  pens.line(pen, crest, "rgb(255 250 225 / 0.1)", 2.0)
-  pens.line(pen, crest.map(point => point + Point { y: 2.2 }), "rgb(50 80 86 / 0.055)", 2.6)
+  pens.line(pen, crest, "rgb(255 250 225 / 0.13)", 2.0)
+  pens.line(pen, crest.map(point => point + Point { y: 2.2 }), "rgb(50 80 86 / 0.08)", 2.6)
 }

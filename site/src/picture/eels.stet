@@ -22,6 +22,7 @@ pub fn draw_burrow(pen: Pen) {
 
 // A ring round the burrow, which fills with the trust that's been won today.
 pub fn draw_warmth(pen: Pen, trust: Trust) {
+  if trust.today == 0 and not trust.can_grow() { return }
   full = if trust.can_grow() { F64(trust.today) / F64(eel.daily_trust) } else { 1.0 }
   gold = if trust.can_grow() { "#ffc94d" } else { "#fff6c9" }
   for (part, color, width) in [(1.0, "rgb(16 52 64 / 0.3)", 10.0), (full, gold, 7.0)] {

@@ -7,6 +7,7 @@ import ./eels
 import ./glove
 import ./guides { Guide }
 import ./pens { Pen }
+import ./plants
 import ./scene { Scene }
 import ./specks
 import ./tags
@@ -49,6 +50,7 @@ fn Painter.draw_ground(self, tank: Colony, scene: Scene) {
   water.draw_backdrop(@pen, scene.seconds)
   @pen.draw_image(@sand_pen.canvas, 0, 0, camera.width, camera.height)
   water.draw_caustics(@pen, tank.sand, scene.seconds)
+  plants.draw(@pen, tank.sand, lean(tank, scene), scene.seconds)
   for journey in scene.journeys { journey.draw_trail(@pen, tank, scene.since_midnight) }
 }
 
@@ -65,6 +67,11 @@ fn Painter.draw_afloat(self, tank: Colony, today: Visit, scene: Scene) {
   if scene.fingertip is some(tip) and today.visitor is some(near) {
     glove.draw(@pen, tip, near, scene.seconds)
   }
+}
+
+// How hard the current pushes to the right, where 1 is a gentle one that flows straight across.
+fn lean(tank: Colony, scene: Scene) -> F64 {
+  scene.flow_angle.cos() * F64(tank.flow.strength.speed) / 15.0
 }
 
 fn size_of(tank: Colony, index: Int) -> F64 {
@@ -87,9 +94,8 @@ fn Painter.draw_resident(self, tank: Colony, scene: Scene, index: Int) {
     // The sway travels downstream, as wind does over grass.
     var phase = scene.seconds * 1.3 - F64(tank.flow.mouth_at(tank.sand, one.site).along) / 260.0
     phase += 1.6 * camera.scatter(index, 2)
-    lean = scene.flow_angle.cos() * F64(tank.flow.strength.speed) / 15.0
     eels.clip_to_burrow(@pen)
-    eels.draw(@pen, one.species, index, pose.spine(lean, phase), pose)
+    eels.draw(@pen, one.species, index, pose.spine(lean(tank, scene), phase), pose)
   }
 
   @pen.restore()
