@@ -1,5 +1,6 @@
 import browser
 import widgets/dialog
+import widgets/toasts
 import ./controls
 import ./help
 import ./lenses
@@ -60,6 +61,7 @@ view Page() {
     <Panel/>
     <help.Guide/>
     <dialog.ConfirmDialog/>
+    <toasts.ToastList/>
   </main>
 }
 

@@ -65,7 +65,7 @@ test "a well kept colony is a meadow that stays out when the hand comes in" {
   set_time_limit(120s)
   tab = open_saved(samples.well_kept(12))
   wait(4s)
-  expect tab.texts(css(".progress h2")) == ["A waving meadow"]
+  expect tab.texts(css(".progress h2")) == ["A waving meadow"] and tab.count(css(".toast")) == 0
   all_out = tally(tab, "out")
   point_at(tab, at(10, 5))
   wait(1s)

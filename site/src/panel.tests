@@ -62,6 +62,8 @@ test "a patient visit and a night bring the first stage, and the hints lead the 
   expect tab.has_text(css(".hint"), "Many are underfed")
   pass_night(tab)
 
+  expect tab.is_visible("Your tank has become a few wary heads.")
+
   // Seven eels have 15 each, and the newcomer has 7.
   expect tab.texts(css(".progress h2")) == ["A few wary heads"]
   expect tab.texts(css(".progress .gauge")) == ["Content 7 of 10", "Trust 14 of 35%"]

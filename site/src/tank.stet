@@ -1,5 +1,6 @@
 // The tank's state, and the clock that drives it.
 import storage
+import widgets/toasts
 import ./picture/camera { Point }
 import ./picture/flashes
 import ./picture/journeys
@@ -43,6 +44,18 @@ pub live is_trust_growing = @colony.eels.any(one => one.trust.can_grow())
 pub live stage = progress.stage(@content_count, @trust)
 pub live advice = progress.advice(@colony, @today, @outlooks)
 
+// The stage can slip back while the sand is being shaped, so only a new best is announced.
+var best_stage = @stage
+
+task celebrate {
+  restart on @stage
+
+  if Int(@stage) > Int(@best_stage) {
+    @best_stage = @stage
+    toasts.show("Your tank has become {@stage.title.lower_ascii()}.", kind: :success)
+  }
+}
+
 task keep_saved {
   restart on @colony
 
@@ -69,6 +82,7 @@ fn begin_with(take other: Colony) {
   @selected = none
   @phase = :day
   @digging = none
+  @best_stage = @stage
 }
 
 pub fn advance(seconds: F64) {

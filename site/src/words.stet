@@ -22,7 +22,7 @@ pub table advice(given: Advice) -> Str {
   :back_off          => "You're too close for this one to come out. Ease away a little."
   :move_on           => "Nobody here can warm to you any more today. Drift slowly to the others."
   :let_them_eat      => "That's all the trust they have to give today. Let them finish eating."
-  :provide(:food)    => "Many are underfed. Aim the current across the bed, or heap a bank downstream."
+  :provide(:food)    => "Many are underfed. Turn the current, heap sand downstream, or let them move overnight."
   :provide(:room)    => "Many are crowded. Slow the current, or give them a night to spread out."
   :provide(:lookout) => "Many are lonely. Scoop away the sand that hides them from each other."
   :end_the_day       => "A good day's visit. Let night fall."
