@@ -1,6 +1,8 @@
 import test_tabs { css, open_tab, wait }
 import ./rules/samples
-import ./screens { at, open_saved, open_tank, point_at, shows_orange, tally, touch }
+import ./screens {
+  at, glass, open_saved, open_tank, on_screen, point_at, shows_orange, tally, touch,
+}
 
 with test_tabs
 
@@ -81,4 +83,24 @@ test "the page fits a phone, and its controls fit a laptop's window" {
   expect not tab.overflows_horizontally(css("html"))
   tab.click(each("Guide", "Roll call"))
   expect not tab.overflows_horizontally(css("dialog"))
+}
+
+test "a resting finger that wobbles still counts as still" {
+  set_time_limit(120s)
+  tab = open_tank()
+  touch(tab, at(10, 9))
+  pixel = on_screen(tab, at(10, 9))
+  for _ in 0..8 {
+    for wobble in [6.0, -6.0, 0.0] { tab.finger_move(glass(), pixel.x + wobble, pixel.y) }
+    wait(1s)
+  }
+
+  expect tally(tab, "out") == "7 of 7 out"
+}
+
+test "nothing that's clicked or typed at random breaks the page" {
+  set_time_limit(180s)
+  tab = open_tank()
+  tab.run_random_steps(40)
+  expect tab.count(glass()) == 1
 }

@@ -89,8 +89,13 @@ pub fn press(event: PointerEvent) {
   press_at(point_of(event))
 }
 
+// A finger that's resting on a screen still wobbles, which shouldn't frighten anyone.
+fn is_tremor(event: PointerEvent) -> Bool {
+  event.touch and tank.scene.fingertip is some(tip) and (point_of(event) - tip).length() < 8.0
+}
+
 pub fn move(event: PointerEvent) {
-  if is_other_finger(event) or (event.touch and @pressed_id is none) { return }
+  if is_other_finger(event) or (event.touch and @pressed_id is none) or is_tremor(event) { return }
   move_to(point_of(event))
 }
 
