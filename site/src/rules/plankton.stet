@@ -64,6 +64,12 @@ pub fn Plankton.drift(edit self, flow: Current, sand: Sand, mouths: [Place?]) ->
       and first_mouth(caught.speck.place, flow.strength.speed, mouths) == caught.eater
   }
 
+  claim every speck in old @specks {
+    if first_mouth(speck.place, flow.strength.speed, mouths) is some(eater) {
+      result.has(Catch { speck, eater })
+    }
+  }
+
   // A speck that's caught feeds one eel, and is no longer in the water for any other.
   claim every later in 0..result.size {
     every earlier in 0..later { result[earlier].speck.id != result[later].speck.id }
