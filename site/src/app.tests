@@ -1,7 +1,8 @@
 import test_tabs { css, open_tab, wait }
+import ./picture/camera { Point }
 import ./rules/samples
 import ./screens {
-  at, glass, open_saved, open_tank, on_screen, point_at, shows_orange, tally, touch,
+  at, color, glass, open_saved, open_tank, on_screen, point_at, shows_orange, tally, touch,
 }
 
 with test_tabs
@@ -103,4 +104,14 @@ test "nothing that's clicked or typed at random breaks the page" {
   tab = open_tank()
   tab.run_random_steps(40)
   expect tab.count(glass()) == 1
+}
+
+test "a gold ring fills round an eel that the hand keeps company, and not round a distant one" {
+  set_time_limit(120s)
+  tab = open_tank()
+  point_at(tab, at(2, 3))
+  wait(10s)
+  near = color(tab, at(7, 3) + Point { x: -24.0, y: 1.0 })
+  far = color(tab, at(14, 4) + Point { x: -23.0, y: 1.0 })
+  expect near.r > near.b + 120 and far.r < far.b + 20
 }

@@ -14,6 +14,9 @@ test "after a night, the diary tells who moved, and the tank shows it" {
   tab = open_tank()
   wait(20s)
   expect tab.count(css(".diary")) == 0
+
+  // Pickle and Fennel are each right behind another eel.
+  expect tally(tab, "fed") == "5 fed"
   tab.click("Let night fall")
   wait(800ms)
   expect has_burrow(tab, at(12, 6)) and not has_burrow(tab, at(12, 8))
@@ -32,6 +35,10 @@ test "after a night, the diary tells who moved, and the tank shows it" {
     "Fennel moved to find more food.",
     "Udon drifted in and dug a burrow.",
   ]
+
+  click_at(tab, at(5, 7))
+  expect tab.texts(css(".resident h2")) == ["Spigot"]
+  expect tab.has_text(css(".resident"), "Courting Noodle")
 }
 
 test "the night is dark, and can't be started twice or dug in" {
