@@ -1,8 +1,9 @@
 import json
 import test_tabs { BrowserTab, css, wait }
 import ./rules/colony { Colony }
+import ./rules/samples { colony_at, site }
 import ./rules/seabed { Sand, Site }
-import ./screens { at, click_at, color, day, glass, open_tank, point_at, tally, touch }
+import ./screens { at, click_at, color, day, glass, open_saved, open_tank, point_at, tally, touch }
 
 with test_tabs
 
@@ -119,4 +120,16 @@ test "N brings the night once, and ? opens the guide" {
   expect tab.is_visible("Be patient")
   tab.click("Close")
   expect not tab.is_visible("Be patient")
+}
+
+test "digging frightens eels that would stay out for a still hand" {
+  set_time_limit(120s)
+  tab = open_saved(colony_at([site(8, 3), site(8, 6)], trust: 60))
+  tab.click("Scoop")
+  point_at(tab, at(11, 5))
+  wait(3s)
+  expect tally(tab, "out") == "2 of 2 out"
+  tab.pointer_down()
+  wait(1s)
+  expect tally(tab, "out") == "0 of 2 out"
 }

@@ -59,6 +59,17 @@ test "of several who could pair, the nearest two do" {
   expect nearest_couple(tank, [true, true, false]) == some((0, 1))
 }
 
+test "a young eel doesn't court until it's three days old" {
+  var tank = colony_at([site(10, 3)])
+  _ = tank.admit(Eel { species: :spotted, site: site(10, 6), hatched: 1 })
+  for _ in 0..3 {
+    expect nearest_couple(tank, [true, true]) is none
+    tank.begin_next_day()
+  }
+
+  expect nearest_couple(tank, [true, true]) == some((0, 1))
+}
+
 expect is_inviting([true, false]) and not is_inviting([true, false, false])
 
 test "the night's events account for every change of burrow" (sites: [Site; 12], flow: Current) {
