@@ -64,3 +64,12 @@ test "starting over asks first, and works in the middle of a night" {
   tab.reload()
   expect tally(tab, "trust") == "0% trust"
 }
+
+test "the tank carries on when the browser has no room to save it" {
+  set_time_limit(120s)
+  tab = open_tank()
+  tab.set_storage_full(true)
+  tab.click("Brisk")
+  pass_night(tab)
+  expect day(tab) == "Day 2" and tab.attribute("Brisk", "aria-pressed") == "true"
+}
