@@ -11,7 +11,7 @@ It's written in Stet, whose pages are experimental. It has only been tried in Ch
 ## How to play
 
 - **Visit.** Put the pointer, or a finger, in the tank and keep it still. A gold ring fills round each eel nearby as it gets used to you, by up to 15% a day. Press on an eel to see how it's doing.
-- **Shape.** Hold Heap or Scoop on the sand, and drag with Aim to point the current. Each eel needs room, food and a neighbor in sight. A level bed feeds only about a dozen, so a meadow needs sand that rises downstream. Show Food and Show Sight map the wakes and the lines of sight.
+- **Shape.** Hold Heap or Scoop on the sand, and drag with Aim to point the current. Each eel needs room, food and a neighbor in sight. A level bed feeds only about a dozen, so bank the sand up downstream. Show Food and Show Sight map the wakes and the lines of sight.
 - **Let night fall.** Unhappy eels move, pairs court and edge closer, and a thriving colony gains young and newcomers, up to 36.
 
 Guide has more, and lists the keys. The colony is kept in the browser, and time passes only while the page is showing.
@@ -27,12 +27,13 @@ Every speck on the screen is a real one, and an eel's meals are the specks that 
 
 ### An eel relocates only to a free site that it expects to be better, and keeps exactly one burrow
 
-- **Proved:** each eel has one burrow, and no two share one. A saved colony that breaks this is refused. The one function that moves an eel takes it only to a free site that it scores higher than its own, and changes nothing else. That move lowers no neighbor's comfort. A content eel moves only if it has a mate, and only to where it expects to stay content. A night loses no eel.
+- **Proved:** each eel has one burrow, and no two share one. The one function that moves an eel takes it only to a free site that it scores higher than its own, and changes nothing else. That move lowers no neighbor's comfort. A content eel moves only if it has a mate, and only to where it expects to stay content. A night loses no eel.
+- **Checked on loading:** a saved colony with two eels in one burrow is refused.
 - **Only tested:** how room, food and lookout add up to those scores, that unhappy eels do find the better sites, that mates edge closer, that an eel moves at most once a night, and all of courtship, hatching and arrival.
 
 ### Alarm spreads only between eels that can see each other
 
-- **Proved:** in each beat, an eel that's out ducks only if the hand frightens it, or if it can see a neighbor bolting. It does duck if that neighbor's panic is greater than its own trust. Sight is mutual, and has a limited range.
+- **Proved:** in each beat, an eel that's out ducks only if the hand frightens it, or if it can see a neighbor bolting. The function that decides this does make it duck if that neighbor's panic is greater than its own trust. Sight is mutual, and has a limited range.
 - **Only tested:** which dunes block a line of sight, which is checked at 11 points along it, and what the hand has to do to frighten an eel.
 
 ### The rest

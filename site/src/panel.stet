@@ -35,13 +35,19 @@ view Progress() {
         label="Content"
         amount={tank.content_count}
         of={goal.content}
-        text="{tank.content_count} of {goal.content}"
+        text={
+          if tank.content_count >= goal.content {
+            "enough"
+          } else {
+            "{tank.content_count} of {goal.content}"
+          }
+        }
       />
       <Gauge
         label="Trust"
         amount={tank.trust}
         of={goal.trust}
-        text="{tank.trust} of {goal.trust}%"
+        text={if tank.trust >= goal.trust { "enough" } else { "{tank.trust} of {goal.trust}%" }}
       />
     } else {
       <p>"They know you now. Move gently among them, and they'll lean in to meet your hand."</p>

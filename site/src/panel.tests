@@ -67,6 +67,7 @@ test "a patient visit and a night bring the first stage, and the hints lead the 
   expect tab.has_text(css(".hint"), "They're hiding")
   wait(22s)
   expect tab.has_text(css(".hint"), "Many are underfed")
+  expect tab.texts(css(".progress .gauge")) == ["Content 4 of 6", "Trust enough"]
   pass_night(tab)
 
   expect tab.is_visible("Your tank has become a few wary heads.")

@@ -17,10 +17,17 @@ pub fn draw_moods(pen: Pen, tank: Colony, outlooks: [Outlook], seconds: F64) {
 
   for i, one in tank.eels {
     need = outlooks[i].complaint() else continue
-    under = camera.above(tank.sand, one.site.spot())
-      + Point { y: 20.0 + 13.0 * F64(stagger(tank, i)) }
+    burrow = camera.above(tank.sand, one.site.spot())
+    under = burrow + Point { x: sidestep(tank, burrow), y: 20.0 + 17.0 * F64(stagger(tank, i)) }
     draw_tag(pen, under, need.lack.lower_ascii(), "rgb(122 44 26 / 0.85)", "#ffe9dc")
   }
+}
+
+// How far a tag shifts sideways, to get out from behind an eel that stands in front of it.
+fn sidestep(tank: Colony, burrow: Point) -> F64 {
+  offsets = tank.eels.map(other => camera.above(tank.sand, other.site.spot()) - burrow)
+  blocker = offsets.filter(it => 15.0 < it.y < 160.0).min_by(it => it.x.abs()) else return 0.0
+  -blocker.x.sign() * (56.0 - blocker.x.abs()).clamp(0.0, 26.0)
 }
 
 // The tags of eels that are side by side would overlap, so every other one is set lower.
@@ -33,9 +40,10 @@ fn stagger(tank: Colony, index: Int) -> Int {
 pub fn draw_name(pen: Pen, tank: Colony, index: Int, name: Str) {
   spot = tank.eels[index].site.spot()
   pens.line(pen, guides.circle(tank.sand, spot, 62.0)[26..47], "#fffbe8", 2.5)
-  top = camera.above(tank.sand, spot, lift: 300.0)
-  pens.line(pen, [top, top + Point { y: 14.0 }], "#fffbe8", 2.0)
-  draw_tag(pen, top, name, "#fffbe8", "#06202e")
+  burrow = camera.above(tank.sand, spot)
+  side = if burrow.x > 0.8 * camera.width { -1.0 } else { 1.0 }
+  beside = burrow + Point { x: side * (32.0 + 3.5 * F64(name.size)) }
+  draw_tag(pen, beside, name, "#fffbe8", "#06202e")
 }
 
 fn draw_tag(pen: Pen, center: Point, text: Str, paper: Str, ink: Str) {
