@@ -1,0 +1,58 @@
+import ./rules/colony { Colony }
+import ./rules/night
+import ./rules/samples { burrows, colony_at, site }
+import ./rules/seabed { Site }
+import ./rules/visit { Visit }
+
+fn mates_at(first: Site, second: Site) -> Colony {
+  var tank = colony_at([first, second])
+  tank.pair(0, 1)
+  tank
+}
+
+test "in a tank that's left alone, starving eels that only join their mates are said to" {
+  var tank = night.founders(), diaries = List<List<Text>>()
+  for _ in 0..6 {
+    var today = Visit(tank)
+    for _ in 0..30 * visit.beats_per_second { _ = today.beat(edit tank) }
+    diaries.push(diary(night.pass(edit tank)))
+  }
+
+  expect diaries[3].has("Pickle moved to find more food.")
+  expect diaries[5] == [
+    "Clementine edged closer to its mate.",
+    "Spigot edged closer to its mate.",
+    "Chive drifted in and dug a burrow.",
+    "Tango and 2 others couldn't get a better site.",
+  ]
+}
+
+test "a lonely eel that still sees nobody has only edged closer to its mate" {
+  var tank = mates_at(site(8, 0), site(18, 8))
+  expect diary(night.pass(edit tank))
+    == ["Noodle edged closer to its mate.", "Tango moved to be in sight of a neighbor."]
+  expect burrows(tank) == [site(13, 3), site(14, 4)]
+}
+
+test "a starving eel that gains only a lookout isn't said to have found food" {
+  var tank = mates_at(site(0, 7), site(17, 7))
+  expect diary(night.pass(edit tank))
+    == ["Noodle edged closer to its mate.", "Tango moved to be in sight of a neighbor."]
+  expect burrows(tank) == [site(6, 7), site(11, 7)] and tank.outlook(1).food == 0
+}
+
+test "a small gain is the reason, though a worse want remains" {
+  var tank = colony_at([site(3, 7), site(16, 6)])
+  tank.flow.strength = :lazy
+  expect tank.outlook(1).food == 80
+  expect diary(night.pass(edit tank))
+    == ["Tango moved to find more food.", "Noodle couldn't get a better site."]
+  expect burrows(tank) == [site(3, 7), site(16, 5)] and tank.outlook(1).food == 100
+}
+
+test "of several gains the reason is the one that was lowest, and food comes before lookout" {
+  (from, to) = each((site(6, 5), site(7, 4)), (site(12, 5), site(10, 4)))
+  var tank = colony_at([from, site(5, 5)])
+  expect diary(night.pass(edit tank)) == ["Noodle moved to find more food."]
+  expect burrows(tank) == [to, site(5, 5)]
+}
