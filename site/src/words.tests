@@ -1,6 +1,8 @@
 import ./rules/colony { Colony }
+import ./rules/current { Current }
+import ./rules/needs { Outlook }
 import ./rules/night
-import ./rules/samples { burrows, colony_at, site }
+import ./rules/samples { burrows, colony_at, raise_dune, site }
 import ./rules/seabed { Site }
 import ./rules/visit { Visit }
 
@@ -55,4 +57,44 @@ test "of several gains the reason is the one that was lowest, and food comes bef
   var tank = colony_at([from, site(5, 5)])
   expect diary(night.pass(edit tank)) == ["Noodle moved to find more food."]
   expect burrows(tank) == [to, site(5, 5)]
+}
+
+fn true_reason(had: Outlook, expected: Outlook) -> Text {
+  var reason: Text = "edged closer to its mate", lowest = 100
+  for (before, after, phrase) in [
+    (had.room, expected.room, "moved to have more room"),
+    (had.food, expected.food, "moved to find more food"),
+    (had.lookout, expected.lookout, "moved to be in sight of a neighbor"),
+  ] {
+    if after > before and before < lowest {
+      reason = phrase
+      lowest = before
+    }
+  }
+
+  reason
+}
+
+test "the diary tells every move by what it gained at that moment" (
+  sites: [Site; 8],
+  dune: Site,
+  flow: Current,
+) {
+  var tank = colony_at(sites[..each(2, 8)])
+  tank.flow = flow
+  raise_dune(edit tank, dune)
+  for i in 1..min(tank.eels.size, 6) by 2 { tank.pair(i - 1, i) }
+
+  // Nobody has eaten, so the night has nothing but moves, which this replays one by one.
+  var replay = copy tank, expected = List<Text>()
+  for i in 0..replay.eels.size {
+    had = replay.outlook(i)
+    if replay.resettle(i) {
+      expected.push("{name(i)} {true_reason(had, replay.outlook(i))}.")
+    }
+  }
+
+  told = diary(night.pass(edit tank))
+  expect told.filter(line => line.contains(" moved ") or line.contains(" edged ")) == expected
+  expect burrows(tank) == burrows(replay)
 }

@@ -1,7 +1,7 @@
 // What happens between one visit and the next: courtship, moves and arrivals.
 import ./colony { Colony }
 import ./eel { Eel, Species, Trust }
-import ./needs { Company, Need }
+import ./needs { Company, Need, Outlook }
 import ./seabed { Site }
 import ./sight
 
@@ -62,17 +62,43 @@ fn positions(tank: Colony) -> List<Int> { List.filled_by(tank.eels.size, i => i)
 
 // The eels take turns, oldest first, and each sees where those before it have gone.
 fn resettle_everyone(edit tank: Colony) -> List<Event> {
-  var events = List<Event>()
-  for i in positions(tank) {
-    (from, complaint) = (tank.eels[i].site, tank.outlook(i).complaint())
-    if tank.resettle(i) {
-      events.push(:moved(Move { mover: i, from, to: tank.eels[i].site, complaint }))
-    } else if complaint is some(need) {
-      events.push(:stuck(i, need))
-    }
+  positions(tank).filter_map(i => take_turn(edit tank, i))
+}
+
+fn take_turn(edit tank: Colony, index: Int) -> Event? {
+  require 0 <= index < tank.eels.size
+  spec before = old tank
+  spec home = before.eels[index].site
+
+  // Every move is told, with a reason that the eel expected to gain by it.
+  claim (result is some(:moved(_))) == (tank.eels[index].site != home)
+  claim if result is some(:moved(move)) {
+    move.mover == index
+      and move.from == home
+      and move.to == tank.eels[index].site
+      and is_reason(move.complaint, before.outlook(index), before.outlook_at(index, move.to))
   }
 
-  events
+  // A move that's put down to a mate does end nearer to that mate.
+  claim if result is some(:moved(move)) and move.complaint is none {
+    before.eels[index].mate is some(mate)
+      and move.to.distance(before.eels[mate].site) < home.distance(before.eels[mate].site)
+  }
+
+  (from, complaint) = (tank.eels[index].site, tank.outlook(index).complaint())
+  if not tank.resettle(index) { return :stuck(index, try complaint) }
+  :moved(Move { mover: index, from, to: tank.eels[index].site, complaint })
+}
+
+// The reason is a need that was gained, and none only if no need was. Any other that was gained had
+// been better met, or as well met and comes later in the order of room, food and lookout.
+spec fn is_reason(reason: Need?, had: Outlook, expected: Outlook) -> Bool {
+  named = reason else return every need: Need { expected.of(need) <= had.of(need) }
+  expected.of(named) > had.of(named) and every other: Need {
+    if expected.of(other) > had.of(other) {
+      had.of(named) < had.of(other) or (had.of(named) == had.of(other) and Int(named) <= Int(other))
+    }
+  }
 }
 
 // The nearest two single adults of one kind, who are thriving and can see each other.
