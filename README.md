@@ -36,6 +36,13 @@ Every speck on the screen is a real one, and an eel's meals are the specks that 
 - **Proved:** in each beat, an eel that's out ducks only if the hand frightens it, or if it can see a neighbor bolting. The function that decides this does make it duck if that neighbor's panic is greater than its own trust. Sight is mutual, and has a limited range.
 - **Only tested:** which dunes block a line of sight, which is checked at 11 points along it, and what the hand has to do to frighten an eel.
 
+### The diary credits a move only with what the eel expected to gain
+
+It compares the old burrow with the new one at the moment of the move. Of the needs that the eel expected more of, even a little, it names the one that was lowest. Of equals, room comes first, then food, then lookout. If there's none, the eel "edged closer to its mate", content or not.
+
+- **Proved:** an eel's turn records its move with just that reason. A move that gained no need does end nearer to the eel's mate.
+- **Only tested:** that the diary lists those records, in the right words and under the right names.
+
 ### The rest
 
 It's also proved that a fright never takes away trust from an earlier day. Everything that the page draws and says is only tested: the page tests play it in Chromium, and read back its figures and some of its pixels. One test plays two weeks, to check that a meadow can be reached, and that patience alone isn't enough.

@@ -35,7 +35,7 @@ pub table how_well(need: Need, percent: Int) -> Text {
   _        | _   => "{percent}%"
 }
 
-table motive(complaint: Need?) -> Str {
+table motive(reason: Need?) -> Str {
   some(:room)    => "moved to have more room"
   some(:food)    => "moved to find more food"
   some(:lookout) => "moved to be in sight of a neighbor"
@@ -48,7 +48,7 @@ pub fn diary(events: [Event]) -> List<Text> {
   for event in events {
     match event {
       :paired(first, second) => lines.push("{name(first)} and {name(second)} began courting.")
-      :moved(move) => lines.push("{name(move.mover)} {motive(move.complaint)}.")
+      :moved(move) => lines.push("{name(move.mover)} {motive(move.reason)}.")
       :hatched(child, parent) => lines.push("{name(child)} hatched, a child of {name(parent)}.")
       :arrived(newcomer) => lines.push("{name(newcomer)} drifted in and dug a burrow.")
       :stuck(resident, _) => stuck.push(name(resident))

@@ -142,6 +142,24 @@ fn Colony.longing(self, index: Int, site: Site) -> Int {
   if site.is_beside(@eels[mate].site) { 0 } else { site.distance(@eels[mate].site) }
 }
 
+// All that can draw an eel to a site that meets no need better is being nearer to its mate.
+pub proof fn only_a_mate_draws_it(tank: Colony, index: Int, site: Site) {
+  require 0 <= index < tank.eels.size
+
+  spec home = tank.eels[index].site
+
+  require tank.appeal(index, site) > tank.appeal(index, home)
+  require needs.is_chief_gain(none, tank.outlook(index), tank.outlook_at(index, site))
+
+  claim tank.eels[index].mate is some(mate)
+    and site.distance(tank.eels[mate].site) < home.distance(tank.eels[mate].site)
+
+  if tank.eels[index].mate is some(mate) {
+    seabed.beside_is_nearest(site, tank.eels[mate].site)
+    seabed.beside_is_nearest(home, tank.eels[mate].site)
+  }
+}
+
 // The free sites that an eel could have tonight, and would prefer to its burrow.
 pub fn Colony.options(self, index: Int) -> List<Site> {
   home = @eels[index].site

@@ -30,6 +30,24 @@ pub fn Outlook.complaint(self) -> Need? {
   if @is_content() { none } else { Need.all.min_by(need => @of(need)) }
 }
 
+// Of the needs that are better met than they were, the one that was furthest from being met.
+pub fn Outlook.chief_gain_over(self, had: Outlook) -> Need? {
+  claim is_chief_gain(result, had, self)
+
+  Need.all.filter(need => @of(need) > had.of(need)).min_by(need => had.of(need))
+}
+
+// The reason is a need that was gained, and none only if no need was. Any other that was gained had
+// been better met, or as well met and comes later in the order of room, food and lookout.
+pub spec fn is_chief_gain(reason: Need?, had: Outlook, expected: Outlook) -> Bool {
+  named = reason else return every need: Need { expected.of(need) <= had.of(need) }
+  expected.of(named) > had.of(named) and every other: Need {
+    if expected.of(other) > had.of(other) {
+      had.of(named) < had.of(other) or (had.of(named) == had.of(other) and Int(named) <= Int(other))
+    }
+  }
+}
+
 // Everyone that an eel shares the tank with. A mate doesn't crowd it, but does eat its food.
 pub data Company { strangers: List<Site> = [], mate: Site? = none }
 

@@ -1,14 +1,14 @@
 // What happens between one visit and the next: courtship, moves and arrivals.
 import ./colony { Colony }
 import ./eel { Eel, Species, Trust }
-import ./needs { Company, Need, Outlook }
+import ./needs { Company, Need }
 import ./seabed { Site }
 import ./sight
 
 const days_between_broods = 3
 
-// `complaint` is none for an eel that was content, and only edged toward its mate.
-pub data Move { mover: Int, from: Site, to: Site, complaint: Need? }
+// `reason` is none for an eel that gained nothing but nearness to its mate.
+pub data Move { mover: Int, from: Site, to: Site, reason: Need? }
 
 // Each Int is an eel's position in the colony.
 pub type Event =
@@ -67,8 +67,8 @@ fn resettle_everyone(edit tank: Colony) -> List<Event> {
 
 fn take_turn(edit tank: Colony, index: Int) -> Event? {
   require 0 <= index < tank.eels.size
-  spec before = old tank
-  spec home = before.eels[index].site
+  spec was = old tank
+  spec home = was.eels[index].site
 
   // Every move is told, with a reason that the eel expected to gain by it.
   claim (result is some(:moved(_))) == (tank.eels[index].site != home)
@@ -76,29 +76,22 @@ fn take_turn(edit tank: Colony, index: Int) -> Event? {
     move.mover == index
       and move.from == home
       and move.to == tank.eels[index].site
-      and is_reason(move.complaint, before.outlook(index), before.outlook_at(index, move.to))
+      and needs.is_chief_gain(move.reason, was.outlook(index), was.outlook_at(index, move.to))
   }
 
   // A move that's put down to a mate does end nearer to that mate.
-  claim if result is some(:moved(move)) and move.complaint is none {
-    before.eels[index].mate is some(mate)
-      and move.to.distance(before.eels[mate].site) < home.distance(before.eels[mate].site)
+  claim if result is some(:moved(move)) and move.reason is none {
+    was.eels[index].mate is some(mate)
+      and move.to.distance(was.eels[mate].site) < home.distance(was.eels[mate].site)
   }
 
-  (from, complaint) = (tank.eels[index].site, tank.outlook(index).complaint())
-  if not tank.resettle(index) { return :stuck(index, try complaint) }
-  :moved(Move { mover: index, from, to: tank.eels[index].site, complaint })
-}
-
-// The reason is a need that was gained, and none only if no need was. Any other that was gained had
-// been better met, or as well met and comes later in the order of room, food and lookout.
-spec fn is_reason(reason: Need?, had: Outlook, expected: Outlook) -> Bool {
-  named = reason else return every need: Need { expected.of(need) <= had.of(need) }
-  expected.of(named) > had.of(named) and every other: Need {
-    if expected.of(other) > had.of(other) {
-      had.of(named) < had.of(other) or (had.of(named) == had.of(other) and Int(named) <= Int(other))
-    }
-  }
+  before = copy tank
+  had = before.outlook(index)
+  if not tank.resettle(index) { return :stuck(index, try had.complaint()) }
+  (from, to) = (before.eels[index].site, tank.eels[index].site)
+  reason = before.outlook_at(index, to).chief_gain_over(had)
+  proof if reason is none { colony.only_a_mate_draws_it(before, index, to) }
+  :moved(Move { mover: index, from, to, reason })
 }
 
 // The nearest two single adults of one kind, who are thriving and can see each other.

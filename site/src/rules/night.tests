@@ -14,7 +14,7 @@ test "nothing happens to content eels that haven't eaten" {
 test "unhappy eels move whether or not they've eaten, and say why" {
   var tank = colony_at([site(6, 5), site(10, 5)])
   expect pass(edit tank)
-    == [:moved(Move { mover: 1, from: site(10, 5), to: site(10, 4), complaint: :food })]
+    == [:moved(Move { mover: 1, from: site(10, 5), to: site(10, 4), reason: :food })]
 }
 
 test "an eel with nowhere better to go stays" {

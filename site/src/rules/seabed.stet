@@ -47,6 +47,10 @@ pub fn Site.is_beside(self, other: Site) -> Bool {
   self != other and (@column - other.column).abs() <= 1 and (@row - other.row).abs() <= 1
 }
 
+pub proof fn beside_is_nearest(a: Site, b: Site) {
+  claim a.is_beside(b) == (a != b and a.distance(b) < 2 * spacing)
+}
+
 // The height of the sand at each site, row by row from the front.
 pub type Sand { heights: List<Height> } where heights.size == columns * rows
 pub Sand is Json
