@@ -15,7 +15,6 @@ import ./water
 import ../rules/colony { Colony }
 import ../rules/seabed { Sand }
 import ../rules/visit { Visit }
-import ../words
 
 // What's drawn over the tank to explain it.
 pub data Overlay { guide: Guide?, chart: Chart?, selected: Int? }
@@ -40,7 +39,7 @@ pub fn Painter.paint(edit self, tank: Colony, today: Visit, scene: Scene, overla
   if overlay.chart is some(chart) and scene.darkness < 0.5 { chart.draw(@pen, tank, scene.seconds) }
   back_to_front = List.filled_by(tank.eels.size, i => i).sorted_by(i => -tank.eels[i].site.row)
   for index in back_to_front { @draw_resident(tank, scene, index) }
-  if overlay.selected is some(index) { tags.draw_name(@pen, tank, index, words.name(index)) }
+  if overlay.selected is some(index) { tags.draw_name(@pen, tank, index) }
   water.draw_sunbeams(@pen, scene.seconds)
   water.draw_night(@pen, scene.darkness)
   @draw_afloat(tank, today, scene)

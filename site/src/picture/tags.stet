@@ -3,8 +3,9 @@ import browser
 import ./camera { Point }
 import ./guides
 import ./pens { Pen }
+import ./placement
 import ../rules/colony { Colony }
-import ../rules/needs { Outlook }
+import ../rules/needs { Need, Outlook }
 
 // Each unhappy eel's complaint goes under its burrow, and a heart goes between mates.
 pub fn draw_moods(pen: Pen, tank: Colony, outlooks: [Outlook], seconds: F64) {
@@ -15,35 +16,24 @@ pub fn draw_moods(pen: Pen, tank: Colony, outlooks: [Outlook], seconds: F64) {
     }
   }
 
-  for i, one in tank.eels {
-    need = outlooks[i].complaint() else continue
-    burrow = camera.above(tank.sand, one.site.spot())
-    under = burrow + Point { x: sidestep(tank, burrow), y: 20.0 + 17.0 * F64(stagger(tank, i)) }
-    draw_tag(pen, under, need.lack.lower_ascii(), "rgb(122 44 26 / 0.85)", "#ffe9dc")
-  }
+  complaints = outlooks.map(outlook => outlook.complaint())
+  draw_tags(pen, tank, complaints, none, "rgb(122 44 26 / 0.85)", "#ffe9dc")
 }
 
-// How far a tag shifts sideways, to get out from behind an eel that stands in front of it.
-fn sidestep(tank: Colony, burrow: Point) -> F64 {
-  offsets = tank.eels.map(other => camera.above(tank.sand, other.site.spot()) - burrow)
-  blocker = offsets.filter(it => 15.0 < it.y < 160.0).min_by(it => it.x.abs()) else return 0.0
-  -blocker.x.sign() * (56.0 - blocker.x.abs()).clamp(0.0, 26.0)
-}
-
-// The tags of eels that are side by side would overlap, so every other one is set lower.
-fn stagger(tank: Colony, index: Int) -> Int {
-  site = tank.eels[index].site
-  is_flanked = tank.eels.any(other => other.site.row == site.row and other.site.is_beside(site))
-  if is_flanked { site.column % 2 } else { 0 }
-}
-
-pub fn draw_name(pen: Pen, tank: Colony, index: Int, name: Str) {
+pub fn draw_name(pen: Pen, tank: Colony, index: Int) {
   spot = tank.eels[index].site.spot()
   pens.line(pen, guides.circle(tank.sand, spot, 62.0)[26..47], "#fffbe8", 2.5)
-  burrow = camera.above(tank.sand, spot)
-  side = if burrow.x > 0.8 * camera.width { -1.0 } else { 1.0 }
-  beside = burrow + Point { x: side * (32.0 + 3.5 * F64(name.size)) }
-  draw_tag(pen, beside, name, "#fffbe8", "#06202e")
+  draw_tags(pen, tank, tank.eels.map(_ => none), index, "#fffbe8", "#06202e")
+}
+
+fn draw_tags(pen: Pen, tank: Colony, complaints: [Need?], chosen: Int?, paper: Str, ink: Str) {
+  width = pen.canvas.client_width.clamp(placement.narrowest, placement.widest)
+  sheet = placement.lay_out(width, placement.figures_of(tank, complaints, width), chosen)
+  for tag in sheet.tags {
+    frame = tag.frame
+    center = Point { x: F64(2 * frame.x + frame.width), y: F64(2 * frame.y + frame.height) } / 2.0
+    draw_tag(pen, center * (camera.width / F64(width)), tag.text else "", paper, ink)
+  }
 }
 
 fn draw_tag(pen: Pen, center: Point, text: Str, paper: Str, ink: Str) {
