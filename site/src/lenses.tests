@@ -43,8 +43,8 @@ test "a sight line joins eels that are in range, and no others" {
 test "an unhappy eel has a tag until the view is cleared, and a content one has none" {
   set_time_limit(120s)
   tab = open_tank()
-  under = Point { x: 10.0, y: 26.0 }
-  expect is_red(tab, at(15, 7) + under) and not is_red(tab, at(7, 3) + under)
+  beside = Point { x: 31.0, y: 0.0 }
+  expect is_red(tab, at(15, 7) + beside) and not is_red(tab, at(7, 3) + beside)
   click_and_look(tab, "Clear")
-  expect not is_red(tab, at(15, 7) + under)
+  expect not is_red(tab, at(15, 7) + beside)
 }

@@ -51,17 +51,18 @@ test "an eel that rises in front of a tag hides none of it" {
     1280,
   )
   burrow = on_screen(tab, at(10, 5))
+  holes = [burrow, on_screen(tab, at(10, 4))]
 
-  // This leaves out the burrow itself, and any pixel at the edge of a letter.
+  // This leaves out the burrows themselves, and any pixel at the edge of a letter.
   paper = pixels_between(
     burrow - Point { x: 110.0, y: 30.0 },
     burrow + Point { x: 110.0, y: 32.0 },
     3,
   )
-    .filter(pixel => (pixel - burrow).length() > 20.0 and is_rust(tab, pixel))
+    .filter(pixel => holes.all(hole => (pixel - hole).length() > 20.0) and is_rust(tab, pixel))
     .filter(pixel => shade(tab, pixel).g < 70)
 
-  expect paper.size >= 30 and tally(tab, "out") == "0 of 5 out"
+  expect paper.size >= 8 and tally(tab, "out") == "0 of 5 out"
   wait(4s)
   expect tally(tab, "out") == "5 of 5 out"
   expect paper.filter(pixel => not is_rust(tab, pixel)) == []

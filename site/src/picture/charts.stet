@@ -5,14 +5,14 @@ import ./flashes
 import ./pens { Pen }
 import ./tags
 import ../rules/colony { Colony }
-import ../rules/needs { Outlook, Percent }
+import ../rules/needs { Need, Outlook, Percent }
 import ../rules/seabed { Site }
 
 pub type Chart = moods(List<Outlook>) | food(List<(Site, Percent)>) | sight(List<(Int, Int)>)
 
 pub fn Chart.draw(self, pen: Pen, tank: Colony, seconds: F64) {
   match self {
-    :moods(outlooks) => tags.draw_moods(pen, tank, outlooks, seconds)
+    :moods(_) => tags.draw_bonds(pen, tank, seconds)
     :food(sites) => {
       for (site, food) in sites { draw_food(pen, tank, site, food) }
     }
@@ -20,6 +20,10 @@ pub fn Chart.draw(self, pen: Pen, tank: Colony, seconds: F64) {
       for (a, b) in lines { draw_sight_line(pen, tank, a, b) }
     }
   }
+}
+
+pub fn Chart.complaint_of(self, index: Int) -> Need? {
+  if self is :moods(outlooks) { outlooks[index].complaint() } else { none }
 }
 
 // Size says the same as color, for those who can't tell red from green.

@@ -14,11 +14,12 @@ table skin(species: Species) -> Str {
   :freckled => "#e3dc8c"
 }
 
-pub fn draw_burrow(pen: Pen) {
+pub fn draw_mound(pen: Pen) {
   pens.oval(pen, Point { x: 4.0, y: 6.0 }, 46.0, 19.0, "rgb(30 60 66 / 0.16)")
   pens.oval(pen, Point { y: 1.0 }, 36.0, 15.0, "rgb(255 244 210 / 0.38)")
-  pens.oval(pen, Point {}, 19.0, 8.5, "#24343a")
 }
+
+pub fn draw_hole(pen: Pen) { pens.oval(pen, Point {}, 19.0, 8.5, "#24343a") }
 
 // A ring round the burrow, which fills with the trust that's been won today.
 pub fn draw_warmth(pen: Pen, trust: Trust) {

@@ -1,4 +1,4 @@
-// Upright rectangles, for laying out tags.
+// Upright rectangles and straight lines, for laying out tags.
 import ./camera { Point }
 
 pub data Frame { x: Int, y: Int, width: Int, height: Int }
@@ -20,4 +20,40 @@ pub fn Frame.around(center: Point, width: Int, height: Int) -> Frame {
   x = (center.x - F64(width) / 2.0).round().to_int_clamped()
   y = (center.y - F64(height) / 2.0).round().to_int_clamped()
   Frame { x, y, width, height }
+}
+
+// A tag has round ends, so it's everything within half its height of this line.
+pub fn Frame.spine(self) -> Line {
+  radius = F64(@height) / 2.0
+  y = F64(@y) + radius
+  Line { from: Point { x: F64(@x) + radius, y }, to: Point { x: F64(@x + @width) - radius, y } }
+}
+
+pub data Line { from: Point, to: Point }
+
+pub fn Line.nearest_to(self, point: Point) -> Point {
+  (way, offset) = (@to - @from, point - @from)
+  squared = way.x * way.x + way.y * way.y
+  if squared == 0.0 { return @from }
+  @from + way * ((offset.x * way.x + offset.y * way.y) / squared).clamp(0.0, 1.0)
+}
+
+pub fn Line.distance_to(self, point: Point) -> F64 { (@nearest_to(point) - point).length() }
+
+pub fn Line.crosses(self, other: Line) -> Bool { @parts(other) and other.parts(self) }
+
+// Whether the ends of another line are on opposite sides of this one.
+fn Line.parts(self, other: Line) -> Bool { @side_of(other.from) * @side_of(other.to) < 0.0 }
+
+fn Line.side_of(self, point: Point) -> F64 {
+  (@to.x - @from.x) * (point.y - @from.y) - (@to.y - @from.y) * (point.x - @from.x)
+}
+
+// How close two lines come.
+pub fn Line.gap_to(self, other: Line) -> F64 {
+  if @crosses(other) { return 0.0 }
+  min(
+    min(@distance_to(other.from), @distance_to(other.to)),
+    min(other.distance_to(@from), other.distance_to(@to)),
+  )
 }

@@ -7,12 +7,15 @@ import ./eels
 import ./glove
 import ./guides { Guide }
 import ./pens { Pen }
+import ./placement { Figure, Sheet }
 import ./plants
+import ./poses { size_of }
 import ./scene { Scene }
 import ./specks
 import ./tags
 import ./water
 import ../rules/colony { Colony }
+import ../rules/needs { Need }
 import ../rules/seabed { Sand }
 import ../rules/visit { Visit }
 
@@ -20,7 +23,15 @@ import ../rules/visit { Visit }
 pub data Overlay { guide: Guide?, chart: Chart?, selected: Int? }
 
 // The sand is slow to paint and seldom changes, so it's kept on a canvas of its own.
-pub type Painter { pen: Pen, sand_pen: Pen, sand: Sand, relief: Relief }
+pub type Painter {
+  pen: Pen,
+  sand_pen: Pen,
+  sand: Sand,
+  relief: Relief,
+  sheet: Sheet,
+  figures: List<Figure> = [],
+  chosen: Int? = none,
+}
 
 pub fn Painter.new(canvas: HTMLCanvasElement) -> Painter? {
   spare = try document.create_element("canvas").as<HTMLCanvasElement>()
@@ -29,6 +40,7 @@ pub fn Painter.new(canvas: HTMLCanvasElement) -> Painter? {
     sand_pen: try spare.get_context("2d"),
     sand: Sand.level(),
     relief: Relief(Sand.level()),
+    sheet: placement.lay_out(placement.widest, [], none),
   }
 }
 
@@ -36,13 +48,19 @@ pub fn Painter.paint(edit self, tank: Colony, today: Visit, scene: Scene, overla
   @prepare(tank.sand)
   @draw_ground(tank, scene)
   if overlay.guide is some(shown) { shown.draw(@pen, tank.sand) }
-  if overlay.chart is some(chart) and scene.darkness < 0.5 { chart.draw(@pen, tank, scene.seconds) }
+  chart = if scene.darkness < 0.5 { overlay.chart } else { none }
+  if chart is some(shown) { shown.draw(@pen, tank, scene.seconds) }
+  complaints = List.filled_by(tank.eels.size, i => chart?.complaint_of(i))
   back_to_front = List.filled_by(tank.eels.size, i => i).sorted_by(i => -tank.eels[i].site.row)
-  for index in back_to_front { @draw_resident(tank, scene, index) }
-  if overlay.selected is some(index) { tags.draw_name(@pen, tank, index) }
+  for index in back_to_front { @draw_resident(tank, scene, index, complaints[index]) }
+  if overlay.selected is some(index) { tags.draw_chosen_ring(@pen, tank, index) }
   water.draw_sunbeams(@pen, scene.seconds)
   water.draw_night(@pen, scene.darkness)
   @draw_afloat(tank, today, scene)
+
+  // Tags come last, so that nothing hides one.
+  @place_tags(tank, complaints, overlay.selected)
+  tags.draw(@pen, @sheet, 1.0 - 0.6 * scene.darkness)
 }
 
 fn Painter.draw_ground(self, tank: Colony, scene: Scene) {
@@ -73,31 +91,49 @@ fn lean(tank: Colony, scene: Scene) -> F64 {
   scene.flow_angle.cos() * F64(tank.flow.strength.speed) / 15.0
 }
 
-fn size_of(tank: Colony, index: Int) -> F64 {
-  one = tank.eels[index]
-  camera.scale(F64(one.site.spot().y)) * (if one.is_young(tank.day) { 0.78 } else { 1.15 })
-}
-
-fn Painter.draw_resident(self, tank: Colony, scene: Scene, index: Int) {
+fn Painter.draw_resident(self, tank: Colony, scene: Scene, index: Int, complaint: Need?) {
   (one, pose) = (tank.eels[index], scene.poses[index])
   spot = one.site.spot()
   burrow = camera.above(tank.sand, spot)
   size = size_of(tank, index)
+
+  // The sway travels downstream, as wind does over grass.
+  var phase = scene.seconds * 1.3 - F64(tank.flow.mouth_at(tank.sand, one.site).along) / 260.0
+  phase += 1.6 * camera.scatter(index, 2)
+  spine = if pose.rise > 0.02 { pose.spine(lean(tank, scene), phase) } else { [] }
+
+  // No dune hides this, so a tag always has something to point at.
+  if complaint is some(need) {
+    @pen.save()
+    @pen.translate(burrow.x, burrow.y)
+    @pen.scale(size, size)
+    tags.draw_collar(@pen, need, spine)
+    @pen.restore()
+  }
+
   @pen.save()
   @relief.clip(@pen, burrow.x, F64(spot.y))
   @pen.translate(burrow.x, burrow.y)
   @pen.scale(size, size)
-  eels.draw_burrow(@pen)
+  if complaint is none { eels.draw_mound(@pen) }
+  eels.draw_hole(@pen)
   if scene.fingertip is not none { eels.draw_warmth(@pen, one.trust) }
-  if pose.rise > 0.02 {
-    // The sway travels downstream, as wind does over grass.
-    var phase = scene.seconds * 1.3 - F64(tank.flow.mouth_at(tank.sand, one.site).along) / 260.0
-    phase += 1.6 * camera.scatter(index, 2)
+  if not spine.is_empty() {
     eels.clip_to_burrow(@pen)
-    eels.draw(@pen, one.species, index, pose.spine(lean(tank, scene), phase), pose)
+    eels.draw(@pen, one.species, index, spine, pose)
   }
 
   @pen.restore()
+}
+
+// Finding places for the tags is slow too, so it's done only when something has changed.
+fn Painter.place_tags(edit self, tank: Colony, complaints: [Need?], chosen: Int?) {
+  width = @pen.canvas.client_width.clamp(placement.narrowest, placement.widest)
+  figures = placement.figures_of(tank, complaints, width)
+  if width == @sheet.width and figures == @figures and chosen == @chosen { return }
+  @sheet = placement.lay_out(width, figures, chosen)
+  @figures = figures
+  @chosen = chosen
 }
 
 // Matches the canvases to the screen, and repaints the sand if it's out of date.

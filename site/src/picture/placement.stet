@@ -1,9 +1,11 @@
-// Where each tag goes, in the screen's pixels.
+// Where each tag goes. This measures in the screen's pixels, so that tags don't shrink with the
+// tank.
+import math { tau }
 import ./camera { Point }
-import ./frames { Frame }
+import ./frames { Frame, Line }
+import ./poses
 import ../rules/colony { Colony }
 import ../rules/needs { Need }
-import ../rules/seabed { Site }
 import ../words
 
 // On a screen that's outside this range, tags are scaled along with the rest of the picture.
@@ -11,25 +13,30 @@ pub type Width = Int where narrowest <= it <= widest
 pub const narrowest = 320
 pub const widest = 1000
 
+// At this size a capital is 10 pixels high. Any word is squeezed, if need be, to fit its tag.
+pub const font_size = 14
+const letter_width = 8
+const lettered_height = 16
+
 // Tags keep this far from the picture's edges.
 const margin = 2
 
-// An eel's burrow on the screen, and any complaint to be shown.
-pub data Figure { foot: Point, site: Site, complaint: Need? }
+// An eel's burrow on the screen, the pixels to a unit of its body, and any complaint to be shown.
+pub data Figure { foot: Point, size: F64, complaint: Need? }
 
 pub fn figures_of(tank: Colony, complaints: [Need?], width: Width) -> List<Figure> {
   zoom = F64(width) / camera.width
   List.filled_by(tank.eels.size, i => Figure {
     foot: camera.above(tank.sand, tank.eels[i].site.spot()) * zoom,
-    site: tank.eels[i].site,
+    size: poses.size_of(tank, i) * zoom,
     complaint: complaints[i],
   })
 }
 
 pub type Topic = complaint(Need) | name
 
-// `owner` is a position in the colony.
-pub data Tag { owner: Int, topic: Topic, text: Text?, frame: Frame }
+// `owner` is a position in the colony. A tag with no text has just its need's sign.
+pub data Tag { owner: Int, topic: Topic, text: Text?, frame: Frame, pointer: Line }
 
 pub type Sheet { pub readonly width: Width, pub readonly tags: List<Tag> = [] }
   // Every tag is wholly in the picture, and touches no other.
@@ -75,39 +82,156 @@ pub fn lay_out(width: Width, figures: [Figure], chosen: Int?) -> Sheet {
     sheet.add_complaint(figures, i, need)
   }
 
+  // The name comes last, so that choosing an eel moves no complaint.
   if chosen is some(i) { sheet.add_name(figures, i) }
   sheet
 }
 
+// A place that costs less than this hides next to nothing, and is close to the burrow.
+const open_sand = 24.0
+
+// The word goes beside the sign if there's open sand for it. On a phone it would dwarf the eel.
 fn Sheet.add_complaint(edit self, figures: [Figure], owner: Int, need: Need) {
-  zoom = F64(@width) / camera.width
-  burrows = figures.map(one => one.foot / zoom)
-  shift = Point { x: sidestep(burrows, owner), y: 20.0 + 17.0 * F64(stagger(figures, owner)) }
-  @add(owner, :complaint(need), need.lack.lower_ascii(), burrows[owner] + shift)
-}
+  word = need.lack.lower_ascii()
+  long = lettered_height + word.size * letter_width + 10
+  if @width >= 600
+      and @best_frame(figures, owner, long, lettered_height, limit: open_sand) is some(frame) {
+    return @add(figures, owner, :complaint(need), word, frame)
+  }
 
-// How far a tag shifts sideways, to get out from behind an eel that stands in front of it.
-fn sidestep(burrows: [Point], owner: Int) -> F64 {
-  offsets = burrows.map(other => other - burrows[owner])
-  blocker = offsets.filter(it => 15.0 < it.y < 160.0).min_by(it => it.x.abs()) else return 0.0
-  -blocker.x.sign() * (56.0 - blocker.x.abs()).clamp(0.0, 26.0)
-}
-
-// The tags of eels that are side by side would overlap, so every other one is set lower.
-fn stagger(figures: [Figure], owner: Int) -> Int {
-  site = figures[owner].site
-  is_flanked = figures.any(other => other.site.row == site.row and other.site.is_beside(site))
-  if is_flanked { site.column % 2 } else { 0 }
+  side = (@width / 40).clamp(13, 19)
+  frame = @best_frame(figures, owner, side, side) else panic("the tags have filled the picture")
+  @add(figures, owner, :complaint(need), none, frame)
 }
 
 fn Sheet.add_name(edit self, figures: [Figure], owner: Int) {
-  (name, burrow) = (words.name(owner), figures[owner].foot * (camera.width / F64(@width)))
-  side = if burrow.x > 0.8 * camera.width { -1.0 } else { 1.0 }
-  @add(owner, :name, name, burrow + Point { x: side * (32.0 + 3.5 * F64(name.size)) })
+  name = words.name(owner)
+  frame = @best_frame(figures, owner, name.size * letter_width + 12, lettered_height)
+    else panic("the tags have filled the picture")
+  @add(figures, owner, :name, name, frame)
 }
 
-fn Sheet.add(edit self, owner: Int, topic: Topic, text: Str, center: Point) {
-  zoom = F64(@width) / camera.width
-  frame = Frame.around(center * zoom, (7 * text.size + 12) * @width / 1000, 16 * @width / 1000)
-  @tags.push(Tag { owner, topic, text, frame })
+fn Sheet.add(
+  edit self,
+  figures: [Figure],
+  owner: Int,
+  topic: Topic,
+  take text: Text?,
+  frame: Frame,
+) {
+  proved require @has_room_for(frame)
+
+  @tags.push(Tag { owner, topic, text, frame, pointer: figures[owner].pointer_from(frame) })
+}
+
+fn Sheet.has_room_for(self, frame: Frame) -> Bool {
+  is_in_picture(frame, @width) and @tags.all(tag => tag.frame.is_apart_from(frame))
+}
+
+// Half the width and height of the collar of color round an unhappy eel's burrow, in the units of
+// its body.
+pub const collar = Point { x: 38.0, y: 17.0 }
+
+// From a tag to the rim of its eel's burrow.
+fn Figure.pointer_from(self, frame: Frame) -> Line {
+  from = frame.spine().nearest_to(@foot)
+  way = from - @foot
+  radii = (way.x / collar.x).hypot(way.y / collar.y) / @size
+  Line { from, to: @foot + way * (0.8 / max(radii, 0.8)) }
+}
+
+// Straight below comes first, and wins a tie.
+const directions: List<Point> = List.filled_by(16, i => {
+  angle = tau * F64(i) / 16.0
+  Point { x: angle.sin(), y: angle.cos() }
+})
+
+// Tries places in widening rings round a burrow, out to the far side of the picture, for the one
+// that costs least. Costs are in the pixels of pointer that would be as bad.
+fn Sheet.best_frame(
+  self,
+  figures: [Figure],
+  owner: Int,
+  width: Int,
+  height: Int,
+  limit: F64 = 1e9,
+) -> Frame? {
+  claim if result is some(frame) { @has_room_for(frame) }
+
+  figure = figures[owner]
+  touching = collar * figure.size + Point { x: F64(width), y: F64(height) } / 2.0
+  parts = figures.flat_map(one => one.parts())
+  var best: Frame? = none, lowest = limit
+  for ring in 0..28 {
+    gap = 2.0 + F64(ring * ring)
+    if gap >= lowest { break }
+    for way in directions {
+      offset = Point { x: way.x * (touching.x + gap), y: way.y * (touching.y + gap) }
+      frame = @nudged_inside(Frame.around(figure.foot + offset, width, height))
+      if not @has_room_for(frame) { continue }
+      var cost = gap + 2.0 * (1.0 - way.y) + burial(parts, frame)
+      if cost < lowest { cost += @doubt(figures, owner, frame) }
+      if cost < lowest {
+        best = frame
+        lowest = cost
+      }
+    }
+  }
+
+  best
+}
+
+fn Sheet.nudged_inside(self, frame: Frame) -> Frame {
+  Frame {
+    ..frame,
+    x: max(margin, min(frame.x, @width - margin - frame.width)),
+    y: max(margin, min(frame.y, height_of(@width) - margin - frame.height)),
+  }
+}
+
+// The places where an eel may be, and the cost of hiding a pixel of each. Its burrow stays put and
+// its trunk nearly so, but its head sweeps a wide space, and is in any one part of that only now
+// and then, though more often the smaller it's drawn.
+fn Figure.parts(self) -> List<(Frame, F64)> {
+  [
+    (@part(rise: 0.0, width: 60.0, height: 30.0), 1.0),
+    (@part(rise: 110.0, width: 44.0, height: 220.0), 0.8),
+    (@part(rise: 190.0, width: 130.0, height: 130.0), 0.008 / (@size * @size)),
+  ]
+}
+
+fn Figure.part(self, rise: F64, width: F64, height: F64) -> Frame {
+  Frame.around(
+    @foot - Point { y: rise * @size },
+    (width * @size).round().to_int_clamped(),
+    (height * @size).round().to_int_clamped(),
+  )
+}
+
+fn burial(parts: [(Frame, F64)], frame: Frame) -> F64 {
+  parts.sum(((part, cost)) => cost * F64(frame.shared_area(part)))
+}
+
+// How hard it would be to tell whose tag this is.
+fn Sheet.doubt(self, figures: [Figure], owner: Int, frame: Frame) -> F64 {
+  (spine, pointer) = (frame.spine(), figures[owner].pointer_from(frame))
+  own = spine.distance_to(figures[owner].foot)
+  radius = F64(frame.height) / 2.0
+  var cost = 0.0
+  for i, other in figures {
+    if spine.distance_to(other.foot) < radius + 2.0 { cost += 200.0 }
+    if i == owner { continue }
+    if spine.distance_to(other.foot) < own + radius { cost += open_sand }
+    if pointer.distance_to(other.foot) < 24.0 * other.size { cost += 40.0 }
+    trunk = Line { from: other.foot, to: other.foot - Point { y: 220.0 * other.size } }
+    if pointer.crosses(trunk) { cost += 12.0 }
+  }
+
+  for tag in @tags {
+    if pointer.crosses(tag.pointer) { cost += 40.0 }
+    if pointer.gap_to(tag.frame.spine()) < F64(tag.frame.height) / 2.0 { cost += 80.0 }
+    if tag.pointer.gap_to(spine) < radius { cost += 80.0 }
+  }
+
+  cost
 }

@@ -1,9 +1,19 @@
-import ../rules/current { Current }
+import ../rules/current { Current, Strength }
+import ../rules/night
 import ../rules/samples { colony_at, raise_dune, site }
 import ../rules/seabed { Site }
 
 fn figures_in(tank: Colony, width: Width) -> List<Figure> {
   figures_of(tank, tank.outlooks().map(outlook => outlook.complaint()), width)
+}
+
+fn covers(tag: Tag, point: Point) -> Bool {
+  tag.frame.spine().distance_to(point) < F64(tag.frame.height) / 2.0
+}
+
+// Ten points along a line.
+fn points_from(from: Point, to: Point) -> List<Point> {
+  List.filled_by(10, i => from + (to - from) * (F64(i) / 9.0))
 }
 
 // What would keep someone from reading the tags.
@@ -30,6 +40,41 @@ fn illegible(tank: Colony, width: Width, chosen: Int) -> List<Text> {
   faults
 }
 
+// What would leave someone unsure whose a tag is, or keep them from seeing an eel.
+fn confusing(tank: Colony, width: Width, chosen: Int?) -> List<Text> {
+  figures = figures_in(tank, width)
+  tags = lay_out(width, figures, chosen).tags
+  var faults = List<Text>()
+  for tag in tags {
+    (pointer, owner) = (tag.pointer, tag.owner)
+    nearest = figures.min_by(it => (it.foot - pointer.to).length())
+    if nearest != figures[owner] or not covers(tag, pointer.from) {
+      faults.push("{owner} doesn't lead to its own burrow")
+    }
+
+    if tag.topic == :name { continue }
+    if (figures[owner].foot - pointer.from).length() > 50.0 { faults.push("{owner} is far off") }
+    beside = figures.min_by(it => tag.frame.spine().distance_to(it.foot))
+    if tag.text is not none and beside != figures[owner] {
+      faults.push("the word of {owner} is nearer to another eel")
+    }
+
+    for other in tags.filter(it => it != tag) {
+      if points_from(pointer.from, pointer.to).any(point => covers(other, point)) {
+        faults.push("{other.owner} hides the pointer of {owner}")
+      }
+    }
+  }
+
+  for i, figure in figures {
+    body = points_from(figure.foot, figure.foot - Point { y: 220.0 * figure.size })
+    hidden = body.filter(point => tags.any(tag => covers(tag, point)))
+    if hidden.has(figure.foot) or hidden.size > 4 { faults.push("{i} is buried") }
+  }
+
+  faults
+}
+
 test "any colony's tags are whole, apart and large enough, at any width" (
   sites: [Site; 36],
   dunes: [Site; 3],
@@ -51,4 +96,49 @@ test "there's room for every tag when 36 eels are packed into a corner" {
 
   if each(false, true) { raise_dune(edit tank, site(left + 3, front + 3)) }
   expect illegible(tank, each(320, 928), 21) == []
+}
+
+test "in a grown tank each tag plainly belongs to its eel and buries none, in any current" {
+  set_time_limit(120s)
+  var tank = samples.well_kept(20)
+  expect tank.eels.size == 36 and tank.outlooks().count(it => not it.is_content()) == 16
+  for strength in Strength.all {
+    for heading in 0..16 {
+      tank.flow = Current { heading, strength }
+      for width in [360, 390, 620, 928] { expect confusing(tank, width, none) == [] }
+    }
+  }
+}
+
+test "the tags stay plain on each day of a colony's first month" {
+  set_time_limit(120s)
+  (heading, strokes) = each((0, 1), (2, 3), (4, 5), (9, 10))
+  var tank = night.founders()
+  tank.flow.heading = heading
+  for column in 0..21 { raise_dune(edit tank, site(column, 10), strokes: strokes) }
+  for _ in 0..30 {
+    samples.feed_everyone(edit tank)
+    _ = night.pass(edit tank)
+    for width in [360, 928] { expect confusing(tank, width, none) == [] }
+  }
+}
+
+test "choosing any eel of a grown tank moves no complaint, and hides none" {
+  set_time_limit(120s)
+  tank = samples.well_kept(20)
+  for width in [360, 928] {
+    figures = figures_in(tank, width)
+    complaints = lay_out(width, figures, none).tags
+    for chosen in 0..36 {
+      expect lay_out(width, figures, chosen).tags[..16] == complaints
+      expect illegible(tank, width, chosen) + confusing(tank, width, chosen) == []
+    }
+  }
+}
+
+test "a complaint is spelled out where there's room, and is just a sign on a phone" {
+  tank = night.founders()
+  expect lay_out(928, figures_in(tank, 928), none).tags.map(tag => tag.text)
+    == ["crowded", "underfed", "underfed"]
+  expect lay_out(360, figures_in(tank, 360), none).tags.map(tag => tag.text) == [none, none, none]
 }

@@ -17,6 +17,12 @@ pub data Pose {
 // An eel starts to lunge when a speck is this far upstream.
 const lunge_distance = 70
 
+// The picture's pixels to a unit of an eel's body.
+pub fn size_of(tank: Colony, index: Int) -> F64 {
+  one = tank.eels[index]
+  camera.scale(F64(one.site.spot().y)) * (if one.is_young(tank.day) { 0.78 } else { 1.15 })
+}
+
 // The pose that an eel is moving toward.
 pub fn wanted(tank: Colony, today: Visit, index: Int, seconds: F64) -> Pose {
   one = tank.eels[index]

@@ -3,47 +3,87 @@ import browser
 import ./camera { Point }
 import ./guides
 import ./pens { Pen }
-import ./placement
+import ./placement { Sheet, Tag, collar }
+import ./signs
 import ../rules/colony { Colony }
-import ../rules/needs { Need, Outlook }
+import ../rules/needs { Need }
 
-// Each unhappy eel's complaint goes under its burrow, and a heart goes between mates.
-pub fn draw_moods(pen: Pen, tank: Colony, outlooks: [Outlook], seconds: F64) {
+const cream = "#fffbe8"
+
+// Pointers go under all of the tags, so that none runs across a word.
+pub fn draw(pen: Pen, sheet: Sheet, opacity: F64) {
+  pen.save()
+  pen.scale(camera.width / F64(sheet.width), camera.width / F64(sheet.width))
+  pen.global_alpha = opacity
+  pen.font = "600 {placement.font_size}px system-ui, sans-serif"
+  pen.text_align = :center
+  pen.text_baseline = :alphabetic
+  for tag in sheet.tags { draw_pointer(pen, tag) }
+  for tag in sheet.tags { draw_tag(pen, tag) }
+  pen.restore()
+}
+
+// A tag's paper and ink.
+fn colors(tag: Tag) -> (Literal, Literal) {
+  match tag.topic {
+    :complaint(need) => (signs.color(need), signs.ink)
+    :name => (cream, "#06202e")
+  }
+}
+
+fn draw_pointer(pen: Pen, tag: Tag) {
+  (paper, _) = colors(tag)
+  thickness = F64(tag.frame.height) / 8.0
+  pens.line(pen, [tag.pointer.from, tag.pointer.to], paper, thickness)
+  pens.dot(pen, tag.pointer.to, 0.8 * thickness, paper)
+}
+
+fn draw_tag(pen: Pen, tag: Tag) {
+  (frame, (paper, ink)) = (tag.frame, colors(tag))
+  pen.begin_path()
+  pen.round_rect(frame.x, frame.y, frame.width, frame.height, F64(frame.height) / 2.0)
+  pen.fill_style = paper
+  pen.fill()
+  pen.fill_style = ink
+  spine = frame.spine()
+  var left = F64(frame.x + 4)
+  if tag.topic is :complaint(need) {
+    draw_sign(pen, need, spine.from, F64(frame.height))
+    left = F64(frame.x + frame.height + 1)
+  }
+
+  text = tag.text else return
+  right = F64(frame.x + frame.width - 4)
+  pen.fill_text(text, (left + right) / 2.0, spine.from.y + 4.5, right - left)
+}
+
+fn draw_sign(pen: Pen, need: Need, center: Point, width: F64) {
+  pen.save()
+  pen.translate(center.x, center.y)
+  pen.scale(width / 20.0, width / 20.0)
+  pen.fill(Path2D(signs.shape(need)), :evenodd)
+  pen.restore()
+}
+
+// An unhappy eel wears its tag's color, round its burrow and its body. This draws in the units of
+// its body, with the burrow at the origin.
+pub fn draw_collar(pen: Pen, need: Need, spine: [Point]) {
+  pens.oval(pen, Point {}, collar.x, collar.y, signs.color(need))
+  pens.line(pen, spine.filter(point => point.y < -8.0), signs.color(need), 38.0)
+}
+
+pub fn draw_chosen_ring(pen: Pen, tank: Colony, index: Int) {
+  pens.line(pen, guides.circle(tank.sand, tank.eels[index].site.spot(), 62.0)[26..47], cream, 2.5)
+}
+
+// A heart goes between mates.
+pub fn draw_bonds(pen: Pen, tank: Colony, seconds: F64) {
   for i, one in tank.eels {
     burrow = camera.above(tank.sand, one.site.spot())
     if one.mate is some(mate) and i < mate {
       draw_bond(pen, burrow, camera.above(tank.sand, tank.eels[mate].site.spot()), seconds)
     }
   }
-
-  complaints = outlooks.map(outlook => outlook.complaint())
-  draw_tags(pen, tank, complaints, none, "rgb(122 44 26 / 0.85)", "#ffe9dc")
-}
-
-pub fn draw_name(pen: Pen, tank: Colony, index: Int) {
-  spot = tank.eels[index].site.spot()
-  pens.line(pen, guides.circle(tank.sand, spot, 62.0)[26..47], "#fffbe8", 2.5)
-  draw_tags(pen, tank, tank.eels.map(_ => none), index, "#fffbe8", "#06202e")
-}
-
-fn draw_tags(pen: Pen, tank: Colony, complaints: [Need?], chosen: Int?, paper: Str, ink: Str) {
-  width = pen.canvas.client_width.clamp(placement.narrowest, placement.widest)
-  sheet = placement.lay_out(width, placement.figures_of(tank, complaints, width), chosen)
-  for tag in sheet.tags {
-    frame = tag.frame
-    center = Point { x: F64(2 * frame.x + frame.width), y: F64(2 * frame.y + frame.height) } / 2.0
-    draw_tag(pen, center * (camera.width / F64(width)), tag.text else "", paper, ink)
-  }
-}
-
-fn draw_tag(pen: Pen, center: Point, text: Str, paper: Str, ink: Str) {
-  pen.font = "600 12px system-ui, sans-serif"
-  half = pen.measure_text(text).width / 2.0 - 2.0
-  pens.line(pen, [center - Point { x: half }, center + Point { x: half }], paper, 16.0)
-  pen.text_align = :center
-  pen.text_baseline = :middle
-  pen.fill_style = ink
-  pen.fill_text(text, center.x, center.y)
 }
 
 fn draw_bond(pen: Pen, a: Point, b: Point, seconds: F64) {
