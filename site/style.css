@@ -99,6 +99,10 @@ aside > button { flex: none; min-height: 2.6rem }
 .guide h3 { margin: 0.75rem 0 0.2rem; color: var(--gold); font-size: 1.05rem }
 .guide p { margin: 0; color: var(--soft) }
 .topics { display: grid; grid-template-columns: repeat(auto-fit, minmax(15rem, 1fr)); gap: 0 2rem }
+.signs { display: flex; flex-wrap: wrap; gap: 0.3rem 2rem; margin: 0.4rem 0 0; padding: 0; list-style: none; color: var(--soft) }
+.signs li { display: flex; align-items: center; gap: 0.5rem; margin: 0 }
+.signs svg { flex: none; width: 1.5rem; height: 1.5rem }
+.signs b { color: var(--foreground) }
 .guide dl.shortcuts { columns: 15rem; column-gap: 2rem; display: block }
 .guide dl.shortcuts > div { break-inside: avoid }
 dialog h2 { font-family: var(--font-heading); font-size: 1.4rem; font-weight: 500 }

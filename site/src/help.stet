@@ -3,7 +3,9 @@ import widgets/dialog
 import widgets/shortcuts { Command }
 import ./controls { Tool }
 import ./lenses { Lens }
+import ./picture/signs
 import ./rules/eel
+import ./rules/needs { Need }
 
 type Action = use(Tool) | show(Lens) | end_day | open_guide
 
@@ -64,6 +66,7 @@ pub view Guide() {
           "If half of the colony is doing that well, a newcomer settles too."
         </Topic>
       </div>
+      <Signs/>
       <h3>"Keys"</h3>
       <p>
         "With the focus on the tank, the arrow keys move your hand, Space presses, and Escape takes it out."
@@ -71,6 +74,25 @@ pub view Guide() {
       <shortcuts.Sheet commands={commands}/>
     </dialog.Dialog>
   }
+}
+
+view Signs() {
+  <h3>"Read their moods"</h3>
+  <p>
+    "With Show on Moods, an unhappy eel wears the color of its worst complaint, and a tag points to its burrow. "
+    "Where the word won't fit, the tag has just the sign."
+  </p>
+  <ul class="signs">
+    for need in Need.all {
+      <li>
+        <svg viewBox="-10 -10 20 20" aria-hidden="true">
+          <circle r="10" fill={signs.color(need)}/>
+          <path d={signs.shape(need)} fill={signs.ink} fill-rule="evenodd"/>
+        </svg>
+        <span><b>"{need.lack}. "</b> {signs.meaning(need)}</span>
+      </li>
+    }
+  </ul>
 }
 
 view Topic(title: Str, children: view()) {

@@ -101,3 +101,16 @@ test "a chosen eel's name is at least 10 pixels high on a phone" {
 
   expect lettered >= 10
 }
+
+test "the guide explains each sign" {
+  set_time_limit(120s)
+  tab = open_in_window(colony_at([site(10, 5)]), 360)
+  tab.click("Guide")
+  expect tab.texts(css(".signs li")) == [
+    "Crowded. Two arrows press in: it needs room.",
+    "Underfed. An empty bowl: it needs food.",
+    "Lonely. An eye: it needs a neighbor in sight.",
+  ]
+
+  expect tab.count(css(".signs li svg path")) == 3
+}

@@ -8,6 +8,12 @@ pub table shape(need: Need) -> Literal {
   :lookout => "M-8.5 0 Q0 -11 8.5 0 Q0 11 -8.5 0 Z M-3 0 A3 3 0 0 0 3 0 A3 3 0 0 0 -3 0 Z"
 }
 
+pub table meaning(need: Need) -> Str {
+  :room    => "Two arrows press in: it needs room."
+  :food    => "An empty bowl: it needs food."
+  :lookout => "An eye: it needs a neighbor in sight."
+}
+
 pub table color(need: Need) -> Literal {
   :room    => "#6a2c96"
   :food    => "#8f2c16"
