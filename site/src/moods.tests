@@ -1,9 +1,14 @@
 // These read the tags back from the canvas's pixels.
+import json
 import test_tabs { BrowserTab, TestColor, css, wait }
 import ./picture/camera { Point }
+import ./picture/pens { Color }
+import ./picture/placement { Tag, Topic }
 import ./rules/colony { Colony }
-import ./rules/samples { colony_at, site }
+import ./rules/needs { Need }
+import ./rules/samples { colony_at, raise_dune, site }
 import ./screens { at, click_at, glass, on_screen, open_saved, tally }
+import ./words
 
 with test_tabs
 
@@ -100,6 +105,119 @@ test "a chosen eel's name is at least 10 pixels high on a phone" {
   })
 
   expect lettered >= 10
+}
+
+fn planned_tags(tab: BrowserTab, tank: Colony, chosen: Int? = none) -> List<Tag> {
+  width = tab.bounding_box(glass()).width.round().to_int_clamped(320, 1000)
+  complaints = tank.outlooks().map(outlook => outlook.complaint())
+  placement.lay_out(width, placement.figures_of(tank, complaints, width), chosen).tags
+}
+
+table paper(topic: Topic) -> Color {
+  :complaint(:room)    => Color { r: 106.0, g: 44.0, b: 150.0 }
+  :complaint(:food)    => Color { r: 143.0, g: 44.0, b: 22.0 }
+  :complaint(:lookout) => Color { r: 20.0, g: 72.0, b: 156.0 }
+  :name                => Color { r: 255.0, g: 251.0, b: 232.0 }
+}
+
+table ink(topic: Topic) -> Color {
+  :complaint(_) => Color { r: 255.0, g: 243.0, b: 234.0 }
+  :name         => Color { r: 6.0, g: 32.0, b: 46.0 }
+}
+
+fn difference(seen: TestColor, color: Color) -> F64 {
+  (color.r - F64(seen.r)).abs() + (color.g - F64(seen.g)).abs() + (color.b - F64(seen.b)).abs()
+}
+
+// How much of a pixel is a tag's ink, or none if it isn't a blend of that ink and its paper.
+fn inkiness(tab: BrowserTab, topic: Topic, pixel: Point) -> F64? {
+  seen = shade(tab, pixel + Point { x: 0.5, y: 0.5 })
+  fraction = (F64(seen.g) - paper(topic).g) / (ink(topic).g - paper(topic).g)
+  blend = paper(topic).toward(ink(topic), fraction)
+  if difference(seen, blend) < 12.0 { fraction } else { none }
+}
+
+fn pixels_in(tag: Tag, step: Int) -> List<Point> {
+  frame = tag.frame
+  corner = Point { x: F64(frame.x), y: F64(frame.y) }
+  pixels_between(corner, corner + Point { x: F64(frame.width), y: F64(frame.height) }, step).filter(
+    it => frame.spine().distance_to(it + Point { x: 0.5, y: 0.5 }) < F64(frame.height) / 2.0 - 1.5
+  )
+}
+
+// Whether there's nothing but its own paper and ink all over a tag, and some of each.
+fn is_whole(tab: BrowserTab, tag: Tag) -> Bool {
+  seen =
+    pixels_in(tag, if tag.text is none { 2 } else { 3 }).map(it => inkiness(tab, tag.topic, it))
+  amounts = seen.filter_map(it => it)
+  amounts.size == seen.size and amounts.any(it => it < 0.1) and amounts.any(it => it > 0.9)
+}
+
+// The complaint whose color is round a burrow, if any. A speck may be drifting over one side.
+fn collar_at(tab: BrowserTab, burrow: Point) -> Need? {
+  sides = [-11.0, 11.0].map(x => shade(tab, on_screen(tab, burrow + Point { x, y: 1.0 })))
+  Need.all.first_where(need => sides.any(seen => difference(seen, paper(:complaint(need))) < 60.0))
+}
+
+test "in a tank of 36, each unhappy eel has a whole tag and wears its color, and no other does" {
+  set_time_limit(120s)
+  tank = samples.well_kept(20)
+  width = each(1280, 360)
+  tab = open_in_window(tank, width)
+  if width == 1280 {
+    collars = tank.eels.map(one => collar_at(tab, camera.above(tank.sand, one.site.spot())))
+    expect collars == tank.outlooks().map(outlook => outlook.complaint())
+  }
+
+  wait(5s)
+  expect tally(tab, "out") == "36 of 36 out" and tally(tab, "content") == "20 content"
+  tags = planned_tags(tab, tank)
+  expect tags.size == 16 and tags.filter(tag => not is_whole(tab, tag)) == []
+}
+
+test "in the corners and behind a neighbor, a complaint and a name show whole, even by the hand" {
+  set_time_limit(180s)
+  sites = [site(0, 0), site(20, 0), site(10, 5), site(10, 4)]
+  tank = colony_at(sites, trust: 100)
+  tab = open_in_window(tank, each(1280, 360))
+  wait(4s)
+  for i in 0..3 {
+    click_at(tab, at(sites[i].column, sites[i].row))
+    wait(3s)
+    expect tab.texts(css(".resident h2")) == [words.name(i)]
+    tags = planned_tags(tab, tank, i)
+    expect tags.map(tag => tag.owner) == [0, 1, 2, 3, i]
+    expect tags.filter(tag => not is_whole(tab, tag)) == []
+  }
+}
+
+test "on a phone the three signs differ in shape" {
+  set_time_limit(120s)
+  tank = colony_at([site(2, 9), site(10, 2), site(11, 2)])
+  tab = open_in_window(tank, 360)
+  tags = planned_tags(tab, tank)
+  expect tags.map(tag => tag.topic) == [:complaint(:lookout), :complaint(:room), :complaint(:food)]
+  shapes =
+    tags.map(tag => pixels_in(tag, 1).map(it => (inkiness(tab, tag.topic, it) else 0.0) > 0.5))
+  for (a, b) in [(0, 1), (0, 2), (1, 2)] {
+    unlike = List.filled_by(shapes[a].size, i => shapes[a][i] != shapes[b][i])
+    expect 4 * unlike.count(it => it) > unlike.size
+  }
+}
+
+test "an unhappy eel shows through the dune that hides it, and its tag follows the sand" {
+  set_time_limit(120s)
+  var tank = colony_at([site(10, 8)])
+  raise_dune(edit tank, site(10, 3))
+  tab = open_in_window(tank, 1280)
+  burrow = camera.above(tank.sand, site(10, 8).spot())
+  expect camera.spot_at(tank.sand, burrow).y < 400 and collar_at(tab, burrow) == :lookout
+  expect is_whole(tab, planned_tags(tab, tank)[0])
+
+  raise_dune(edit tank, site(10, 8), strokes: 6)
+  tab.store(:local, "colony", json.encode(tank))
+  wait(400ms)
+  expect is_whole(tab, planned_tags(tab, tank)[0])
 }
 
 test "the guide explains each sign" {
