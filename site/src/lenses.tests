@@ -40,11 +40,16 @@ test "a sight line joins eels that are in range, and no others" {
   expect not is_blue(tab, between(eyes(5.0, 7.0), eyes(11.0, 6.0)))
 }
 
+// A tag is partly lettering, so this looks for its paper at several points beside the burrow.
+fn is_tagged(tab: BrowserTab, burrow: Point) -> Bool {
+  offsets = [30.0, 36.0, 42.0, 48.0, 54.0, 60.0, 66.0, 72.0]
+  offsets.count(x => is_red(tab, burrow + Point { x })) >= 2
+}
+
 test "an unhappy eel has a tag until the view is cleared, and a content one has none" {
   set_time_limit(120s)
   tab = open_tank()
-  beside = Point { x: 31.0, y: 0.0 }
-  expect is_red(tab, at(15, 7) + beside) and not is_red(tab, at(7, 3) + beside)
+  expect is_tagged(tab, at(15, 7)) and not is_tagged(tab, at(7, 3))
   click_and_look(tab, "Clear")
-  expect not is_red(tab, at(15, 7) + beside)
+  expect not is_tagged(tab, at(15, 7))
 }

@@ -194,7 +194,7 @@ fn Sheet.nudged_inside(self, frame: Frame) -> Frame {
 // and then, though more often the smaller it's drawn.
 fn Figure.parts(self) -> List<(Frame, F64)> {
   [
-    (@part(rise: 0.0, width: 60.0, height: 30.0), 1.0),
+    (@part(rise: 0.0, width: 92.0, height: 46.0), 1.0),
     (@part(rise: 110.0, width: 44.0, height: 220.0), 0.8),
     (@part(rise: 190.0, width: 130.0, height: 130.0), 0.008 / (@size * @size)),
   ]

@@ -11,6 +11,10 @@ fn covers(tag: Tag, point: Point) -> Bool {
   tag.frame.spine().distance_to(point) < F64(tag.frame.height) / 2.0
 }
 
+fn grown(frame: Frame) -> Frame {
+  Frame { x: frame.x - 2, y: frame.y - 2, width: frame.width + 4, height: frame.height + 4 }
+}
+
 // Ten points along a line.
 fn points_from(from: Point, to: Point) -> List<Point> {
   List.filled_by(10, i => from + (to - from) * (F64(i) / 9.0))
@@ -70,6 +74,15 @@ fn confusing(tank: Colony, width: Width, chosen: Int?) -> List<Text> {
     body = points_from(figure.foot, figure.foot - Point { y: 220.0 * figure.size })
     hidden = body.filter(point => tags.any(tag => covers(tag, point)))
     if hidden.has(figure.foot) or hidden.size > 4 { faults.push("{i} is buried") }
+    rim = [-1.0, 1.0].map(side => figure.foot + Point { x: side * collar.x * figure.size })
+    if tags.any(
+      tag => tag.owner != i
+        and tag.text is not none
+        and tag.topic != :name
+        and rim.any(point => covers(Tag { ..tag, frame: grown(tag.frame) }, point))
+    ) {
+      faults.push("another's word touches the burrow of {i}")
+    }
   }
 
   faults
