@@ -43,9 +43,16 @@ It compares the old burrow with the new one at the moment of the move. Of the ne
 - **Proved:** an eel's turn records its move with just that reason. A move that gained no need does end nearer to the eel's mate.
 - **Only tested:** that the diary lists those records, in the right words and under the right names.
 
+### With Show on Moods, every complaint can be read, and it's plain whose it is
+
+An unhappy eel is outlined in the color of its worst complaint, even through a dune, and a tag points to its burrow. The tag has a sign, which Guide explains. It has the word too if there's open sand for it, and the tank is at least 600 pixels wide. A chosen eel's name gets a tag of its own, which moves no other. Lettering is at least 10 pixels high.
+
+- **Proved:** any layout of the tags has one for each complaint that it's given and for the chosen name, and none that says anything else. Each is wholly in the picture, and no two touch.
+- **Only tested:** that the layout always finds room, that it's given the right complaints, and that the tags are painted where it says, large enough and over everything else. So is keeping each tag close to its eel and off the others, which is tried on grown colonies. If a saved colony is packed into a solid block, its tags are still whole, but the pointers to the inner eels are hard to follow.
+
 ### The rest
 
-It's also proved that a fright never takes away trust from an earlier day. Everything that the page draws and says is only tested: the page tests play it in Chromium, and read back its figures and some of its pixels. One test plays two weeks, to check that a meadow can be reached, and that patience alone isn't enough.
+It's also proved that a fright never takes away trust from an earlier day. Everything else that the page draws and says is only tested: the page tests play it in Chromium, and read back its figures and some of its pixels. One test plays two weeks, to check that a meadow can be reached, and that patience alone isn't enough.
 
 ## Choices where the brief is silent
 
@@ -59,8 +66,8 @@ It's also proved that a fright never takes away trust from an earlier day. Every
 | In site/src | What's there |
 |-|-|
 | rules/ | The tank itself, in whole numbers, with no vars or views. Start with colony.stet, plankton.stet and visit.stet |
-| picture/ | The drawing, from painter.stet down. Nothing in it changes the tank |
+| picture/ | The drawing, from painter.stet down, with the tags' layout in placement.stet. Nothing in it changes the tank |
 | tank.stet, controls.stet, lenses.stet | The state, the clock, and what the pointer and the keys do |
 | app.stet and the rest | The views and their words |
 
-It uses Stet's look, icons, dialog, toasts, shortcuts and data_table. It leaves extra/gestures, since nothing pans or zooms and a press has to act at once, and widgets/tabs, since the tool and map buttons switch no panel. It leaves widgets/tooltips too, since the line of hints explains each tool and works on a touch screen.
+It uses Stet's look, icons, dialog, toasts, shortcuts and data_table. It leaves extra/gestures, since nothing pans or zooms and a press has to act at once, and widgets/tabs, since the tool and map buttons switch no panel. It leaves widgets/tooltips too, since the line of hints explains each tool and works on a touch screen. The signs on the tags aren't from icons, since the canvas has to paint them too, solid enough to read at 13 pixels.
