@@ -22,7 +22,8 @@ import ../rules/visit { Visit }
 // What's drawn over the tank to explain it.
 pub data Overlay { guide: Guide?, chart: Chart?, selected: Int? }
 
-// The sand is slow to paint and seldom changes, so it's kept on a canvas of its own.
+// The sand is slow to paint and seldom changes, so it's kept on a canvas of its own. The tags are
+// slow to place, so their sheet is kept too, with the figures and the choice that it was made for.
 pub type Painter {
   pen: Pen,
   sand_pen: Pen,
@@ -126,7 +127,6 @@ fn Painter.draw_resident(self, tank: Colony, scene: Scene, index: Int, complaint
   @pen.restore()
 }
 
-// Finding places for the tags is slow too, so it's done only when something has changed.
 fn Painter.place_tags(edit self, tank: Colony, complaints: [Need?], chosen: Int?) {
   width = @pen.canvas.client_width.clamp(placement.narrowest, placement.widest)
   figures = placement.figures_of(tank, complaints, width)

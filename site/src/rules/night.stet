@@ -62,7 +62,14 @@ fn positions(tank: Colony) -> List<Int> { List.filled_by(tank.eels.size, i => i)
 
 // The eels take turns, oldest first, and each sees where those before it have gone.
 fn resettle_everyone(edit tank: Colony) -> List<Event> {
-  positions(tank).filter_map(i => take_turn(edit tank, i))
+  claim tank.eels.size == old tank.eels.size
+
+  var events = List<Event>()
+  for i in positions(tank) {
+    if take_turn(edit tank, i) is some(event) { events.push(event) }
+  }
+
+  events
 }
 
 fn take_turn(edit tank: Colony, index: Int) -> Event? {
