@@ -49,7 +49,7 @@ pub fn Colony.admit(edit self, newcomer: Eel) -> Bool {
 pub fn Colony.pair(edit self, a: Int, b: Int) {
   require 0 <= a < @eels.size and 0 <= b < @eels.size and a != b
   require @eels[a].mate is none and @eels[b].mate is none
-  claim nobody_moved(old @eels, @eels)
+  claim nobody_moved(old @eels, @eels) and only_eels_changed(old self, self)
 
   @eels[a].mate = b
   @eels[b].mate = a
@@ -81,6 +81,8 @@ pub fn Colony.record_brood(edit self, index: Int) {
 
 pub fn Colony.begin_next_day(edit self) {
   claim nobody_moved(old @eels, @eels)
+  claim @day == old @day + 1 and @sand == old @sand and @flow == old @flow
+  claim every i, one in @eels { one.meals == 0 and one.mate == (old @eels)[i].mate }
 
   @day += 1
   for edit one in @eels {
@@ -91,6 +93,10 @@ pub fn Colony.begin_next_day(edit self) {
 
 pub spec fn nobody_moved(before: [Eel], after: [Eel]) -> Bool {
   after.size == before.size and every i, one in before { after[i].site == one.site }
+}
+
+pub spec fn only_eels_changed(before: Colony, after: Colony) -> Bool {
+  after.sand == before.sand and after.flow == before.flow and after.day == before.day
 }
 
 // Everyone but the eel at `index`.

@@ -1,5 +1,5 @@
 // What happens between one visit and the next: courtship, moves and arrivals.
-import ./colony { Colony }
+import ./colony { Colony, only_eels_changed }
 import ./eel { Eel, Species, Trust }
 import ./needs { Company, Need }
 import ./seabed { Site }
@@ -36,9 +36,76 @@ pub fn founders() -> Colony {
   founded
 }
 
+// Whether the events tell of just the moves that took the eels from their burrows at dusk to their
+// burrows at dawn. Each eel has at most one, which goes straight from the one to the other.
+pub spec fn tells_the_moves(events: [Event], dusk: [Eel], dawn: [Eel]) -> Bool {
+  dusk.size <= dawn.size
+    and (every event in events {
+      if event is :moved(move) {
+        0 <= move.mover < dusk.size
+          and move.from == dusk[move.mover].site
+          and move.to == dawn[move.mover].site
+          and move.from != move.to
+      }
+    })
+    and (every i, one in dusk {
+      events.count(event => event is :moved(move) and move.mover == i)
+        == if dawn[i].site == one.site { 0 } else { 1 }
+    })
+}
+
+// Whether `seen` is the tank as an eel finds it when its turn comes. The night's new pair has
+// formed, the older eels are where they'll be at dawn, and the rest are where they were at dusk.
+pub spec fn is_at_turn(seen: Colony, turn: Int, dusk: Colony, dawn: [Eel]) -> Bool {
+  seen.sand == dusk.sand
+    and seen.flow == dusk.flow
+    and seen.eels.size == dusk.eels.size
+    and dusk.eels.size <= dawn.size
+    and every i, one in seen.eels {
+      one.mate == dawn[i].mate
+        and one.site == if i < turn { dawn[i].site } else { dusk.eels[i].site }
+    }
+}
+
+// Whether a move is to a free site that the eel expects to be better, for the reason that's given.
+// One that's put down to a mate ends nearer to that mate.
+pub spec fn is_justified(move: Move, seen: Colony) -> Bool {
+  0 <= move.mover < seen.eels.size
+    and (every other in seen.eels { other.site != move.to })
+    and seen.appeal(move.mover, move.to) > seen.appeal(move.mover, move.from)
+    and needs.is_chief_gain(
+      move.reason,
+      seen.outlook_at(move.mover, move.from),
+      seen.outlook_at(move.mover, move.to),
+    )
+    and if move.reason is none {
+      seen.eels[move.mover].mate is some(mate)
+        and move.to.distance(seen.eels[mate].site) < move.from.distance(seen.eels[mate].site)
+    }
+}
+
+pub spec fn justifies_the_moves(events: [Event], dusk: Colony, dawn: [Eel]) -> Bool {
+  every event in events {
+    if event is :moved(move) {
+      any seen: Colony {
+        is_at_turn(seen, move.mover, dusk, dawn) and is_justified(move, seen)
+      }
+    }
+  }
+}
+
 // Returns what happened, in order.
 pub fn pass(edit tank: Colony) -> List<Event> {
-  claim tank.eels.size >= old tank.eels.size  // No eel is ever lost.
+  spec dusk = old tank
+  claim tank.eels.size >= dusk.eels.size  // No eel is ever lost.
+  claim tank.day == dusk.day + 1 and tank.sand == dusk.sand and tank.flow == dusk.flow
+  claim tells_the_moves(result, dusk.eels, tank.eels)
+  claim justifies_the_moves(result, dusk, tank.eels)
+
+  // It ends by telling of each new eel.
+  claim every i in dusk.eels.size..tank.eels.size {
+    result[result.size - tank.eels.size + i] is :hatched(added, _) | :arrived(added) and added == i
+  }
 
   // Courtship and arrivals go by the day that has just ended, before anyone has moved.
   is_thriving =
@@ -51,21 +118,47 @@ pub fn pass(edit tank: Colony) -> List<Event> {
     events.push(:paired(first, second))
   }
 
-  events.append(resettle_everyone(edit tank))
+  spec courted = tank
+  moves = resettle_everyone(edit tank)
+  spec resettled = tank
   tank.begin_next_day()
-  events.append(parents.filter_map(parent => hatch(edit tank, parent)))
-  if is_inviting(is_thriving) and welcome(edit tank) is some(event) { events.push(event) }
-  events
+  arrivals = add_eels(edit tank, parents, is_inviting(is_thriving))
+
+  // Neither the morning nor the new eels change what each eel saw at its turn.
+  prove every seen: Colony {
+    every turn in 0..dusk.eels.size {
+      if is_at_turn(seen, turn, courted, resettled.eels) { is_at_turn(seen, turn, dusk, tank.eels) }
+    }
+  }
+
+  prove justifies_the_moves(moves, dusk, tank.eels)
+  prove tells_the_moves(moves, dusk.eels, tank.eels)
+  events + moves + arrivals
 }
 
 fn positions(tank: Colony) -> List<Int> { List.filled_by(tank.eels.size, i => i) }
 
 // The eels take turns, oldest first, and each sees where those before it have gone.
 fn resettle_everyone(edit tank: Colony) -> List<Event> {
-  claim tank.eels.size == old tank.eels.size
+  spec dusk = old tank
+  claim tank.eels.size == dusk.eels.size and only_eels_changed(dusk, tank)
+  claim every i, one in dusk.eels { tank.eels[i] == Eel { ..one, site: tank.eels[i].site } }
+  claim tells_the_moves(result, dusk.eels, tank.eels)
+  claim justifies_the_moves(result, dusk, tank.eels)
 
   var events = List<Event>()
-  for i in positions(tank) {
+  for i in 0..tank.eels.size {
+    invariant tank.eels.size == dusk.eels.size
+    invariant only_eels_changed(dusk, tank)
+    invariant every j, one in dusk.eels { tank.eels[j] == Eel { ..one, site: tank.eels[j].site } }
+    invariant every j, one in dusk.eels { j < i or tank.eels[j].site == one.site }
+    invariant every event in events {
+      if event is :moved(move) { move.mover < i }
+    }
+
+    invariant tells_the_moves(events, dusk.eels, tank.eels)
+    invariant justifies_the_moves(events, dusk, tank.eels)
+
     if take_turn(edit tank, i) is some(event) { events.push(event) }
   }
 
@@ -83,14 +176,13 @@ fn take_turn(edit tank: Colony, index: Int) -> Event? {
     move.mover == index
       and move.from == home
       and move.to == tank.eels[index].site
-      and needs.is_chief_gain(move.reason, was.outlook(index), was.outlook_at(index, move.to))
+      and is_justified(move, was)
   }
 
-  // A move that's put down to a mate does end nearer to that mate.
-  claim if result is some(:moved(move)) and move.reason is none {
-    was.eels[index].mate is some(mate)
-      and move.to.distance(was.eels[mate].site) < home.distance(was.eels[mate].site)
-  }
+  // Nothing else changes.
+  claim tank.eels.size == was.eels.size and only_eels_changed(was, tank)
+  claim tank.eels[index] == Eel { ..was.eels[index], site: tank.eels[index].site }
+  claim every i, other in was.eels { i == index or tank.eels[i] == other }
 
   before = copy tank
   had = before.outlook(index)
@@ -128,8 +220,41 @@ fn is_ready_to_spawn(tank: Colony, index: Int, is_thriving: [Bool]) -> Bool {
     and parent.site.is_beside(tank.eels[mate].site)
 }
 
+// Whether the eels that were there are in the same burrows with the same mates, in the same tank.
+spec fn is_undisturbed(before: Colony, after: Colony) -> Bool {
+  only_eels_changed(before, after)
+    and after.eels.size >= before.eels.size
+    and every i, one in before.eels {
+      after.eels[i].site == one.site and after.eels[i].mate == one.mate
+    }
+}
+
+// The young hatch, and then a passing eel may stop.
+fn add_eels(edit tank: Colony, parents: [Int], is_open: Bool) -> List<Event> {
+  spec was = old tank
+  claim is_undisturbed(was, tank)
+  claim result.size == tank.eels.size - was.eels.size
+  claim every i, event in result {
+    event is :hatched(added, _) | :arrived(added) and added == was.eels.size + i
+  }
+
+  var events = List<Event>()
+  for parent in parents {
+    invariant is_undisturbed(was, tank)
+
+    if hatch(edit tank, parent) is some(event) { events.push(event) }
+  }
+
+  if is_open and welcome(edit tank) is some(event) { events.push(event) }
+  events
+}
+
 // A young eel digs in near its parents, and has learned most of the elder's trust.
 fn hatch(edit tank: Colony, index: Int) -> Event? {
+  claim is_undisturbed(old tank, tank)
+  claim tank.eels.size == old tank.eels.size + (if result is none { 0 } else { 1 })
+  claim result is none or result == :hatched(old tank.eels.size, index)
+
   parent = tank.eels[index]
   site = try best_vacancy(tank, site => site.distance(parent.site))
   trust = Trust(parent.trust.level() * 3 / 4)
@@ -142,6 +267,10 @@ fn hatch(edit tank: Colony, index: Int) -> Event? {
 fn is_inviting(is_thriving: [Bool]) -> Bool { 2 * is_thriving.count(it => it) >= is_thriving.size }
 
 fn welcome(edit tank: Colony) -> Event? {
+  claim is_undisturbed(old tank, tank)
+  claim tank.eels.size == old tank.eels.size + (if result is none { 0 } else { 1 })
+  claim result is none or result == :arrived(old tank.eels.size)
+
   species = Species.all[tank.day % Species.all.size]
   site = try best_vacancy(tank, site => whim(site, tank.day))
   if not tank.admit(Eel { species, site, trust: Trust(tank.trust() / 2) }) { return none }
