@@ -2,7 +2,7 @@
 import json { Json }
 import ./current { Current }
 import ./eel { Day, Eel }
-import ./needs { Company, Outlook, Percent }
+import ./needs { Company, Need, Outlook, Percent }
 import ./seabed { Sand, Site }
 
 pub const capacity = 36
@@ -28,6 +28,11 @@ pub type Colony {
   // An eel's mate is another eel, whose mate it is in turn.
   claim every i, one in @eels {
     if one.mate is some(j) { 0 <= j < @eels.size and j != i and @eels[j].mate == i }
+  }
+  // No eel is ever lost, and only `resettle` moves one.
+  claim every method { @eels.size >= old @eels.size }
+  claim every method except [resettle] {
+    every i, one in old @eels { @eels[i].site == one.site }
   }
 
 pub Colony is Json
@@ -101,8 +106,18 @@ pub spec fn only_eels_changed(before: Colony, after: Colony) -> Bool {
 
 // Everyone but the eel at `index`.
 pub fn Colony.company_of(self, index: Int) -> Company {
+  require 0 <= index < @eels.size
+  spec mate = @eels[index].mate
+  claim result.mate == if mate is some(i) { some(@eels[i].site) } else { none }
+  claim every site: Site {
+    result.strangers.has(site)
+      == any i, other in @eels { other.site == site and i != index and mate != i }
+  }
+
   var company = Company {}
   for i, other in @eels {
+    invariant company.mate == if mate is some(j) and j < i { some(@eels[j].site) } else { none }
+
     if @eels[index].mate == i {
       company.mate = other.site
     } else if i != index {
@@ -148,6 +163,21 @@ fn Colony.longing(self, index: Int, site: Site) -> Int {
   if site.is_beside(@eels[mate].site) { 0 } else { site.distance(@eels[mate].site) }
 }
 
+// To a single eel that's unhappy, a site is better if it meets one need better and no need worse.
+pub proof fn a_plain_gain_appeals(tank: Colony, index: Int, site: Site, gained: Need) {
+  require 0 <= index < tank.eels.size and tank.eels[index].mate is none
+
+  spec had = tank.outlook(index)
+  spec expected = tank.outlook_at(index, site)
+
+  require expected.room >= had.room
+    and expected.food >= had.food
+    and expected.lookout >= had.lookout
+  require expected.of(gained) > had.of(gained)
+
+  claim tank.appeal(index, site) > tank.appeal(index, tank.eels[index].site)
+}
+
 // All that can draw an eel to a site that meets no need better is being nearer to its mate.
 pub proof fn only_a_mate_draws_it(tank: Colony, index: Int, site: Site) {
   require 0 <= index < tank.eels.size
@@ -166,18 +196,81 @@ pub proof fn only_a_mate_draws_it(tank: Colony, index: Int, site: Site) {
   }
 }
 
+// Whether a site is free, within the eel's range, better than its burrow and no loss to a neighbor.
+pub spec fn is_worth_taking(tank: Colony, index: Int, site: Site) -> Bool {
+  0 <= index < tank.eels.size
+    and tank.is_free(site)
+    and tank.eels[index].site.distance(site)
+      <= (if tank.outlook(index).is_content() { 225 } else { 600 })
+    and tank.appeal(index, site) > tank.appeal(index, tank.eels[index].site)
+    and costs_nobody(tank, tank.moved(index, site), index)
+}
+
+// Whether everyone but the mover is at least as comfortable as before.
+pub spec fn costs_nobody(before: Colony, after: Colony, mover: Int) -> Bool {
+  opaque
+  after.eels.size == before.eels.size and every i in 0..before.eels.size {
+    i == mover or comfort(after.outlook(i)) >= comfort(before.outlook(i))
+  }
+}
+
 // The free sites that an eel could have tonight, and would prefer to its burrow.
 pub fn Colony.options(self, index: Int) -> List<Site> {
+  require 0 <= index < @eels.size
+  claim every site: Site { result.has(site) == is_worth_taking(self, index, site) }
+  claim if @outlook(index).is_content() {
+    every site in result {
+      @outlook_at(index, site).is_content() and @eels[index].mate is not none
+    }
+  }
+
   home = @eels[index].site
   range = if @outlook(index).is_content() { edging_range } else { roaming_range }
   to_beat = @appeal(index, home)
   comforts = @outlooks().map(comfort)
-  seabed.all_sites.filter(
-    site => @is_free(site)
-      and home.distance(site) <= range
-      and @appeal(index, site) > to_beat
-      and @moved(index, site).suits_others(index, comforts)
-  )
+  proof seabed.every_site_is_listed()
+  prove every i in 0..@eels.size { comforts[i] == comfort(@outlook(i)) }
+  var found = List<Site>()
+  for at, site in seabed.all_sites {
+    invariant if @outlook(index).is_content() {
+      every one in found {
+        @outlook_at(index, one).is_content() and @eels[index].mate is not none
+      }
+    }
+
+    invariant every one in found { is_worth_taking(self, index, one) }
+    invariant every one in seabed.all_sites[..at] {
+      if is_worth_taking(self, index, one) { found.has(one) }
+    }
+
+    if not @is_free(site) or home.distance(site) > range or @appeal(index, site) <= to_beat {
+      continue
+    }
+
+    after = @moved(index, site)
+    is_welcome = after.suits_others(index, comforts)
+    prove is_welcome == costs_nobody(self, after, index) by {
+      comforts_tell_the_cost(self, after, index, comforts)
+    }
+
+    prove is_welcome == is_worth_taking(self, index, site)
+    if is_welcome { found.push(site) }
+  }
+
+  found
+}
+
+proof fn comforts_tell_the_cost(before: Colony, after: Colony, mover: Int, comforts: [Int]) {
+  require after.eels.size == before.eels.size and comforts.size == before.eels.size
+  require every i in 0..comforts.size { comforts[i] == comfort(before.outlook(i)) }
+
+  claim costs_nobody(before, after, mover) == is_as_comfortable(after, mover, comforts)
+}
+
+spec fn is_as_comfortable(tank: Colony, mover: Int, comforts: [Int]) -> Bool {
+  opaque
+  comforts.size == tank.eels.size
+    and every i in 0..tank.eels.size { i == mover or comfort(tank.outlook(i)) >= comforts[i] }
 }
 
 fn Colony.moved(self, index: Int, site: Site) -> Colony {
@@ -191,6 +284,9 @@ fn Colony.moved(self, index: Int, site: Site) -> Colony {
 // Neighbors drive off an eel whose move would cost them anything. Otherwise the hungry would
 // leapfrog one another until the whole colony was jammed against the upstream glass.
 fn Colony.suits_others(self, mover: Int, comforts: [Int]) -> Bool {
+  require comforts.size == @eels.size
+  claim result == is_as_comfortable(self, mover, comforts)
+
   @eels.size.all_below(i => i == mover or comfort(@outlook(i)) >= comforts[i])
 }
 
@@ -203,14 +299,17 @@ pub fn Colony.resettle(edit self, index: Int) -> Bool {
 
   // It moves only to a free site that it expects to be better.
   claim result == (@eels[index].site != home)
+  claim if result { is_worth_taking(before, index, @eels[index].site) }
   claim if result {
     before.is_free(@eels[index].site)
       and before.appeal(index, @eels[index].site) > before.appeal(index, home)
   }
 
   // It passes up nothing better.
-  claim every site in before.options(index) {
-    before.appeal(index, site) <= before.appeal(index, @eels[index].site)
+  claim every site: Site {
+    if is_worth_taking(before, index, site) {
+      result and before.appeal(index, site) <= before.appeal(index, @eels[index].site)
+    }
   }
 
   // Nobody is lost or pushed out, and nothing else changes.
@@ -220,9 +319,7 @@ pub fn Colony.resettle(edit self, index: Int) -> Bool {
   claim identical(self, Colony { ..before, eels: @eels })
 
   // No neighbor is left worse off.
-  claim every i in 0..@eels.size {
-    i == index or comfort(@outlook(i)) >= comfort(before.outlook(i))
-  }
+  claim costs_nobody(before, self, index)
 
   // A content eel never moves into want, and moves only if it has a mate.
   claim if result and before.outlook(index).is_content() {

@@ -30,6 +30,12 @@ pub Site is Json
 pub const all_sites: List<Site> =
   List.filled_by(columns * rows, i => Site { column: i % columns, row: i / columns })
 
+pub proof fn every_site_is_listed() {
+  claim every site: Site { all_sites.has(site) }
+
+  prove every site: Site { all_sites[site.row * columns + site.column] == site }
+}
+
 // The spot on the bed that's nearest to any point.
 pub fn Spot.nearest(x: Int, y: Int) -> Spot { Spot { x: x.clamp(0, width), y: y.clamp(0, depth) } }
 
