@@ -1,3 +1,4 @@
+import ../rules/current { Current }
 import ../rules/seabed { Site }
 
 test "pointing at a site on level sand picks that site" (site: Site) {
@@ -18,4 +19,16 @@ test "every site is in the picture, with room for its eel on the highest sand" (
   (x, y) = (F64(site.spot().x), F64(site.spot().y))
   expect 30.0 < project(x, y, 0.0).x < width - 30.0 and project(x, y, 0.0).y < height - 10.0
   expect project(x, y, F64(seabed.highest_sand) + 300.0).y > 10.0
+}
+
+// The rules turn a site into a place in whole numbers, and the picture turns it back with floats.
+test "in every current, a speck that reaches a mouth is drawn over that eel's burrow" {
+  for heading in 0..current.heading_count {
+    flow = Current { heading }
+    for site in seabed.all_sites {
+      mouth = flow.mouth_at(Sand.level(), site)
+      (x, y) = from_flow(flow.angle(), F64(mouth.along), F64(mouth.across))
+      expect (x - F64(site.column * 100)).hypot(y - F64(site.row * 100)) < 3.0
+    }
+  }
 }

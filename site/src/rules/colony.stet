@@ -34,6 +34,10 @@ pub type Colony {
   claim every method except [resettle] {
     every i, one in old @eels { @eels[i].site == one.site }
   }
+  // Only `feed` gives an eel a meal, and only a new day takes any away.
+  claim every method except [feed, begin_next_day] {
+    every i, one in old @eels { @eels[i].meals == one.meals }
+  }
 
 pub Colony is Json
 
@@ -61,19 +65,22 @@ pub fn Colony.pair(edit self, a: Int, b: Int) {
 }
 
 pub fn Colony.feed(edit self, index: Int) {
-  claim nobody_moved(old @eels, @eels)
+  claim nobody_moved(old @eels, @eels) and only_eels_changed(old self, self)
+  claim every i, one in old @eels {
+    @eels[i].meals == if i == index { min(one.meals + 1, eel.appetite) } else { one.meals }
+  }
 
   @eels[index].meals = min(@eels[index].meals + 1, eel.appetite)
 }
 
 pub fn Colony.reassure(edit self, index: Int) {
-  claim nobody_moved(old @eels, @eels)
+  claim nobody_moved(old @eels, @eels) and only_eels_changed(old self, self)
 
   @eels[index].trust.grow()
 }
 
 pub fn Colony.frighten(edit self, index: Int) {
-  claim nobody_moved(old @eels, @eels)
+  claim nobody_moved(old @eels, @eels) and only_eels_changed(old self, self)
 
   @eels[index].trust.shake()
 }

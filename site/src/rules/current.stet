@@ -63,6 +63,20 @@ pub fn Current.spot_under(self, place: Place) -> Spot? {
   if 0 <= x <= seabed.width and 0 <= y <= seabed.depth { Spot { x, y } } else { none }
 }
 
+// Whichever way the water flows, a mouth is over its own burrow. At the glass, rounding may put it
+// just beyond the bed.
+pub proof fn a_mouth_is_over_its_burrow(flow: Current, sand: Sand, site: Site) {
+  spec mouth = flow.mouth_at(sand, site)
+
+  claim mouth.height == sand.height(site) + 190
+  claim match flow.spot_under(mouth) {
+    some(spot) => (spot.x - site.spot().x).abs() <= 3 and (spot.y - site.spot().y).abs() <= 3
+    none => site.column is 0 | 20 or site.row is 0 | 10
+  } by {
+    cases flow.heading
+  }
+}
+
 pub fn Current.is_in_sand(self, sand: Sand, place: Place) -> Bool {
   spot = @spot_under(place) else return false
   sand.height_at(spot) > place.height

@@ -70,6 +70,7 @@ pub spec fn is_at_turn(seen: Colony, turn: Int, dusk: Colony, dawn: [Eel]) -> Bo
 // Whether a move is to a free site that the eel expects to be better, for the reason that's given.
 // One that's put down to a mate ends nearer to that mate.
 pub spec fn is_justified(move: Move, seen: Colony) -> Bool {
+  opaque
   0 <= move.mover < seen.eels.size
     and (every other in seen.eels { other.site != move.to })
     and seen.appeal(move.mover, move.to) > seen.appeal(move.mover, move.from)
@@ -133,7 +134,21 @@ pub fn pass(edit tank: Colony) -> List<Event> {
 
   prove justifies_the_moves(moves, dusk, tank.eels)
   prove tells_the_moves(moves, dusk.eels, tank.eels)
+  proof only_moves_need_justifying(events, moves, arrivals, dusk, tank.eels)
   events + moves + arrivals
+}
+
+proof fn only_moves_need_justifying(
+  first: [Event],
+  moves: [Event],
+  last: [Event],
+  dusk: Colony,
+  dawn: [Eel],
+) {
+  require every event in first + last { event is not :moved(_) }
+  require justifies_the_moves(moves, dusk, dawn)
+
+  claim justifies_the_moves(first + moves + last, dusk, dawn)
 }
 
 fn positions(tank: Colony) -> List<Int> { List.filled_by(tank.eels.size, i => i) }

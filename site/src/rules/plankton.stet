@@ -26,6 +26,11 @@ pub type Plankton { pub readonly specks: List<Speck>, pub readonly next_id: Int 
     every earlier in 0..later { @specks[earlier].id < @specks[later].id }
   }
 
+// Whether a speck has been in the water, and has left it.
+pub spec fn Plankton.has_lost(self, id: Int) -> Bool {
+  id < @next_id and every speck in @specks { speck.id != id }
+}
+
 pub fn Plankton.new() -> Plankton {
   count = 2 * extent / gap
   Plankton { specks: List.filled_by(count, id => new_speck(id, extent - id * gap)), next_id: count }
@@ -47,6 +52,7 @@ pub fn Plankton.replenish(edit self, flow: Current) {
   // Nothing that has been eaten ever comes back.
   claim @next_id >= old @next_id
   claim every speck in @specks { (old @specks).has(speck) or speck.id >= old @next_id }
+  claim every speck in old @specks { @specks.has(speck) }
 
   for i in 0..flow.strength.speed / gap { @add(-extent - i * gap) }
 }
@@ -67,6 +73,14 @@ pub fn Plankton.drift(edit self, flow: Current, sand: Sand, mouths: [Place?]) ->
   claim every speck in old @specks {
     if first_mouth(speck.place, flow.strength.speed, mouths) is some(eater) {
       result.has(Catch { speck, eater })
+    }
+  }
+
+  claim every speck in old @specks {
+    every mouth in mouths {
+      if mouth is some(at) and meets(speck.place, flow.strength.speed, at) {
+        any caught in result { caught.speck == speck }
+      }
     }
   }
 

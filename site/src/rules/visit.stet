@@ -1,9 +1,10 @@
 // A day in the tank, a tenth of a second at a time.
 import ./alarm { Nerve }
-import ./colony { Colony, nobody_moved }
+import ./colony { Colony, nobody_moved, only_eels_changed }
 import ./current { Place }
+import ./eel
 import ./hand { Hand }
-import ./plankton { Catch, Plankton }
+import ./plankton { Catch, Plankton, Speck }
 import ./sight
 
 pub const beats_per_second = 10
@@ -17,6 +18,12 @@ pub type Visit {
   pub visitor: Hand? = none,
   beats: Int = 0,
 }
+  // A speck that has left the water never comes back. With `beat`'s claims, none is eaten twice.
+  claim every method {
+    every id: Int {
+      if (old @water).has_lost(id) { @water.has_lost(id) }
+    }
+  }
 
 // One eel bolted because it saw another do so.
 pub data Warning { from: Int, to: Int }
@@ -55,6 +62,41 @@ pub fn Visit.beat(edit self, edit tank: Colony) -> Beat {
   claim nobody_moved(before.eels, tank.eels)
   claim every caught in result.catches { @nerves[caught.eater] is :out }
 
+  // A speck goes to an eel that it has drifted up to, and to the one that's furthest upstream.
+  claim every caught in result.catches {
+    reaches(caught.speck, before, caught.eater) and every i, nerve in @nerves {
+      if nerve is :out and reaches(caught.speck, before, i) {
+        mouth_of(before, caught.eater).along <= mouth_of(before, i).along
+      }
+    }
+  }
+
+  // No speck drifts past an eel that's out.
+  claim every speck in (old @water).specks {
+    every i, nerve in @nerves {
+      if nerve is :out and reaches(speck, before, i) {
+        any caught in result.catches { caught.speck == speck }
+      }
+    }
+  }
+
+  // A speck that's caught hadn't been caught before, feeds one eel, and has now left the water.
+  claim every caught in result.catches {
+    not (old @water).has_lost(caught.speck.id) and @water.has_lost(caught.speck.id)
+  }
+
+  claim every later in 0..result.catches.size {
+    every earlier in 0..later {
+      result.catches[earlier].speck.id != result.catches[later].speck.id
+    }
+  }
+
+  // An eel's meals rise by just its own catches, until it's full.
+  claim every i, one in before.eels {
+    tank.eels[i].meals
+      == min(one.meals + result.catches.count(caught => caught.eater == i), eel.appetite)
+  }
+
   warnings = @warnings(tank)
   @nerves = List.filled_by(@nerves.size, i => alarm.react(tank, @nerves, @visitor, i))
   @beats += 1
@@ -63,11 +105,49 @@ pub fn Visit.beat(edit self, edit tank: Colony) -> Beat {
 
   @water.replenish(tank.flow)
   catches = @water.drift(tank.flow, tank.sand, @mouths(tank))
-  for caught in catches { tank.feed(caught.eater) }
+  serve(edit tank, catches)
   Beat { catches, warnings }
 }
 
+pub spec fn mouth_of(tank: Colony, index: Int) -> Place {
+  require 0 <= index < tank.eels.size
+
+  tank.flow.mouth_at(tank.sand, tank.eels[index].site)
+}
+
+// Whether a speck's drift in the next beat takes it within reach of an eel.
+pub spec fn reaches(speck: Speck, tank: Colony, index: Int) -> Bool {
+  if not 0 <= index < tank.eels.size { return false }
+  (place, mouth) = (speck.place, mouth_of(tank, index))
+  0 <= mouth.along - place.along < tank.flow.strength.speed
+    and -90 <= place.across - mouth.across < 90
+    and -60 <= place.height - mouth.height < 60
+}
+
+fn serve(edit tank: Colony, catches: [Catch]) {
+  spec before = old tank
+  claim nobody_moved(before.eels, tank.eels) and only_eels_changed(before, tank)
+  claim every i, one in before.eels {
+    tank.eels[i].meals == min(one.meals + catches.count(caught => caught.eater == i), eel.appetite)
+  }
+
+  for at, caught in catches {
+    invariant nobody_moved(before.eels, tank.eels) and only_eels_changed(before, tank)
+    invariant every i, one in before.eels {
+      tank.eels[i].meals == min(one.meals + catches[..at].count(it => it.eater == i), eel.appetite)
+    }
+
+    tank.feed(caught.eater)
+  }
+}
+
 pub fn Visit.mouths(self, tank: Colony) -> List<Place?> {
+  require @nerves.size == tank.eels.size
+  claim result.size == @nerves.size
+  claim every i, nerve in @nerves {
+    result[i] == if nerve is :out { some(mouth_of(tank, i)) } else { none }
+  }
+
   List.filled_by(@nerves.size, i => if @nerves[i] is :out {
     some(tank.flow.mouth_at(tank.sand, tank.eels[i].site))
   } else {
@@ -88,6 +168,9 @@ fn Visit.warnings(self, tank: Colony) -> List<Warning> {
 }
 
 fn Visit.update_trust(self, edit tank: Colony) {
+  claim nobody_moved(old tank.eels, tank.eels) and only_eels_changed(old tank, tank)
+  claim every i, one in old tank.eels { tank.eels[i].meals == one.meals }
+
   for i, nerve in @nerves {
     if nerve is :bolting(_) { tank.frighten(i) }
     if nerve is :out and @is_warming(tank, i) { tank.reassure(i) }
