@@ -76,7 +76,37 @@ pub fn Sand.height_at(self, spot: Spot) -> Int {
   blend(near, far, back)
 }
 
+// The sand at a spot is no lower and no higher than at the sites that are within a space of it.
+pub proof fn sand_is_between_its_sites(sand: Sand, spot: Spot, low: Int, high: Int) {
+  require every site: Site { is_between_if_near(sand, site, spot, low, high) }
+
+  claim low <= sand.height_at(spot) <= high
+
+  spec column = min(spot.x / spacing, columns - 2)
+  spec row = min(spot.y / spacing, rows - 2)
+  prove is_between_if_near(sand, Site { column, row }, spot, low, high)
+  prove is_between_if_near(sand, Site { column: column + 1, row }, spot, low, high)
+  prove is_between_if_near(sand, Site { column, row: row + 1 }, spot, low, high)
+  prove is_between_if_near(sand, Site { column: column + 1, row: row + 1 }, spot, low, high)
+}
+
+pub spec fn is_between_if_near(sand: Sand, site: Site, spot: Spot, low: Int, high: Int) -> Bool {
+  if (site.column * spacing - spot.x).abs() < spacing
+      and (site.row * spacing - spot.y).abs() < spacing {
+    low <= sand.height(site) <= high
+  } else {
+    true
+  }
+}
+
 fn blend(from: Int, to: Int, units: Int) -> Int {
+  claim if 0 <= units <= spacing and from >= 0 and to >= 0 {
+    min(from, to) <= result <= max(from, to)
+  }
+
+  claim if units == 0 { result == from }
+  claim if units == spacing { result == to }
+
   (from * (spacing - units) + to * units) / spacing
 }
 
