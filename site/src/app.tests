@@ -1,6 +1,8 @@
-import test_tabs { css, open_tab, wait }
+import test_tabs { BrowserTab, css, open_tab, wait }
 import ./picture/camera { Point }
-import ./rules/samples
+import ./picture/flashes
+import ./rules/colony { Colony }
+import ./rules/samples { colony_at, raise_dune, site }
 import ./screens {
   at, color, glass, open_saved, open_tank, on_screen, point_at, shows_orange, tally, touch,
 }
@@ -114,4 +116,31 @@ test "a gold ring fills round an eel that the hand keeps company, and not round 
   near = color(tab, at(7, 3) + Point { x: -24.0, y: 1.0 })
   far = color(tab, at(14, 4) + Point { x: -23.0, y: 1.0 })
   expect near.r > near.b + 120 and far.r < far.b + 20
+}
+
+test "a red line runs to an eel that saw its neighbor bolt, and not to one behind a dune" {
+  set_time_limit(120s)
+  var tank = colony_at([site(7, 2), site(12, 2), site(12, 7)])
+  is_walled = each(false, true)
+  if is_walled { raise_dune(edit tank, site(12, 4), strokes: 9) }
+  tab = open_saved(tank)
+  wait(4s)
+  expect tally(tab, "out") == "3 of 3 out"
+
+  // The splash is felt only by the first eel, which can't see the third.
+  tab.set_frame_rate(10)
+  point_at(tab, at(0, 2))
+  wait(400ms)
+  expect tally(tab, "out") == if is_walled { "1 of 3 out" } else { "0 of 3 out" }
+  expect shows_warning(tab, tank, 0, 1) and not shows_warning(tab, tank, 0, 2)
+  expect shows_warning(tab, tank, 1, 2) == not is_walled
+}
+
+// Whether it's red a third of the way from one eel's eyes to another's, and two thirds too.
+fn shows_warning(tab: BrowserTab, tank: Colony, from: Int, to: Int) -> Bool {
+  (start, end) = (flashes.eyes(tank, from), flashes.eyes(tank, to))
+  [1.0, 2.0].all(thirds => {
+    shade = color(tab, start + (end - start) * (thirds / 3.0))
+    shade.r > shade.g + 45
+  })
 }

@@ -13,6 +13,15 @@ pub type Mark = gulp(at: Point) | warning(from: Point, to: Point)
 pub data Flash { mark: Mark, age: F64 = 0.0 }
 
 pub fn of_beat(beat: Beat, tank: Colony) -> List<Flash> {
+  // There's a line for each warning, from the one eel's eyes to the other's, and no other line.
+  claim result.size == beat.catches.size + beat.warnings.size
+  claim every flash in result[..beat.catches.size] { flash.mark is :gulp(_) }
+  claim every i, warning in beat.warnings {
+    result[beat.catches.size + i].mark is :warning(from, to)
+      and identical(from, eyes(tank, warning.from))
+      and identical(to, eyes(tank, warning.to))
+  }
+
   gulps = beat.catches.map(caught => {
     place = caught.speck.place
     (x, y) = camera.from_flow(tank.flow.angle(), F64(place.along), F64(place.across))

@@ -17,8 +17,22 @@ const peek_beats = 6
 // Each eel has its own idea of how long is safe, so they don't all come up together.
 pub fn patience(index: Int) -> Int { 4 + index * 7 % 17 }
 
+// Whether one eel is bolting, in sight of another and in more of a panic than that one has trust.
+pub spec fn warns(tank: Colony, nerves: [Nerve], from: Int, to: Int) -> Bool {
+  nerves.size == tank.eels.size
+    and 0 <= from < nerves.size
+    and 0 <= to < nerves.size
+    and nerves[from] is :bolting(panic)
+    and panic > tank.eels[to].trust.level()
+    and sight.can_see(tank.sand, tank.eels[to].site, tank.eels[from].site)
+}
+
 // The first neighbor that an eel sees bolting in enough of a panic, and what's left of that panic.
 pub fn alarm_seen(tank: Colony, nerves: [Nerve], index: Int) -> (Int, Int)? {
+  require nerves.size == tank.eels.size and 0 <= index < nerves.size
+  claim (result is none) == not any from in 0..nerves.size { warns(tank, nerves, from, index) }
+  claim if result is some((from, _)) { warns(tank, nerves, from, index) }
+
   watcher = tank.eels[index]
   for i, nerve in nerves {
     if nerve is :bolting(panic)
@@ -34,12 +48,7 @@ pub fn alarm_seen(tank: Colony, nerves: [Nerve], index: Int) -> (Int, Int)? {
 // What one eel does in the next beat.
 pub fn react(tank: Colony, nerves: [Nerve], visitor: Hand?, index: Int) -> Nerve {
   require nerves.size == tank.eels.size and 0 <= index < nerves.size
-  spec watcher = tank.eels[index]
-  spec is_warned = any i, nerve in nerves {
-    nerve is :bolting(panic)
-      and panic > watcher.trust.level()
-      and sight.can_see(tank.sand, watcher.site, tank.eels[i].site)
-  }
+  spec is_warned = any from in 0..nerves.size { warns(tank, nerves, from, index) }
 
   claim (result is :bolting(_))
     == (nerves[index] is :out and (is_frightened(tank, visitor, index) or is_warned))
@@ -56,6 +65,11 @@ pub fn react(tank: Colony, nerves: [Nerve], visitor: Hand?, index: Int) -> Nerve
 }
 
 pub fn is_frightened(tank: Colony, visitor: Hand?, index: Int) -> Bool {
+  require 0 <= index < tank.eels.size
+  claim if result {
+    visitor is some(near) and hand.may_frighten(near, tank.eels[index])
+  }
+
   visitor is some(near) and near.frightens(tank.eels[index])
 }
 

@@ -40,7 +40,26 @@ pub fn Hand.crowds(self, target: Eel) -> Bool {
   @distance_to(target) < 300 - 4 * target.trust.level()
 }
 
+spec fn is_within(distance: Int, near: Hand, target: Eel) -> Bool {
+  near.spot.squared_distance(target.site.spot()) < distance * distance
+}
+
+// The limits on a fright. A still hand has to be within three sites of an eel whose trust is under
+// 75%. Any other has to be within twelve, and the more an eel trusts it the harder it has to stir.
+pub spec fn may_frighten(near: Hand, target: Eel) -> Bool {
+  (is_within(300, near, target) and target.trust.level() < 75)
+    or (is_within(1200, near, target) and near.stir > 12 + target.trust.level())
+}
+
 pub fn Hand.frightens(self, target: Eel) -> Bool {
+  claim if result { may_frighten(self, target) }
+
+  // An eel that has no trust does duck for a hand within three sites, or for digging within ten.
+  claim if target.trust.level() == 0
+      and (is_within(300, self, target) or (@stir >= 200 and is_within(1000, self, target))) {
+    result
+  }
+
   felt = @stir * max(0, felt_range - @distance_to(target)) / felt_range
   @crowds(target) or felt > 12 + 3 * target.trust.level() / 2
 }

@@ -49,13 +49,42 @@ pub fn Visit.beat(edit self, edit tank: Colony) -> Beat {
   spec was = old @nerves
   spec visitor = old @visitor
 
-  // An eel ducks only for the hand, or for a bolting neighbor when each can see the other.
+  // An eel ducks only for a hand that's near, or for a bolting neighbor when each can see the
+  // other.
   claim every i, watcher in before.eels {
-    if was[i] is :out and @nerves[i] is not :out and not alarm.is_frightened(before, visitor, i) {
-      any j, other in before.eels {
-        was[j] is :bolting(_) and sight.can_see(before.sand, watcher.site, other.site)
-      }
+    if was[i] is :out and @nerves[i] is not :out {
+      (alarm.is_frightened(before, visitor, i)
+          and visitor is some(near)
+          and hand.may_frighten(near, watcher))
+        or any j, other in before.eels {
+          was[j] is :bolting(_) and sight.can_see(before.sand, watcher.site, other.site)
+        }
     }
+  }
+
+  // It does bolt for either, and an eel that's already down doesn't.
+  claim every i in 0..was.size {
+    (@nerves[i] is :bolting(_))
+      == (was[i] is :out
+        and (alarm.is_frightened(before, visitor, i)
+          or any from in 0..was.size { alarm.warns(before, was, from, i) }))
+  }
+
+  // Each warning runs from an eel that was bolting, to one that could see it and has now bolted.
+  claim every warning in result.warnings {
+    alarm.warns(before, was, warning.from, warning.to)
+      and was[warning.to] is :out
+      and @nerves[warning.to] is :bolting(_)
+  }
+
+  // An eel gets one warning if it bolts without being frightened by the hand, and otherwise none.
+  claim every i in 0..was.size {
+    result.warnings.count(warning => warning.to == i)
+      == if @nerves[i] is :bolting(_) and not alarm.is_frightened(before, visitor, i) {
+        1
+      } else {
+        0
+      }
   }
 
   // Eels feed without leaving their burrows, and not while they're hiding.
@@ -155,9 +184,33 @@ pub fn Visit.mouths(self, tank: Colony) -> List<Place?> {
   })
 }
 
+spec fn Visit.heeds_a_neighbor(self, tank: Colony, index: Int) -> Bool {
+  require @nerves.size == tank.eels.size and 0 <= index < @nerves.size
+
+  @nerves[index] is :out
+    and not alarm.is_frightened(tank, @visitor, index)
+    and any from in 0..@nerves.size { alarm.warns(tank, @nerves, from, index) }
+}
+
 fn Visit.warnings(self, tank: Colony) -> List<Warning> {
+  require @nerves.size == tank.eels.size
+  claim every warning in result {
+    alarm.warns(tank, @nerves, warning.from, warning.to)
+      and @nerves[warning.to] is :out
+      and not alarm.is_frightened(tank, @visitor, warning.to)
+  }
+
+  claim every i in 0..@nerves.size {
+    result.count(warning => warning.to == i) == if @heeds_a_neighbor(tank, i) { 1 } else { 0 }
+  }
+
   var warnings = List<Warning>()
   for i, nerve in @nerves {
+    invariant every j in 0..@nerves.size {
+      warnings.count(warning => warning.to == j)
+        == if j < i and @heeds_a_neighbor(tank, j) { 1 } else { 0 }
+    }
+
     if nerve is not :out or alarm.is_frightened(tank, @visitor, i) { continue }
     if alarm.alarm_seen(tank, @nerves, i) is some((from, _)) {
       warnings.push(Warning { from, to: i })
