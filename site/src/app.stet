@@ -6,9 +6,17 @@ import ./help
 import ./lenses
 import ./panel { Panel }
 import ./picture/painter { Overlay, Painter }
+import ./rules/aquarium { Aquarium }
 import ./tank
 import ./toolbar { Toolbar }
 import ./words
+
+// The colony is only thrown away once the person has said yes.
+claim before Aquarium.start_over(_) { dialog.confirm returned true }
+
+// There's no other way to swap it for another, but to follow what a second tab has saved.
+claim never uses Aquarium.follow except [tank.follow_other_tab]
+claim never uses Aquarium.new except [tank.as_saved, Aquarium.follow, Aquarium.start_over]
 
 live hint: Text = if tank.is_day {
   lenses.lens.hint else controls.tool.hint else words.advice(tank.advice)

@@ -5,37 +5,25 @@ import ./picture/camera { Point }
 import ./picture/flashes
 import ./picture/journeys
 import ./picture/scene { Scene }
-import ./rules/colony { Colony }
-import ./rules/current { Heading, Strength }
+import ./rules/aquarium { Aquarium, Digging }
+import ./rules/current { Current, Heading, Strength }
 import ./rules/hand { Hand }
-import ./rules/night { Event }
+import ./rules/night
 import ./rules/progress
-import ./rules/visit { Visit }
+import ./rules/visit
 
 const beat_seconds = 1.0 / F64(visit.beats_per_second)
 
-const dusk_beats = 10
-const night_beats = 32
-
-// Each holds how many beats it has left. The eels move at midnight, which ends the dusk.
-type Phase = day | dusk(Int) | small_hours(Int)
-
 live saved = storage.slot("colony", night.founders(), on.outside_change: follow_other_tab())
 
-pub var colony = @saved.value
-pub var today = Visit(@colony)
+var playing = as_saved()
 pub var scene = Scene {}
-pub var last_night: List<Event>? = none
 
-// The eel whose card is showing.
-pub var selected: Int? = none
-
-var phase = Phase.day
-pub live is_day = @phase == :day
-
-// What the hand does to the sand in each beat, for as long as it's pressed.
-pub type Digging = heap | scoop
-var digging: Digging? = none
+pub live colony = @playing.colony
+pub live today = @playing.today
+pub live last_night = @playing.last_night
+pub live selected = @playing.selected
+pub live is_day = @playing.phase == :day
 
 pub live outlooks = @colony.outlooks()
 pub live content_count = @outlooks.count(outlook => outlook.is_content())
@@ -62,26 +50,19 @@ task keep_saved {
   if @colony != @saved.value { @saved.set(@colony) }
 }
 
-// If the other tab is on the same day, the eels here carry on undisturbed.
+fn as_saved() -> Aquarium { Aquarium(@saved.value) }
+
 fn follow_other_tab() {
-  theirs = @saved.value
-  if theirs.day == @colony.day and theirs.eels.size == @colony.eels.size {
-    @colony = theirs
-  } else {
-    begin_with(theirs)
-  }
+  if not @playing.follow(@saved.value) { begin_afresh() }
 }
 
-pub fn start_over() { begin_with(night.founders()) }
+pub fn start_over() {
+  @playing.start_over()
+  begin_afresh()
+}
 
-fn begin_with(take other: Colony) {
-  @colony = other
-  @today = Visit(@colony)
+fn begin_afresh() {
   @scene = Scene {}
-  @last_night = none
-  @selected = none
-  @phase = :day
-  @digging = none
   @best_stage = @stage
 }
 
@@ -89,83 +70,49 @@ pub fn advance(seconds: F64) {
   @scene.beat_fraction += seconds / beat_seconds
   while @scene.beat_fraction >= 1.0 {
     @scene.beat_fraction -= 1.0
-    follow_the_clock()
-    dig()
-    beat = @today.beat(edit @colony)
+    is_midnight = @playing.is_midnight()
+    beat = @playing.tick()
     @scene.flashes.append(flashes.of_beat(beat, @colony))
+    if is_midnight and @last_night is some(events) {
+      @scene.journeys = journeys.of_night(events, @colony)
+      @scene.since_midnight = 0.0
+    }
   }
 
   @scene.advance(@colony, @today, @is_day, seconds)
 }
 
-pub fn begin_night() {
-  if not @is_day { return }
-  @today.turn_in(@colony, dusk_beats + night_beats)
-  @phase = :dusk(dusk_beats)
-}
-
-fn follow_the_clock() {
-  match @phase {
-    :day => return
-    :dusk(0) => pass_midnight()
-    :dusk(left) => @phase = :dusk(left - 1)
-    :small_hours(0) => @phase = :day
-    :small_hours(left) => @phase = :small_hours(left - 1)
-  }
-}
-
-fn pass_midnight() {
-  events = night.pass(edit @colony)
-  @today.turn_in(@colony, night_beats)
-  @scene.journeys = journeys.of_night(events, @colony)
-  @scene.since_midnight = 0.0
-  @last_night = events
-  @phase = :small_hours(night_beats)
-}
+pub fn begin_night() { @playing.begin_night() }
 
 // The stir comes from how far the hand is seen to move, so waving it in open water counts too.
 pub fn move_hand(to: Point) {
   if not @is_day { return }
   spot = camera.spot_at(@colony.sand, to)
-  if edit @today.visitor is some(near) and @scene.fingertip is some(from) {
-    near.move_to(spot, ((to - from).length() / camera.scale(0.0)).round().to_int_clamped(0, 400))
-  } else {
-    @today.visitor = Hand { spot }
+  var moved = Hand { spot }
+  if @today.visitor is some(near) and @scene.fingertip is some(from) {
+    moved = near
+    moved.move_to(spot, ((to - from).length() / camera.scale(0.0)).round().to_int_clamped(0, 400))
   }
 
+  @playing.set_hand(moved)
   @scene.fingertip = to
 }
 
 pub fn withdraw_hand() {
-  @today.visitor = none
+  @playing.set_hand(none)
   @scene.fingertip = none
 }
 
-// The first stroke comes at once, so that even the quickest click does something.
-pub fn start_digging(kind: Digging) {
-  @digging = kind
-  dig()
-}
+pub fn start_digging(kind: Digging) { @playing.start_digging(kind) }
 
-pub fn stop_digging() { @digging = none }
+pub fn stop_digging() { @playing.stop_digging() }
 
-fn dig() {
-  kind = @digging else return
-  if edit @today.visitor is some(near) {
-    near.dig()
-    match kind {
-      :heap => @colony.sand.heap(near.spot)
-      :scoop => @colony.sand.scoop(near.spot)
-    }
-  }
-}
-
-pub fn aim_current(heading: Heading) { @colony.flow.heading = heading }
+pub fn aim_current(heading: Heading) { @playing.set_flow(Current { ..@colony.flow, heading }) }
 
 pub fn turn_current(steps: Int) {
   aim_current((@colony.flow.heading + steps).floor_mod(current.heading_count))
 }
 
-pub fn set_strength(strength: Strength) { @colony.flow.strength = strength }
+pub fn set_strength(strength: Strength) { @playing.set_flow(Current { ..@colony.flow, strength }) }
 
-pub fn select(index: Int?) { @selected = index }
+pub fn select(index: Int?) { @playing.select(index) }

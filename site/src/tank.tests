@@ -1,5 +1,6 @@
 import json
 import test_tabs { css, open_blank_tab, wait }
+import ./rules/colony { Colony }
 import ./rules/samples { colony_at, raise_dune, site }
 import ./rules/seabed
 import ./screens { at, click_at, day, open_saved, open_tank, pass_night, tally }

@@ -45,6 +45,7 @@ pub fn Visit.out_count(self) -> Size { @nerves.count(nerve => nerve is :out) }
 
 pub fn Visit.beat(edit self, edit tank: Colony) -> Beat {
   require @nerves.size == tank.eels.size
+  proved require @nerves.size == tank.eels.size
   spec before = old tank
   spec was = old @nerves
   spec visitor = old @visitor
@@ -88,7 +89,8 @@ pub fn Visit.beat(edit self, edit tank: Colony) -> Beat {
   }
 
   // Eels feed without leaving their burrows, and not while they're hiding.
-  claim nobody_moved(before.eels, tank.eels)
+  claim nobody_moved(before.eels, tank.eels) and only_eels_changed(before, tank)
+  claim @nerves.size == was.size
   claim every caught in result.catches { @nerves[caught.eater] is :out }
 
   // A speck goes to an eel that it has drifted up to, and to the one that's furthest upstream.

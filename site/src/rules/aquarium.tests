@@ -1,0 +1,51 @@
+import ./samples { colony_at, site }
+
+fn Aquarium.run(edit self, beats: Int) {
+  for _ in 0..beats { _ = @tick() }
+}
+
+test "asking for night twice brings one, with every eel down from dusk until day" {
+  var playing = Aquarium(night.founders())
+  playing.run(40)
+  expect playing.today.out_count() == 7
+  playing.begin_night()
+  var days = List<Int>()
+  while playing.phase != :day {
+    playing.begin_night()
+    playing.run(1)
+    days.push(playing.colony.day)
+    expect playing.today.out_count() == 0
+  }
+
+  expect days == List.filled(10, 1) + List.filled(34, 2)
+  expect playing.colony.eels[3].site == site(12, 8)
+  playing.run(30)
+  expect playing.today.out_count() == 7 and playing.colony.day == 2
+}
+
+test "an eel that arrives in the night comes out with the rest" {
+  var tank = colony_at([site(10, 3), site(10, 6)])
+  samples.feed_everyone(edit tank)
+  var playing = Aquarium(tank)
+  playing.begin_night()
+  playing.run(80)
+  expect playing.colony.eels.size == 3 and playing.today.out_count() == 3
+}
+
+test "a smaller colony from another tab clears the choice of an eel that it lacks" {
+  var playing = Aquarium(night.founders())
+  playing.select(6)
+  expect not playing.follow(colony_at([site(10, 3), site(10, 6)]))
+  playing.run(40)
+  expect playing.selected is none and playing.today.out_count() == 2
+}
+
+test "a change of current in another tab disturbs nobody" {
+  var playing = Aquarium(night.founders())
+  playing.select(6)
+  playing.run(40)
+  var theirs = copy playing.colony
+  theirs.flow.strength = :brisk
+  expect playing.follow(theirs)
+  expect playing.colony == theirs and playing.selected == 6 and playing.today.out_count() == 7
+}
