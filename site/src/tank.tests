@@ -1,7 +1,7 @@
 import json
-import test_tabs { css, open_blank_tab, wait }
+import test_tabs { css, open_blank_tab, open_tab, wait }
 import ./rules/colony { Colony }
-import ./rules/samples { colony_at, raise_dune, site }
+import ./rules/samples { burrows, colony_at, raise_dune, site }
 import ./rules/seabed
 import ./screens { at, click_at, day, open_saved, open_tank, pass_night, tally }
 
@@ -73,4 +73,41 @@ test "the tank carries on when the browser has no room to save it" {
   tab.click("Brisk")
   pass_night(tab)
   expect day(tab) == "Day 2" and tab.attribute("Brisk", "aria-pressed") == "true"
+}
+
+// A tab that was frozen, or couldn't save, hears only where the other has got to.
+test "the diary is cleared if another tab's night went differently" {
+  set_time_limit(120s)
+  tab = open_tank()
+  pass_night(tab)
+  expect tab.texts(css(".diary li")).has("Pickle moved to find more food.")
+  var theirs = json.decode<Colony>(tab.stored(:local, "colony") else "")
+  theirs.flow.strength = :lazy
+  tab.store(:local, "colony", json.encode(theirs))
+  wait(400ms)
+  expect tab.attribute("Lazy", "aria-pressed") == "true" and tab.count(css(".diary")) == 1
+
+  // There, Pickle stayed where it was.
+  var unmoved = night.founders()
+  unmoved.begin_next_day()
+  expect unmoved.eels.size == theirs.eels.size and unmoved.eels[3].site != theirs.eels[3].site
+  tab.store(:local, "colony", json.encode(unmoved))
+  wait(400ms)
+  expect day(tab) == "Day 2" and tab.count(css(".diary")) == 0
+}
+
+test "two tabs that let night fall together pass one night, and agree on it" {
+  set_time_limit(180s)
+  first = open_saved(night.founders())
+  second = open_tab("/")
+  second.set_frame_rate(5)
+  first.click("Let night fall")
+  wait(each(0ms, 600ms))
+  second.click("Let night fall")
+  wait(6s)
+  expect day(first) == "Day 2" and day(second) == "Day 2"
+  var expected = night.founders()
+  _ = night.pass(edit expected)
+  kept = json.decode<Colony>(first.stored(:local, "colony") else "")
+  expect kept.day == 2 and burrows(kept) == burrows(expected)
 }

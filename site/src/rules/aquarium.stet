@@ -25,6 +25,14 @@ pub type Aquarium {
 }
   claim @today.nerves.size == @colony.eels.size
   claim if @selected is some(index) { 0 <= index < @colony.eels.size }
+  // For as long as the diary is showing, each eel that it says moved is where that move ended.
+  claim if @last_night is some(events) {
+    every event in events {
+      if event is :moved(move) {
+        0 <= move.mover < @colony.eels.size and @colony.eels[move.mover].site == move.to
+      }
+    }
+  }
   // Playing changes no burrow, and brings on no new day, except by the clock.
   claim every method except [tick, follow_the_clock, pass_midnight, follow, start_over] {
     nobody_moved(old @colony.eels, @colony.eels) and @colony.day == old @colony.day
@@ -42,12 +50,13 @@ pub fn Aquarium.new(take settled: Colony) -> Aquarium {
 
 pub fn Aquarium.start_over(edit self) { self = Aquarium(night.founders()) }
 
-// Takes on the colony that another tab has saved. If that tab is on the same day, the eels here
-// carry on undisturbed, and this returns true.
+// Takes on the colony that another tab has saved. If it has the same burrows on the same day, the
+// eels here carry on undisturbed, and this returns true.
 pub fn Aquarium.follow(edit self, take theirs: Colony) -> Bool {
   claim @colony == old theirs
+  claim result == (@colony.day == old @colony.day and nobody_moved(old @colony.eels, @colony.eels))
 
-  if theirs.day == @colony.day and theirs.eels.size == @colony.eels.size {
+  if theirs.day == @colony.day and theirs.has_the_burrows_of(@colony) {
     @colony = theirs
     return true
   }

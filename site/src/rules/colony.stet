@@ -107,6 +107,12 @@ pub spec fn nobody_moved(before: [Eel], after: [Eel]) -> Bool {
   after.size == before.size and every i, one in before { after[i].site == one.site }
 }
 
+pub fn Colony.has_the_burrows_of(self, other: Colony) -> Bool {
+  claim result == nobody_moved(other.eels, @eels)
+
+  @eels.size == other.eels.size and @eels.size.all_below(i => @eels[i].site == other.eels[i].site)
+}
+
 pub spec fn only_eels_changed(before: Colony, after: Colony) -> Bool {
   after.sand == before.sand and after.flow == before.flow and after.day == before.day
 }
