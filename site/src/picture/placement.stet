@@ -55,6 +55,18 @@ fn is_in_picture(frame: Frame, width: Width) -> Bool {
     and margin <= frame.y <= height_of(width) - margin - frame.height
 }
 
+// A pointer ends in the very middle of its eel's burrow, or else within the width of its collar and
+// nearer to that burrow than to any other.
+pub spec fn points_to_its_owner(tag: Tag, figures: [Figure]) -> Bool {
+  opaque
+  if not 0 <= tag.owner < figures.size { return false }
+  (own, end) = (figures[tag.owner], tag.pointer.to)
+  gap = (end - own.foot).length()
+  identical(end, own.foot)
+    or (gap <= 38.0 * own.size
+      and every i, other in figures { i == tag.owner or gap < (end - other.foot).length() })
+}
+
 pub fn lay_out(width: Width, figures: [Figure], chosen: Int?) -> Sheet {
   claim result.width == width
 
@@ -75,6 +87,8 @@ pub fn lay_out(width: Width, figures: [Figure], chosen: Int?) -> Sheet {
       :name => chosen == tag.owner
     }
   }
+
+  claim every tag in result.tags { points_to_its_owner(tag, figures) }
 
   var sheet = Sheet { width }
   for i, figure in figures {
@@ -121,7 +135,19 @@ fn Sheet.add(
 ) {
   proved require @has_room_for(frame)
 
-  @tags.push(Tag { owner, topic, text, frame, pointer: figures[owner].pointer_from(frame) })
+  var pointer = figures[owner].pointer_from(frame)
+
+  // A dune can lift one burrow almost on top of another in the picture.
+  if not is_plainly_at(pointer.to, figures, owner) { pointer.to = figures[owner].foot }
+  tag = Tag { owner, topic, text, frame, pointer }
+  prove points_to_its_owner(tag, figures)
+  @tags.push(tag)
+}
+
+fn is_plainly_at(point: Point, figures: [Figure], owner: Int) -> Bool {
+  gap = (point - figures[owner].foot).length()
+  gap <= collar.x * figures[owner].size
+    and figures.size.all_below(i => i == owner or gap < (point - figures[i].foot).length())
 }
 
 fn Sheet.has_room_for(self, frame: Frame) -> Bool {

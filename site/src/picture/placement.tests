@@ -99,6 +99,7 @@ test "any colony's tags are whole, apart and large enough, at any width" (
   tank.flow = flow
   for top in dunes { raise_dune(edit tank, top) }
   expect illegible(tank, width, Int(chosen) % tank.eels.size) == []
+  expect misleading(tank, width, Int(chosen) % tank.eels.size) == []
 }
 
 test "there's room for every tag when 36 eels are packed into a corner" {
@@ -108,7 +109,8 @@ test "there's room for every tag when 36 eels are packed into a corner" {
   )
 
   if each(false, true) { raise_dune(edit tank, site(left + 3, front + 3)) }
-  expect illegible(tank, each(320, 928), 21) == []
+  width = each(320, 928)
+  expect illegible(tank, width, 21) == [] and misleading(tank, width, 21) == []
 }
 
 test "in a grown tank each tag plainly belongs to its eel and buries none, in any current" {
@@ -154,4 +156,28 @@ test "a complaint is spelled out where there's room, and is just a sign on a pho
   expect lay_out(928, figures_in(tank, 928), none).tags.map(tag => tag.text)
     == ["crowded", "underfed", "underfed"]
   expect lay_out(360, figures_in(tank, 360), none).tags.map(tag => tag.text) == [none, none, none]
+}
+
+// The owners of the tags whose pointers don't start in the tag and end at the right burrow.
+fn misleading(tank: Colony, width: Width, chosen: Int?) -> List<Int> {
+  figures = figures_in(tank, width)
+  astray = lay_out(width, figures, chosen).tags.filter(tag => {
+    (own, end) = (figures[tag.owner], tag.pointer.to)
+    gap = (own.foot - end).length()
+    not covers(tag, tag.pointer.from)
+      or gap > collar.x * own.size
+      or figures.any(other => (other.foot - end).length() < gap)
+  })
+
+  astray.map(tag => tag.owner)
+}
+
+test "where a dune lifts one burrow close to another in the picture, no pointer ends at the wrong one" {
+  set_time_limit(120s)
+  burrows = samples.burrows(samples.well_kept(20))
+  for top in seabed.all_sites.filter(it => (it.column + it.row) % 5 == 0) {
+    var tank = colony_at(burrows)
+    raise_dune(edit tank, top, strokes: 8)
+    expect misleading(tank, 928, none) == []
+  }
 }
