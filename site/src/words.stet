@@ -13,7 +13,12 @@ const names: List<Text> = [
 
 expect Set.of(names).size == colony.capacity
 
-pub fn name(index: Int) -> Text { names[index] }
+pub fn name(index: Int) -> Text {
+  require 0 <= index < colony.capacity
+  claim result.size <= 10  // It has to fit on a tag.
+
+  names[index]
+}
 
 pub table advice(given: Advice) -> Str {
   :reach_in          => "Reach into the tank, then keep your hand very still."

@@ -1,7 +1,13 @@
 // Upright rectangles and straight lines, for laying out tags.
 import ./camera { Point }
 
-pub data Frame { x: Int, y: Int, width: Int, height: Int }
+// This goes far beyond any screen, and keeps sums and areas from overflowing.
+pub type Pixels = Int where -farthest <= it <= farthest
+const farthest = 1_000_000
+
+pub fn to_pixels(length: F64) -> Pixels { length.round().to_int_clamped(-farthest, farthest) }
+
+pub data Frame { x: Pixels, y: Pixels, width: Pixels, height: Pixels }
 
 pub fn Frame.is_apart_from(self, other: Frame) -> Bool {
   @x + @width < other.x
@@ -16,9 +22,9 @@ pub fn Frame.shared_area(self, other: Frame) -> Int {
   max(across, 0) * max(down, 0)
 }
 
-pub fn Frame.around(center: Point, width: Int, height: Int) -> Frame {
-  x = (center.x - F64(width) / 2.0).round().to_int_clamped()
-  y = (center.y - F64(height) / 2.0).round().to_int_clamped()
+pub fn Frame.around(center: Point, width: Pixels, height: Pixels) -> Frame {
+  x = to_pixels(center.x - F64(width) / 2.0)
+  y = to_pixels(center.y - F64(height) / 2.0)
   Frame { x, y, width, height }
 }
 

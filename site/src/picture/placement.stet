@@ -1,8 +1,9 @@
 // Where each tag goes. This measures in the screen's pixels, so that tags don't shrink with the
 // tank.
 import math { tau }
+import ./berths { is_small, name_corner }
 import ./camera { Point }
-import ./frames { Frame, Line }
+import ./frames { Frame, Line, Pixels, to_pixels }
 import ./poses
 import ../rules/colony { Colony }
 import ../rules/needs { Need }
@@ -50,7 +51,7 @@ fn height_of(width: Width) -> Int { width * 640 / 1000 }
 
 expect F64(height_of(1000)) == camera.height * 1000.0 / camera.width
 
-fn is_in_picture(frame: Frame, width: Width) -> Bool {
+pub fn is_in_picture(frame: Frame, width: Width) -> Bool {
   margin <= frame.x <= width - margin - frame.width
     and margin <= frame.y <= height_of(width) - margin - frame.height
 }
@@ -68,6 +69,9 @@ pub spec fn points_to_its_owner(tag: Tag, figures: [Figure]) -> Bool {
 }
 
 pub fn lay_out(width: Width, figures: [Figure], chosen: Int?) -> Sheet {
+  require figures.size <= colony.capacity
+  require if chosen is some(i) { 0 <= i < figures.size }
+  claim never panics  // There's always room.
   claim result.width == width
 
   // Each complaint has a tag, and so has the chosen eel's name. No tag says anything else.
@@ -92,6 +96,8 @@ pub fn lay_out(width: Width, figures: [Figure], chosen: Int?) -> Sheet {
 
   var sheet = Sheet { width }
   for i, figure in figures {
+    invariant sheet.width == width and sheet.tags.size <= i and sheet.leaves_room()
+
     need = figure.complaint else continue
     sheet.add_complaint(figures, i, need)
   }
@@ -101,28 +107,58 @@ pub fn lay_out(width: Width, figures: [Figure], chosen: Int?) -> Sheet {
   sheet
 }
 
+// Whether the tags so far leave the berths and the name's corner to be had.
+spec fn Sheet.leaves_room(self) -> Bool {
+  every tag in @tags {
+    is_small(tag.frame, @width) and tag.frame.is_apart_from(name_corner)
+  }
+}
+
 // A place that costs less than this hides next to nothing, and is close to the burrow.
 const open_sand = 24.0
 
 // The word goes beside the sign if there's open sand for it. On a phone it would dwarf the eel.
 fn Sheet.add_complaint(edit self, figures: [Figure], owner: Int, need: Need) {
+  require 0 <= owner < figures.size <= colony.capacity and @tags.size < colony.capacity
+  proved require @leaves_room()
+  claim never panics
+  claim @leaves_room() and @has_gained(old self, figures, owner, :complaint(need))
+
   word = need.lack.lower_ascii()
   long = lettered_height + word.size * letter_width + 10
   if @width >= 600
-      and @best_frame(figures, owner, long, lettered_height, limit: open_sand) is some(frame) {
+      and @best_frame(figures, owner, :complaint(need), long, lettered_height, limit: open_sand)
+        is some(frame) {
     return @add(figures, owner, :complaint(need), word, frame)
   }
 
   side = (@width / 40).clamp(13, 19)
-  frame = @best_frame(figures, owner, side, side) else panic("the tags have filled the picture")
+  frame = @best_frame(figures, owner, :complaint(need), side, side)
+    else berths.first_free(@width, side, @tags.map(tag => tag.frame))
   @add(figures, owner, :complaint(need), none, frame)
 }
 
 fn Sheet.add_name(edit self, figures: [Figure], owner: Int) {
+  require 0 <= owner < figures.size <= colony.capacity
+  proved require @leaves_room()
+  claim never panics
+  claim @has_gained(old self, figures, owner, :name)
+
   name = words.name(owner)
-  frame = @best_frame(figures, owner, name.size * letter_width + 12, lettered_height)
-    else panic("the tags have filled the picture")
+  long = name.size * letter_width + 12
+  frame = @best_frame(figures, owner, :name, long, lettered_height)
+    else Frame { ..name_corner, width: long }
   @add(figures, owner, :name, name, frame)
+}
+
+// Whether this is the sheet that there was, with one more tag.
+spec fn Sheet.has_gained(self, was: Sheet, figures: [Figure], owner: Int, topic: Topic) -> Bool {
+  @width == was.width
+    and @tags.last() is some(tag)
+    and identical(@tags, was.tags + [tag])
+    and tag.owner == owner
+    and tag.topic == topic
+    and points_to_its_owner(tag, figures)
 }
 
 fn Sheet.add(
@@ -133,7 +169,9 @@ fn Sheet.add(
   take text: Text?,
   frame: Frame,
 ) {
-  proved require @has_room_for(frame)
+  require 0 <= owner < figures.size
+  proved require @has_room_for(frame, topic)
+  claim @has_gained(old self, figures, owner, topic) and @tags[@tags.size - 1].frame == frame
 
   var pointer = figures[owner].pointer_from(frame)
 
@@ -150,8 +188,10 @@ fn is_plainly_at(point: Point, figures: [Figure], owner: Int) -> Bool {
     and figures.size.all_below(i => i == owner or gap < (point - figures[i].foot).length())
 }
 
-fn Sheet.has_room_for(self, frame: Frame) -> Bool {
-  is_in_picture(frame, @width) and @tags.all(tag => tag.frame.is_apart_from(frame))
+fn Sheet.has_room_for(self, frame: Frame, topic: Topic) -> Bool {
+  is_in_picture(frame, @width)
+    and (topic == :name or frame.is_apart_from(name_corner))
+    and @tags.all(tag => tag.frame.is_apart_from(frame))
 }
 
 // Half the width and height of the collar of color round an unhappy eel's burrow, in the units of
@@ -178,11 +218,16 @@ fn Sheet.best_frame(
   self,
   figures: [Figure],
   owner: Int,
-  width: Int,
-  height: Int,
+  topic: Topic,
+  width: Pixels,
+  height: Pixels,
   limit: F64 = 1e9,
 ) -> Frame? {
-  claim if result is some(frame) { @has_room_for(frame) }
+  require 0 <= owner < figures.size <= colony.capacity and width >= 0 and height >= 0
+  claim never panics
+  claim if result is some(frame) {
+    @has_room_for(frame, topic) and frame.width == width and frame.height == height
+  }
 
   figure = figures[owner]
   touching = collar * figure.size + Point { x: F64(width), y: F64(height) } / 2.0
@@ -194,7 +239,7 @@ fn Sheet.best_frame(
     for way in directions {
       offset = Point { x: way.x * (touching.x + gap), y: way.y * (touching.y + gap) }
       frame = @nudged_inside(Frame.around(figure.foot + offset, width, height))
-      if not @has_room_for(frame) { continue }
+      if not @has_room_for(frame, topic) { continue }
       var cost = gap + 2.0 * (1.0 - way.y) + burial(parts, frame)
       if cost < lowest { cost += @doubt(figures, owner, frame) }
       if cost < lowest {
@@ -229,8 +274,8 @@ fn Figure.parts(self) -> List<(Frame, F64)> {
 fn Figure.part(self, rise: F64, width: F64, height: F64) -> Frame {
   Frame.around(
     @foot - Point { y: rise * @size },
-    (width * @size).round().to_int_clamped(),
-    (height * @size).round().to_int_clamped(),
+    to_pixels(width * @size),
+    to_pixels(height * @size),
   )
 }
 

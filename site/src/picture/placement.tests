@@ -181,3 +181,21 @@ test "where a dune lifts one burrow close to another in the picture, no pointer 
     expect misleading(tank, 928, none) == []
   }
 }
+
+// No colony is like this. The search round a burrow finds just the one corner of the picture.
+test "there's room for every tag even if all 36 burrows are at one point, far off the picture" {
+  width = each(320, 599, 600, 1000)
+  figure = Figure {
+    foot: Point { x: each(-9000.0, 9000.0), y: -9000.0 },
+    size: 0.4,
+    complaint: :food,
+  }
+
+  frames = lay_out(width, List.filled(36, figure), 8).tags.map(tag => tag.frame)
+  picture = Frame { x: 0, y: 0, width, height: width * 64 / 100 }
+  expect frames.size == 37
+  for frame in frames {
+    expect frame.shared_area(picture) == frame.width * frame.height
+    expect frames.count(other => other.shared_area(frame) > 0) == 1
+  }
+}
