@@ -16,6 +16,11 @@ pub fn Frame.is_apart_from(self, other: Frame) -> Bool {
     or other.y + other.height < @y
 }
 
+// How far a pixel is outside the frame, across or down, whichever is further.
+pub fn Frame.gap_to(self, x: Pixels, y: Pixels) -> Int {
+  max(max(@x - x, x - @x - @width), max(@y - y, y - @y - @height))
+}
+
 pub fn Frame.shared_area(self, other: Frame) -> Int {
   across = min(@x + @width, other.x + other.width) - max(@x, other.x)
   down = min(@y + @height, other.y + other.height) - max(@y, other.y)

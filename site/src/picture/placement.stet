@@ -22,6 +22,10 @@ const lettered_height = 16
 // Tags keep this far from the picture's edges.
 const margin = 2
 
+// A complaint stays within this many pixels of its burrow, if there's room. A name is too long to
+// sit among the eels, so it may go further.
+const reach = 50
+
 // An eel's burrow on the screen, the pixels to a unit of its body, and any complaint to be shown.
 pub data Figure { foot: Point, size: F64, complaint: Need? }
 
@@ -68,6 +72,30 @@ pub spec fn points_to_its_owner(tag: Tag, figures: [Figure]) -> Bool {
       and every i, other in figures { i == tag.owner or gap < (end - other.foot).length() })
 }
 
+// Whether a frame comes within 50 pixels of a burrow, both across and down.
+pub spec fn is_by(frame: Frame, figure: Figure) -> Bool {
+  (x, y) = (to_pixels(figure.foot.x), to_pixels(figure.foot.y))
+  frame.x - 50 <= x <= frame.x + frame.width + 50
+    and frame.y - 50 <= y <= frame.y + frame.height + 50
+}
+
+// Whether a complaint is by its burrow, or else no frame of its size would have fitted there.
+pub spec fn is_close_if_it_can_be(
+  frame: Frame,
+  figure: Figure,
+  width: Width,
+  earlier: [Tag],
+) -> Bool {
+  opaque
+  is_by(frame, figure) or every other: Frame {
+    if other.width == frame.width and other.height == frame.height and is_by(other, figure) {
+      not is_in_picture(other, width)
+        or not other.is_apart_from(name_corner)
+        or any tag in earlier { not tag.frame.is_apart_from(other) }
+    }
+  }
+}
+
 pub fn lay_out(width: Width, figures: [Figure], chosen: Int?) -> Sheet {
   require figures.size <= colony.capacity
   require if chosen is some(i) { 0 <= i < figures.size }
@@ -93,10 +121,12 @@ pub fn lay_out(width: Width, figures: [Figure], chosen: Int?) -> Sheet {
   }
 
   claim every tag in result.tags { points_to_its_owner(tag, figures) }
+  claim result.keeps_complaints_close(figures)
 
   var sheet = Sheet { width }
   for i, figure in figures {
     invariant sheet.width == width and sheet.tags.size <= i and sheet.leaves_room()
+    invariant sheet.keeps_complaints_close(figures)
 
     need = figure.complaint else continue
     sheet.add_complaint(figures, i, need)
@@ -105,6 +135,14 @@ pub fn lay_out(width: Width, figures: [Figure], chosen: Int?) -> Sheet {
   // The name comes last, so that choosing an eel moves no complaint.
   if chosen is some(i) { sheet.add_name(figures, i) }
   sheet
+}
+
+pub spec fn Sheet.keeps_complaints_close(self, figures: [Figure]) -> Bool {
+  every i, tag in @tags {
+    tag.topic == :name
+      or (0 <= tag.owner < figures.size
+        and is_close_if_it_can_be(tag.frame, figures[tag.owner], @width, @tags[..i]))
+  }
 }
 
 // Whether the tags so far leave the berths and the name's corner to be had.
@@ -123,19 +161,69 @@ fn Sheet.add_complaint(edit self, figures: [Figure], owner: Int, need: Need) {
   proved require @leaves_room()
   claim never panics
   claim @leaves_room() and @has_gained(old self, figures, owner, :complaint(need))
+  claim is_close_if_it_can_be(@tags[@tags.size - 1].frame, figures[owner], @width, old @tags)
 
-  word = need.lack.lower_ascii()
+  (topic, word) = (Topic.complaint(need), need.lack.lower_ascii())
   long = lettered_height + word.size * letter_width + 10
   if @width >= 600
-      and @best_frame(figures, owner, :complaint(need), long, lettered_height, limit: open_sand)
+      and @best_frame(figures, owner, topic, long, lettered_height, limit: open_sand)
         is some(frame) {
-    return @add(figures, owner, :complaint(need), word, frame)
+    return @add(figures, owner, topic, word, frame)
   }
 
   side = (@width / 40).clamp(13, 19)
-  frame = @best_frame(figures, owner, :complaint(need), side, side)
+  frame = @best_frame(figures, owner, topic, side, side)
+    else @any_room_by(figures[owner], topic, side)
+    else @best_frame(figures, owner, topic, side, side, may_stray: true)
     else berths.first_free(@width, side, @tags.map(tag => tag.frame))
-  @add(figures, owner, :complaint(need), none, frame)
+  @add(figures, owner, topic, none, frame)
+}
+
+// The search in rings can miss a gap between tags, so this tries every pixel by the burrow.
+fn Sheet.any_room_by(self, figure: Figure, topic: Topic, side: Pixels) -> Frame? {
+  require side >= 0
+  claim never panics
+  claim if result is some(frame) {
+    @has_room_for(frame, topic)
+      and is_by(frame, figure)
+      and frame.width == side
+      and frame.height == side
+  }
+
+  claim if result is none {
+    every frame: Frame {
+      if frame.width == side and frame.height == side and is_by(frame, figure) {
+        not @has_room_for(frame, topic)
+      }
+    }
+  }
+
+  (x, y) = (to_pixels(figure.foot.x), to_pixels(figure.foot.y))
+  (leftmost, highest) = (max(x - reach - side, 0), max(y - reach - side, 0))
+  for top in highest..min(y + reach + 1, @width) {
+    invariant every frame: Frame {
+      if frame.width == side and frame.height == side and is_by(frame, figure) and frame.y < top {
+        not @has_room_for(frame, topic)
+      }
+    }
+
+    for left in leftmost..min(x + reach + 1, @width) {
+      invariant every frame: Frame {
+        if frame.width == side
+            and frame.height == side
+            and is_by(frame, figure)
+            and frame.y == top
+            and frame.x < left {
+          not @has_room_for(frame, topic)
+        }
+      }
+
+      frame = Frame { x: left, y: top, width: side, height: side }
+      if @has_room_for(frame, topic) { return frame }
+    }
+  }
+
+  none
 }
 
 fn Sheet.add_name(edit self, figures: [Figure], owner: Int) {
@@ -146,7 +234,7 @@ fn Sheet.add_name(edit self, figures: [Figure], owner: Int) {
 
   name = words.name(owner)
   long = name.size * letter_width + 12
-  frame = @best_frame(figures, owner, :name, long, lettered_height)
+  frame = @best_frame(figures, owner, :name, long, lettered_height, may_stray: true)
     else Frame { ..name_corner, width: long }
   @add(figures, owner, :name, name, frame)
 }
@@ -222,6 +310,7 @@ fn Sheet.best_frame(
   width: Pixels,
   height: Pixels,
   limit: F64 = 1e9,
+  may_stray: Bool = false,
 ) -> Frame? {
   require 0 <= owner < figures.size <= colony.capacity and width >= 0 and height >= 0
   claim never panics
@@ -229,7 +318,10 @@ fn Sheet.best_frame(
     @has_room_for(frame, topic) and frame.width == width and frame.height == height
   }
 
+  claim if result is some(frame) { may_stray or is_by(frame, figures[owner]) }
+
   figure = figures[owner]
+  (x, y) = (to_pixels(figure.foot.x), to_pixels(figure.foot.y))
   touching = collar * figure.size + Point { x: F64(width), y: F64(height) } / 2.0
   parts = figures.flat_map(one => one.parts())
   var best: Frame? = none, lowest = limit
@@ -239,7 +331,10 @@ fn Sheet.best_frame(
     for way in directions {
       offset = Point { x: way.x * (touching.x + gap), y: way.y * (touching.y + gap) }
       frame = @nudged_inside(Frame.around(figure.foot + offset, width, height))
-      if not @has_room_for(frame, topic) { continue }
+      if not (may_stray or frame.gap_to(x, y) <= reach) or not @has_room_for(frame, topic) {
+        continue
+      }
+
       var cost = gap + 2.0 * (1.0 - way.y) + burial(parts, frame)
       if cost < lowest { cost += @doubt(figures, owner, frame) }
       if cost < lowest {

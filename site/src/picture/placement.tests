@@ -88,6 +88,19 @@ fn confusing(tank: Colony, width: Width, chosen: Int?) -> List<Text> {
   faults
 }
 
+// The owners of the complaints that are over 50 pixels from their burrows, across or down.
+fn far_off(tank: Colony, width: Width) -> List<Int> {
+  figures = figures_in(tank, width)
+  strays = lay_out(width, figures, none).tags.filter(tag => {
+    (foot, frame) = (figures[tag.owner].foot, tag.frame)
+    across = (F64(frame.x) + F64(frame.width) / 2.0 - foot.x).abs() - F64(frame.width) / 2.0
+    down = (F64(frame.y) + F64(frame.height) / 2.0 - foot.y).abs() - F64(frame.height) / 2.0
+    max(across, down) > 50.5
+  })
+
+  strays.map(tag => tag.owner)
+}
+
 test "any colony's tags are whole, apart and large enough, at any width" (
   sites: [Site; 36],
   dunes: [Site; 3],
@@ -111,6 +124,7 @@ test "there's room for every tag when 36 eels are packed into a corner" {
   if each(false, true) { raise_dune(edit tank, site(left + 3, front + 3)) }
   width = each(320, 928)
   expect illegible(tank, width, 21) == [] and misleading(tank, width, 21) == []
+  if width == 928 { expect far_off(tank, width) == [] }
 }
 
 test "in a grown tank each tag plainly belongs to its eel and buries none, in any current" {
