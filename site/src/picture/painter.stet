@@ -33,6 +33,7 @@ pub type Painter {
   figures: List<Figure> = [],
   chosen: Int? = none,
 }
+  claim @sheet.says(@figures.map(figure => figure.complaint), @chosen)
 
 pub fn Painter.new(canvas: HTMLCanvasElement) -> Painter? {
   spare = try document.create_element("canvas").as<HTMLCanvasElement>()
@@ -128,6 +129,8 @@ fn Painter.draw_resident(self, tank: Colony, scene: Scene, index: Int, complaint
 }
 
 fn Painter.place_tags(edit self, tank: Colony, complaints: [Need?], chosen: Int?) {
+  claim @sheet.says(complaints, chosen)  // Even if it's a sheet that was kept.
+
   width = @pen.canvas.client_width.clamp(placement.narrowest, placement.widest)
   figures = placement.figures_of(tank, complaints, width)
   if width == @sheet.width and figures == @figures and chosen == @chosen { return }

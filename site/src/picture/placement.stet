@@ -30,6 +30,9 @@ const reach = 50
 pub data Figure { foot: Point, size: F64, complaint: Need? }
 
 pub fn figures_of(tank: Colony, complaints: [Need?], width: Width) -> List<Figure> {
+  require complaints.size == tank.eels.size
+  claim result.map(figure => figure.complaint) == complaints
+
   zoom = F64(width) / camera.width
   List.filled_by(tank.eels.size, i => Figure {
     foot: camera.above(tank.sand, tank.eels[i].site.spot()) * zoom,
@@ -96,30 +99,33 @@ pub spec fn is_close_if_it_can_be(
   }
 }
 
+// Each complaint has a tag, and so has the chosen eel's name. No tag says anything else.
+pub spec fn Sheet.says(self, complaints: [Need?], chosen: Int?) -> Bool {
+  (every i, complaint in complaints {
+    if complaint is some(need) {
+      any tag in @tags { tag.owner == i and tag.topic == :complaint(need) }
+    }
+  })
+    and (if chosen is some(i) {
+      any tag in @tags { tag.owner == i and tag.topic == :name }
+    } else {
+      true
+    })
+    and every tag in @tags {
+      match tag.topic {
+        :complaint(need) => 0 <= tag.owner < complaints.size and complaints[tag.owner] == need
+        :name => chosen == tag.owner
+      }
+    }
+}
+
 pub fn lay_out(width: Width, figures: [Figure], chosen: Int?) -> Sheet {
   require figures.size <= colony.capacity
   require if chosen is some(i) { 0 <= i < figures.size }
   claim never panics  // There's always room.
   claim result.width == width
 
-  // Each complaint has a tag, and so has the chosen eel's name. No tag says anything else.
-  claim every i, figure in figures {
-    if figure.complaint is some(need) {
-      any tag in result.tags { tag.owner == i and tag.topic == :complaint(need) }
-    }
-  }
-
-  claim if chosen is some(i) {
-    any tag in result.tags { tag.owner == i and tag.topic == :name }
-  }
-
-  claim every tag in result.tags {
-    match tag.topic {
-      :complaint(need) => 0 <= tag.owner < figures.size and figures[tag.owner].complaint == need
-      :name => chosen == tag.owner
-    }
-  }
-
+  claim result.says(figures.map(figure => figure.complaint), chosen)
   claim every tag in result.tags { points_to_its_owner(tag, figures) }
   claim result.keeps_complaints_close(figures)
 
