@@ -1,9 +1,10 @@
 import json
-import test_tabs { css, open_blank_tab, open_tab, wait }
+import test_tabs { BrowserTab, css, open_blank_tab, open_tab, wait }
+import ./picture/camera { Point }
 import ./rules/colony { Colony }
 import ./rules/samples { burrows, colony_at, raise_dune, site }
 import ./rules/seabed
-import ./screens { at, click_at, day, open_saved, open_tank, pass_night, tally }
+import ./screens { at, click_at, color, day, open_saved, open_tank, pass_night, tally }
 
 with test_tabs
 
@@ -110,4 +111,21 @@ test "two tabs that let night fall together pass one night, and agree on it" {
   _ = night.pass(edit expected)
   kept = json.decode<Colony>(first.stored(:local, "colony") else "")
   expect kept.day == 2 and burrows(kept) == burrows(expected)
+}
+
+test "an eel that moves in the night is drawn only at its new burrow, and leaves a pale patch" {
+  set_time_limit(120s)
+  tab = open_saved(colony_at([site(6, 5), site(10, 5)]))
+  tab.click("Clear")
+  wait(200ms)
+  expect color(tab, at(10, 5)).r < 110 and color(tab, at(10, 4)).r > 140
+  tab.click("Let night fall")
+
+  // By now it's light again, and the eels are only starting to rise.
+  wait(5400ms)
+  expect color(tab, at(10, 5)).r > 215 and shows_hole(tab, at(10, 4))
+}
+
+fn shows_hole(tab: BrowserTab, burrow: Point) -> Bool {
+  [-7.0, 7.0].any(x => color(tab, burrow + Point { x }).r < 110)
 }

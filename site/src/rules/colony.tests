@@ -1,3 +1,4 @@
+import json
 import ./samples { burrows, colony_at, site }
 
 test "a burrow that's taken is refused, and so is a 37th eel" {
@@ -54,4 +55,14 @@ test "an eel won't take a site that would cost a neighbor its food" {
   var tank = colony_at([site(6, 5), site(10, 5), site(14, 4)])
   expect tank.appeal(1, site(10, 4)) > tank.appeal(1, site(10, 5))
   expect tank.resettle(1) and tank.eels[1].site == site(10, 6)
+}
+
+test "a saved colony is refused unless each mate is another eel, whose mate it is in turn" {
+  var tank = colony_at([site(3, 3), site(3, 7), site(9, 5)])
+  tank.pair(0, 1)
+  saved = json.encode(tank)
+  expect json.try_decode<Colony>(saved) == tank
+  for wrong in ["-1", "0", "2", "3", "null"] {
+    expect json.try_decode<Colony>(saved.replace(`"mate":1`, `"mate":` + wrong)) is none
+  }
 }
