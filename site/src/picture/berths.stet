@@ -60,6 +60,8 @@ proof fn no_tag_touches_two(width: Width, side: Int, frame: Frame, a: Int, b: In
   claim frame.is_apart_from(berth(width, side, a)) or frame.is_apart_from(berth(width, side, b))
 }
 
+// If every berth were blocked, each would have its own blocker, and there are too few tags for
+// that.
 proof fn one_berth_is_free(width: Width, side: Int, taken: [Frame]) {
   require 0 <= side <= (if width < 600 { 14 } else { 19 }) and taken.size < capacity
   require every frame in taken { is_small(frame, width) }

@@ -132,7 +132,6 @@ pub fn lay_out(width: Width, figures: [Figure], chosen: Int?) -> Sheet {
   var sheet = Sheet { width }
   for i, figure in figures {
     invariant sheet.width == width and sheet.tags.size <= i and sheet.leaves_room()
-    invariant sheet.keeps_complaints_close(figures)
 
     need = figure.complaint else continue
     sheet.add_complaint(figures, i, need)

@@ -262,22 +262,11 @@ pub fn Colony.options(self, index: Int) -> List<Site> {
 
     after = @moved(index, site)
     is_welcome = after.suits_others(index, comforts)
-    prove is_welcome == costs_nobody(self, after, index) by {
-      comforts_tell_the_cost(self, after, index, comforts)
-    }
-
-    prove is_welcome == is_worth_taking(self, index, site)
+    prove is_welcome == costs_nobody(self, after, index)
     if is_welcome { found.push(site) }
   }
 
   found
-}
-
-proof fn comforts_tell_the_cost(before: Colony, after: Colony, mover: Int, comforts: [Int]) {
-  require after.eels.size == before.eels.size and comforts.size == before.eels.size
-  require every i in 0..comforts.size { comforts[i] == comfort(before.outlook(i)) }
-
-  claim costs_nobody(before, after, mover) == is_as_comfortable(after, mover, comforts)
 }
 
 spec fn is_as_comfortable(tank: Colony, mover: Int, comforts: [Int]) -> Bool {

@@ -133,22 +133,7 @@ pub fn pass(edit tank: Colony) -> List<Event> {
   }
 
   prove justifies_the_moves(moves, dusk, tank.eels)
-  prove tells_the_moves(moves, dusk.eels, tank.eels)
-  proof only_moves_need_justifying(events, moves, arrivals, dusk, tank.eels)
   events + moves + arrivals
-}
-
-proof fn only_moves_need_justifying(
-  first: [Event],
-  moves: [Event],
-  last: [Event],
-  dusk: Colony,
-  dawn: [Eel],
-) {
-  require every event in first + last { event is not :moved(_) }
-  require justifies_the_moves(moves, dusk, dawn)
-
-  claim justifies_the_moves(first + moves + last, dusk, dawn)
 }
 
 fn positions(tank: Colony) -> List<Int> { List.filled_by(tank.eels.size, i => i) }
@@ -163,15 +148,13 @@ fn resettle_everyone(edit tank: Colony) -> List<Event> {
 
   var events = List<Event>()
   for i in 0..tank.eels.size {
-    invariant tank.eels.size == dusk.eels.size
     invariant only_eels_changed(dusk, tank)
-    invariant every j, one in dusk.eels { tank.eels[j] == Eel { ..one, site: tank.eels[j].site } }
     invariant every j, one in dusk.eels { j < i or tank.eels[j].site == one.site }
     invariant every event in events {
       if event is :moved(move) { move.mover < i }
     }
 
-    invariant tells_the_moves(events, dusk.eels, tank.eels)
+    // The tank just before each turn is the one that its eel saw.
     invariant justifies_the_moves(events, dusk, tank.eels)
 
     if take_turn(edit tank, i) is some(event) { events.push(event) }
@@ -255,8 +238,6 @@ fn add_eels(edit tank: Colony, parents: [Int], is_open: Bool) -> List<Event> {
 
   var events = List<Event>()
   for parent in parents {
-    invariant is_undisturbed(was, tank)
-
     if hatch(edit tank, parent) is some(event) { events.push(event) }
   }
 

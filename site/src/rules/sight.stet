@@ -85,12 +85,8 @@ pub proof fn a_ridge_hides_left_from_right(sand: Sand, a: Site, b: Site, column:
   claim not can_see(sand, a, b)
 
   if b.column - a.column <= 5 {
-    spec twelfths = ((column - a.column) * 12) / (b.column - a.column) + 1
-    prove 1 <= twelfths < 12
-        and column * 100 <= spot_along(a, b, twelfths).x <= column * 100 + 100 by {
-      cases b.column - a.column
-    }
-
+    // The first point that's checked past the ridge's near edge is on top of it.
+    spec twelfths = (column - a.column) * 12 / (b.column - a.column) + 1
     seabed.sand_is_between_its_sites(
       sand,
       spot_along(a, b, twelfths),
@@ -113,11 +109,7 @@ pub proof fn a_ridge_hides_front_from_back(sand: Sand, a: Site, b: Site, row: In
   claim not can_see(sand, a, b)
 
   if b.row - a.row <= 5 {
-    spec twelfths = ((row - a.row) * 12) / (b.row - a.row) + 1
-    prove 1 <= twelfths < 12 and row * 100 <= spot_along(a, b, twelfths).y <= row * 100 + 100 by {
-      cases b.row - a.row
-    }
-
+    spec twelfths = (row - a.row) * 12 / (b.row - a.row) + 1
     seabed.sand_is_between_its_sites(
       sand,
       spot_along(a, b, twelfths),

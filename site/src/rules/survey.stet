@@ -26,8 +26,6 @@ pub fn Layout.sight_lines(self) -> List<(Int, Int)> {
 
   var lines = List<(Int, Int)>()
   for second, site in @burrows {
-    invariant every done in 0..second { @has_lines_to(done, done, lines) }
-
     for first in 0..second {
       invariant every done in 0..second { @has_lines_to(done, done, lines) }
       invariant @has_lines_to(second, first, lines)

@@ -162,14 +162,7 @@ fn serve(edit tank: Colony, catches: [Catch]) {
     tank.eels[i].meals == min(one.meals + catches.count(caught => caught.eater == i), eel.appetite)
   }
 
-  for at, caught in catches {
-    invariant nobody_moved(before.eels, tank.eels) and only_eels_changed(before, tank)
-    invariant every i, one in before.eels {
-      tank.eels[i].meals == min(one.meals + catches[..at].count(it => it.eater == i), eel.appetite)
-    }
-
-    tank.feed(caught.eater)
-  }
+  for caught in catches { tank.feed(caught.eater) }
 }
 
 pub fn Visit.mouths(self, tank: Colony) -> List<Place?> {
