@@ -115,17 +115,20 @@ test "two tabs that let night fall together pass one night, and agree on it" {
 
 test "an eel that moves in the night is drawn only at its new burrow, and leaves a pale patch" {
   set_time_limit(120s)
-  tab = open_saved(colony_at([site(6, 5), site(10, 5)]))
+  tab = open_saved(colony_at([site(2, 2), site(11, 5)]))
   tab.click("Clear")
   wait(200ms)
-  expect color(tab, at(10, 5)).r < 110 and color(tab, at(10, 4)).r > 140
+  expect shows_hole(tab, at(2, 2))
   tab.click("Let night fall")
 
-  // By now it's light again, and the eels are only starting to rise.
+  // By now it's light again.
   wait(5400ms)
-  expect color(tab, at(10, 5)).r > 215 and shows_hole(tab, at(10, 4))
+  new = json.decode<Colony>(tab.stored(:local, "colony") else "").eels[0].site
+  expect shows_hole(tab, at(new.column, new.row)) and not shows_hole(tab, at(2, 2))
+  expect color(tab, at(2, 2)).r > color(tab, at(2, 2) - Point { x: 20.0 }).r + 25
 }
 
+// Whether a burrow's dark shows anywhere beside the eel that's in it.
 fn shows_hole(tab: BrowserTab, burrow: Point) -> Bool {
-  [-7.0, 7.0].any(x => color(tab, burrow + Point { x }).r < 110)
+  19.any_below(i => color(tab, burrow + Point { x: F64(i - 9), y: 1.0 }).r < 110)
 }
