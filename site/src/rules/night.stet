@@ -95,6 +95,26 @@ pub spec fn justifies_the_moves(events: [Event], dusk: Colony, dawn: [Eel]) -> B
   }
 }
 
+// Whether an eel ends up at the best site that's worth taking, or stays because none is.
+pub spec fn is_best_choice(chosen: Site, index: Int, seen: Colony) -> Bool {
+  opaque
+  if not 0 <= index < seen.eels.size { return false }
+  has_moved = chosen != seen.eels[index].site
+  (not has_moved or colony.is_worth_taking(seen, index, chosen)) and every site: Site {
+    if colony.is_worth_taking(seen, index, site) {
+      has_moved and seen.appeal(index, site) <= seen.appeal(index, chosen)
+    }
+  }
+}
+
+pub spec fn have_had_turns(count: Int, dusk: Colony, dawn: [Eel]) -> Bool {
+  count <= dawn.size and every i in 0..count {
+    any seen: Colony {
+      is_at_turn(seen, i, dusk, dawn) and is_best_choice(dawn[i].site, i, seen)
+    }
+  }
+}
+
 // Returns what happened, in order.
 pub fn pass(edit tank: Colony) -> List<Event> {
   spec dusk = old tank
@@ -102,6 +122,7 @@ pub fn pass(edit tank: Colony) -> List<Event> {
   claim tank.day == dusk.day + 1 and tank.sand == dusk.sand and tank.flow == dusk.flow
   claim tells_the_moves(result, dusk.eels, tank.eels)
   claim justifies_the_moves(result, dusk, tank.eels)
+  claim have_had_turns(dusk.eels.size, dusk, tank.eels)
 
   // It ends by telling of each new eel.
   claim every i in dusk.eels.size..tank.eels.size {
@@ -145,6 +166,7 @@ fn resettle_everyone(edit tank: Colony) -> List<Event> {
   claim every i, one in dusk.eels { tank.eels[i] == Eel { ..one, site: tank.eels[i].site } }
   claim tells_the_moves(result, dusk.eels, tank.eels)
   claim justifies_the_moves(result, dusk, tank.eels)
+  claim have_had_turns(dusk.eels.size, dusk, tank.eels)
 
   var events = List<Event>()
   for i in 0..tank.eels.size {
@@ -156,6 +178,7 @@ fn resettle_everyone(edit tank: Colony) -> List<Event> {
 
     // The tank just before each turn is the one that its eel saw.
     invariant justifies_the_moves(events, dusk, tank.eels)
+    invariant have_had_turns(i, dusk, tank.eels)
 
     if take_turn(edit tank, i) is some(event) { events.push(event) }
   }
@@ -176,6 +199,8 @@ fn take_turn(edit tank: Colony, index: Int) -> Event? {
       and move.to == tank.eels[index].site
       and is_justified(move, was)
   }
+
+  claim is_best_choice(tank.eels[index].site, index, was)
 
   // Nothing else changes.
   claim tank.eels.size == was.eels.size and only_eels_changed(was, tank)
