@@ -18,37 +18,47 @@ Guide has more, and lists the keys. The colony is kept in the browser, and time 
 
 ## The rules, and how they're kept
 
+A proof here is about calls that return. Only the tags' layout is proved never to panic. No proof says what's painted or what a view shows.
+
 ### Food caught upstream never reaches an eel downstream
 
 Every speck on the screen is a real one, and an eel's meals are the specks that it catches.
 
-- **Proved:** in each beat, a speck that meets any mouths is caught by the one that's furthest upstream. It's caught once, it's gone from the water, and no speck that enters later is the same one. An eel that's hiding catches nothing, and feeding moves no burrow. An eel expects no food if another is directly upstream at the same height.
-- **Only tested:** where the mouths are and how far they reach, that a catch is counted as that eel's meal, that dunes stop specks, and that the forecast of an eel's share is within 25 points of what it really catches.
+- **Proved:** in each beat, a speck that drifts within reach of any eels that are out is caught by the one that's furthest upstream. Each mouth is over its own eel's burrow, whichever way the water flows, and an eel that's hiding catches nothing. A speck that's caught feeds one eel, and isn't caught again in that beat or any later one. In a beat, an eel's meals rise by just its own catches, until it's full, and no burrow moves. An eel expects no food if another is directly upstream at the same height.
+- **Where that stops:** the water isn't saved, so a reload or a new colony brings fresh specks. Each tab has its own water, and takes on the meals that another tab has saved.
+- **Only tested:** that the picture and the rules agree on which way is downstream, how many specks there are, that dunes stop them, and that the forecast of an eel's share is within 25 points of what it really catches.
 
 ### An eel relocates only to a free site that it expects to be better, and keeps exactly one burrow
 
-- **Proved:** each eel has one burrow, and no two share one. The one function that moves an eel takes it only to a free site that it scores higher than its own, and changes nothing else. That move lowers no neighbor's comfort. A content eel moves only if it has a mate, and only to where it expects to stay content. A night loses no eel.
-- **Checked on loading:** a saved colony with two eels in one burrow is refused.
-- **Only tested:** how room, food and lookout add up to those scores, that unhappy eels do find the better sites, that mates edge closer, that an eel moves at most once a night, and all of courtship, hatching and arrival.
+- **Proved, of any colony:** each eel has one burrow, and no two share one.
+- **Proved, of a whole night:** no eel is lost, and each has a turn, oldest first. It moves at most once, to a site that's free at that moment and that it scores higher than its own. It takes the best such site that's within its range and lowers no neighbor's comfort, and stays only if there's none. The night's records have just the moves that were made, and each new eel.
+- **Proved, of the scores:** a site scores higher only if it meets some need better or is nearer to a mate. To a single eel, one that meets a need better and none worse does score higher. A content eel moves only if it has a mate, and only to where it expects to stay content.
+- **Proved, of the page:** playing changes burrows only at midnight, by one such night, and night falls only when it's asked for. The only other ways are to start over, which takes a yes, and to take on the saved colony, as when another tab changes it. Through all of those, the visit keeps track of each eel as out, bolting or hiding, and the chosen eel exists.
+- **Checked on loading:** a saved colony is refused if two eels share a burrow, or an eel's mate isn't another whose mate it is. Nothing checks that it was reached by fair play.
+- **Only tested:** how much room, food and lookout a site gives, how a gain in one is weighed against a loss in another, that mates edge closer, saving, two tabs acting at once, and who courts, hatches or arrives, and where.
 
 ### Alarm spreads only between eels that can see each other
 
-- **Proved:** in each beat, an eel that's out ducks only if the hand frightens it, or if it can see a neighbor bolting. The function that decides this does make it duck if that neighbor's panic is greater than its own trust. Sight is mutual, and has a limited range.
-- **Only tested:** which dunes block a line of sight, which is checked at 11 points along it, and what the hand has to do to frighten an eel.
+- **Proved, of each beat:** an eel that's out bolts just when the hand frightens it, or it can see a neighbor bolting whose panic is greater than its own trust. If it bolts for a neighbor alone it gets one warning, from such a neighbor, and there are no other warnings. The picture is given a line for each, and no other.
+- **Proved, of the hand:** a still one frightens only an eel that's within three sites and has under 75% trust. No hand frightens from twelve sites or further. An eel with no trust is frightened by any hand within three sites, and by water that's stirred as hard as digging does within ten.
+- **Proved, of sight:** it's mutual. Two eels see each other just when they're within five and a half sites, and the line between their eyes clears the sand at 11 even points. So none sees through a ridge that crosses the bed, straight back or from side to side, if it's two sites thick and above the eyes of both. Show Sight is given just the pairs that see each other.
+- **Only tested:** that those 11 points miss no other dune by more than a graze, how the pointer's movement stirs the water, how panic fades, how long an eel hides, and that the warnings are painted.
 
 ### The diary credits a move only with what the eel expected to gain
 
 It compares the old burrow with the new one at the moment of the move. Of the needs that the eel expected more of, even a little, it names the one that was lowest. Of equals, room comes first, then food, then lookout. If there's none, the eel "edged closer to its mate", content or not.
 
-- **Proved:** an eel's turn records its move with just that reason. A move that gained no need does end nearer to the eel's mate.
+- **Proved:** a night records each move with just that reason. A move that gained no need does end nearer to the eel's mate. For as long as the page keeps those records, each eel that moved is where its move ended. They're dropped if another tab saves a colony with other burrows.
 - **Only tested:** that the diary lists those records, in the right words and under the right names.
 
 ### With Show on Moods, every complaint can be read, and it's plain whose it is
 
 An unhappy eel is outlined in the color of its worst complaint, even through a dune, and a tag points to its burrow. The tag has a sign, which Guide explains. It has the word too if there's open sand for it, and the tank is at least 600 pixels wide. A chosen eel's name gets a tag of its own, which moves no other. Lettering is at least 10 pixels high.
 
-- **Proved:** any layout of the tags has one for each complaint that it's given and for the chosen name, and none that says anything else. Each is wholly in the picture, and no two touch.
-- **Only tested:** that the layout always finds room, that it's given the right complaints, and that the tags are painted where it says, large enough and over everything else. So is keeping each tag close to its eel and off the others, which is tried on grown colonies. If a saved colony is packed into a solid block, its tags are still whole, but the pointers to the inner eels are hard to follow.
+- **Proved:** the layout always finds room, for up to 36 complaints and a name, at any width. It has a tag for each complaint that it's given and for the chosen name, and none that says anything else, even when the painter reuses it. Each is wholly in the picture, and no two touch.
+- **Proved, of whose it is:** a complaint comes within 50 pixels of its burrow, across and down, unless the tags before it leave no room there. The top left corner doesn't count as room, since it's kept for a name. Every pointer ends in the middle of its own eel's burrow, or close by and nearer to that burrow than to any other.
+- **Where that stops:** a name has no such limit. It goes where it hides the least, which in a full tank on a phone can be 160 pixels from its eel. A dune can also put one burrow almost on top of another in the picture, and then only the outline's color tells them apart.
+- **Only tested:** that the layout is given the right complaints and the right places for the burrows, that a pointer starts at its tag, and that the tags are painted where it says, large enough and over everything else. So is keeping tags off the eels and off each other's pointers, which is tried on grown colonies. If a saved colony is packed into a solid block, the inner eels' tags lie over their neighbors.
 
 ### The rest
 
@@ -65,9 +75,9 @@ It's also proved that a fright never takes away trust from an earlier day. Every
 
 | In site/src | What's there |
 |-|-|
-| rules/ | The tank itself, in whole numbers, with no vars or views. Start with colony.stet, plankton.stet and visit.stet |
+| rules/ | The tank itself, in whole numbers, with no vars or views. Start with colony.stet, plankton.stet and visit.stet. aquarium.stet has all that's being played, in one record |
 | picture/ | The drawing, from painter.stet down, with the tags' layout in placement.stet. Nothing in it changes the tank |
-| tank.stet, controls.stet, lenses.stet | The state, the clock, and what the pointer and the keys do |
+| tank.stet, controls.stet, lenses.stet | The vars, the frames' clock, and what the pointer and the keys do |
 | app.stet and the rest | The views and their words |
 
 It uses Stet's look, icons, dialog, toasts, shortcuts and data_table. It leaves extra/gestures, since nothing pans or zooms and a press has to act at once, and widgets/tabs, since the tool and map buttons switch no panel. It leaves widgets/tooltips too, since the line of hints explains each tool and works on a touch screen. The signs on the tags aren't from icons, since the canvas has to paint them too, solid enough to read at 13 pixels.
