@@ -24,9 +24,9 @@ A proof here is about calls that return. Only the tags' layout is proved never t
 
 Every speck on the screen is a real one, and an eel's meals are the specks that it catches.
 
-- **Proved:** in each beat, a speck that drifts within reach of any eels that are out is caught by the one that's furthest upstream. Each mouth is over its own eel's burrow, whichever way the water flows, and an eel that's hiding catches nothing. A speck that's caught feeds one eel, and isn't caught again in that beat or any later one. In a beat, an eel's meals rise by just its own catches, until it's full, and no burrow moves. An eel expects no food if another is directly upstream at the same height.
+- **Proved:** in each beat, a speck that drifts within reach of any eels that are out is caught by the one that's furthest upstream. Away from the glass, each mouth is over its own eel's burrow, whichever way the water flows. An eel that's hiding catches nothing. A speck that's caught feeds one eel, and isn't caught again in that beat or any later one. In a beat, an eel's meals rise by just its own catches, until it's full, and no burrow moves. An eel expects no food if another is directly upstream at the same height.
 - **Where that stops:** the water isn't saved, so a reload or a new colony brings fresh specks. Each tab has its own water, and takes on the meals that another tab has saved.
-- **Only tested:** that the picture and the rules agree on which way is downstream, how many specks there are, that dunes stop them, and that the forecast of an eel's share is within 25 points of what it really catches.
+- **Only tested:** the mouths of eels at the glass, that the picture and the rules agree on which way is downstream, how many specks there are, that dunes stop them, and that the forecast of an eel's share is within 25 points of what it really catches.
 
 ### An eel relocates only to a free site that it expects to be better, and keeps exactly one burrow
 
@@ -35,13 +35,13 @@ Every speck on the screen is a real one, and an eel's meals are the specks that 
 - **Proved, of the scores:** a site scores higher only if it meets some need better or is nearer to a mate. To a single eel, one that meets a need better and none worse does score higher. A content eel moves only if it has a mate, and only to where it expects to stay content.
 - **Proved, of the page:** playing changes burrows only at midnight, by one such night, and night falls only when it's asked for. The only other ways are to start over, which takes a yes, and to take on the saved colony, as when another tab changes it. Through all of those, the visit keeps track of each eel as out, bolting or hiding, and the chosen eel exists.
 - **Checked on loading:** a saved colony is refused if two eels share a burrow, or an eel's mate isn't another whose mate it is. Nothing checks that it was reached by fair play.
-- **Only tested:** how much room, food and lookout a site gives, how a gain in one is weighed against a loss in another, that mates edge closer, saving, two tabs acting at once, and who courts, hatches or arrives, and where.
+- **Only tested:** how much room, food and lookout a site gives, how a gain in one is weighed against a loss in another, that mates edge closer, which controls ask for night, saving, two tabs acting at once, and who courts, hatches or arrives, and where.
 
 ### Alarm spreads only between eels that can see each other
 
 - **Proved, of each beat:** an eel that's out bolts just when the hand frightens it, or it can see a neighbor bolting whose panic is greater than its own trust. If it bolts for a neighbor alone it gets one warning, from such a neighbor, and there are no other warnings. The picture is given a line for each, and no other.
 - **Proved, of the hand:** a still one frightens only an eel that's within three sites and has under 75% trust. No hand frightens from twelve sites or further. An eel with no trust is frightened by any hand within three sites, and by water that's stirred as hard as digging does within ten.
-- **Proved, of sight:** it's mutual. Two eels see each other just when they're within five and a half sites, and the line between their eyes clears the sand at 11 even points. So none sees through a ridge that crosses the bed, straight back or from side to side, if it's two sites thick and above the eyes of both. Show Sight is given just the pairs that see each other.
+- **Proved, of sight:** it's mutual. Two eels see each other just when they're within five and a half sites, and the line between their eyes clears the sand at 11 even points. So none sees through a ridge that crosses the bed, straight back or from side to side, if it's two sites thick and above the eyes of both. Of the burrows that it's given, the map for Show Sight joins just those that see each other.
 - **Only tested:** that those 11 points miss no other dune by more than a graze, how the pointer's movement stirs the water, how panic fades, how long an eel hides, and that the warnings are painted.
 
 ### The diary credits a move only with what the eel expected to gain
@@ -57,7 +57,7 @@ An unhappy eel is outlined in the color of its worst complaint, even through a d
 
 - **Proved:** the layout always finds room, for up to 36 complaints and a name, at any width. It has a tag for each complaint that it's given and for the chosen name, and none that says anything else, even when the painter reuses it. Each is wholly in the picture, and no two touch.
 - **Proved, of whose it is:** a complaint comes within 50 pixels of its burrow, across and down, unless the tags before it leave no room there. The top left corner doesn't count as room, since it's kept for a name. Every pointer ends in the middle of its own eel's burrow, or close by and nearer to that burrow than to any other.
-- **Where that stops:** a name has no such limit. It goes where it hides the least, which in a full tank on a phone can be 160 pixels from its eel. A dune can also put one burrow almost on top of another in the picture, and then only the outline's color tells them apart.
+- **Where that stops:** a name has no such limit. It goes where it hides the least, which in a full tank on a phone can be 160 pixels from its eel. A dune can also put one burrow almost on top of another in the picture, and then a pointer can't tell them apart.
 - **Only tested:** that the layout is given the right complaints and the right places for the burrows, that a pointer starts at its tag, and that the tags are painted where it says, large enough and over everything else. So is keeping tags off the eels and off each other's pointers, which is tried on grown colonies. If a saved colony is packed into a solid block, the inner eels' tags lie over their neighbors.
 
 ### The rest

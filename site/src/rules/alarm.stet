@@ -70,6 +70,8 @@ pub fn is_frightened(tank: Colony, visitor: Hand?, index: Int) -> Bool {
     visitor is some(near) and hand.may_frighten(near, tank.eels[index])
   }
 
+  claim if visitor is some(near) and near.frightens(tank.eels[index]) { result }
+
   visitor is some(near) and near.frightens(tank.eels[index])
 }
 

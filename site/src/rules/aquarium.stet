@@ -55,6 +55,7 @@ pub fn Aquarium.start_over(edit self) { self = Aquarium(night.founders()) }
 pub fn Aquarium.follow(edit self, take theirs: Colony) -> Bool {
   claim @colony == old theirs
   claim result == (@colony.day == old @colony.day and nobody_moved(old @colony.eels, @colony.eels))
+  claim result or @last_night is none
 
   if theirs.day == @colony.day and theirs.has_the_burrows_of(@colony) {
     @colony = theirs
