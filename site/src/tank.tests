@@ -132,3 +132,17 @@ test "an eel that moves in the night is drawn only at its new burrow, and leaves
 fn shows_hole(tab: BrowserTab, burrow: Point) -> Bool {
   19.any_below(i => color(tab, burrow + Point { x: F64(i - 9), y: 1.0 }).r < 110)
 }
+
+fn stored_colony(tab: BrowserTab) -> Colony {
+  json.decode<Colony>(tab.stored(:local, "colony") else "")
+}
+
+test "a tab that slept through another's days doesn't undo them when it wakes" {
+  set_time_limit(120s)
+  tab = open_saved(night.founders())
+  tab.hide()
+  tab.store(:local, "colony", json.encode(samples.well_kept(5)), is_heard: false)
+  tab.show()
+  wait(4s)
+  expect stored_colony(tab).day == 6 and day(tab) == "Day 6"
+}
