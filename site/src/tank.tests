@@ -146,3 +146,26 @@ test "a tab that slept through another's days doesn't undo them when it wakes" {
   wait(4s)
   expect stored_colony(tab).day == 6 and day(tab) == "Day 6"
 }
+
+test "whatever a tab does, it never saves over a change that it hasn't heard of" {
+  set_time_limit(120s)
+  tab = open_saved(night.founders())
+  var theirs = each(night.founders(), samples.well_kept(2))
+  raise_dune(edit theirs, site(3, 3))
+  tab.store(:local, "colony", json.encode(theirs), is_heard: false)
+  match each("Brisk", "Let night fall", "Scoop") {
+    "Scoop" => {
+      tab.click("Scoop")
+      click_at(tab, at(18, 1))
+    }
+    button => tab.click(button)
+  }
+
+  wait(1400ms)
+  kept = stored_colony(tab)
+  expect kept.sand == theirs.sand and kept.day == theirs.day and burrows(kept) == burrows(theirs)
+
+  // It has caught up, so what it does next is kept.
+  tab.click("Lazy")
+  expect stored_colony(tab).flow.strength == :lazy and stored_colony(tab).sand == theirs.sand
+}
