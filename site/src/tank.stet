@@ -47,7 +47,19 @@ task celebrate {
 task keep_saved {
   restart on @colony
 
-  if @colony != @saved.value { @saved.set(@colony) }
+  if @colony != @saved.value { save() }
+}
+
+// A tab that has missed another's saves gives way to them, since they may hold days of play.
+fn save() {
+  (known, ours) = (copy @saved.value, copy @colony)
+  is_behind = @saved.change(newest => {
+    if newest != known { return true }
+    newest = copy ours
+    false
+  })
+
+  if is_behind { follow_other_tab() }
 }
 
 fn as_saved() -> Aquarium { Aquarium(@saved.value) }
