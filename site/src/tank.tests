@@ -169,3 +169,13 @@ test "whatever a tab does, it never saves over a change that it hasn't heard of"
   tab.click("Lazy")
   expect stored_colony(tab).flow.strength == :lazy and stored_colony(tab).sand == theirs.sand
 }
+
+const unreadable_notice = "Your saved colony couldn't be read, so this is a new tank."
+
+test "someone whose saved colony was cut short is told why the tank is new" {
+  set_time_limit(120s)
+  tab = open_blank_tab()
+  tab.store(:local, "colony", json.encode(samples.well_kept(5)).first_bytes(900))
+  tab.visit("/")
+  expect tab.is_visible(unreadable_notice)
+}
