@@ -179,3 +179,25 @@ test "someone whose saved colony was cut short is told why the tank is new" {
   tab.visit("/")
   expect tab.is_visible(unreadable_notice)
 }
+
+test "the page warns just when there's a save that it refuses, and keeps that text" {
+  set_time_limit(120s)
+  good = json.encode(colony_at([site(3, 3), site(3, 7)]))
+  text: Text? = each(
+    none,
+    good,
+    "nonsense",
+    good.replace(`"row":7`, `"row":3`),
+    good.replace("spotted", "striped"),
+  )
+
+  is_refused = text is not none and text != good
+  tab = open_blank_tab()
+  tab.store(:local, "colony", text)
+  tab.visit("/")
+  expect tab.is_visible(unreadable_notice) == is_refused
+  tab.click("Brisk")
+  expect tab.stored(:local, "colony.unread") == if is_refused { text } else { none }
+  tab.reload()
+  expect not tab.is_visible(unreadable_notice)
+}
