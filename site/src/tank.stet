@@ -44,6 +44,16 @@ task celebrate {
   }
 }
 
+task warn_if_unreadable {
+  if @saved.is_unreadable {
+    toasts.show(
+      "Your saved colony couldn't be read, so this is a new tank.",
+      kind: :warning,
+      duration: 0s,
+    )
+  }
+}
+
 task keep_saved {
   restart on @colony
 
