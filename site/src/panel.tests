@@ -1,6 +1,8 @@
 import test_tabs { BrowserTab, css, wait }
 import ./picture/camera { Point }
-import ./screens { at, click_at, color, day, open_tank, pass_night, point_at, tally }
+import ./rules/eel { Eel, Trust }
+import ./rules/samples { colony_at, site }
+import ./screens { at, click_at, color, day, open_saved, open_tank, pass_night, point_at, tally }
 
 with test_tabs
 
@@ -112,4 +114,17 @@ test "the roll call lists every eel, and leads to its card" {
 
   tab.click("Wicket")
   expect tab.count(css("dialog")) == 0 and tab.texts(css(".resident h2")) == ["Wicket"]
+}
+
+test "pressing on an eel's neck shows its own card, and not that of the eel behind it" {
+  set_time_limit(120s)
+  var tank = colony_at([site(10, 5)], trust: 100)
+  _ = tank.admit(Eel { species: :splendid, site: site(10, 2), trust: Trust(100) })
+  tab = open_saved(tank)
+  wait(4s)
+  neck =
+    List.filled_by(40, i => at(10, 2) + Point { x: F64(i % 20 * 3 - 30), y: F64(i / 20 * 8 - 90) })
+  orange = neck.first_where(it => color(tab, it).r > color(tab, it).b + 130) else panic("no eel")
+  click_at(tab, orange)
+  expect tab.texts(css(".resident p"))[0] == "Splendid garden eel"
 }
