@@ -1,6 +1,7 @@
 // What the pointer and the keys do in the tank.
 import ./picture/camera { Point }
 import ./picture/guides { Guide }
+import ./picture/picking
 import ./rules/current
 import ./rules/hand
 import ./tank
@@ -42,23 +43,11 @@ fn press_at(point: Point) {
   if not tank.is_day { return }
   move_to(point)
   match @tool {
-    :visit => tank.select(eel_at(point))
+    :visit => tank.select(picking.eel_at(tank.colony, tank.scene, point))
     :heap => tank.start_digging(:heap)
     :scoop => tank.start_digging(:scoop)
     :aim => @aim_from = point
   }
-}
-
-// The eel whose burrow or body is nearest to a point, if any is close.
-fn eel_at(point: Point) -> Int? {
-  gaps = tank.colony.eels.map(one => {
-    burrow = camera.above(tank.colony.sand, one.site.spot())
-    (Point { x: burrow.x, y: point.y.clamp(burrow.y - 100.0, burrow.y) } - point).length()
-      + 0.1 * (burrow - point).length()
-  })
-
-  nearest = try gaps.min()
-  if nearest < 45.0 { gaps.find(nearest) } else { none }
 }
 
 fn stop_using_tool() {

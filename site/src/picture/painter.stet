@@ -69,7 +69,7 @@ fn Painter.draw_ground(self, tank: Colony, scene: Scene) {
   water.draw_backdrop(@pen, scene.seconds)
   @pen.draw_image(@sand_pen.canvas, 0, 0, camera.width, camera.height)
   water.draw_caustics(@pen, tank.sand, scene.seconds)
-  plants.draw(@pen, tank.sand, lean(tank, scene), scene.seconds)
+  plants.draw(@pen, tank.sand, scene.lean(tank), scene.seconds)
   for journey in scene.journeys { journey.draw_trail(@pen, tank, scene.since_midnight) }
 }
 
@@ -88,21 +88,12 @@ fn Painter.draw_afloat(self, tank: Colony, today: Visit, scene: Scene) {
   }
 }
 
-// How hard the current pushes to the right, where 1 is a gentle one that flows straight across.
-fn lean(tank: Colony, scene: Scene) -> F64 {
-  scene.flow_angle.cos() * F64(tank.flow.strength.speed) / 15.0
-}
-
 fn Painter.draw_resident(self, tank: Colony, scene: Scene, index: Int, complaint: Need?) {
   (one, pose) = (tank.eels[index], scene.poses[index])
   spot = one.site.spot()
   burrow = camera.above(tank.sand, spot)
   size = size_of(tank, index)
-
-  // The sway travels downstream, as wind does over grass.
-  var phase = scene.seconds * 1.3 - F64(tank.flow.mouth_at(tank.sand, one.site).along) / 260.0
-  phase += 1.6 * camera.scatter(index, 2)
-  spine = if pose.rise > 0.02 { pose.spine(lean(tank, scene), phase) } else { [] }
+  spine = scene.spine(tank, index)
 
   // No dune hides this, so a tag always has something to point at.
   if complaint is some(need) {

@@ -32,3 +32,18 @@ pub fn Scene.advance(edit self, tank: Colony, today: Visit, is_day: Bool, second
     @poses[i].approach(poses.wanted(tank, today, i, @seconds), seconds)
   }
 }
+
+// How hard the current pushes to the right, where 1 is a gentle one that flows straight across.
+pub fn Scene.lean(self, tank: Colony) -> F64 {
+  @flow_angle.cos() * F64(tank.flow.strength.speed) / 15.0
+}
+
+// An eel's body as it's drawn now, from its head down to its burrow. It's empty if none shows.
+pub fn Scene.spine(self, tank: Colony, index: Int) -> List<Point> {
+  pose = @poses.get(index) else return []  // There are no poses until the first frame.
+  if pose.rise <= 0.02 { return [] }
+
+  // The sway travels downstream, as wind does over grass.
+  along = tank.flow.mouth_at(tank.sand, tank.eels[index].site).along
+  pose.spine(@lean(tank), @seconds * 1.3 - F64(along) / 260.0 + 1.6 * camera.scatter(index, 2))
+}
