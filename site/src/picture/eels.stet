@@ -6,7 +6,10 @@ import ./pens { Pen }
 import ./poses { Pose }
 import ../rules/eel { Species, Trust }
 
-const girth = 27.0
+pub const girth = 27.0
+
+// Half the width and height of a burrow's mouth.
+pub const hole = Point { x: 19.0, y: 8.5 }
 
 table skin(species: Species) -> Str {
   :spotted  => "#f1efe0"
@@ -19,7 +22,7 @@ pub fn draw_mound(pen: Pen) {
   pens.oval(pen, Point { y: 1.0 }, 36.0, 15.0, "rgb(255 244 210 / 0.38)")
 }
 
-pub fn draw_hole(pen: Pen) { pens.oval(pen, Point {}, 19.0, 8.5, "#24343a") }
+pub fn draw_hole(pen: Pen) { pens.oval(pen, Point {}, hole.x, hole.y, "#24343a") }
 
 // A ring round the burrow, which fills with the trust that's been won today.
 pub fn draw_warmth(pen: Pen, trust: Trust) {
@@ -39,7 +42,7 @@ pub fn draw_warmth(pen: Pen, trust: Trust) {
 pub fn clip_to_burrow(pen: Pen) {
   pen.begin_path()
   pen.rect(-400, -500, 800, 500)
-  pen.ellipse(0, 0, 19, 8.5, 0, 0, math.tau)
+  pen.ellipse(0, 0, hole.x, hole.y, 0, 0, math.tau)
   pen.clip()
 }
 

@@ -53,8 +53,7 @@ pub fn Painter.paint(edit self, tank: Colony, today: Visit, scene: Scene, overla
   chart = if scene.darkness < 0.5 { overlay.chart } else { none }
   if chart is some(shown) { shown.draw(@pen, tank, scene.seconds) }
   complaints = List.filled_by(tank.eels.size, i => chart?.complaint_of(i))
-  back_to_front = List.filled_by(tank.eels.size, i => i).sorted_by(i => -tank.eels[i].site.row)
-  for index in back_to_front { @draw_resident(tank, scene, index, complaints[index]) }
+  for index in poses.back_to_front(tank) { @draw_resident(tank, scene, index, complaints[index]) }
   if overlay.selected is some(index) { tags.draw_chosen_ring(@pen, tank, index) }
   water.draw_sunbeams(@pen, scene.seconds)
   water.draw_night(@pen, scene.darkness)

@@ -1,4 +1,3 @@
-import ./poses
 import ../rules/current { Current }
 import ../rules/samples { colony_at, site }
 import ../rules/seabed { Site }

@@ -23,6 +23,11 @@ pub fn size_of(tank: Colony, index: Int) -> F64 {
   camera.scale(F64(one.site.spot().y)) * (if one.is_young(tank.day) { 0.78 } else { 1.15 })
 }
 
+// The order that the eels are painted in.
+pub fn back_to_front(tank: Colony) -> List<Int> {
+  List.filled_by(tank.eels.size, i => i).sorted_by(i => -tank.eels[i].site.row)
+}
+
 // The pose that an eel is moving toward.
 pub fn wanted(tank: Colony, today: Visit, index: Int, seconds: F64) -> Pose {
   one = tank.eels[index]
