@@ -144,3 +144,17 @@ fn shows_warning(tab: BrowserTab, tank: Colony, from: Int, to: Int) -> Bool {
     shade.r > shade.g + 45
   })
 }
+
+test "on a phone, a resting finger that wobbles wins trust" {
+  set_time_limit(120s)
+  tab = open_tank()
+  tab.resize(360, 740)
+  touch(tab, at(10, 9))
+  pixel = on_screen(tab, at(10, 9))
+  for _ in 0..8 {
+    for wobble in [4.0, -4.0, 0.0] { tab.finger_move(glass(), pixel.x + wobble, pixel.y) }
+    wait(1s)
+  }
+
+  expect tally(tab, "out") == "7 of 7 out" and tally(tab, "trust") != "0% trust"
+}
