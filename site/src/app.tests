@@ -158,3 +158,29 @@ test "on a phone, a resting finger that wobbles wins trust" {
 
   expect tally(tab, "out") == "7 of 7 out" and tally(tab, "trust") != "0% trust"
 }
+
+// A hand that waited and then caught up in a jump would pass the first half, but not the second.
+test "at any width, neither a finger's wobble nor its slow drift frightens an eel" {
+  set_time_limit(180s)
+  tab = open_saved(colony_at([site(10, 3)]))
+  tab.resize(each(320, 430, 768), 800)
+  touch(tab, at(10, 7))
+  pixel = on_screen(tab, at(10, 7))
+  wait(2s)
+  for (x, y) in [(6.0, 0.0), (-6.0, 0.0), (0.0, 6.0), (0.0, -6.0), (0.0, 0.0)] {
+    tab.finger_move(glass(), pixel.x + x, pixel.y + y)
+    wait(200ms)
+    expect tally(tab, "out") == "1 of 1 out"
+  }
+
+  for x in 1..=12 {
+    tab.finger_move(glass(), pixel.x + F64(x), pixel.y)
+    wait(200ms)
+    expect tally(tab, "out") == "1 of 1 out"
+  }
+
+  // The hand does follow the finger.
+  tab.finger_move(glass(), pixel.x + 50.0, pixel.y)
+  wait(200ms)
+  expect tally(tab, "out") == "0 of 1 out"
+}
