@@ -78,14 +78,19 @@ pub fn press(event: PointerEvent) {
   press_at(point_of(event))
 }
 
-// A finger that's resting on a screen still wobbles, which shouldn't frighten anyone.
-fn is_tremor(event: PointerEvent) -> Bool {
-  event.touch and tank.scene.fingertip is some(tip) and (point_of(event) - tip).length() < 8.0
-}
+// A finger that's resting still wobbles by up to this many of the screen's pixels.
+const tremor = 8.0
 
 pub fn move(event: PointerEvent) {
-  if is_other_finger(event) or (event.touch and @pressed_id is none) or is_tremor(event) { return }
-  move_to(point_of(event))
+  if is_other_finger(event) or (event.touch and @pressed_id is none) { return }
+  if event.touch and tank.scene.fingertip is some(tip) {
+    // The hand trails the finger, so a wobble doesn't move it and a slow drift doesn't jerk it.
+    way = point_of(event) - tip
+    slack = tremor * camera.width / event.width
+    if way.length() > slack { move_to(tip + way * (1.0 - slack / way.length())) }
+  } else {
+    move_to(point_of(event))
+  }
 }
 
 // A mouse stays in the water when its button is let go, but a finger doesn't.
