@@ -184,3 +184,10 @@ test "at any width, neither a finger's wobble nor its slow drift frightens an ee
   wait(200ms)
   expect tally(tab, "out") == "0 of 1 out"
 }
+
+test "on a phone that's held sideways, the tank doesn't fill the window" {
+  set_time_limit(120s)
+  tab = open_tab("/")
+  tab.resize(640, 360)
+  expect tab.bounding_box(glass()).height < 360.0
+}
