@@ -191,3 +191,18 @@ test "on a phone that's held sideways, the tank doesn't fill the window" {
   tab.resize(640, 360)
   expect tab.bounding_box(glass()).height < 360.0
 }
+
+test "any window has a finger's height to scroll by, beside a tank that's wide enough for its tags" {
+  set_time_limit(180s)
+  tab = open_tab("/")
+  tab.set_frame_rate(1)
+  for width in [320, 568, 640, 641, 844, 960, 961, 1280] {
+    for height in [280, 390, 600, 800] {
+      tab.resize(width, height)
+      box = tab.bounding_box(glass())
+      expect box.height <= F64(height - 44) and box.width.round() >= 320.0
+      expect (box.height - 0.64 * box.width).abs() < 1.0
+      expect not tab.overflows_horizontally(css("html"))
+    }
+  }
+}
