@@ -45,6 +45,8 @@ h1 { margin: 0; font-size: 1.65rem; font-weight: 500 }
 
 .glass { position: relative }
 canvas { display: block; border-radius: 14px; box-shadow: 0 0 0 1px var(--edge); user-select: none; width: 100%; aspect-ratio: 1000 / 640; background: #0a4468; touch-action: none }
+/* A finger in the tank can't scroll the page, so the tank never fills the window's height. */
+canvas { max-width: max(320px, (100svh - 3.5rem) * 1000 / 640); margin-inline: auto }
 canvas.reaching { cursor: none }
 
 .tally { display: flex; flex-wrap: wrap; gap: 0 1.25rem; margin: 0; padding: 0; list-style: none; color: var(--soft) }
@@ -119,8 +121,9 @@ dialog h2 { font-family: var(--font-heading); font-size: 1.4rem; font-weight: 50
   main > header { column-gap: 0.5rem }
   h1 { font-size: 1.4rem }
   .tally { justify-content: space-between; gap: 0 0.5rem; font-size: 0.85rem }
-  canvas { width: calc(100% + 1.2rem); max-width: none; margin-inline: -0.6rem; border-radius: 0 }
-  .hint { position: static; display: grid; place-items: center; width: auto; min-height: 3.2rem; padding: 0.3rem 0 0; background: none; font-size: 0.875rem }
+  .glass { margin-inline: -0.6rem }
+  canvas { border-radius: 0 }
+  .hint { position: static; display: grid; place-items: center; width: auto; min-height: 3.2rem; padding: 0.3rem 0.6rem 0; background: none; font-size: 0.875rem }
   .toolbar { margin-top: 0 }
   .toolbar fieldset, .segmented, .segmented button { flex-grow: 1 }
 }
