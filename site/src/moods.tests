@@ -1,11 +1,12 @@
 // These read the tags back from the canvas's pixels.
 import json
-import test_tabs { BrowserTab, TestColor, css, wait }
+import test_tabs { BoundingBox, BrowserTab, TestColor, css, wait }
 import ./picture/camera { Point }
 import ./picture/pens { Color }
 import ./picture/placement { Tag, Topic }
 import ./rules/colony { Colony }
 import ./rules/needs { Need }
+import ./rules/night
 import ./rules/samples { colony_at, raise_dune, site }
 import ./screens { at, click_at, glass, on_screen, open_saved, tally }
 import ./words
@@ -231,4 +232,30 @@ test "the guide explains each sign" {
   ]
 
   expect tab.count(css(".signs li svg path")) == 3
+}
+
+test "the hint doesn't cover the name of an eel at the top of a high bank" {
+  set_time_limit(120s)
+  var tank = night.founders()
+  tank.flow.heading = 4
+  for column in 0..21 { raise_dune(edit tank, site(column, 10)) }
+  for _ in 0..25 {
+    samples.feed_everyone(edit tank)
+    _ = night.pass(edit tank)
+  }
+
+  tab = open_in_window(tank, 700)
+  (picture, hint) = (tab.bounding_box(glass()), tab.bounding_box(css(".hint")))
+  for chosen in 0..tank.eels.size {
+    for tag in planned_tags(tab, tank, chosen) {
+      box = BoundingBox {
+        x: picture.x + F64(tag.frame.x),
+        y: picture.y + F64(tag.frame.y),
+        width: F64(tag.frame.width),
+        height: F64(tag.frame.height),
+      }
+
+      expect not box.overlaps(hint)
+    }
+  }
 }
