@@ -259,3 +259,18 @@ test "the hint doesn't cover the name of an eel at the top of a high bank" {
     }
   }
 }
+
+test "no words or controls lie over the tank at any width, and no hint moves the controls" {
+  set_time_limit(180s)
+  tab = open_saved(night.founders())
+  for width in [360, 640, 641, 960, 961, 1280] {
+    tab.resize(width, 800)
+    toolbar = tab.bounding_box(css(".toolbar"))
+    for key in ["h", "a", "v"] {
+      tab.press(key)
+      picture = tab.bounding_box(glass())
+      expect not tab.bounding_boxes(css("h1, h2, p, li, button")).any(it => it.overlaps(picture))
+      expect tab.bounding_box(css(".toolbar")) == toolbar
+    }
+  }
+}
