@@ -34,7 +34,7 @@ main {
   grid-template-rows: auto 1fr;
   gap: 0.75rem 1rem;
   /* The tank is as large as it can be while its controls stay in the window. */
-  max-width: max(60rem, (100dvh - 10.5rem) * 1000 / 640 + 22rem);
+  max-width: max(60rem, (100dvh - 12.75rem) * 1000 / 640 + 22rem);
   margin: 0 auto;
   padding: 0.75rem 1rem;
   background: none;
@@ -43,7 +43,6 @@ main {
 main > header { grid-column: 1 / -1; display: flex; flex-wrap: wrap; align-items: center; gap: 0.25rem 1.5rem }
 h1 { margin: 0; font-size: 1.65rem; font-weight: 500 }
 
-.glass { position: relative }
 canvas { display: block; border-radius: 14px; box-shadow: 0 0 0 1px var(--edge); user-select: none; width: 100%; aspect-ratio: 1000 / 640; background: #0a4468; touch-action: none }
 /* A finger in the tank can't scroll the page, so the tank never fills the window's height. */
 canvas { max-width: max(320px, (100svh - 3.5rem) * 1000 / 640); margin-inline: auto }
@@ -69,18 +68,8 @@ aside > button { flex: none; min-height: 2.6rem }
 .diary ul { margin: 0; padding: 0; list-style: none; color: var(--soft) }
 .diary li { margin: 0.15rem 0 }
 
-.hint {
-  position: absolute;
-  inset: 0.7rem 0.7rem auto;
-  width: fit-content;
-  margin: 0 auto;
-  padding: 0.35rem 1rem;
-  border-radius: 1.2rem;
-  background: rgb(4 28 42 / 0.6);
-  font-size: 0.95rem;
-  text-align: center;
-  pointer-events: none;
-}
+/* The hint is under the tank, since a tag can be anywhere in it. */
+.hint { display: grid; place-items: center; min-height: 2.25rem; margin: 0; padding: 0.3rem 0.6rem 0; font-size: 0.95rem; text-align: center }
 
 .steps { display: flex; gap: 4px; margin-bottom: 0.5rem }
 .steps span { flex: 1; height: 4px; border-radius: 2px; background: var(--edge) }
@@ -109,6 +98,12 @@ aside > button { flex: none; min-height: 2.6rem }
 .guide dl.shortcuts > div { break-inside: avoid }
 dialog h2 { font-family: var(--font-heading); font-size: 1.4rem; font-weight: 500 }
 
+/* A long hint takes two lines here. */
+@media (max-width: 70rem), (max-height: 44rem) {
+  .hint { min-height: 3.2rem; font-size: 0.875rem }
+  .toolbar { margin-top: 0 }
+}
+
 @media (max-width: 60rem) {
   main { grid-template-columns: minmax(0, 1fr); padding: 0.6rem }
   aside { display: grid; grid-template-columns: repeat(auto-fit, minmax(16rem, 1fr)) }
@@ -116,14 +111,12 @@ dialog h2 { font-family: var(--font-heading); font-size: 1.4rem; font-weight: 50
   .tally { order: 1; width: 100%; gap: 0 0.9rem }
 }
 
-/* On a phone the tank runs from edge to edge, and the hint moves off it. */
+/* On a phone the tank runs from edge to edge. */
 @media (max-width: 40rem) {
   main > header { column-gap: 0.5rem }
   h1 { font-size: 1.4rem }
   .tally { justify-content: space-between; gap: 0 0.5rem; font-size: 0.85rem }
   .glass { margin-inline: -0.6rem }
   canvas { border-radius: 0 }
-  .hint { position: static; display: grid; place-items: center; width: auto; min-height: 3.2rem; padding: 0.3rem 0.6rem 0; background: none; font-size: 0.875rem }
-  .toolbar { margin-top: 0 }
   .toolbar fieldset, .segmented, .segmented button { flex-grow: 1 }
 }
