@@ -47,12 +47,20 @@ pub type Topic = complaint(Need) | name
 pub data Tag { owner: Int, topic: Topic, text: Text?, frame: Frame, pointer: Line }
 
 pub type Sheet { pub readonly width: Width, pub readonly tags: List<Tag> = [] }
-  // Every tag is wholly in the picture, and touches no other.
+  // Every tag is wholly in the picture, has the right word, and touches no other.
   claim every tag in @tags { is_in_picture(tag.frame, @width) }
+  claim every tag in @tags { is_wording_for(tag.owner, tag.topic, tag.text) }
   // allow(slow-guard): there's at most a tag for each of 36 eels, and one name.
   claim every i, a in @tags {
     every j, b in @tags { i == j or a.frame.is_apart_from(b.frame) }
   }
+
+pub spec fn is_wording_for(owner: Int, topic: Topic, text: Text?) -> Bool {
+  match topic {
+    :complaint(need) => text is none or text == need.lack.lower_ascii()
+    :name => 0 <= owner < colony.capacity and text == words.name(owner)
+  }
+}
 
 fn height_of(width: Width) -> Int { width * 640 / 1000 }
 
@@ -263,7 +271,7 @@ fn Sheet.add(
   frame: Frame,
 ) {
   require 0 <= owner < figures.size
-  proved require @has_room_for(frame, topic)
+  proved require @has_room_for(frame, topic) and is_wording_for(owner, topic, text)
   claim @has_gained(old self, figures, owner, topic) and @tags[@tags.size - 1].frame == frame
 
   var pointer = figures[owner].pointer_from(frame)

@@ -37,6 +37,12 @@ pub type Aquarium {
   claim every method except [tick, follow_the_clock, pass_midnight, follow, start_over] {
     nobody_moved(old @colony.eels, @colony.eels) and @colony.day == old @colony.day
   }
+  // No speck that has left the water comes back, even overnight, until the colony is replaced.
+  claim every method except [follow, start_over] {
+    every id: Int {
+      if (old @today.water).has_lost(id) { @today.water.has_lost(id) }
+    }
+  }
   // Night never falls unasked.
   claim every method except [begin_night] {
     if old @phase == :day { @phase == :day }
@@ -77,14 +83,16 @@ pub fn Aquarium.tick(edit self) -> Beat {
   @today.beat(edit @colony)
 }
 
-// Burrows change only at midnight, by the moves that the diary then tells of, and that ends the
-// dusk.
+// Burrows change only at midnight, which ends the dusk. Each eel then takes its best site, and the
+// diary tells of each move.
 pub spec fn Aquarium.led_to(self, next: Aquarium) -> Bool {
   if @phase == :dusk(0) {
     next.colony.day == @colony.day + 1
       and next.phase is :small_hours(_)
       and next.last_night is some(events)
       and night.tells_the_moves(events, @colony.eels, next.colony.eels)
+      and night.justifies_the_moves(events, @colony, next.colony.eels)
+      and night.have_had_turns(@colony.eels.size, @colony, next.colony.eels)
   } else {
     nobody_moved(@colony.eels, next.colony.eels)
       and next.colony.day == @colony.day
@@ -116,7 +124,6 @@ fn Aquarium.follow_the_clock(edit self) {
 fn Aquarium.pass_midnight(edit self) {
   require @is_midnight()
   claim (old self).led_to(self)
-  claim @last_night is some(events) and night.justifies_the_moves(events, old @colony, @colony.eels)
 
   @last_night = night.pass(edit @colony)
   @today.turn_in(@colony, night_beats)

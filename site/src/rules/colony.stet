@@ -38,6 +38,10 @@ pub type Colony {
   claim every method except [feed, begin_next_day] {
     every i, one in old @eels { @eels[i].meals == one.meals }
   }
+  // Nothing takes away trust that was won on an earlier day.
+  claim every method {
+    every i, one in old @eels { @eels[i].trust.earned >= one.trust.earned }
+  }
 
 pub Colony is Json
 

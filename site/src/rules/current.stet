@@ -69,6 +69,7 @@ pub proof fn a_mouth_is_over_its_burrow(flow: Current, sand: Sand, site: Site) {
   spec mouth = flow.mouth_at(sand, site)
 
   claim mouth.height == sand.height(site) + 190
+  claim -1200 < mouth.along < 1200
   claim match flow.spot_under(mouth) {
     some(spot) => (spot.x - site.spot().x).abs() <= 3 and (spot.y - site.spot().y).abs() <= 3
     none => site.column is 0 | 20 or site.row is 0 | 10

@@ -23,7 +23,7 @@ pub table Species | label: Str {
 }
 
 // A night's sleep makes the day's trust permanent. Until then, a fright can undo it.
-pub type Trust { earned: Percent = 0, pub readonly today: Warmth = 0 }
+pub type Trust { pub readonly earned: Percent = 0, pub readonly today: Warmth = 0 }
 
 pub fn Trust.new(earned: Percent = 0) -> Trust { Trust { earned } }
 

@@ -54,6 +54,9 @@ pub fn Plankton.replenish(edit self, flow: Current) {
   claim every speck in @specks { (old @specks).has(speck) or speck.id >= old @next_id }
   claim every speck in old @specks { @specks.has(speck) }
 
+  // A new speck enters upstream of every mouth, so none appears in an eel's wake.
+  claim every speck in @specks { (old @specks).has(speck) or speck.place.along <= -1200 }
+
   for i in 0..flow.strength.speed / gap { @add(-extent - i * gap) }
 }
 
