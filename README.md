@@ -8,6 +8,16 @@ A tank of shy garden eels, drawn on a canvas. On the first day they vanish at yo
 
 It's written in Stet, whose pages are experimental. It has only been tried in Chromium.
 
+## Questions for the owner
+
+The brief doesn't settle these. Each says what the page does today.
+
+- **May a move cost a neighbor one need, if it gains as much in another?** It may, so now and then a crowded neighbor becomes an underfed one. Guide says just that no neighbor would lose. The alternative is to refuse any loss, which leaves more eels stuck.
+- **Is a site "better" if it has less food, but is nearer to a mate?** To an unhappy eel it can be, and the diary says "edged closer" of a swim of up to six sites. The alternative is to put needs first.
+- **Should the young stay by their parents?** A hatchling takes the most comfortable site, even across the tank. The alternative is a limit, and more unhappy young.
+- **Should the water be saved?** A reload refills it, wakes and all, so three reloads can feed an eel whose card says Food 0%. The alternative is to save the specks in every beat, and have just one tab run the tank.
+- **Should a chosen eel's name stay close, even if it covers other eels?** It goes where it hides the least.
+
 ## How to play
 
 - **Visit.** Put the pointer, or a finger, in the tank and keep it still. A gold ring fills round each eel nearby as it gets used to you, by up to 15% a day. Press on an eel to see how it's doing.
@@ -24,8 +34,8 @@ A proof here is about calls that return. Only the tags' layout is proved never t
 
 Every speck on the screen is a real one, and an eel's meals are the specks that it catches.
 
-- **Proved:** in each beat, a speck that drifts within reach of any eels that are out is caught by the one that's furthest upstream. Away from the glass, each mouth is over its own eel's burrow, whichever way the water flows. An eel that's hiding catches nothing. A speck that's caught feeds one eel, and isn't caught again in that beat or any later one. In a beat, an eel's meals rise by just its own catches, until it's full, and no burrow moves. An eel expects no food if another is directly upstream at the same height.
-- **Where that stops:** the water isn't saved, so a reload or a new colony brings fresh specks. Each tab has its own water, and takes on the meals that another tab has saved.
+- **Proved:** in each beat, a speck that drifts within reach of any eels that are out is caught by the one that's furthest upstream. Away from the glass, each mouth is over its own eel's burrow, whichever way the water flows. An eel that's hiding catches nothing. A speck that's caught feeds one eel, and isn't caught again in that beat or any later one, even after a night. New specks enter upstream of every mouth. In a beat, an eel's meals rise by just its own catches, until it's full, and no burrow moves. An eel expects no food if another is directly upstream at the same height.
+- **Where that stops:** the water isn't saved, so a reload or a new colony brings fresh specks, all through the tank. Each tab has its own water, and takes on the meals that another tab has saved.
 - **Only tested:** the mouths of eels at the glass, that the picture and the rules agree on which way is downstream, how many specks there are, that dunes stop them, and that the forecast of an eel's share is within 25 points of what it really catches.
 
 ### An eel relocates only to a free site that it expects to be better, and keeps exactly one burrow
@@ -34,7 +44,7 @@ Every speck on the screen is a real one, and an eel's meals are the specks that 
 - **Proved, of a whole night:** no eel is lost, and each has a turn, oldest first. It moves at most once, to a site that's free at that moment and that it scores higher than its own. It takes the best such site that's within its range and lowers no neighbor's comfort, and stays only if there's none. The night's records have just the moves that were made, and each new eel.
 - **Proved, of the scores:** a site scores higher only if it meets some need better or is nearer to a mate. To a single eel, one that meets a need better and none worse does score higher. A content eel moves only if it has a mate, and only to where it expects to stay content.
 - **Proved, of the page:** playing changes burrows only at midnight, by one such night, and night falls only when it's asked for. The only other ways are to start over, which takes a yes, and to take on the saved colony, as when another tab changes it. Through all of those, the visit keeps track of each eel as out, bolting or hiding, and the chosen eel exists.
-- **Checked on loading:** a saved colony is refused if two eels share a burrow, or an eel's mate isn't another whose mate it is. Nothing checks that it was reached by fair play.
+- **Checked on loading:** a saved colony is refused if two eels share a burrow, or an eel's mate isn't another whose mate it is. Nothing checks that it was reached by fair play. If it's refused, the page says so and starts a new tank, and the old text stays in the browser's storage as `colony.unread`.
 - **Only tested:** how much room, food and lookout a site gives, how a gain in one is weighed against a loss in another, that mates edge closer, which controls ask for night, saving, two tabs acting at once, and who courts, hatches or arrives, and where.
 
 ### Alarm spreads only between eels that can see each other
@@ -55,21 +65,23 @@ It compares the old burrow with the new one at the moment of the move. Of the ne
 
 An unhappy eel is outlined in the color of its worst complaint, even through a dune, and a tag points to its burrow. The tag has a sign, which Guide explains. It has the word too if there's open sand for it, and the tank is at least 600 pixels wide. A chosen eel's name gets a tag of its own, which moves no other. Lettering is at least 10 pixels high.
 
-- **Proved:** the layout always finds room, for up to 36 complaints and a name, at any width. It has a tag for each complaint that it's given and for the chosen name, and none that says anything else, even when the painter reuses it. Each is wholly in the picture, and no two touch.
+- **Proved:** the layout always finds room, for up to 36 complaints and a name, at any width. It has a tag for each complaint that it's given and for the chosen name, with the right word if it has one, and no other tag, even when the painter reuses it. Each is wholly in the picture, and no two touch.
 - **Proved, of whose it is:** a complaint comes within 50 pixels of its burrow, across and down, unless the tags before it leave no room there. The top left corner doesn't count as room, since it's kept for a name. Every pointer ends in the middle of its own eel's burrow, or close by and nearer to that burrow than to any other.
 - **Where that stops:** a name has no such limit. It goes where it hides the least, which in a full tank on a phone can be 160 pixels from its eel. A dune can also put one burrow almost on top of another in the picture, and then a pointer can't tell them apart.
 - **Only tested:** that the layout is given the right complaints and the right places for the burrows, that a pointer starts at its tag, and that the tags are painted where it says, large enough and over everything else. So is keeping tags off the eels and off each other's pointers, which is tried on grown colonies. If a saved colony is packed into a solid block, the inner eels' tags lie over their neighbors.
 
 ### The rest
 
-It's also proved that a fright never takes away trust from an earlier day. Everything else that the page draws and says is only tested: the page tests play it in Chromium, and read back its figures and some of its pixels. One test plays two weeks, to check that a meadow can be reached, and that patience alone isn't enough.
+It's also proved that nothing a colony does, a fright included, takes away trust from an earlier day. Which eel a press chooses, and everything else that the page draws and says, is only tested: the page tests play it in Chromium, and read back its figures and some of its pixels. One test plays two weeks, to check that a meadow can be reached, and that patience alone isn't enough.
 
 ## Choices where the brief is silent
 
-- Neighbors refuse a move that would cost them anything. Without that, hungry eels leapfrog upstream until all are jammed against the glass. Newcomers and hatchlings don't ask, so they're what keeps the colony shuffling.
+- Neighbors refuse a move that would leave them less comfortable, taking their three needs together. Without that, hungry eels leapfrog upstream until all are jammed against the glass. Newcomers and hatchlings don't ask, so they're what keeps the colony shuffling.
 - Eels never die or leave. A neglected colony just stops growing.
 - At dusk all the eels go to bed, which isn't an alarm.
 - The diary has only the last night, and isn't saved.
+- A tab that has missed another's saves takes them on, and drops its own last step.
+- If the browser has no room to save, the page says so, and tries again at the next change. A browser that's killed can lose the last minute.
 
 ## The code
 

@@ -287,7 +287,7 @@ fn Colony.moved(self, index: Int, site: Site) -> Colony {
   after
 }
 
-// Neighbors drive off an eel whose move would cost them anything. Otherwise the hungry would
+// Neighbors drive off an eel whose move would lower their comfort. Otherwise the hungry would
 // leapfrog one another until the whole colony was jammed against the upstream glass.
 fn Colony.suits_others(self, mover: Int, comforts: [Int]) -> Bool {
   require comforts.size == @eels.size

@@ -270,7 +270,7 @@ fn add_eels(edit tank: Colony, parents: [Int], is_open: Bool) -> List<Event> {
   events
 }
 
-// A young eel digs in near its parents, and has learned most of the elder's trust.
+// A young eel takes the best site, the nearest of equals, and learns most of its parent's trust.
 fn hatch(edit tank: Colony, index: Int) -> Event? {
   claim is_undisturbed(old tank, tank)
   claim tank.eels.size == old tank.eels.size + (if result is none { 0 } else { 1 })
