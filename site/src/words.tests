@@ -1,3 +1,4 @@
+import ./rules/aquarium { Aquarium }
 import ./rules/colony { Colony }
 import ./rules/current { Current }
 import ./rules/needs { Outlook }
@@ -97,4 +98,35 @@ test "the diary tells every move by what it gained at that moment" (
   told = diary(night.pass(edit tank))
   expect told.filter(line => line.contains(" moved ") or line.contains(" edged ")) == expected
   expect burrows(tank) == burrows(replay)
+}
+
+test "a new tank's first six nights, with the hand out and half a minute of each day" {
+  var playing = Aquarium(night.founders())
+  var diaries = List<List<Text>>(), moves = List<List<Site>>()
+  for _ in 0..6 {
+    for _ in 0..30 * visit.beats_per_second { _ = playing.tick() }
+    playing.begin_night()
+    while playing.phase != :day { _ = playing.tick() }
+    events = playing.last_night else panic("a night has passed")
+    diaries.push(diary(events))
+    moves.push(events.filter_map(event => if event is :moved(move) { some(move.to) } else { none }))
+  }
+
+  expect moves == [
+    [site(5, 3), site(10, 6), site(12, 8), site(15, 9)],
+    [site(14, 8)],
+    [site(12, 2), site(12, 4)],
+    [site(15, 5)],
+    [],
+    [site(12, 3), site(5, 4)],
+  ]
+
+  expect diaries.map(lines => lines.join(" ")) == [
+    "Noodle and Spigot began courting. Noodle edged closer to its mate. Wicket moved to have more room. Pickle moved to find more food. Fennel moved to find more food. Udon drifted in and dug a burrow.",
+    "Pickle and Fennel began courting. Pickle edged closer to its mate. Bootlace drifted in and dug a burrow. Spigot couldn't get a better site.",
+    "Tango and Clementine began courting. Tango edged closer to its mate. Clementine edged closer to its mate. Periscope hatched, a child of Pickle. Reed drifted in and dug a burrow. Spigot couldn't get a better site.",
+    "Pickle moved to find more food. Marzipan drifted in and dug a burrow. Spigot and Fennel couldn't get a better site.",
+    "Siphon drifted in and dug a burrow. Tango and 3 others couldn't get a better site.",
+    "Clementine edged closer to its mate. Spigot edged closer to its mate. Chive drifted in and dug a burrow. Tango and 2 others couldn't get a better site.",
+  ]
 }
