@@ -130,3 +130,18 @@ test "a new tank's first six nights, with the hand out and half a minute of each
     "Clementine edged closer to its mate. Spigot edged closer to its mate. Chive drifted in and dug a burrow. Tango and 2 others couldn't get a better site.",
   ]
 }
+
+test "an eel doesn't settle right upstream of its mate, though that would give both a lookout" {
+  var tank = mates_at(site(0, 2), site(7, 0))
+  told = diary(night.pass(edit tank))
+  expect burrows(tank) == [site(5, 1), site(6, 0)]
+  expect told == ["Noodle moved to be in sight of a neighbor.", "Tango edged closer to its mate."]
+}
+
+test "an eel doesn't cut a neighbor's food, though that would give the neighbor room" {
+  var tank = colony_at([site(2, 2), site(2, 1)])
+  tank.flow.strength = :lazy
+  told = diary(night.pass(edit tank))
+  expect burrows(tank) == [site(2, 3), site(2, 1)] and tank.outlook(1).food == 100
+  expect told == ["Noodle moved to have more room."]
+}
