@@ -223,11 +223,11 @@ pub spec fn is_worth_taking(tank: Colony, index: Int, site: Site) -> Bool {
     and costs_nobody(tank, tank.moved(index, site), index)
 }
 
-// Whether everyone but the mover is at least as comfortable as before.
+// Whether everyone but the mover has as much room, as much food and as much lookout as before.
 pub spec fn costs_nobody(before: Colony, after: Colony, mover: Int) -> Bool {
   opaque
   after.eels.size == before.eels.size and every i in 0..before.eels.size {
-    i == mover or comfort(after.outlook(i)) >= comfort(before.outlook(i))
+    i == mover or every need: Need { after.outlook(i).of(need) >= before.outlook(i).of(need) }
   }
 }
 
@@ -324,7 +324,7 @@ pub fn Colony.resettle(edit self, index: Int) -> Bool {
   claim every i, other in before.eels { i == index or @eels[i] == other }
   claim identical(self, Colony { ..before, eels: @eels })
 
-  // No neighbor is left worse off.
+  // No neighbor is left with less of anything.
   claim costs_nobody(before, self, index)
 
   // A content eel never moves into want, and moves only if it has a mate.
