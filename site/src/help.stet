@@ -61,7 +61,7 @@ pub view Guide() {
           "Each also wants a neighbor in sight, and a tall dune can hide one."
         </Topic>
         <Topic title="Let them sleep on it">
-          "At night, an unhappy eel moves to a better site, if no neighbor would lose by it. "
+          "At night, an unhappy eel moves to a better site, if no neighbor would lose any room, food or lookout by it. "
           "Those that are content and have eaten may court, edge closer and have young. "
           "If half of the colony is doing that well, a newcomer settles too."
         </Topic>

@@ -244,9 +244,9 @@ pub fn Colony.options(self, index: Int) -> List<Site> {
   home = @eels[index].site
   range = if @outlook(index).is_content() { edging_range } else { roaming_range }
   to_beat = @appeal(index, home)
-  comforts = @outlooks().map(comfort)
+  had = @outlooks()
   proof seabed.every_site_is_listed()
-  prove every i in 0..@eels.size { comforts[i] == comfort(@outlook(i)) }
+  prove every i in 0..@eels.size { had[i] == @outlook(i) }
   var found = List<Site>()
   for at, site in seabed.all_sites {
     invariant if @outlook(index).is_content() {
@@ -265,7 +265,7 @@ pub fn Colony.options(self, index: Int) -> List<Site> {
     }
 
     after = @moved(index, site)
-    is_welcome = after.suits_others(index, comforts)
+    is_welcome = after.suits_others(index, had)
     prove is_welcome == costs_nobody(self, after, index)
     if is_welcome { found.push(site) }
   }
@@ -273,10 +273,10 @@ pub fn Colony.options(self, index: Int) -> List<Site> {
   found
 }
 
-spec fn is_as_comfortable(tank: Colony, mover: Int, comforts: [Int]) -> Bool {
+spec fn others_keep(tank: Colony, mover: Int, had: [Outlook]) -> Bool {
   opaque
-  comforts.size == tank.eels.size
-    and every i in 0..tank.eels.size { i == mover or comfort(tank.outlook(i)) >= comforts[i] }
+  had.size == tank.eels.size
+    and every i in 0..tank.eels.size { i == mover or tank.outlook(i).has_all_of(had[i]) }
 }
 
 fn Colony.moved(self, index: Int, site: Site) -> Colony {
@@ -287,13 +287,13 @@ fn Colony.moved(self, index: Int, site: Site) -> Colony {
   after
 }
 
-// Neighbors drive off an eel whose move would lower their comfort. Otherwise the hungry would
+// Neighbors drive off an eel whose move would cost them anything. Otherwise the hungry would
 // leapfrog one another until the whole colony was jammed against the upstream glass.
-fn Colony.suits_others(self, mover: Int, comforts: [Int]) -> Bool {
-  require comforts.size == @eels.size
-  claim result == is_as_comfortable(self, mover, comforts)
+fn Colony.suits_others(self, mover: Int, had: [Outlook]) -> Bool {
+  require had.size == @eels.size
+  claim result == others_keep(self, mover, had)
 
-  @eels.size.all_below(i => i == mover or comfort(@outlook(i)) >= comforts[i])
+  @eels.size.all_below(i => i == mover or @outlook(i).has_all_of(had[i]))
 }
 
 // Moves an eel to the best of its options, if it has any. Of equals, it takes the

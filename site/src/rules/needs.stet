@@ -25,6 +25,11 @@ pub fn Outlook.of(self, need: Need) -> Percent {
 
 pub fn Outlook.is_content(self) -> Bool { @room == 100 and @food == 100 and @lookout == 100 }
 
+// Whether each need is met at least as well as it was.
+pub fn Outlook.has_all_of(self, had: Outlook) -> Bool {
+  @room >= had.room and @food >= had.food and @lookout >= had.lookout
+}
+
 // The need that's furthest from being met, if any is unmet.
 pub fn Outlook.complaint(self) -> Need? {
   if @is_content() { none } else { Need.all.min_by(need => @of(need)) }
