@@ -145,3 +145,24 @@ test "an eel doesn't cut a neighbor's food, though that would give the neighbor 
   expect burrows(tank) == [site(2, 3), site(2, 1)] and tank.outlook(1).food == 100
   expect told == ["Noodle moved to have more room."]
 }
+
+test "an eel doesn't give up food to be nearer its mate" {
+  var tank = colony_at([site(19, 5), site(6, 9), site(8, 1)])
+  tank.pair(0, 1)
+  tank.flow.heading = 2
+  told = diary(night.pass(edit tank))
+  expect burrows(tank) == [site(14, 5), site(11, 6), site(9, 2)] and tank.outlook(0).food == 100
+  expect told == [
+    "Noodle edged closer to its mate.",
+    "Tango moved to be in sight of a neighbor.",
+    "Wicket moved to be in sight of a neighbor.",
+  ]
+}
+
+test "an eel takes a site with more food over one that's nearer its mate" {
+  var tank = mates_at(site(0, 1), site(18, 0))
+  tank.flow.strength = :lazy
+  told = diary(night.pass(edit tank))
+  expect burrows(tank) == [site(6, 1), site(13, 3)] and tank.outlook(1).food == 100
+  expect told == ["Noodle edged closer to its mate.", "Tango moved to find more food."]
+}
