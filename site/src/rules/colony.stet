@@ -180,9 +180,27 @@ fn Colony.longing(self, index: Int, site: Site) -> Int {
   if site.is_beside(@eels[mate].site) { 0 } else { site.distance(@eels[mate].site) }
 }
 
-// To a single eel that's unhappy, a site is better if it meets one need better and no need worse.
+// Of two sites, the better is the more comfortable. Only if they're equal is it the one that's
+// nearer to a mate, and any that's beside the mate is near enough.
+pub proof fn needs_come_first(tank: Colony, index: Int, a: Site, b: Site) {
+  require 0 <= index < tank.eels.size
+
+  spec gain = comfort(tank.outlook_at(index, a)) - comfort(tank.outlook_at(index, b))
+  spec is_nearer = tank.eels[index].mate is some(mate)
+    and not b.is_beside(tank.eels[mate].site)
+    and a.distance(tank.eels[mate].site) < b.distance(tank.eels[mate].site)
+
+  claim (tank.appeal(index, a) > tank.appeal(index, b)) == (gain > 0 or (gain == 0 and is_nearer))
+
+  if tank.eels[index].mate is some(mate) {
+    seabed.beside_is_nearest(a, tank.eels[mate].site)
+    seabed.beside_is_nearest(b, tank.eels[mate].site)
+  }
+}
+
+// To any eel, a site is better if it meets one need better and no need worse.
 pub proof fn a_plain_gain_appeals(tank: Colony, index: Int, site: Site, gained: Need) {
-  require 0 <= index < tank.eels.size and tank.eels[index].mate is none
+  require 0 <= index < tank.eels.size
 
   spec had = tank.outlook(index)
   spec expected = tank.outlook_at(index, site)
@@ -310,6 +328,9 @@ pub fn Colony.resettle(edit self, index: Int) -> Bool {
     before.is_free(@eels[index].site)
       and before.appeal(index, @eels[index].site) > before.appeal(index, home)
   }
+
+  // Nothing draws it to a site that's less comfortable.
+  claim comfort(before.outlook_at(index, @eels[index].site)) >= comfort(before.outlook(index))
 
   // It passes up nothing better.
   claim every site: Site {

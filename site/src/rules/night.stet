@@ -68,7 +68,7 @@ pub spec fn is_at_turn(seen: Colony, turn: Int, dusk: Colony, dawn: [Eel]) -> Bo
 }
 
 // Whether a move is to a free site that the eel expects to be better, for the reason that's given.
-// One that's put down to a mate ends nearer to that mate.
+// One that's put down to a mate ends nearer to that mate, and gives up nothing for it.
 pub spec fn is_justified(move: Move, seen: Colony) -> Bool {
   opaque
   0 <= move.mover < seen.eels.size
@@ -82,6 +82,7 @@ pub spec fn is_justified(move: Move, seen: Colony) -> Bool {
     and if move.reason is none {
       seen.eels[move.mover].mate is some(mate)
         and move.to.distance(seen.eels[mate].site) < move.from.distance(seen.eels[mate].site)
+        and seen.outlook_at(move.mover, move.to) == seen.outlook_at(move.mover, move.from)
     }
 }
 
