@@ -171,9 +171,9 @@ test "in a tank of 36, each unhappy eel has a whole tag and wears its color, and
   }
 
   wait(5s)
-  expect tally(tab, "out") == "36 of 36 out" and tally(tab, "content") == "20 content"
+  expect tally(tab, "out") == "36 of 36 out" and tally(tab, "content") == "22 content"
   tags = planned_tags(tab, tank)
-  expect tags.size == 16 and tags.filter(tag => not is_whole(tab, tag)) == []
+  expect tags.size == 14 and tags.filter(tag => not is_whole(tab, tag)) == []
 }
 
 test "in the corners and behind a neighbor, a complaint and a name show whole, even by the hand" {

@@ -130,7 +130,7 @@ test "there's room for every tag when 36 eels are packed into a corner" {
 test "in a grown tank each tag plainly belongs to its eel and buries none, in any current" {
   set_time_limit(120s)
   var tank = samples.well_kept(20)
-  expect tank.eels.size == 36 and tank.outlooks().count(it => not it.is_content()) == 16
+  expect tank.eels.size == 36 and tank.outlooks().count(it => not it.is_content()) == 14
   for strength in Strength.all {
     for heading in 0..16 {
       tank.flow = Current { heading, strength }
@@ -159,7 +159,7 @@ test "choosing any eel of a grown tank moves no complaint, and hides none" {
     figures = figures_in(tank, width)
     complaints = lay_out(width, figures, none).tags
     for chosen in 0..36 {
-      expect lay_out(width, figures, chosen).tags[..16] == complaints
+      expect lay_out(width, figures, chosen).tags[..14] == complaints
       expect illegible(tank, width, chosen) + confusing(tank, width, chosen) == []
     }
   }

@@ -159,23 +159,22 @@ pub fn Colony.trust(self) -> Percent {
   if @eels.is_empty() { 0 } else { @eels.sum(one => Int(one.trust.level())) / @eels.size }
 }
 
-// How good an eel expects a site to be. Any site that meets its needs beats any that doesn't, and
-// among those that do, all that matters is being near its mate.
-pub fn Colony.appeal(self, index: Int, site: Site) -> Int {
-  claim (result > 5000) == @outlook_at(index, site).is_content()
-
-  comfort(@outlook_at(index, site)) - @longing(index, site)
+// How good an eel expects a site to be. Comfort comes first, so being near its mate only breaks a
+// tie.
+pub fn Colony.appeal(self, index: Int, site: Site) -> (Int, Int) {
+  (comfort(@outlook_at(index, site)), -@longing(index, site))
 }
 
+// The three needs weighed together, with the worst counted three times.
 pub fn comfort(outlook: Outlook) -> Int {
-  if outlook.is_content() { return 10_000 }
+  // Any site that meets an eel's needs beats any that doesn't.
+  claim result <= 500 and (result == 500) == outlook.is_content()
+
   worst = min(outlook.room, min(outlook.food, outlook.lookout))
-  4 * (2 * worst + outlook.room + outlook.food + outlook.lookout)
+  2 * worst + outlook.room + outlook.food + outlook.lookout
 }
 
 fn Colony.longing(self, index: Int, site: Site) -> Int {
-  claim 0 <= result < 5000
-
   mate = @eels[index].mate else return 0
   if site.is_beside(@eels[mate].site) { 0 } else { site.distance(@eels[mate].site) }
 }
@@ -190,7 +189,9 @@ pub proof fn needs_come_first(tank: Colony, index: Int, a: Site, b: Site) {
     and not b.is_beside(tank.eels[mate].site)
     and a.distance(tank.eels[mate].site) < b.distance(tank.eels[mate].site)
 
-  claim (tank.appeal(index, a) > tank.appeal(index, b)) == (gain > 0 or (gain == 0 and is_nearer))
+  claim if tank.appeal(index, a) returns first and tank.appeal(index, b) returns second {
+    (first > second) == (gain > 0 or (gain == 0 and is_nearer))
+  }
 
   if tank.eels[index].mate is some(mate) {
     seabed.beside_is_nearest(a, tank.eels[mate].site)
@@ -330,7 +331,10 @@ pub fn Colony.resettle(edit self, index: Int) -> Bool {
   }
 
   // Nothing draws it to a site that's less comfortable.
-  claim comfort(before.outlook_at(index, @eels[index].site)) >= comfort(before.outlook(index))
+  claim if before.outlook(index) returns had
+      and before.outlook_at(index, @eels[index].site) returns expected {
+    comfort(expected) >= comfort(had)
+  }
 
   // It passes up nothing better.
   claim every site: Site {
