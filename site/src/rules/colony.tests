@@ -1,5 +1,5 @@
 import json
-import ./samples { burrows, colony_at, site }
+import ./samples { burrows, colony_at, raise_dune, site }
 
 test "a burrow that's taken is refused, and so is a 37th eel" {
   expect colony_at([site(3, 3), site(3, 3)]).eels.size == 1
@@ -64,5 +64,57 @@ test "a saved colony is refused unless each mate is another eel, whose mate it i
   expect json.try_decode<Colony>(saved) == tank
   for wrong in ["-1", "0", "2", "3", "null"] {
     expect json.try_decode<Colony>(saved.replace(`"mate":1`, `"mate":` + wrong)) is none
+  }
+}
+
+// An eel's turn, worked out slowly from what the cards would show after each possible move.
+fn plain_choice(tank: Colony, mover: Int) -> Site {
+  (home, before) = (tank.eels[mover].site, tank.outlooks())
+  var best = home, best_rank = plain_rank(tank, mover, home)
+  for to in seabed.all_sites.filter(it => tank.is_free(it)) {
+    if home.distance(to) > (if before[mover].is_content() { 225 } else { 600 }) { continue }
+    after = tank.moved(mover, to)
+    rank = plain_rank(after, mover, home)
+    if rank <= best_rank { continue }
+    is_harmless = before.size.all_below(i => {
+      (had, has) = (before[i], after.outlook(i))
+      i == mover or (has.room >= had.room and has.food >= had.food and has.lookout >= had.lookout)
+    })
+
+    if is_harmless {
+      best = to
+      best_rank = rank
+    }
+  }
+
+  best
+}
+
+// Comfort counts first, then nearness to a mate, and then the shortness of the swim.
+fn plain_rank(tank: Colony, mover: Int, home: Site) -> (Int, Int, Int) {
+  (one, card) = (tank.eels[mover], tank.outlook(mover))
+  met = [Int(card.room), card.food, card.lookout].sorted()
+  var apart = 0
+  if one.mate is some(mate) and not one.site.is_beside(tank.eels[mate].site) {
+    apart = one.site.distance(tank.eels[mate].site)
+  }
+
+  (3 * met[0] + met[1] + met[2], -apart, -home.distance(one.site))
+}
+
+test "each eel in turn takes the site that a plain reading of the cards would pick" (
+  sites: [Site; 7],
+  dune: Site,
+  flow: Current,
+) {
+  set_time_limit(120s)
+  var tank = colony_at(sites[..each(3, 7)])
+  tank.flow = flow
+  raise_dune(edit tank, dune, strokes: 6)
+  for i in 1..min(tank.eels.size, 4) by 2 { tank.pair(i - 1, i) }
+  for i in 0..tank.eels.size {
+    expected = plain_choice(tank, i)
+    _ = tank.resettle(i)
+    expect tank.eels[i].site == expected
   }
 }
