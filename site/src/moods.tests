@@ -274,3 +274,25 @@ test "no words or controls lie over the tank at any width, and no hint moves the
     }
   }
 }
+
+fn card(tab: BrowserTab) -> Text { tab.texts(css(".resident h2"))[0] }
+
+// The middle of a tag, in the picture.
+fn middle_of(tab: BrowserTab, tag: Tag) -> Point {
+  spine = tag.frame.spine()
+  (spine.from + spine.to) / 2.0 * (camera.width / tab.bounding_box(glass()).width)
+}
+
+test "in a tank of 36, a press on each complaint opens the card of its own eel" {
+  set_time_limit(120s)
+  tank = samples.well_kept(20)
+  tab = open_in_window(tank, each(1280, 360))
+  tags = planned_tags(tab, tank)
+  var opened = List<Text>()
+  for tag in tags {
+    click_at(tab, middle_of(tab, tag))
+    opened.push(card(tab))
+  }
+
+  expect tags.size == 14 and opened == tags.map(tag => words.name(tag.owner))
+}
