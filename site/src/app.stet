@@ -35,6 +35,7 @@ fn animate(canvas: HTMLCanvasElement) {
     last_frame = now
     overlay = Overlay { guide: controls.guide, chart: lenses.chart, selected: tank.selected }
     painter.paint(tank.colony, tank.today, tank.scene, overlay)
+    tank.note_painted(painter.sheet)
   }
 }
 

@@ -8,14 +8,14 @@ import ./rules/colony { Colony }
 import ./rules/needs { Need }
 import ./rules/night
 import ./rules/samples { colony_at, raise_dune, site }
-import ./screens { at, click_at, glass, on_screen, open_saved, tally }
+import ./screens { at, click_at, glass, on_screen, open_saved, point_at, tally, touch }
 import ./words
 
 with test_tabs
 
-fn open_in_window(saved: Colony, width: Int) -> BrowserTab {
+fn open_in_window(saved: Colony, width: Int, height: Int = 800) -> BrowserTab {
   tab = open_saved(saved)
-  tab.resize(width, 800)
+  tab.resize(width, height)
   wait(200ms)
   tab
 }
@@ -108,8 +108,12 @@ test "a chosen eel's name is at least 10 pixels high on a phone" {
   expect lettered >= 10
 }
 
+fn sheet_width(tab: BrowserTab) -> placement.Width {
+  tab.bounding_box(glass()).width.round().to_int_clamped(320, 1000)
+}
+
 fn planned_tags(tab: BrowserTab, tank: Colony, chosen: Int? = none) -> List<Tag> {
-  width = tab.bounding_box(glass()).width.round().to_int_clamped(320, 1000)
+  width = sheet_width(tab)
   complaints = tank.outlooks().map(outlook => outlook.complaint())
   placement.lay_out(width, placement.figures_of(tank, complaints, width), chosen).tags
 }
@@ -280,7 +284,7 @@ fn card(tab: BrowserTab) -> Text { tab.texts(css(".resident h2"))[0] }
 // The middle of a tag, in the picture.
 fn middle_of(tab: BrowserTab, tag: Tag) -> Point {
   spine = tag.frame.spine()
-  (spine.from + spine.to) / 2.0 * (camera.width / tab.bounding_box(glass()).width)
+  (spine.from + spine.to) / 2.0 * (camera.width / F64(sheet_width(tab)))
 }
 
 test "in a tank of 36, a press on each complaint opens the card of its own eel" {
@@ -295,4 +299,34 @@ test "in a tank of 36, a press on each complaint opens the card of its own eel" 
   }
 
   expect tags.size == 14 and opened == tags.map(tag => words.name(tag.owner))
+}
+
+test "a mouse, a finger and Space each choose a tag's eel, by its complaint and then by its name" {
+  set_time_limit(180s)
+  tank = samples.well_kept(20)
+  (width, way) = each((1280, "mouse"), (1280, "space"), (360, "finger"), (1920, "finger"))
+  tab = open_in_window(tank, width, height: 1200)
+  tab.focus(glass())
+  for complaint in planned_tags(tab, tank) {
+    name = planned_tags(tab, tank, complaint.owner).last() else panic("the name comes last")
+    for tag in [complaint, name] {
+      press_with(tab, way, middle_of(tab, tag))
+      wait(200ms)
+      expect card(tab) == words.name(complaint.owner)
+    }
+  }
+}
+
+fn press_with(tab: BrowserTab, way: Str, point: Point) {
+  match way {
+    "mouse" => click_at(tab, point)
+    "finger" => {
+      touch(tab, point)
+      tab.finger_up()
+    }
+    else => {
+      point_at(tab, point)
+      tab.press("space")
+    }
+  }
 }

@@ -4,6 +4,7 @@ import widgets/toasts
 import ./picture/camera { Point }
 import ./picture/flashes
 import ./picture/journeys
+import ./picture/placement { Sheet }
 import ./picture/scene { Scene }
 import ./rules/aquarium { Aquarium, Digging }
 import ./rules/current { Current, Heading, Strength }
@@ -102,6 +103,10 @@ pub fn advance(seconds: F64) {
   }
 
   @scene.advance(@colony, @today, @is_day, seconds)
+}
+
+pub fn note_painted(sheet: Sheet) {
+  if @scene.sheet != sheet { @scene.sheet = sheet }
 }
 
 pub fn begin_night() { @playing.begin_night() }

@@ -40,6 +40,12 @@ pub fn Frame.spine(self) -> Line {
   Line { from: Point { x: F64(@x) + radius, y }, to: Point { x: F64(@x + @width) - radius, y } }
 }
 
+// Whether a point is in the frame, and not beyond its round ends.
+pub fn Frame.covers(self, point: Point) -> Bool {
+  @gap_to(to_pixels(point.x), to_pixels(point.y)) <= 0
+    and @spine().distance_to(point) <= F64(@height) / 2.0
+}
+
 pub data Line { from: Point, to: Point }
 
 pub fn Line.nearest_to(self, point: Point) -> Point {

@@ -29,7 +29,7 @@ pub type Painter {
   sand_pen: Pen,
   sand: Sand,
   relief: Relief,
-  sheet: Sheet,
+  pub readonly sheet: Sheet,
   figures: List<Figure> = [],
   chosen: Int? = none,
 }

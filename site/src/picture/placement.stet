@@ -62,6 +62,9 @@ pub spec fn is_wording_for(owner: Int, topic: Topic, text: Text?) -> Bool {
   }
 }
 
+// Where a point of the picture is on the sheet.
+pub fn Sheet.pixel_at(self, point: Point) -> Point { point * (F64(@width) / camera.width) }
+
 fn height_of(width: Width) -> Int { width * 640 / 1000 }
 
 expect F64(height_of(1000)) == camera.height * 1000.0 / camera.width

@@ -3,6 +3,7 @@ import math { pi, tau }
 import ./camera { Point }
 import ./flashes { Flash }
 import ./journeys { Journey }
+import ./placement { Sheet }
 import ./poses { Pose }
 import ../rules/colony { Colony }
 import ../rules/visit { Visit }
@@ -17,6 +18,7 @@ pub data Scene {
   beat_fraction: F64 = 0.0,  // How far the clock is toward the next beat.
   poses: List<Pose> = [],    // One for each eel.
   flow_angle: F64 = 0.0,     // This follows the current, so that the water swings round smoothly.
+  sheet: Sheet? = none,      // The tags that are showing, which are those that were painted last.
 }
 
 pub fn Scene.advance(edit self, tank: Colony, today: Visit, is_day: Bool, seconds: F64) {
