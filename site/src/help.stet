@@ -80,7 +80,7 @@ view Signs() {
   <h3>"Read their moods"</h3>
   <p>
     "With Show on Moods, an unhappy eel wears the color of its worst complaint, and a tag points to its burrow. "
-    "Where the word won't fit, the tag has just the sign."
+    "Where the word won't fit, the tag has just the sign. With Visit, press a tag to see its eel's card."
   </p>
   <ul class="signs">
     for need in Need.all {

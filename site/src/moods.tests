@@ -309,11 +309,11 @@ test "a mouse, a finger and Space each choose a tag's eel, by its complaint and 
   tab.focus(glass())
   for complaint in planned_tags(tab, tank) {
     name = planned_tags(tab, tank, complaint.owner).last() else panic("the name comes last")
-    for tag in [complaint, name] {
-      press_with(tab, way, middle_of(tab, tag))
-      wait(200ms)
-      expect card(tab) == words.name(complaint.owner)
-    }
+    press_with(tab, way, middle_of(tab, complaint))
+    expect card(tab) == words.name(complaint.owner)
+    wait(200ms)  // The name shows in the next frame.
+    press_with(tab, way, middle_of(tab, name))
+    expect card(tab) == words.name(complaint.owner)
   }
 }
 
@@ -329,4 +329,31 @@ fn press_with(tab: BrowserTab, way: Str, point: Point) {
       tab.press("space")
     }
   }
+}
+
+// The eel that's nearest to Tango's complaint is Bootlace.
+test "where a complaint was, a press chooses what lay under it once Show is on Clear" {
+  set_time_limit(120s)
+  tank = samples.well_kept(20)
+  tab = open_in_window(tank, 1280)
+  point = middle_of(tab, planned_tags(tab, tank)[0])
+  var opened = List<Text>()
+  for lens in ["Clear", "Moods", "Clear"] {
+    tab.click(lens)
+    wait(200ms)
+    click_at(tab, point)
+    opened.push(card(tab))
+  }
+
+  expect opened == ["Bootlace", "Tango", "Bootlace"]
+}
+
+test "a press before the next frame doesn't choose by the tags of a colony that has gone" {
+  set_time_limit(120s)
+  tank = samples.well_kept(20)
+  tab = open_in_window(tank, 1280)
+  tag = planned_tags(tab, tank).last() else panic("some are unhappy")
+  tab.store(:local, "colony", json.encode(colony_at([tank.eels[tag.owner].site])))
+  click_at(tab, middle_of(tab, tag))
+  expect tally(tab, "out") == "0 of 1 out" and card(tab) == "Noodle"
 }

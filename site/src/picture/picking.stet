@@ -10,8 +10,7 @@ import ../rules/colony { Colony }
 const widest_miss = 45.0
 const standing_height = 100.0
 
-// A press in a burrow means its eel, so that one that's behind another can still be chosen. Any
-// other means the nearest eel, if one is close, and of several that it's on, the one painted last.
+// Tags are painted over everything else, so they come first.
 pub fn eel_at(tank: Colony, scene: Scene, point: Point) -> Int? {
   // A press on a tag chooses the eel that the tag belongs to.
   claim if scene.sheet is some(sheet) {
@@ -20,6 +19,13 @@ pub fn eel_at(tank: Colony, scene: Scene, point: Point) -> Int? {
     }
   }
 
+  if scene.sheet is some(sheet) and sheet.owner_at(point) is some(owner) { return owner }
+  resident_at(tank, scene, point)
+}
+
+// A press in a burrow means its eel, so that one that's behind another can still be chosen. Any
+// other means the nearest eel, if one is close, and of several that it's on, the one painted last.
+fn resident_at(tank: Colony, scene: Scene, point: Point) -> Int? {
   offsets = tank.eels.map(one => point - camera.above(tank.sand, one.site.spot()))
   front_to_back = poses.back_to_front(tank).reversed()
   if front_to_back.first_where(i => is_in_hole(offsets[i] / poses.size_of(tank, i))) is some(i) {

@@ -65,6 +65,11 @@ pub spec fn is_wording_for(owner: Int, topic: Topic, text: Text?) -> Bool {
 // Where a point of the picture is on the sheet.
 pub fn Sheet.pixel_at(self, point: Point) -> Point { point * (F64(@width) / camera.width) }
 
+// The eel whose tag is at a point of the picture.
+pub fn Sheet.owner_at(self, point: Point) -> Int? {
+  @tags.first_where(tag => tag.frame.covers(@pixel_at(point)))?.owner
+}
+
 fn height_of(width: Width) -> Int { width * 640 / 1000 }
 
 expect F64(height_of(1000)) == camera.height * 1000.0 / camera.width
