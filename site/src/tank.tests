@@ -4,7 +4,7 @@ import ./picture/camera { Point }
 import ./rules/colony { Colony }
 import ./rules/samples { burrows, colony_at, raise_dune, site }
 import ./rules/seabed
-import ./screens { at, click_at, color, day, open_saved, open_tank, pass_night, tally }
+import ./screens { at, click_at, color, day, open_saved, open_tank, pass_night, point_at, tally }
 
 with test_tabs
 
@@ -200,4 +200,29 @@ test "the page warns just when there's a save that it refuses, and keeps that te
   expect tab.stored(:local, "colony.unread") == if is_refused { text } else { none }
   tab.reload()
   expect not tab.is_visible(unreadable_notice)
+}
+
+fn meals(tab: BrowserTab) -> List<Int> { stored_colony(tab).eels.map(one => one.meals) }
+
+test "reloading brings no meal to an eel in another's wake" {
+  set_time_limit(180s)
+  tab = open_saved(colony_at([site(2, 5), site(7, 5)]))
+  for load in 0..3 {
+    if load > 0 { tab.reload() }
+    tab.set_frame_rate(5)
+    wait(20s)
+    expect meals(tab) == [3, 0]
+  }
+
+  click_at(tab, at(7, 5))
+  expect tab.texts(css(".resident .gauge"))
+    == ["Room enough", "Food 0%", "Lookout in sight", "Eaten 0 of 3", "Trust 0%"]
+}
+
+test "an eel in another's wake eats while a resting hand keeps that one in its burrow" {
+  set_time_limit(180s)
+  tab = open_saved(colony_at([site(2, 5), site(7, 5)]))
+  point_at(tab, at(1, 5))
+  wait(1m)
+  expect meals(tab) == [0, 3]
 }
