@@ -50,11 +50,16 @@ pub type Aquarium {
 
 pub fn Aquarium.new(take settled: Colony) -> Aquarium {
   claim result.colony == old settled and result.phase == :day and result.last_night is none
+  claim result.today.has_empty_wakes(result.colony)
 
   Aquarium { today: Visit(settled), colony: settled }
 }
 
-pub fn Aquarium.start_over(edit self) { self = Aquarium(night.founders()) }
+pub fn Aquarium.start_over(edit self) {
+  claim @today.has_empty_wakes(@colony)
+
+  self = Aquarium(night.founders())
+}
 
 // Takes on the colony that another tab has saved. If it has the same burrows on the same day, the
 // eels here carry on undisturbed, and this returns true.
@@ -62,6 +67,7 @@ pub fn Aquarium.follow(edit self, take theirs: Colony) -> Bool {
   claim @colony == old theirs
   claim result == (@colony.day == old @colony.day and nobody_moved(old @colony.eels, @colony.eels))
   claim result or @last_night is none
+  claim if result { @today.water == old @today.water } else { @today.has_empty_wakes(@colony) }
 
   if theirs.day == @colony.day and theirs.has_the_burrows_of(@colony) {
     @colony = theirs

@@ -32,7 +32,28 @@ pub data Warning { from: Int, to: Int }
 pub data Beat { catches: List<Catch>, warnings: List<Warning> }
 
 // At first every eel is still in its burrow.
-pub fn Visit.new(tank: Colony) -> Visit { Visit { nerves: asleep(tank, 0) } }
+pub fn Visit.new(tank: Colony) -> Visit {
+  claim result.has_empty_wakes(tank)
+
+  Visit { nerves: asleep(tank, 0) }
+}
+
+// Whether no speck is where it could have got only by passing through an eel's reach or through
+// sand.
+pub spec fn Visit.has_empty_wakes(self, tank: Colony) -> Bool {
+  every speck in @water.specks {
+    (every i in 0..tank.eels.size { not is_behind(speck.place, mouth_of(tank, i)) })
+      and every along in -1200..=speck.place.along {
+        not tank.flow.is_in_sand(tank.sand, Place { ..speck.place, along })
+      }
+  }
+}
+
+spec fn is_behind(place: Place, mouth: Place) -> Bool {
+  mouth.along < place.along
+    and -90 <= place.across - mouth.across < 90
+    and -60 <= place.height - mouth.height < 60
+}
 
 // Every eel goes down for at least this many beats. It's no fright, so it alarms nobody.
 pub fn Visit.turn_in(edit self, tank: Colony, beats: Int) { @nerves = asleep(tank, beats) }
