@@ -118,6 +118,7 @@ test "N brings the night once, and ? opens the guide" {
   expect day(tab) == "Day 2"
   tab.press("?")
   expect tab.is_visible("Be patient")
+  expect tab.has_text(css(".guide"), "drifts past an eel in its burrow is still anybody's")
   tab.click("Close")
   expect not tab.is_visible("Be patient")
 }

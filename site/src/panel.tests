@@ -87,9 +87,10 @@ test "pressing on an eel shows its card, and pressing on bare sand puts it away"
   expect tab.texts(css(".resident p")) == ["Taylor's garden eel", "Underfed · Single"]
 
   // Wicket is 100 away, where a gentle current calls for 200, and is directly upstream.
-  // Pickle rose a second sooner, and caught one speck then.
   expect tab.texts(css(".resident .gauge"))
-    == ["Room 50%", "Food 0%", "Lookout in sight", "Eaten 1 of 3", "Trust 0%"]
+    == ["Room 50%", "Food 0%", "Lookout in sight", "Eaten 0 of 3", "Trust 0%"]
+  click_at(tab, at(7, 3))
+  expect tab.texts(css(".resident .gauge"))[3] == "Eaten 2 of 3"
   click_at(tab, at(1, 1))
   expect tab.texts(css(".resident h2")) == ["The residents"]
 }

@@ -49,3 +49,19 @@ test "a change of current in another tab disturbs nobody" {
   expect playing.follow(theirs)
   expect playing.colony == theirs and playing.selected == 6 and playing.today.out_count() == 7
 }
+
+test "neither starting over nor taking on another tab's colony feeds an eel in another's wake" {
+  var playing = Aquarium(colony_at([site(10, 3)]))
+  playing.run(40)
+  is_starting_over = each(true, false)
+  if is_starting_over {
+    playing.start_over()
+  } else {
+    _ = playing.follow(colony_at([site(2, 5), site(7, 5)]))
+  }
+
+  // Of the founders, Fennel is ten sites behind Spigot.
+  playing.run(200)
+  (ahead, behind) = if is_starting_over { (5, 6) } else { (0, 1) }
+  expect playing.colony.eels[ahead].meals == 3 and playing.colony.eels[behind].meals == 0
+}

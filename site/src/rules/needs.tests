@@ -59,7 +59,7 @@ fn all_different(sites: [Site]) -> List<Site> { seabed.all_sites.filter(one => s
 
 // What each mouth catches, out of the 100 specks that are bound for it: 3 in 160 of 5,333.
 fn percents_caught(sand: Sand, flow: Current, mouths: [Place]) -> List<Int> {
-  var water = Plankton(), eaten = List.filled(mouths.size, 0)
+  var water = Plankton(flow, sand, mouths), eaten = List.filled(mouths.size, 0)
   first_counted = water.next_id
   feeding = mouths.map(mouth => some(mouth))
   while water.next_id < first_counted + 6000 {

@@ -31,9 +31,22 @@ pub spec fn Plankton.has_lost(self, id: Int) -> Bool {
   id < @next_id and every speck in @specks { speck.id != id }
 }
 
-pub fn Plankton.new() -> Plankton {
+// The water starts out full, apart from the wakes of the mouths and the dunes.
+pub fn Plankton.new(flow: Current, sand: Sand, mouths: [Place]) -> Plankton {
   count = 2 * extent / gap
-  Plankton { specks: List.filled_by(count, id => new_speck(id, extent - id * gap)), next_id: count }
+  scattered = List.filled_by(count, id => new_speck(id, extent - id * gap))
+  specks = scattered.filter(speck => has_clear_way(speck.place, flow, sand, mouths))
+  Plankton { specks, next_id: count }
+}
+
+// Whether a speck could have drifted to a place without passing through a mouth's reach or sand.
+fn has_clear_way(to: Place, flow: Current, sand: Sand, mouths: [Place]) -> Bool {
+  if mouths.any(mouth => mouth.along < to.along and to.is_in_line_with(mouth)) { return false }
+  for along in -extent..=to.along {
+    if flow.is_in_sand(sand, Place { ..to, along }) { return false }
+  }
+
+  true
 }
 
 // These strides scatter the specks evenly, so no eel goes hungry by bad luck. Each also lags by its

@@ -2,7 +2,7 @@ import ./seabed { Site }
 
 // How many specks each mouth catches in a minute.
 fn meals(flow: Current, sand: Sand, mouths: [Place?]) -> List<Int> {
-  var plankton = Plankton(), eaten = List.filled(mouths.size, 0)
+  var plankton = Plankton(flow, sand, []), eaten = List.filled(mouths.size, 0)
   for beat in 0..900 {
     plankton.replenish(flow)
     for caught in plankton.drift(flow, sand, mouths) {
@@ -52,7 +52,7 @@ test "specks settle on a tall dune, and don't reach its lee" {
 }
 
 test "the water holds as many specks at any speed" (strength: current.Strength) {
-  var plankton = Plankton()
+  var plankton = Plankton(Current { strength }, Sand.level(), [])
   for _ in 0..400 {
     plankton.replenish(Current { strength })
     _ = plankton.drift(Current { strength }, Sand.level(), [])

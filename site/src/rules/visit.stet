@@ -13,7 +13,7 @@ pub const beats_per_second = 10
 const beats_to_warm = 5
 
 pub type Visit {
-  pub readonly water: Plankton = Plankton(),
+  pub readonly water: Plankton,
   pub readonly nerves: List<Nerve>,  // One for each eel.
   pub visitor: Hand? = none,
   beats: Int = 0,
@@ -35,7 +35,8 @@ pub data Beat { catches: List<Catch>, warnings: List<Warning> }
 pub fn Visit.new(tank: Colony) -> Visit {
   claim result.has_empty_wakes(tank)
 
-  Visit { nerves: asleep(tank, 0) }
+  mouths = tank.eels.map(one => tank.flow.mouth_at(tank.sand, one.site))
+  Visit { water: Plankton(tank.flow, tank.sand, mouths), nerves: asleep(tank, 0) }
 }
 
 // Whether no speck is where it could have got only by passing through an eel's reach or through

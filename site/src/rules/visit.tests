@@ -1,3 +1,4 @@
+import ./current { Current }
 import ./samples { colony_at, raise_dune, site }
 import ./seabed { Site }
 
@@ -78,10 +79,6 @@ test "a still hand wins over a content eel twice as fast as a hungry one, and on
 test "an eel in another's wake eats only while that one is hiding" {
   var tank = colony_at([site(5, 5), site(15, 5)])
   var today = settled(edit tank)
-
-  // At dawn the water is full everywhere, even between the two, so let that drift by first.
-  _ = today.run(edit tank, 10)
-  tank.begin_next_day()
   _ = today.run(edit tank, 30)
   expect tank.eels.map(one => one.meals) == [3, 0]
   tank.begin_next_day()
@@ -109,4 +106,37 @@ test "a fright costs two points of the day's trust" {
   today.visitor = still_hand(site(5, 4))
   _ = today.run(edit tank, 1)
   expect trusts(tank) == [13, 13]
+}
+
+test "fresh water lacks just the specks that an eel or the sand would have stopped on their way" (
+  sites: [Site; 12],
+  dunes: [Site; 2],
+  flow: Current,
+) {
+  set_time_limit(120s)
+  var tank = colony_at(sites)
+  tank.flow = flow
+  for top in dunes { raise_dune(edit tank, top) }
+  mouths = tank.eels.map(one => some(flow.mouth_at(tank.sand, one.site)))
+  full = Visit(Colony.empty()).water
+  unstopped = full.specks.filter(speck => {
+    var place = Place { ..speck.place, along: -1200 }
+    if plankton.first_mouth(place, speck.place.along + 1200, mouths) is not none { return false }
+    while place.along <= speck.place.along and not flow.is_in_sand(tank.sand, place) {
+      place.along += 1
+    }
+
+    place.along > speck.place.along
+  })
+
+  water = Visit(tank).water
+  expect full.specks.size == 480 and water.specks == unstopped and water.next_id == full.next_id
+}
+
+test "the lee of a high ridge starts out with no food at the height of a mouth" {
+  var tank = colony_at([site(16, 5)])
+  for row in 0..=10 { raise_dune(edit tank, site(8, row)) }
+  var today = Visit(tank)
+  _ = today.run(edit tank, 20)
+  expect tank.outlook(0).food == 0 and tank.eels[0].meals == 0
 }
