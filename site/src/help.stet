@@ -54,7 +54,7 @@ pub view Guide() {
         </Topic>
         <Topic title="Share out the food">
           "Each speck goes to the first eel in its way, so those behind go without. "
-          "But one that drifts past an eel in its burrow is still anybody's, which is how an eel with Food 0% can have eaten. "
+          "But a speck that drifts past an eel in its burrow is still anybody's, which is how an eel with Food 0% can have eaten. "
           "Aim the current across the bed, and heap the sand higher downstream, like the seats of a theater."
         </Topic>
         <Topic title="Mind the neighbors">
