@@ -8,19 +8,9 @@ A tank of shy garden eels, drawn on a canvas. On the first day they vanish at yo
 
 It's written in Stet, whose pages are experimental. It has only been tried in Chromium.
 
-## Questions for the owner
-
-The brief doesn't settle these. Each says what the page does today.
-
-- **May a move cost a neighbor one need, if it gains as much in another?** It may, so now and then a crowded neighbor becomes an underfed one. Guide says just that no neighbor would lose. The alternative is to refuse any loss, which leaves more eels stuck.
-- **Is a site "better" if it has less food, but is nearer to a mate?** To an unhappy eel it can be, and the diary says "edged closer" of a swim of up to six sites. The alternative is to put needs first.
-- **Should the young stay by their parents?** A hatchling takes the most comfortable site, even across the tank. The alternative is a limit, and more unhappy young.
-- **Should the water be saved?** A reload refills it, wakes and all, so three reloads can feed an eel whose card says Food 0%. The alternative is to save the specks in every beat, and have just one tab run the tank.
-- **Should a chosen eel's name stay close, even if it covers other eels?** It goes where it hides the least.
-
 ## How to play
 
-- **Visit.** Put the pointer, or a finger, in the tank and keep it still. A gold ring fills round each eel nearby as it gets used to you, by up to 15% a day. Press on an eel to see how it's doing.
+- **Visit.** Put the pointer, or a finger, in the tank and keep it still. A gold ring fills round each eel nearby as it gets used to you, by up to 15% a day. Press on an eel, or on its tag, to see how it's doing.
 - **Shape.** Hold Heap or Scoop on the sand, and drag with Aim to point the current. Each eel needs room, food and a neighbor in sight. A level bed feeds only about a dozen, so bank the sand up downstream. Show Food and Show Sight map the wakes and the lines of sight.
 - **Let night fall.** Unhappy eels move, pairs court and edge closer, and a thriving colony gains young and newcomers, up to 36.
 
@@ -35,17 +25,18 @@ A proof here is about calls that return. Only the tags' layout is proved never t
 Every speck on the screen is a real one, and an eel's meals are the specks that it catches.
 
 - **Proved:** in each beat, a speck that drifts within reach of any eels that are out is caught by the one that's furthest upstream. Away from the glass, each mouth is over its own eel's burrow, whichever way the water flows. An eel that's hiding catches nothing. A speck that's caught feeds one eel, and isn't caught again in that beat or any later one, even after a night. New specks enter upstream of every mouth. In a beat, an eel's meals rise by just its own catches, until it's full, and no burrow moves. An eel expects no food if another is directly upstream at the same height.
-- **Where that stops:** the water isn't saved, so a reload or a new colony brings fresh specks, all through the tank. Each tab has its own water, and takes on the meals that another tab has saved.
-- **Only tested:** the mouths of eels at the glass, that the picture and the rules agree on which way is downstream, how many specks there are, that dunes stop them, and that the forecast of an eel's share is within 25 points of what it really catches.
+- **Proved, of fresh water:** the water isn't saved. It's filled afresh on opening or reloading, on starting over, and on taking on another tab's colony that has other burrows or another day. No speck then starts where it could have got only by passing through an eel's reach or through sand.
+- **Where that stops:** a speck that drifts past an eel in its burrow is anybody's, so an eel with Food 0% can have eaten. That includes the second or two after opening, before the eels have come out. Each tab has its own water, and takes on the meals that another tab has saved.
+- **Only tested:** the mouths of eels at the glass, that the picture and the rules agree on which way is downstream, how many specks there are, that fresh water is full everywhere else, that dunes stop the specks as they drift, and that the forecast of an eel's share is within 25 points of what it really catches.
 
 ### An eel relocates only to a free site that it expects to be better, and keeps exactly one burrow
 
 - **Proved, of any colony:** each eel has one burrow, and no two share one.
-- **Proved, of a whole night:** no eel is lost, and each has a turn, oldest first. It moves at most once, to a site that's free at that moment and that it scores higher than its own. It takes the best such site that's within its range and lowers no neighbor's comfort, and stays only if there's none. The night's records have just the moves that were made, and each new eel.
-- **Proved, of the scores:** a site scores higher only if it meets some need better or is nearer to a mate. To a single eel, one that meets a need better and none worse does score higher. A content eel moves only if it has a mate, and only to where it expects to stay content.
+- **Proved, of a whole night:** no eel is lost, and each has a turn, oldest first. It moves at most once, to a site that's free at that moment and that it scores higher than its own. It takes the best such site that's within its range and leaves every other eel, a mate included, with as much room, as much food and as much lookout as just before that move. It stays only if there's none. The night's records have just the moves that were made, and each new eel.
+- **Proved, of the scores:** of two sites, the more comfortable scores higher, and nearness to a mate decides only between those that are equally comfortable. So no eel moves to where it expects less comfort. A site that meets a need better and none worse scores higher, and one that meets no need better does so only if it's nearer to a mate. A content eel moves only if it has a mate, and only to where it expects to stay content.
 - **Proved, of the page:** playing changes burrows only at midnight, by one such night, and night falls only when it's asked for. The only other ways are to start over, which takes a yes, and to take on the saved colony, as when another tab changes it. Through all of those, the visit keeps track of each eel as out, bolting or hiding, and the chosen eel exists.
 - **Checked on loading:** a saved colony is refused if two eels share a burrow, or an eel's mate isn't another whose mate it is. Nothing checks that it was reached by fair play. If it's refused, the page says so and starts a new tank, and the old text stays in the browser's storage as `colony.unread`.
-- **Only tested:** how much room, food and lookout a site gives, how a gain in one is weighed against a loss in another, that mates edge closer, which controls ask for night, saving, two tabs acting at once, and who courts, hatches or arrives, and where.
+- **Only tested:** how much room, food and lookout a site gives, how comfort weighs a gain in one against a loss in another, that an eel finds at its new burrow what it expected, which of two equal sites it takes, that mates edge closer, which controls ask for night, saving, two tabs acting at once, and who courts, hatches or arrives, and where.
 
 ### Alarm spreads only between eels that can see each other
 
@@ -58,7 +49,7 @@ Every speck on the screen is a real one, and an eel's meals are the specks that 
 
 It compares the old burrow with the new one at the moment of the move. Of the needs that the eel expected more of, even a little, it names the one that was lowest. Of equals, room comes first, then food, then lookout. If there's none, the eel "edged closer to its mate", content or not.
 
-- **Proved:** a night records each move with just that reason. A move that gained no need does end nearer to the eel's mate. For as long as the page keeps those records, each eel that moved is where its move ended. They're dropped if another tab saves a colony with other burrows.
+- **Proved:** a night records each move with just that reason. A move that gained no need does end nearer to the eel's mate, and the eel expected to lose no need by it. For as long as the page keeps those records, each eel that moved is where its move ended. They're dropped if another tab saves a colony with other burrows.
 - **Only tested:** that the diary lists those records, in the right words and under the right names.
 
 ### With Show on Moods, every complaint can be read, and it's plain whose it is
@@ -67,16 +58,27 @@ An unhappy eel is outlined in the color of its worst complaint, even through a d
 
 - **Proved:** the layout always finds room, for up to 36 complaints and a name, at any width. It has a tag for each complaint that it's given and for the chosen name, with the right word if it has one, and no other tag, even when the painter reuses it. Each is wholly in the picture, and no two touch.
 - **Proved, of whose it is:** a complaint comes within 50 pixels of its burrow, across and down, unless the tags before it leave no room there. The top left corner doesn't count as room, since it's kept for a name. Every pointer ends in the middle of its own eel's burrow, or close by and nearer to that burrow than to any other.
-- **Where that stops:** a name has no such limit. It goes where it hides the least, which in a full tank on a phone can be 160 pixels from its eel. A dune can also put one burrow almost on top of another in the picture, and then a pointer can't tell them apart.
+- **Where that stops:** a name has no such limit. It goes where it hides the least, which in a full tank on a phone can be 160 pixels from its eel. A dune can also put two burrows on one point of the picture. A pointer can't tell them apart then, but a press on a tag or the roll call can choose either eel.
 - **Only tested:** that the layout is given the right complaints and the right places for the burrows, that a pointer starts at its tag, and that the tags are painted where it says, large enough and over everything else. So is keeping tags off the eels and off each other's pointers, which is tried on grown colonies. If a saved colony is packed into a solid block, the inner eels' tags lie over their neighbors.
+
+### A press on a tag chooses that tag's eel
+
+With Visit, that goes for a complaint or a name, by a mouse, a finger or Space, whatever lies under the tag. A pointer isn't part of its tag.
+
+- **Proved:** of the tags that the choosing is given, a press that falls on one chooses its eel.
+- **Only tested:** that it's given just the tags that are showing, which points count as on a tag, that the mouse, a finger and Space all lead to it, and which eel any other press chooses.
 
 ### The rest
 
-It's also proved that nothing a colony does, a fright included, takes away trust from an earlier day. Which eel a press chooses, and everything else that the page draws and says, is only tested: the page tests play it in Chromium, and read back its figures and some of its pixels. One test plays two weeks, to check that a meadow can be reached, and that patience alone isn't enough.
+It's also proved that nothing a colony does, a fright included, takes away trust from an earlier day. Everything else that the page draws and says is only tested: the page tests play it in Chromium, and read back its figures and some of its pixels. One test plays two weeks, to check that a meadow can be reached, and that patience alone isn't enough.
 
 ## Choices where the brief is silent
 
-- Neighbors refuse a move that would leave them less comfortable, taking their three needs together. Without that, hungry eels leapfrog upstream until all are jammed against the glass. Newcomers and hatchlings don't ask, so they're what keeps the colony shuffling.
+- Comfort is an eel's three needs added up, with the worst counted three times. An eel may trade one of its own needs for another, if that leaves it more comfortable.
+- Neighbors refuse a move that would cost them any room, food or lookout, as their cards show them, whatever else they'd gain. Without that, hungry eels leapfrog upstream until all are jammed against the glass. Newcomers and hatchlings don't ask, so they're what keeps the colony shuffling.
+- A hatchling takes the most comfortable site, however far that is from its parents.
+- A chosen eel's name goes where it hides the least, even if that's far from the eel.
+- Sight is checked at 11 points, so it can miss a dune that just grazes the line.
 - Eels never die or leave. A neglected colony just stops growing.
 - At dusk all the eels go to bed, which isn't an alarm.
 - The diary has only the last night, and isn't saved.
