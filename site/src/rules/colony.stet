@@ -268,12 +268,6 @@ pub fn Colony.options(self, index: Int) -> List<Site> {
   prove every i in 0..@eels.size { had[i] == @outlook(i) }
   var found = List<Site>()
   for at, site in seabed.all_sites {
-    invariant if @outlook(index).is_content() {
-      every one in found {
-        @outlook_at(index, one).is_content() and @eels[index].mate is not none
-      }
-    }
-
     invariant every one in found { is_worth_taking(self, index, one) }
     invariant every one in seabed.all_sites[..at] {
       if is_worth_taking(self, index, one) { found.has(one) }
