@@ -12,7 +12,8 @@ It's written in Stet, whose pages are experimental. It has only been tried in Ch
 
 - **Visit.** Put the pointer, or a finger, in the tank and keep it still. A gold ring fills round each eel nearby as it gets used to you, by up to 15% a day. Press on an eel, or on its tag, to see how it's doing.
 - **Shape.** Hold Heap or Scoop on the sand, and drag with Aim to point the current. Each eel needs room, food and a neighbor in sight. A level bed feeds only about a dozen, so bank the sand up downstream. Show Food and Show Sight map the wakes and the lines of sight.
-- **Let night fall.** Unhappy eels move, pairs court and edge closer, and a thriving colony gains young and newcomers, up to 36.
+- **Look ahead.** Show Tonight forecasts the night as if it fell now: who will move, where there's a vacancy, and where a new eel will settle. An eel's card says what it will do, or who refuses its move.
+- **Let night fall.** Unhappy eels move, pairs court and edge closer, and a thriving colony gains young and newcomers, up to 36, wherever there's a vacancy.
 
 Guide has more, and lists the keys. The colony is kept in the browser, and time passes only while the page is showing.
 
@@ -37,6 +38,20 @@ Every speck on the screen is a real one, and an eel's meals are the specks that 
 - **Proved, of the page:** playing changes burrows only at midnight, by one such night, and night falls only when it's asked for. The only other ways are to start over, which takes a yes, and to take on the saved colony, as when another tab changes it. Through all of those, the visit keeps track of each eel as out, bolting or hiding, and the chosen eel exists.
 - **Checked on loading:** a saved colony is refused if two eels share a burrow, or an eel's mate isn't another whose mate it is. Nothing checks that it was reached by fair play. If it's refused, the page says so and starts a new tank, and the old text stays in the browser's storage as `colony.unread`.
 - **Only tested:** how much room, food and lookout a site gives, how comfort weighs a gain in one against a loss in another, that an eel finds at its new burrow what it expected, which of two equal sites it takes, that mates edge closer, which controls ask for night, saving, two tabs acting at once, and who courts, hatches or arrives, and where.
+
+### Every new eel is content at dawn, and its coming lowers no other eel's room, food or lookout
+
+A vacancy is a free site where a new, single eel would be content, and where it would cost no eel, its parents included, any room, food or lookout, as the cards show them. A tank of 36 has none.
+
+After the moves, the young that are due settle, those of the oldest parent first, and then a newcomer. Each takes only a vacancy, and counts those who have just settled. A hatchling takes the one that's nearest its elder parent, then the frontmost, then the leftmost. A newcomer goes by a whim that changes from day to day. With no vacancy the eel doesn't come, and its parents needn't wait to try again. The diary says so, unless the tank holds 36. So does the hint at the end of a good day, if tonight has no vacancy. A colony that was saved overcrowded opens as it was, and no eel leaves.
+
+### If the sand, the current and the meals don't change before midnight, the night does exactly what was forecast
+
+The forecast is of the night as if it fell now, that night's courtship included, and looking at it changes nothing in the colony. It follows the sand, the current, meals and another tab's saves. It may lag while you dig or aim, but is right within a second of your stopping. From dusk until morning it's hidden.
+
+An eel that stays only because neighbors refuse has a wish: the site that it would have taken at its turn if they had no say. The objector is the oldest eel who would lose by that move, and its loss is the first of room, food and lookout that would fall.
+
+Show Tonight draws an arrow for each move, the vacancies as they'll be after the moves, and a stronger mark wherever a new eel will settle. For the chosen eel alone, it draws the wish and marks the objector. It says in words how many eels will move, settle and be turned away. Whatever Show is on, the card says that its eel will move and why, or would move but for its objector, or is unhappy at its turn and can find no better site, or will stay.
 
 ### Alarm spreads only between eels that can see each other
 
@@ -75,8 +90,7 @@ It's also proved that nothing a colony does, a fright included, takes away trust
 ## Choices where the brief is silent
 
 - Comfort is an eel's three needs added up, with the worst counted three times. An eel may trade one of its own needs for another, if that leaves it more comfortable.
-- Neighbors refuse a move that would cost them any room, food or lookout, as their cards show them, whatever else they'd gain. Without that, hungry eels leapfrog upstream until all are jammed against the glass. Newcomers and hatchlings don't ask, so they're what keeps the colony shuffling.
-- A hatchling takes the most comfortable site, however far that is from its parents.
+- Neighbors refuse a move that would cost them any room, food or lookout, as their cards show them, whatever else they'd gain. Without that, hungry eels leapfrog upstream until all are jammed against the glass.
 - A chosen eel's name goes where it hides the least, even if that's far from the eel.
 - Sight is checked at 11 points, so it can miss a dune that just grazes the line.
 - Eels never die or leave. A neglected colony just stops growing.
