@@ -166,7 +166,7 @@ fn collar_at(tab: BrowserTab, burrow: Point) -> Need? {
 
 test "in a tank of 36, each unhappy eel has a whole tag and wears its color, and no other does" {
   set_time_limit(120s)
-  tank = samples.well_kept(20)
+  tank = samples.overcrowded()
   width = each(1280, 360)
   tab = open_in_window(tank, width)
   if width == 1280 {
@@ -289,7 +289,7 @@ fn middle_of(tab: BrowserTab, tag: Tag) -> Point {
 
 test "in a tank of 36, a press on each complaint opens the card of its own eel" {
   set_time_limit(120s)
-  tank = samples.well_kept(20)
+  tank = samples.overcrowded()
   tab = open_in_window(tank, each(1280, 360))
   tags = planned_tags(tab, tank)
   var opened = List<Text>()
@@ -303,7 +303,7 @@ test "in a tank of 36, a press on each complaint opens the card of its own eel" 
 
 test "a mouse, a finger and Space each choose a tag's eel, by its complaint and then by its name" {
   set_time_limit(180s)
-  tank = samples.well_kept(20)
+  tank = samples.overcrowded()
   (width, way) = each((1280, "mouse"), (1280, "space"), (360, "finger"), (1920, "finger"))
   tab = open_in_window(tank, width, height: 1200)
   tab.focus(glass())
@@ -334,7 +334,7 @@ fn press_with(tab: BrowserTab, way: Str, point: Point) {
 // The eel that's nearest to Tango's complaint is Bootlace.
 test "where a complaint was, a press chooses what lay under it once Show is on Clear" {
   set_time_limit(120s)
-  tank = samples.well_kept(20)
+  tank = samples.overcrowded()
   tab = open_in_window(tank, 1280)
   point = middle_of(tab, planned_tags(tab, tank)[0])
   var opened = List<Text>()
@@ -350,7 +350,7 @@ test "where a complaint was, a press chooses what lay under it once Show is on C
 
 test "a press before the next frame doesn't choose by the tags of a colony that has gone" {
   set_time_limit(120s)
-  tank = samples.well_kept(20)
+  tank = samples.overcrowded()
   tab = open_in_window(tank, 1280)
   tag = planned_tags(tab, tank).last() else panic("some are unhappy")
   tab.store(:local, "colony", json.encode(colony_at([tank.eels[tag.owner].site])))

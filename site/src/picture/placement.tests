@@ -129,7 +129,7 @@ test "there's room for every tag when 36 eels are packed into a corner" {
 
 test "in a grown tank each tag plainly belongs to its eel and buries none, in any current" {
   set_time_limit(120s)
-  var tank = samples.well_kept(20)
+  var tank = samples.overcrowded()
   expect tank.eels.size == 36 and tank.outlooks().count(it => not it.is_content()) == 14
   for strength in Strength.all {
     for heading in 0..16 {
@@ -154,7 +154,7 @@ test "the tags stay plain on each day of a colony's first month" {
 
 test "choosing any eel of a grown tank moves no complaint, and hides none" {
   set_time_limit(120s)
-  tank = samples.well_kept(20)
+  tank = samples.overcrowded()
   for width in [360, 928] {
     figures = figures_in(tank, width)
     complaints = lay_out(width, figures, none).tags
@@ -188,7 +188,7 @@ fn misleading(tank: Colony, width: Width, chosen: Int?) -> List<Int> {
 
 test "where a dune lifts one burrow close to another in the picture, no pointer ends at the wrong one" {
   set_time_limit(120s)
-  burrows = samples.burrows(samples.well_kept(20))
+  burrows = samples.burrows(samples.overcrowded())
   for top in seabed.all_sites.filter(it => (it.column + it.row) % 5 == 0) {
     var tank = colony_at(burrows)
     raise_dune(edit tank, top, strokes: 8)

@@ -1,4 +1,5 @@
 // Small colonies for tests to start from.
+import json
 import ./colony { Colony }
 import ./eel { Eel, Trust }
 import ./needs { Percent }
@@ -49,3 +50,9 @@ pub fn well_kept(days: Int) -> Colony {
 
   kept
 }
+
+// What the page saved after 20 such days, back when new eels settled at anyone's cost. It has 36
+// eels, of which 14 are unhappy.
+pub const overcrowded_save: Str = embed "overcrowded.json"
+
+pub fn overcrowded() -> Colony { json.decode<Colony>(overcrowded_save) }
