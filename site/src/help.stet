@@ -4,6 +4,7 @@ import widgets/shortcuts { Command }
 import ./controls { Tool }
 import ./lenses { Lens }
 import ./picture/signs
+import ./rules/colony
 import ./rules/eel
 import ./rules/needs { Need }
 
@@ -64,7 +65,12 @@ pub view Guide() {
         <Topic title="Let them sleep on it">
           "At night, an unhappy eel moves to a better site, if no neighbor would lose any room, food or lookout by it. "
           "Those that are content and have eaten may court, edge closer and have young. "
-          "If half of the colony is doing that well, a newcomer settles too."
+          "If half of the colony is doing that well, a newcomer is due too."
+        </Topic>
+        <Topic title="Make a vacancy">
+          "Young and newcomers settle only in a vacancy: a free site where they'd be content, and would cost no eel any room, food or lookout. "
+          "With none they don't come, though parents can try again the next night. "
+          "Turn the current or heap sand downstream to make more, for up to {colony.capacity} eels."
         </Topic>
       </div>
       <Signs/>

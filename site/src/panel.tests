@@ -76,7 +76,7 @@ test "a patient visit and a night bring the first stage, and the hints lead the 
 
   // Seven eels have 15 each, and the newcomer has 7.
   expect tab.texts(css(".progress h2")) == ["A few wary heads"]
-  expect tab.texts(css(".progress .gauge")) == ["Content 7 of 10", "Trust 14 of 35%"]
+  expect tab.texts(css(".progress .gauge")) == ["Content 8 of 10", "Trust 14 of 35%"]
 }
 
 test "pressing on an eel shows its card, and pressing on bare sand puts it away" {

@@ -47,17 +47,29 @@ table motive(reason: Need?) -> Str {
   none           => "edged closer to its mate"
 }
 
-// Those who stayed unhappy share one line at the end, since there may be many.
+// The pairs who found no vacancy share one line, and so do those who stayed unhappy, since there
+// may be many.
 pub fn diary(events: [Event]) -> List<Text> {
-  var lines = List<Text>(), stuck = List<Text>()
+  var lines = List<Text>(), childless = List<Text>(), stuck = List<Text>()
   for event in events {
     match event {
       :paired(first, second) => lines.push("{name(first)} and {name(second)} began courting.")
       :moved(move) => lines.push("{name(move.mover)} {motive(move.reason)}.")
       :hatched(child, parent) => lines.push("{name(child)} hatched, a child of {name(parent)}.")
       :arrived(newcomer) => lines.push("{name(newcomer)} drifted in and dug a burrow.")
+      :childless(first, second) => childless.push("{name(first)} and {name(second)}")
+      :drifted_on => continue
       :stuck(resident, _) => stuck.push(name(resident))
     }
+  }
+
+  if not childless.is_empty() {
+    parents = if childless is [pair] { pair } else { "{childless.size} pairs" }
+    lines.push("{parents} found no vacancy for their young.")
+  }
+
+  if events.has(:drifted_on) {
+    lines.push("A passing eel found no vacancy, and drifted on.")
   }
 
   if not stuck.is_empty() { lines.push("{some_of(stuck)} couldn't get a better site.") }
@@ -80,3 +92,10 @@ expect diary([:stuck(1, :food), :paired(0, 2), :hatched(7, 0), :stuck(3, :room),
     "Udon hatched, a child of Noodle.",
     "Tango and 2 others couldn't get a better site.",
   ]
+
+expect diary([:stuck(1, :food), :hatched(7, 0), :childless(2, 3), :drifted_on]) == [
+  "Udon hatched, a child of Noodle.",
+  "Wicket and Pickle found no vacancy for their young.",
+  "A passing eel found no vacancy, and drifted on.",
+  "Tango couldn't get a better site.",
+]

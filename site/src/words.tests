@@ -5,7 +5,7 @@ import ./rules/needs { Outlook }
 import ./rules/night
 import ./rules/samples { burrows, colony_at, raise_dune, site }
 import ./rules/seabed { Site }
-import ./rules/visit { Visit }
+import ./rules/visit
 
 fn mates_at(first: Site, second: Site) -> Colony {
   var tank = colony_at([first, second])
@@ -13,20 +13,35 @@ fn mates_at(first: Site, second: Site) -> Colony {
   tank
 }
 
-test "in a tank that's left alone, starving eels that only join their mates are said to" {
-  var tank = night.founders(), diaries = List<List<Text>>()
-  for _ in 0..6 {
-    var today = Visit(tank)
-    for _ in 0..30 * visit.beats_per_second { _ = today.beat(edit tank) }
-    diaries.push(diary(night.pass(edit tank)))
-  }
+// These are the fourth and sixth evenings of a tank that was left alone, back when new eels settled
+// at anyone's cost.
+test "in a crowded tank, starving eels that only join their mates are said to" {
+  var sites: List<Site> = [
+    site(5, 3), site(12, 2), site(10, 6), site(14, 8), site(12, 4), site(5, 7), site(15, 9),
+    site(1, 7), site(15, 0), site(12, 8), site(7, 10),
+  ]
 
-  expect diaries[3].has("Pickle moved to find more food.")
-  expect diaries[5] == [
+  expect unfed_night(sites).has("Pickle moved to find more food.")
+  sites[3] = site(15, 5)
+  expect unfed_night(sites + [site(2, 1), site(0, 4)]) == [
     "Clementine edged closer to its mate.",
     "Spigot edged closer to its mate.",
-    "Chive drifted in and dug a burrow.",
     "Tango and 2 others couldn't get a better site.",
+  ]
+}
+
+fn unfed_night(sites: [Site]) -> List<Text> {
+  var tank = colony_at(sites)
+  for (first, second) in [(0, 5), (1, 4), (3, 6)] { tank.pair(first, second) }
+  diary(night.pass(edit tank))
+}
+
+test "the pairs who found no vacancy share a line, after the new eels and before the passing one" {
+  var tank = samples.three_pairs()
+  expect diary(night.pass(edit tank)) == [
+    "Udon hatched, a child of Noodle.",
+    "2 pairs found no vacancy for their young.",
+    "A passing eel found no vacancy, and drifted on.",
   ]
 }
 
@@ -116,18 +131,19 @@ test "a new tank's first six nights, with the hand out and half a minute of each
     [site(5, 3), site(10, 6), site(12, 8), site(15, 9)],
     [site(14, 8)],
     [site(12, 2), site(12, 4)],
-    [site(15, 5)],
     [],
-    [site(12, 3), site(5, 4)],
+    [],
+    [],
   ]
 
+  no_vacancy = "Pickle and Fennel found no vacancy for their young. A passing eel found no vacancy, and drifted on."
   expect diaries.map(lines => lines.join(" ")) == [
     "Noodle and Spigot began courting. Noodle edged closer to its mate. Wicket moved to have more room. Pickle moved to find more food. Fennel moved to find more food. Udon drifted in and dug a burrow.",
-    "Pickle and Fennel began courting. Pickle edged closer to its mate. Bootlace drifted in and dug a burrow. Spigot couldn't get a better site.",
-    "Tango and Clementine began courting. Tango edged closer to its mate. Clementine edged closer to its mate. Periscope hatched, a child of Pickle. Reed drifted in and dug a burrow. Spigot couldn't get a better site.",
-    "Pickle moved to find more food. Marzipan drifted in and dug a burrow. Spigot and Fennel couldn't get a better site.",
-    "Siphon drifted in and dug a burrow. Tango and 3 others couldn't get a better site.",
-    "Clementine edged closer to its mate. Spigot edged closer to its mate. Chive drifted in and dug a burrow. Tango and 2 others couldn't get a better site.",
+    "Pickle and Fennel began courting. Pickle edged closer to its mate. Bootlace drifted in and dug a burrow.",
+    "Tango and Clementine began courting. Tango edged closer to its mate. Clementine edged closer to its mate. {no_vacancy}",
+    no_vacancy,
+    no_vacancy,
+    no_vacancy,
   ]
 }
 

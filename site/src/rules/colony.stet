@@ -49,12 +49,14 @@ pub fn Colony.empty() -> Colony { Colony {} }
 
 pub fn Colony.is_free(self, site: Site) -> Bool { not @eels.any(one => one.site == site) }
 
+pub fn Colony.is_full(self) -> Bool { @eels.size == capacity }
+
 // Returns false if the site is taken or the tank is full.
 pub fn Colony.admit(edit self, newcomer: Eel) -> Bool {
   claim result == (old @is_free(newcomer.site) and old @eels.size < capacity)
   claim @eels == if result { old @eels + [Eel { ..newcomer, mate: none }] } else { old @eels }
 
-  if not @is_free(newcomer.site) or @eels.size == capacity { return false }
+  if not @is_free(newcomer.site) or @is_full() { return false }
   @eels.push(Eel { ..newcomer, mate: none })
   true
 }
@@ -356,4 +358,27 @@ pub fn Colony.resettle(edit self, index: Int) -> Bool {
   best = options.max_by(site => (@appeal(index, site), -from.distance(site))) else return false
   self = @moved(index, best)
   true
+}
+
+// The free sites where a new, single eel would be content, and would cost no eel anything.
+pub fn Colony.vacancies(self) -> List<Site> {
+  if @is_full() { return [] }
+  had = @outlooks()
+  seabed.all_sites.filter(site => @is_free(site) and @joined_at(site).suits_everyone(had))
+}
+
+// Any single eel will do, since neither its kind nor its age changes what anyone expects.
+fn Colony.joined_at(self, site: Site) -> Colony {
+  require @is_free(site) and not @is_full()
+
+  var after = copy self
+  after.eels.push(Eel { species: :spotted, site })
+  after
+}
+
+// Whether the newest eel is content, and the others have all that they had before it came.
+fn Colony.suits_everyone(self, had: [Outlook]) -> Bool {
+  require had.size == @eels.size - 1
+
+  @outlook(had.size).is_content() and had.size.all_below(i => @outlook(i).has_all_of(had[i]))
 }

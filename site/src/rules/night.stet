@@ -1,7 +1,7 @@
 // What happens between one visit and the next: courtship, moves and arrivals.
 import ./colony { Colony, only_eels_changed }
 import ./eel { Eel, Species, Trust }
-import ./needs { Company, Need }
+import ./needs { Need }
 import ./seabed { Site }
 import ./sight
 
@@ -17,6 +17,8 @@ pub type Event =
   | stuck(resident: Int, complaint: Need)
   | hatched(child: Int, parent: Int)
   | arrived(newcomer: Int)
+  | childless(first: Int, second: Int)  // Their young was due, and found no vacancy.
+  | drifted_on                          // So was a newcomer.
 
 // The first eels have settled too close together, and mostly in one another's wakes.
 pub fn founders() -> Colony {
@@ -116,6 +118,14 @@ pub spec fn have_had_turns(count: Int, dusk: Colony, dawn: [Eel]) -> Bool {
   }
 }
 
+// Whether the events tell of each new eel once, in order, and of no other.
+pub spec fn tells_of_the_new(events: [Event], first: Int, end: Int) -> Bool {
+  told = events.filter(event => event is :hatched(_, _) | :arrived(_))
+  told.size == end - first and every i, event in told {
+    event is :hatched(added, _) | :arrived(added) and added == first + i
+  }
+}
+
 // Returns what happened, in order.
 pub fn pass(edit tank: Colony) -> List<Event> {
   spec dusk = old tank
@@ -125,10 +135,7 @@ pub fn pass(edit tank: Colony) -> List<Event> {
   claim justifies_the_moves(result, dusk, tank.eels)
   claim have_had_turns(dusk.eels.size, dusk, tank.eels)
 
-  // It ends by telling of each new eel.
-  claim every i in dusk.eels.size..tank.eels.size {
-    result[result.size - tank.eels.size + i] is :hatched(added, _) | :arrived(added) and added == i
-  }
+  claim tells_of_the_new(result, dusk.eels.size, tank.eels.size)
 
   // Courtship and arrivals go by the day that has just ended, before anyone has moved.
   is_thriving =
@@ -253,34 +260,41 @@ spec fn is_undisturbed(before: Colony, after: Colony) -> Bool {
     }
 }
 
-// The young hatch, and then a passing eel may stop.
+// The young hatch, and then a passing eel may stop. Each needs a vacancy, and counts those who have
+// just settled. Once the tank is full, nobody else is due.
 fn add_eels(edit tank: Colony, parents: [Int], is_open: Bool) -> List<Event> {
   spec was = old tank
   claim is_undisturbed(was, tank)
-  claim result.size == tank.eels.size - was.eels.size
-  claim every i, event in result {
-    event is :hatched(added, _) | :arrived(added) and added == was.eels.size + i
-  }
+  claim tells_of_the_new(result, was.eels.size, tank.eels.size)
 
-  var events = List<Event>()
+  var events = List<Event>(), vacancies = tank.vacancies()
   for parent in parents {
-    if hatch(edit tank, parent) is some(event) { events.push(event) }
+    if tank.is_full() { break }
+    home = tank.eels[parent].site
+    if vacancies.min_by(site => (site.distance(home), site.row, site.column)) is some(site) {
+      events.push(hatch(edit tank, parent, site))
+      vacancies = tank.vacancies()
+    } else {
+      events.push(:childless(parent, tank.eels[parent].mate else panic("a parent has a mate")))
+    }
   }
 
-  if is_open and welcome(edit tank) is some(event) { events.push(event) }
+  if is_open and not tank.is_full() {
+    chosen = vacancies.min_by(site => whim(site, tank.day))
+    events.push(if chosen is some(site) { welcome(edit tank, site) } else { :drifted_on })
+  }
+
   events
 }
 
-// A young eel takes the best site, the nearest of equals, and learns most of its parent's trust.
-fn hatch(edit tank: Colony, index: Int) -> Event? {
+// A young eel learns most of its parent's trust.
+fn hatch(edit tank: Colony, index: Int, site: Site) -> Event {
   claim is_undisturbed(old tank, tank)
-  claim tank.eels.size == old tank.eels.size + (if result is none { 0 } else { 1 })
-  claim result is none or result == :hatched(old tank.eels.size, index)
+  claim tank.eels.size == old tank.eels.size + 1 and result == :hatched(old tank.eels.size, index)
 
   parent = tank.eels[index]
-  site = try best_vacancy(tank, site => site.distance(parent.site))
   trust = Trust(parent.trust.level() * 3 / 4)
-  if not tank.admit(Eel { species: parent.species, site, trust, hatched: tank.day }) { return none }
+  settle(edit tank, Eel { species: parent.species, site, trust, hatched: tank.day })
   tank.record_brood(index)
   :hatched(tank.eels.size - 1, index)
 }
@@ -288,25 +302,17 @@ fn hatch(edit tank: Colony, index: Int) -> Event? {
 // A passing eel stops if at least half of the colony is thriving.
 fn is_inviting(is_thriving: [Bool]) -> Bool { 2 * is_thriving.count(it => it) >= is_thriving.size }
 
-fn welcome(edit tank: Colony) -> Event? {
+fn welcome(edit tank: Colony, site: Site) -> Event {
   claim is_undisturbed(old tank, tank)
-  claim tank.eels.size == old tank.eels.size + (if result is none { 0 } else { 1 })
-  claim result is none or result == :arrived(old tank.eels.size)
+  claim tank.eels.size == old tank.eels.size + 1 and result == :arrived(old tank.eels.size)
 
   species = Species.all[tank.day % Species.all.size]
-  site = try best_vacancy(tank, site => whim(site, tank.day))
-  if not tank.admit(Eel { species, site, trust: Trust(tank.trust() / 2) }) { return none }
+  settle(edit tank, Eel { species, site, trust: Trust(tank.trust() / 2) })
   :arrived(tank.eels.size - 1)
 }
 
-// The most comfortable free site. Of equals, it's the one with the lowest rank.
-fn best_vacancy(tank: Colony, rank: fn(Site) -> Int) -> Site? {
-  company = Company { strangers: tank.eels.map(one => one.site) }
-  seabed.all_sites
-    .filter(site => tank.is_free(site))
-    .max_by(
-      site => (colony.comfort(needs.outlook(tank.sand, tank.flow, site, company)), -rank(site))
-    )
+fn settle(edit tank: Colony, one: Eel) {
+  if not tank.admit(one) { panic("a vacancy is free, and a full tank has none") }
 }
 
 // An order of the sites that looks random, and differs from day to day.

@@ -98,3 +98,99 @@ test "the founders start out with something to complain of" {
   expect founders().outlooks().map(outlook => outlook.complaint())
     == [none, none, :room, :food, none, none, :food]
 }
+
+test "a new tank's first newcomer settles where it starves nobody" {
+  var tank = samples.first_evening()
+  expect tank.eels.map(one => one.meals) == [3, 3, 3, 0, 3, 3, 0]
+  expect pass(edit tank).last() == :arrived(7) and tank.eels[7].site == site(7, 0)
+  expect tank.outlooks().all(outlook => outlook.is_content())
+}
+
+test "a newcomer counts the eel that has just hatched" {
+  var tank = colony_at([site(10, 5), site(10, 6)])
+  tank.pair(0, 1)
+  expect good_day(edit tank) == [:hatched(2, 0), :arrived(3)]
+  expect burrows(tank) == [site(10, 5), site(10, 6), site(10, 3), site(8, 10)]
+}
+
+test "parents who found no vacancy try again the next night, and a dune makes room for their young" {
+  var tank = samples.three_pairs()
+  expect pass(edit tank) == [:hatched(7, 0), :childless(2, 3), :childless(4, 5), :drifted_on]
+  expect tank.eels[7].site == site(2, 2) and tank.vacancies() == []
+
+  raise_dune(edit tank, site(5, 7), strokes: 5)
+  expect good_day(edit tank) == [:hatched(8, 2), :hatched(9, 4), :drifted_on]
+  expect burrows(tank)[8..] == [site(4, 6), site(4, 8)]
+}
+
+test "of the vacancies nearest its elder parent, a hatchling takes the frontmost, then the leftmost" {
+  (heading, younger, expected) =
+    each((0, site(11, 6), site(10, 3)), (4, site(11, 4), site(8, 5)), (0, site(11, 4), site(10, 7)))
+
+  var tank = colony_at([site(10, 5), younger])
+  tank.flow.heading = heading
+  tank.pair(0, 1)
+  expect good_day(edit tank)[0] == :hatched(2, 0) and tank.eels[2].site == expected
+}
+
+test "with care, a colony grows as far as its sand allows, and every eel is content at every dawn" {
+  set_time_limit(120s)
+  (heading, passes, size, last_night) = each((0, 0, 9, 2), (4, 0, 16, 7), (4, 5, 28, 13))
+  var tank = founders()
+  tank.flow.heading = heading
+  for _ in 0..passes {
+    for column in 0..21 { tank.sand.heap(site(column, 10).spot()) }
+  }
+
+  for night in 1..=30 {
+    samples.feed_all_who_can_eat(edit tank)
+    _ = pass(edit tank)
+    expect if night < last_night { tank.eels.size < size } else { tank.eels.size == size }
+    expect tank.outlooks().all(outlook => outlook.is_content())
+  }
+}
+
+test "nobody is turned away once the tank holds 36, even if it filled that night" {
+  set_time_limit(120s)
+  size = each(35, 36)
+
+  // The front rows are packed, and there's open sand behind them for two pairs.
+  var tank =
+    colony_at([site(0, 6), site(0, 7), site(0, 9), site(0, 10)] + seabed.all_sites[..size - 4])
+
+  tank.pair(0, 1)
+  tank.pair(2, 3)
+  expect add_eels(edit tank, [0, 2], true) == if size == 35 { [:hatched(35, 0)] } else { [] }
+}
+
+test "a new eel is content at dawn, and everyone has what they'd have had without it" (
+  sites: [Site; 4],
+  dune: Site,
+  flow: Current,
+) {
+  set_time_limit(120s)
+  var tank = colony_at(sites)
+  tank.flow = flow
+  raise_dune(edit tank, dune, strokes: 6)
+  for _ in 0..4 {
+    residents = tank.eels.size
+    _ = good_day(edit tank)
+    dawn = tank.outlooks()
+    for new in residents..tank.eels.size {
+      expect dawn[new].is_content()
+      for i, had in as_found_by(tank, new).outlooks() { expect dawn[i].has_all_of(had) }
+    }
+  }
+}
+
+// The tank with just the eels that are older than this one.
+fn as_found_by(tank: Colony, new: Int) -> Colony {
+  var found = colony_at(burrows(tank)[..new])
+  found.sand = tank.sand
+  found.flow = tank.flow
+  for i in 0..new {
+    if tank.eels[i].mate is some(mate) and i < mate { found.pair(i, mate) }
+  }
+
+  found
+}

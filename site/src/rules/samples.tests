@@ -30,6 +30,28 @@ pub fn feed_everyone(edit of: Colony) {
   }
 }
 
+// A new tank, once all but Pickle and Fennel have eaten. Those two are in other eels' wakes.
+pub fn first_evening() -> Colony {
+  var tank = night.founders()
+  feed_all_who_can_eat(edit tank)
+  tank
+}
+
+pub fn feed_all_who_can_eat(edit of: Colony) {
+  for i, outlook in of.outlooks() {
+    if outlook.food == 0 { continue }
+    for _ in 0..eel.appetite { of.feed(i) }
+  }
+}
+
+// Three pairs and a single eel along the upstream glass, who have all eaten.
+pub fn three_pairs(trust: Percent = 0) -> Colony {
+  var tank = colony_at([0, 1, 4, 5, 9, 10, 7].map(row => site(0, row)), trust)
+  for first in [0, 2, 4] { tank.pair(first, first + 1) }
+  feed_everyone(edit tank)
+  tank
+}
+
 // The colony of someone who has banked the sand, aimed the current up it and visited every day.
 pub fn well_kept(days: Int) -> Colony {
   var kept = night.founders()
