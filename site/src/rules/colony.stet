@@ -262,30 +262,25 @@ pub fn Colony.options(self, index: Int) -> List<Site> {
     }
   }
 
+  had = @outlooks()
+  @better_sites(index).filter(site => @moved(index, site).suits_others(index, had))
+}
+
+// Those that it could have if its neighbors had no say.
+fn Colony.better_sites(self, index: Int) -> List<Site> {
+  require 0 <= index < @eels.size
+
   home = @eels[index].site
   range = if @outlook(index).is_content() { edging_range } else { roaming_range }
   to_beat = @appeal(index, home)
-  had = @outlooks()
-  proof seabed.every_site_is_listed()
-  prove every i in 0..@eels.size { had[i] == @outlook(i) }
-  var found = List<Site>()
-  for at, site in seabed.all_sites {
-    invariant every one in found { is_worth_taking(self, index, one) }
-    invariant every one in seabed.all_sites[..at] {
-      if is_worth_taking(self, index, one) { found.has(one) }
-    }
+  seabed.all_sites.filter(
+    site => @is_free(site) and home.distance(site) <= range and @appeal(index, site) > to_beat
+  )
+}
 
-    if not @is_free(site) or home.distance(site) > range or @appeal(index, site) <= to_beat {
-      continue
-    }
-
-    after = @moved(index, site)
-    is_welcome = after.suits_others(index, had)
-    prove is_welcome == costs_nobody(self, after, index)
-    if is_welcome { found.push(site) }
-  }
-
-  found
+// Of equals, an eel takes the nearest.
+fn Colony.favorite(self, index: Int, sites: [Site]) -> Site? {
+  sites.max_by(site => (@appeal(index, site), -@eels[index].site.distance(site)))
 }
 
 spec fn others_keep(tank: Colony, mover: Int, had: [Outlook]) -> Bool {
@@ -294,7 +289,8 @@ spec fn others_keep(tank: Colony, mover: Int, had: [Outlook]) -> Bool {
     and every i in 0..tank.eels.size { i == mover or tank.outlook(i).has_all_of(had[i]) }
 }
 
-fn Colony.moved(self, index: Int, site: Site) -> Colony {
+// The tank as it would be after a move.
+pub fn Colony.moved(self, index: Int, site: Site) -> Colony {
   require @is_free(site)
 
   var after = copy self
@@ -311,8 +307,7 @@ fn Colony.suits_others(self, mover: Int, had: [Outlook]) -> Bool {
   @eels.size.all_below(i => i == mover or @outlook(i).has_all_of(had[i]))
 }
 
-// Moves an eel to the best of its options, if it has any. Of equals, it takes the
-// nearest. Returns whether it moved.
+// Moves an eel to the best of its options, if it has any. Returns whether it moved.
 pub fn Colony.resettle(edit self, index: Int) -> Bool {
   require 0 <= index < @eels.size
   spec before = old self
@@ -353,11 +348,28 @@ pub fn Colony.resettle(edit self, index: Int) -> Bool {
     before.outlook_at(index, @eels[index].site).is_content() and @eels[index].mate is not none
   }
 
-  from = @eels[index].site
-  options = @options(index)
-  best = options.max_by(site => (@appeal(index, site), -from.distance(site))) else return false
+  best = @favorite(index, @options(index)) else return false
   self = @moved(index, best)
   true
+}
+
+// The objector is the oldest eel who would lose by the move.
+pub data Wish { site: Site, objector: Int, loss: Need }
+
+// The site that an eel would take if its neighbors had no say, if one of them refuses it.
+pub fn Colony.wish(self, index: Int) -> Wish? {
+  require 0 <= index < @eels.size
+
+  site = try @favorite(index, @better_sites(index))
+  after = @moved(index, site)
+  for objector in 0..@eels.size {
+    if objector == index { continue }
+    if after.outlook(objector).first_loss_from(@outlook(objector)) is some(loss) {
+      return Wish { site, objector, loss }
+    }
+  }
+
+  none
 }
 
 // The free sites where a new, single eel would be content, and would cost no eel anything.

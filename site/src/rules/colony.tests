@@ -1,4 +1,5 @@
 import json
+import ./current { Strength }
 import ./samples { burrows, colony_at, raise_dune, site }
 
 test "a burrow that's taken is refused, and so is a 37th eel" {
@@ -57,6 +58,26 @@ test "an eel won't take a site that would cost a neighbor its food" {
   expect tank.resettle(1) and tank.eels[1].site == site(10, 6)
 }
 
+test "an eel wishes for the site that's refused it, and the oldest who would lose objects" {
+  // Both of the eels in row 4 are downstream of the site that the first would like.
+  (older, younger) = each((site(14, 4), site(18, 4)), (site(18, 4), site(14, 4)))
+  var tank = colony_at([site(10, 5), site(6, 5), older, younger])
+
+  // The one that's further downstream has no food to lose.
+  expect tank.wish(0)
+    == Wish { site: site(10, 4), objector: if older.column == 14 { 2 } else { 3 }, loss: :food }
+  expect tank.wish(1) is none
+}
+
+test "in a crowded tank, each wish is the one that a plain reading of the cards would give" {
+  set_time_limit(120s)
+  var tank = samples.overcrowded()
+  tank.flow.strength = each(Strength.all)
+  wishes = List.filled_by(36, i => tank.wish(i))
+  expect wishes == List.filled_by(36, i => plain_wish(tank, i))
+  expect wishes.count(wish => wish is not none) >= 12
+}
+
 test "a saved colony is refused unless each mate is another eel, whose mate it is in turn" {
   var tank = colony_at([site(3, 3), site(3, 7), site(9, 5)])
   tank.pair(0, 1)
@@ -68,7 +89,7 @@ test "a saved colony is refused unless each mate is another eel, whose mate it i
 }
 
 // An eel's turn, worked out slowly from what the cards would show after each possible move.
-fn plain_choice(tank: Colony, mover: Int) -> Site {
+fn plain_choice(tank: Colony, mover: Int, have_a_say: Bool = true) -> Site {
   (home, before) = (tank.eels[mover].site, tank.outlooks())
   var best = home, best_rank = plain_rank(tank, mover, home)
   for to in seabed.all_sites.filter(it => tank.is_free(it)) {
@@ -81,13 +102,27 @@ fn plain_choice(tank: Colony, mover: Int) -> Site {
       i == mover or (has.room >= had.room and has.food >= had.food and has.lookout >= had.lookout)
     })
 
-    if is_harmless {
+    if is_harmless or not have_a_say {
       best = to
       best_rank = rank
     }
   }
 
   best
+}
+
+fn plain_wish(tank: Colony, mover: Int) -> Wish? {
+  to = plain_choice(tank, mover, have_a_say: false)
+  if to == tank.eels[mover].site { return none }
+  (before, after) = (tank.outlooks(), tank.moved(mover, to).outlooks())
+  for i, had in before {
+    if i == mover { continue }
+    if after[i].room < had.room { return Wish { site: to, objector: i, loss: :room } }
+    if after[i].food < had.food { return Wish { site: to, objector: i, loss: :food } }
+    if after[i].lookout < had.lookout { return Wish { site: to, objector: i, loss: :lookout } }
+  }
+
+  none
 }
 
 // Comfort counts first, then nearness to a mate, and then the shortness of the swim.
@@ -102,7 +137,7 @@ fn plain_rank(tank: Colony, mover: Int, home: Site) -> (Int, Int, Int) {
   (3 * met[0] + met[1] + met[2], -apart, -home.distance(one.site))
 }
 
-test "each eel in turn takes the site that a plain reading of the cards would pick" (
+test "each eel in turn wishes for and takes the sites that a plain reading of the cards would pick" (
   sites: [Site; 7],
   dune: Site,
   flow: Current,
@@ -113,6 +148,7 @@ test "each eel in turn takes the site that a plain reading of the cards would pi
   raise_dune(edit tank, dune, strokes: 6)
   for i in 1..min(tank.eels.size, 4) by 2 { tank.pair(i - 1, i) }
   for i in 0..tank.eels.size {
+    expect tank.wish(i) == plain_wish(tank, i)
     expected = plain_choice(tank, i)
     _ = tank.resettle(i)
     expect tank.eels[i].site == expected

@@ -30,6 +30,11 @@ pub fn Outlook.has_all_of(self, had: Outlook) -> Bool {
   @room >= had.room and @food >= had.food and @lookout >= had.lookout
 }
 
+// The first of room, food and lookout that's less well met than it was.
+pub fn Outlook.first_loss_from(self, had: Outlook) -> Need? {
+  Need.all.first_where(need => @of(need) < had.of(need))
+}
+
 // The need that's furthest from being met, if any is unmet.
 pub fn Outlook.complaint(self) -> Need? {
   if @is_content() { none } else { Need.all.min_by(need => @of(need)) }

@@ -71,3 +71,11 @@ fn percents_caught(sand: Sand, flow: Current, mouths: [Place]) -> List<Int> {
 
   eaten
 }
+
+test "of several losses, the first of room, food and lookout is named, however small it is" {
+  had = Outlook { room: 80, food: 80, lookout: 100 }
+  expect Outlook { room: 79, food: 0, lookout: 0 }.first_loss_from(had) == :room
+  expect Outlook { room: 100, food: 79, lookout: 0 }.first_loss_from(had) == :food
+  expect Outlook { room: 80, food: 80, lookout: 0 }.first_loss_from(had) == :lookout
+  expect had.first_loss_from(had) is none
+}
