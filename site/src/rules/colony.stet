@@ -1,7 +1,7 @@
 // The colony and its burrows. Only this file can add an eel or move one.
 import json { Json }
 import ./current { Current }
-import ./eel { Day, Eel }
+import ./eel { Day, Eel, Trust }
 import ./needs { Company, Need, Outlook, Percent }
 import ./seabed { Sand, Site }
 
@@ -159,6 +159,11 @@ pub fn Colony.outlooks(self) -> List<Outlook> { List.filled_by(@eels.size, i => 
 // The average, rounded down.
 pub fn Colony.trust(self) -> Percent {
   if @eels.is_empty() { 0 } else { @eels.sum(one => Int(one.trust.level())) / @eels.size }
+}
+
+// Trust changes all through a visit, but has no say in who moves or settles, or where.
+pub fn Colony.without_trust(self) -> Colony {
+  Colony { ..self, eels: @eels.map(one => Eel { ..one, trust: Trust() }) }
 }
 
 // How good an eel expects a site to be. Comfort comes first, so being near its mate only breaks a

@@ -52,6 +52,15 @@ pub fn three_pairs(trust: Percent = 0) -> Colony {
   tank
 }
 
+// Noodle can't edge closer to Tango without leaving Wicket's sight.
+pub fn courting_in_a_brisk_current() -> Colony {
+  var tank = colony_at([site(2, 4), site(0, 5), site(5, 0)])
+  tank.flow.strength = :brisk
+  tank.pair(0, 1)
+  feed_everyone(edit tank)
+  tank
+}
+
 // The colony of someone who has banked the sand, aimed the current up it and visited every day.
 pub fn well_kept(days: Int) -> Colony {
   var kept = night.founders()
