@@ -84,6 +84,7 @@ aside > button { flex: none; min-height: 2.6rem }
 .resident > header, dialog > header { display: flex; align-items: baseline; justify-content: space-between; gap: 1rem }
 .resident p b { color: var(--good); font-weight: 600 }
 .resident p b.unhappy { color: var(--want) }
+.resident .plan { margin-top: 0.4rem; color: var(--foreground) }
 .roll-call { width: min(46rem, 100vw - 1.5rem); max-width: none }
 
 .guide { width: min(46rem, 100vw - 1.5rem); max-width: none }

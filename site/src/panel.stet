@@ -7,6 +7,7 @@ import ./rules/eel
 import ./rules/needs { Need }
 import ./rules/progress { Stage }
 import ./tank
+import ./tonight
 import ./words
 
 pub view Panel() {
@@ -93,6 +94,7 @@ view Card(index: Int) {
   }
   <Gauge label="Eaten" amount={meals} of={eel.appetite} text="{meals} of {eel.appetite}"/>
   <Gauge label="Trust" amount={profile.trust} of={100} text="{profile.trust}%"/>
+  if tonight.expected is some(expected) { <p class="plan">{words.plan(expected.plans[index])}</p> }
 }
 
 view Gauge(label: Str, amount: Int, of: Int, text: Str) {

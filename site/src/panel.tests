@@ -84,7 +84,8 @@ test "pressing on an eel shows its card, and pressing on bare sand puts it away"
   tab = open_tank()
   click_at(tab, at(12, 6) - Point { y: 60.0 })
   expect tab.texts(css(".resident h2")) == ["Pickle"]
-  expect tab.texts(css(".resident p")) == ["Taylor's garden eel", "Underfed · Single"]
+  expect tab.texts(css(".resident p"))
+    == ["Taylor's garden eel", "Underfed · Single", "Tonight: will move to find more food."]
 
   // Wicket is 100 away, where a gentle current calls for 200, and is directly upstream.
   expect tab.texts(css(".resident .gauge"))

@@ -72,3 +72,13 @@ pub fn pass_night(tab: BrowserTab) {
 }
 
 pub fn day(tab: BrowserTab) -> Text { tab.texts(css(".tally li"))[0] }
+
+pub fn stored_colony(tab: BrowserTab) -> Colony {
+  json.decode<Colony>(tab.stored(:local, "colony") else "")
+}
+
+// Opens an eel's card, without putting a hand in the tank.
+pub fn choose(tab: BrowserTab, name: Str) {
+  tab.click("Roll call")
+  tab.click(name)
+}

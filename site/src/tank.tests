@@ -4,7 +4,7 @@ import ./picture/camera { Point }
 import ./rules/colony { Colony }
 import ./rules/samples { burrows, colony_at, raise_dune, site }
 import ./rules/seabed
-import ./screens { at, click_at, color, day, open_saved, open_tank, pass_night, point_at, tally }
+import ./screens { at, click_at, color, day, open_saved, open_tank, pass_night, point_at, stored_colony, tally }
 
 with test_tabs
 
@@ -131,10 +131,6 @@ test "an eel that moves in the night is drawn only at its new burrow, and leaves
 // Whether a burrow's dark shows anywhere beside the eel that's in it.
 fn shows_hole(tab: BrowserTab, burrow: Point) -> Bool {
   19.any_below(i => color(tab, burrow + Point { x: F64(i - 9), y: 1.0 }).r < 110)
-}
-
-fn stored_colony(tab: BrowserTab) -> Colony {
-  json.decode<Colony>(tab.stored(:local, "colony") else "")
 }
 
 test "a tab that slept through another's days doesn't undo them when it wakes" {

@@ -1,5 +1,6 @@
 // What the page calls the eels, and how it tells of their nights.
 import ./rules/colony
+import ./rules/forecast { Plan }
 import ./rules/needs { Need }
 import ./rules/night { Event }
 import ./rules/progress { Advice }
@@ -40,11 +41,30 @@ pub table how_well(need: Need, percent: Int) -> Text {
   _        | _   => "{percent}%"
 }
 
-table motive(reason: Need?) -> Str {
-  some(:room)    => "moved to have more room"
-  some(:food)    => "moved to find more food"
-  some(:lookout) => "moved to be in sight of a neighbor"
-  none           => "edged closer to its mate"
+table purpose(need: Need) -> Str {
+  :room    => "to have more room"
+  :food    => "to find more food"
+  :lookout => "to be in sight of a neighbor"
+}
+
+fn motive(reason: Need?) -> Text {
+  if reason is some(need) { "moved {purpose(need)}" } else { "edged closer to its mate" }
+}
+
+pub fn plan(given: Plan) -> Text {
+  outcome: Text = match given {
+    :move(move) => if move.reason is some(need) {
+      "will move {purpose(need)}"
+    } else {
+      "will edge closer to its mate"
+    }
+    :refused(wish) =>
+      "would move, but {name(wish.objector)} would lose {wish.loss.label.lower_ascii()}"
+    :stuck => "can find no better site"
+    :stay => "will stay"
+  }
+
+  "Tonight: {outcome}."
 }
 
 // The pairs who found no vacancy share one line, and so do those who stayed unhappy, since there
