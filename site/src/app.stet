@@ -7,7 +7,9 @@ import ./lenses
 import ./panel { Panel }
 import ./picture/painter { Overlay, Painter }
 import ./rules/aquarium { Aquarium }
+import ./rules/progress
 import ./tank
+import ./tonight
 import ./toolbar { Toolbar }
 import ./words
 
@@ -18,8 +20,10 @@ claim before Aquarium.start_over(_) { dialog.confirm returned true }
 claim never uses Aquarium.follow except [tank.follow_other_tab]
 claim never uses Aquarium.new except [tank.as_saved, Aquarium.follow, Aquarium.start_over]
 
+live advice = progress.advice(tank.colony, tank.today, tank.outlooks, tonight.expected)
+
 live hint: Text = if tank.is_day {
-  lenses.lens.hint else controls.tool.hint else words.advice(tank.advice)
+  lenses.lens.hint else controls.tool.hint else words.advice(@advice)
 } else {
   "Night falls, and those who can do better move."
 }

@@ -31,7 +31,6 @@ pub live content_count = @outlooks.count(outlook => outlook.is_content())
 pub live trust = @colony.trust()
 pub live is_trust_growing = @colony.eels.any(one => one.trust.can_grow())
 pub live stage = progress.stage(@content_count, @trust)
-pub live advice = progress.advice(@colony, @today, @outlooks)
 
 // The stage can slip back while the sand is being shaped, so only a new best is announced.
 var best_stage = @stage

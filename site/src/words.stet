@@ -31,6 +31,7 @@ pub table advice(given: Advice) -> Str {
   :provide(:food)    => "Many are underfed. Turn the current, heap sand downstream, or let them move overnight."
   :provide(:room)    => "Many are crowded. Slow the current, or give them a night to spread out."
   :provide(:lookout) => "Many are lonely. Scoop away the sand that hides them from each other."
+  :make_a_vacancy    => "There's no vacancy for another eel. Turn the current or heap sand downstream, then let night fall."
   :end_the_day       => "A good day's visit. Let night fall."
 }
 

@@ -1,5 +1,6 @@
 // How far the colony has come, and what would help it most.
 import ./colony { Colony }
+import ./forecast { Forecast }
 import ./hand { Hand }
 import ./needs { Need, Outlook }
 import ./visit { Visit }
@@ -31,10 +32,16 @@ pub type Advice =
   | move_on
   | let_them_eat
   | provide(Need)
+  | make_a_vacancy
   | end_the_day
 
 // Trust comes first, then the day's meal, and then the lie of the sand.
-pub fn advice(tank: Colony, today: Visit, outlooks: [Outlook]) -> Advice {
+pub fn advice(
+  tank: Colony,
+  today: Visit,
+  outlooks: [Outlook],
+  tonight: Forecast? = none,
+) -> Advice {
   if tank.eels.any(one => one.trust.can_grow()) {
     return if today.visitor is some(near) { how_to_visit(tank, today, near) } else { :reach_in }
   }
@@ -43,7 +50,12 @@ pub fn advice(tank: Colony, today: Visit, outlooks: [Outlook]) -> Advice {
     return :let_them_eat
   }
 
-  if common_complaint(outlooks) is some(need) { :provide(need) } else { :end_the_day }
+  if common_complaint(outlooks) is some(need) { return :provide(need) }
+  if tonight is some(expected) and expected.vacancies.is_empty() and not tank.is_full() {
+    return :make_a_vacancy
+  }
+
+  :end_the_day
 }
 
 fn how_to_visit(tank: Colony, today: Visit, near: Hand) -> Advice {

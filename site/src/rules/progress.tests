@@ -31,6 +31,25 @@ test "once they trust the hand, the advice is about meals and then about complai
   expect hold_hand(edit tank, edit today, site(10, 4), 15) == :provide(:food)
 }
 
+fn last_advice(tank: Colony) -> Advice {
+  advice(tank, Visit(tank), tank.outlooks(), forecast.of(tank))
+}
+
+test "a lack of vacancies changes only the advice to end the day" {
+  var tank = samples.three_pairs(trust: 100)
+  expect last_advice(tank) == :end_the_day
+  _ = night.pass(edit tank)
+  expect forecast.of(tank).vacancies == [] and last_advice(tank) == :reach_in
+  expect last_advice(samples.after_the_first_brood()) == :make_a_vacancy
+}
+
+test "a tank of 36 isn't told to make a vacancy" {
+  var tank = colony_at(seabed.all_sites[..36], trust: 100)
+  samples.feed_everyone(edit tank)
+  all_content = List.filled(36, Outlook { room: 100, food: 100, lookout: 100 })
+  expect advice(tank, Visit(tank), all_content, forecast.of(tank)) == :end_the_day
+}
+
 // Visits both halves of the tank each day for two weeks, and gives the best stage that it reaches.
 fn best_stage(take start: Colony) -> Stage {
   var tank = start, best = 0

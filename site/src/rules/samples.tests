@@ -52,6 +52,21 @@ pub fn three_pairs(trust: Percent = 0) -> Colony {
   tank
 }
 
+// The next day, once all eight have eaten and can gain no more trust.
+pub fn after_the_first_brood() -> Colony {
+  var tank = three_pairs()
+  _ = night.pass(edit tank)
+  visit_everyone(edit tank)
+  tank
+}
+
+fn visit_everyone(edit of: Colony) {
+  feed_everyone(edit of)
+  for i in 0..of.eels.size {
+    for _ in 0..eel.daily_trust { of.reassure(i) }
+  }
+}
+
 // Noodle can't edge closer to Tango without leaving Wicket's sight.
 pub fn courting_in_a_brisk_current() -> Colony {
   var tank = colony_at([site(2, 4), site(0, 5), site(5, 0)])
@@ -71,11 +86,7 @@ pub fn well_kept(days: Int) -> Colony {
 
   raise_dune(edit kept, site(16, 9), strokes: 4)
   for _ in 0..days {
-    feed_everyone(edit kept)
-    for i in 0..kept.eels.size {
-      for _ in 0..eel.daily_trust { kept.reassure(i) }
-    }
-
+    visit_everyone(edit kept)
     _ = night.pass(edit kept)
   }
 
