@@ -52,11 +52,13 @@ canvas.reaching { cursor: none }
 .tally li { margin: 0; white-space: nowrap }
 .tally b { color: var(--foreground); font-size: 1.1rem; font-variant-numeric: tabular-nums }
 
-.toolbar { display: flex; flex-wrap: wrap; justify-content: space-between; gap: 0.5rem 0.75rem; margin-top: 0.6rem }
+.toolbar { container-type: inline-size; display: flex; flex-wrap: wrap; justify-content: space-between; gap: 0.5rem 0.75rem; margin-top: 0.6rem }
 .toolbar fieldset { display: flex; flex-flow: row wrap; gap: 0.4rem; min-width: 0; margin: 0; padding: 0; border: 0 }
 .toolbar legend { margin: 0 0 0.2rem; padding: 0; color: var(--soft); font-size: 0.8rem; font-weight: 400 }
 .segmented { align-items: center; background: var(--panel) }
 .segmented button { padding-inline: 0.6rem; color: var(--soft) }
+/* Closing up keeps the controls on one row in a smaller window. */
+@container (width < 56rem) { .segmented button { padding-inline: 0.4rem } }
 .segmented button[aria-pressed="true"] { background: #d9eef2; color: var(--deep) }
 .dial { flex: none; width: 1.5rem; height: 1.5rem; padding: 0; fill: none; stroke: var(--gold); stroke-width: 2.5; stroke-linecap: round; stroke-linejoin: round }
 
@@ -65,6 +67,10 @@ aside section { margin: 0; padding: 0.7rem 0.9rem; border-radius: 14px; backgrou
 aside h2 { margin: 0 0 0.3rem; font-size: 1.15rem; font-weight: 500 }
 aside p { margin: 0; color: var(--soft) }
 aside > button { flex: none; min-height: 2.6rem }
+.tonight p { color: var(--foreground) }
+.legend { display: flex; flex-wrap: wrap; gap: 0.1rem 0.7rem; margin: 0.4rem 0 0; padding: 0; list-style: none; color: var(--soft) }
+.legend li { display: flex; align-items: center; gap: 0.2rem; margin: 0 }
+.legend svg { flex: none; width: 1.4rem; height: 1.4rem }
 .diary ul { margin: 0; padding: 0; list-style: none; color: var(--soft) }
 .diary li { margin: 0.15rem 0 }
 

@@ -37,7 +37,13 @@ fn animate(canvas: HTMLCanvasElement) {
     // A hidden tab gets no frames, so a long gap counts as a short one.
     tank.advance(min(now - last_frame, 250.0) / 1000.0)
     last_frame = now
-    overlay = Overlay { guide: controls.guide, chart: lenses.chart, selected: tank.selected }
+    overlay = Overlay {
+      guide: controls.guide,
+      chart: lenses.chart,
+      marks: lenses.shown_marks,
+      selected: tank.selected,
+    }
+
     painter.paint(tank.colony, tank.today, tank.scene, overlay)
     tank.note_painted(painter.sheet)
   }

@@ -82,6 +82,9 @@ test "the page fits a phone, and its controls fit a laptop's window" {
   tab = open_saved(samples.well_kept(12))
   toolbar = tab.bounding_box(css(".toolbar"))
   expect toolbar.y + toolbar.height < 800.0
+  tab.resize(1366, 740)
+  smaller = tab.bounding_box(css(".toolbar"))
+  expect smaller.y + smaller.height < 740.0
   tab.resize(360, 740)
   expect not tab.overflows_horizontally(css("html"))
   tab.click(each("Guide", "Roll call"))

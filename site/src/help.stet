@@ -20,6 +20,7 @@ const commands: List<Command<Action>> = [
   Command { id: :show(:food), label: "Show food", keys: "2" },
   Command { id: :show(:sight), label: "Show sight", keys: "3" },
   Command { id: :show(:clear), label: "Show just the tank", keys: "4" },
+  Command { id: :show(:tonight), label: "Show tonight", keys: "5" },
   Command { id: :open_guide, label: "Open this guide", keys: "?" },
 ]
 

@@ -1,6 +1,8 @@
 // The column beside the tank.
 import icons { Icon }
 import ./controls
+import ./legend { Legend }
+import ./lenses
 import ./profiles
 import ./roll_call { RollCall }
 import ./rules/eel
@@ -16,10 +18,21 @@ pub view Panel() {
       <Icon name={icons.moon}/>
       "Let night fall"
     </button>
+    <Tonight/>
     <Progress/>
     <Residents/>
     <Diary/>
   </aside>
+}
+
+view Tonight() {
+  if lenses.shown_forecast is some(expected) {
+    <section class="tonight">
+      <h2>"If night fell now"</h2>
+      <p role="status">{words.summary(expected)}</p>
+      <Legend/>
+    </section>
+  }
 }
 
 view Progress() {

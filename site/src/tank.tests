@@ -4,7 +4,9 @@ import ./picture/camera { Point }
 import ./rules/colony { Colony }
 import ./rules/samples { burrows, colony_at, raise_dune, site }
 import ./rules/seabed
-import ./screens { at, click_at, color, day, open_saved, open_tank, pass_night, point_at, stored_colony, tally }
+import ./screens {
+  at, click_at, color, day, open_saved, open_tank, pass_night, point_at, stored_colony, tally,
+}
 
 with test_tabs
 

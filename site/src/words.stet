@@ -1,6 +1,6 @@
 // What the page calls the eels, and how it tells of their nights.
 import ./rules/colony
-import ./rules/forecast { Plan }
+import ./rules/forecast { Forecast, Plan }
 import ./rules/needs { Need }
 import ./rules/night { Event }
 import ./rules/progress { Advice }
@@ -66,6 +66,11 @@ pub fn plan(given: Plan) -> Text {
   }
 
   "Tonight: {outcome}."
+}
+
+pub fn summary(tonight: Forecast) -> Text {
+  (moving, settling) = (tonight.moves().size, tonight.new_burrows.size)
+  "{moving} will move, {settling} will settle and {tonight.turned_away} will be turned away."
 }
 
 // The pairs who found no vacancy share one line, and so do those who stayed unhappy, since there

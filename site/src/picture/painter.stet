@@ -6,6 +6,7 @@ import ./dunes { Relief }
 import ./eels
 import ./glove
 import ./guides { Guide }
+import ./marks { Mark }
 import ./pens { Pen }
 import ./placement { Figure, Sheet }
 import ./plants
@@ -20,7 +21,7 @@ import ../rules/seabed { Sand }
 import ../rules/visit { Visit }
 
 // What's drawn over the tank to explain it.
-pub data Overlay { guide: Guide?, chart: Chart?, selected: Int? }
+pub data Overlay { guide: Guide?, chart: Chart?, marks: List<Mark>, selected: Int? }
 
 // The sand is slow to paint and seldom changes, so it's kept on a canvas of its own. The tags are
 // slow to place, so their sheet is kept too, with the figures and the choice that it was made for.
@@ -61,6 +62,7 @@ pub fn Painter.paint(edit self, tank: Colony, today: Visit, scene: Scene, overla
 
   // Tags come last, so that nothing hides one.
   @place_tags(tank, complaints, overlay.selected)
+  marks.draw(@pen, overlay.marks, tank.sand, @sheet.width)
   tags.draw(@pen, @sheet, 1.0 - 0.6 * scene.darkness)
 }
 
