@@ -2,11 +2,14 @@
 import test_tabs { BrowserTab, TestColor, css, open_blank_tab, wait }
 import ./picture/camera { Point }
 import ./rules/colony { Colony }
+import ./rules/forecast
 import ./rules/samples { burrows, site }
 import ./rules/seabed { Site }
 import ./screens {
   at, choose, click_at, day, glass, on_screen, open_saved, pass_night, stored_colony, tally,
 }
+
+import ./words
 
 with test_tabs
 
@@ -174,4 +177,39 @@ test "an overcrowded colony opens as it was saved, with no vacancy and no word o
   expect not tab.overflows_horizontally(css("html"))
   pass_night(tab)
   expect tab.count(css(".diary li")) > 0 and not tab.has_text(css(".diary"), "vacancy")
+}
+
+test "on a phone, no eel's name hides its wish, even in a crowded tank" {
+  set_time_limit(120s)
+  var tank = samples.overcrowded()
+  tank.flow.heading = 6
+  tab = open_tonight(tank, 360)
+  for i, plan in forecast.of(tank).plans {
+    :refused(wish) = plan else continue
+    choose(tab, words.name(i))
+    wait(200ms)
+    pixel = on_screen(tab, camera.above(tank.sand, wish.site.spot()))
+    expect is_red(tab.color_at(glass(), pixel.x, pixel.y))
+  }
+}
+
+test "on a phone, the ring, the star, the arrow, the cross and the stop sign differ in shape" {
+  set_time_limit(120s)
+  tab = open_tonight(samples.first_evening(), 360)
+  choose(tab, "Spigot")
+  wait(200ms)
+  shapes = [at(3, 0), at(7, 0), at(5, 3), at(5, 5), at(14, 4)].map(point => {
+    middle = on_screen(tab, point)
+    List.filled_by(169, i => {
+      color = tab.color_at(glass(), middle.x + F64(i % 13 - 6), middle.y + F64(i / 13 - 6))
+      is_green(color) or is_blue(color) or is_red(color)
+    })
+  })
+
+  for second in 1..5 {
+    for first in 0..second {
+      unlike = List.filled_by(169, i => shapes[first][i] != shapes[second][i])
+      expect unlike.count(it => it) >= 20
+    }
+  }
 }

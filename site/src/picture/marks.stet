@@ -2,6 +2,7 @@
 // they can be told apart on a phone.
 import browser
 import ./camera { Point }
+import ./frames { Frame, to_pixels }
 import ./pens { Pen }
 import ./placement { Width }
 import ../rules/forecast { Forecast }
@@ -49,6 +50,24 @@ fn size_at(width: Width) -> F64 { max(F64(width) / 900.0, 0.56) }
 
 fn pixel_of(site: Site, sand: Sand, width: Width) -> Point {
   camera.above(sand, site.spot()) * (F64(width) / camera.width)
+}
+
+// Boxes that cover the marks on the screen: one for each shape, and a row of them along each line.
+pub fn frames_of(shown: [Mark], sand: Sand, width: Width) -> List<Frame> {
+  size = size_at(width)
+  (wide, narrow) = (to_pixels(26.0 * size), to_pixels(8.0 * size))
+  var boxes = List<Frame>()
+  for mark in shown {
+    at = pixel_of(mark.site, sand, width)
+    boxes.push(Frame.around(at, wide, wide))
+    way = pixel_of(mark.from else continue, sand, width) - at
+    steps = to_pixels(way.length()) / narrow
+    for step in 1..steps {
+      boxes.push(Frame.around(at + way * (F64(step) / F64(steps)), narrow, narrow))
+    }
+  }
+
+  boxes
 }
 
 pub fn draw(pen: Pen, shown: [Mark], sand: Sand, width: Width) {

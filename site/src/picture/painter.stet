@@ -4,6 +4,7 @@ import ./camera
 import ./charts { Chart }
 import ./dunes { Relief }
 import ./eels
+import ./frames { Frame }
 import ./glove
 import ./guides { Guide }
 import ./marks { Mark }
@@ -24,7 +25,7 @@ import ../rules/visit { Visit }
 pub data Overlay { guide: Guide?, chart: Chart?, marks: List<Mark>, selected: Int? }
 
 // The sand is slow to paint and seldom changes, so it's kept on a canvas of its own. The tags are
-// slow to place, so their sheet is kept too, with the figures and the choice that it was made for.
+// slow to place, so their sheet is kept too, with the figures, the choice and the marks that it was made for.
 pub type Painter {
   pen: Pen,
   sand_pen: Pen,
@@ -33,6 +34,7 @@ pub type Painter {
   pub readonly sheet: Sheet,
   figures: List<Figure> = [],
   chosen: Int? = none,
+  marked: List<Frame> = [],
 }
   claim @sheet.says(@figures.map(figure => figure.complaint), @chosen)
 
@@ -61,7 +63,7 @@ pub fn Painter.paint(edit self, tank: Colony, today: Visit, scene: Scene, overla
   @draw_afloat(tank, today, scene)
 
   // Tags come last, so that nothing hides one.
-  @place_tags(tank, complaints, overlay.selected)
+  @place_tags(tank, complaints, overlay.selected, overlay.marks)
   marks.draw(@pen, overlay.marks, tank.sand, @sheet.width)
   tags.draw(@pen, @sheet, 1.0 - 0.6 * scene.darkness)
 }
@@ -120,15 +122,17 @@ fn Painter.draw_resident(self, tank: Colony, scene: Scene, index: Int, complaint
   @pen.restore()
 }
 
-fn Painter.place_tags(edit self, tank: Colony, complaints: [Need?], chosen: Int?) {
+fn Painter.place_tags(edit self, tank: Colony, complaints: [Need?], chosen: Int?, shown: [Mark]) {
   claim @sheet.says(complaints, chosen)  // Even if it's a sheet that was kept.
 
   width = @pen.canvas.client_width.clamp(placement.narrowest, placement.widest)
   figures = placement.figures_of(tank, complaints, width)
-  if width == @sheet.width and figures == @figures and chosen == @chosen { return }
-  @sheet = placement.lay_out(width, figures, chosen)
+  marked = marks.frames_of(shown, tank.sand, width)
+  if width == @sheet.width and figures == @figures and chosen == @chosen and marked == @marked { return }
+  @sheet = placement.lay_out(width, figures, chosen, marked)
   @figures = figures
   @chosen = chosen
+  @marked = marked
 }
 
 // Matches the canvases to the screen, and repaints the sand if it's out of date.

@@ -135,7 +135,8 @@ pub spec fn Sheet.says(self, complaints: [Need?], chosen: Int?) -> Bool {
     }
 }
 
-pub fn lay_out(width: Width, figures: [Figure], chosen: Int?) -> Sheet {
+// The name keeps off what's `marked`, if it can.
+pub fn lay_out(width: Width, figures: [Figure], chosen: Int?, marked: [Frame] = []) -> Sheet {
   require figures.size <= colony.capacity
   require if chosen is some(i) { 0 <= i < figures.size }
   claim never panics  // There's always room.
@@ -154,7 +155,7 @@ pub fn lay_out(width: Width, figures: [Figure], chosen: Int?) -> Sheet {
   }
 
   // The name comes last, so that choosing an eel moves no complaint.
-  if chosen is some(i) { sheet.add_name(figures, i) }
+  if chosen is some(i) { sheet.add_name(figures, i, marked) }
   sheet
 }
 
@@ -247,7 +248,7 @@ fn Sheet.any_room_by(self, figure: Figure, topic: Topic, side: Pixels) -> Frame?
   none
 }
 
-fn Sheet.add_name(edit self, figures: [Figure], owner: Int) {
+fn Sheet.add_name(edit self, figures: [Figure], owner: Int, marked: [Frame]) {
   require 0 <= owner < figures.size <= colony.capacity
   proved require @leaves_room()
   claim never panics
@@ -255,7 +256,7 @@ fn Sheet.add_name(edit self, figures: [Figure], owner: Int) {
 
   name = words.name(owner)
   long = name.size * letter_width + 12
-  frame = @best_frame(figures, owner, :name, long, lettered_height, may_stray: true)
+  frame = @best_frame(figures, owner, :name, long, lettered_height, may_stray: true, marked: marked)
     else Frame { ..name_corner, width: long }
   @add(figures, owner, :name, name, frame)
 }
@@ -321,6 +322,9 @@ const directions: List<Point> = List.filled_by(16, i => {
   Point { x: angle.sin(), y: angle.cos() }
 })
 
+// The cost of hiding a pixel of the forecast, which is far more than that of an eel.
+const hiding_a_mark = 20.0
+
 // Tries places in widening rings round a burrow, out to the far side of the picture, for the one
 // that costs least. Costs are in the pixels of pointer that would be as bad.
 fn Sheet.best_frame(
@@ -332,6 +336,7 @@ fn Sheet.best_frame(
   height: Pixels,
   limit: F64 = 1e9,
   may_stray: Bool = false,
+  marked: [Frame] = [],
 ) -> Frame? {
   require 0 <= owner < figures.size <= colony.capacity and width >= 0 and height >= 0
   claim never panics
@@ -357,6 +362,10 @@ fn Sheet.best_frame(
       }
 
       var cost = gap + 2.0 * (1.0 - way.y) + burial(parts, frame)
+      if cost < lowest {
+        cost += marked.sum(mark => hiding_a_mark * F64(frame.shared_area(mark)))
+      }
+
       if cost < lowest { cost += @doubt(figures, owner, frame) }
       if cost < lowest {
         best = frame
