@@ -2,6 +2,7 @@
 import widgets/dialog
 import widgets/shortcuts { Command }
 import ./controls { Tool }
+import ./legend { Legend }
 import ./lenses { Lens }
 import ./picture/signs
 import ./rules/colony
@@ -70,11 +71,24 @@ pub view Guide() {
         </Topic>
         <Topic title="Make a vacancy">
           "Young and newcomers settle only in a vacancy: a free site where they'd be content, and would cost no eel any room, food or lookout. "
-          "With none they don't come, though parents can try again the next night. "
+          "A hatchling takes the one nearest its elder parent. With none they don't come, and the diary says so, but parents can try again the next night. "
           "Turn the current or heap sand downstream to make more, for up to {colony.capacity} eels."
+        </Topic>
+        <Topic title="See who refuses">
+          "Each eel's card says what it will do tonight. "
+          "One that stays only because neighbors refuse has a wish: the site that it would have taken if they had no say. "
+          "The card names the objector, who is the oldest eel that would lose by the move, and what it would lose."
         </Topic>
       </div>
       <Signs/>
+      <h3>"Look ahead"</h3>
+      <p>
+        "Show Tonight forecasts the night as if it fell now, courtship included, and counts who will move, settle and be turned away. "
+        "An arrow runs to each mover's new site. Rings are the vacancies after those moves, and a star is where a new eel will settle. "
+        "Choose an eel to see its wish crossed out, and a stop sign on its objector. "
+        "Looking changes nothing, and the night does just this unless the sand, the current or the meals change first."
+      </p>
+      <Legend/>
       <h3>"Keys"</h3>
       <p>
         "With the focus on the tank, the arrow keys move your hand, Space presses, and Escape takes it out."

@@ -124,3 +124,15 @@ test "the hint about vacancies moves no control, at any width" {
     expect hint(tab) == no_vacancy and tab.bounding_box(css(".toolbar")) == toolbar
   }
 }
+
+test "the guide explains vacancies, wishes, each mark and the key" {
+  set_time_limit(120s)
+  tab = open_saved(samples.first_evening())
+  tab.click("Guide")
+  for phrase in ["Make a vacancy", "See who refuses", "Look ahead", "Show tonight"] {
+    expect tab.has_text(css(".guide"), phrase)
+  }
+
+  expect tab.texts(css(".guide .legend li"))
+    == ["Vacancy", "Will move", "New eel", "Refused wish", "Objector"]
+}
