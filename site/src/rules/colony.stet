@@ -239,14 +239,18 @@ pub proof fn only_a_mate_draws_it(tank: Colony, index: Int, site: Site) {
   }
 }
 
-// Whether a site is free, within the eel's range, better than its burrow and no loss to a neighbor.
-pub spec fn is_worth_taking(tank: Colony, index: Int, site: Site) -> Bool {
+// Whether a site is free, within the eel's range and better than its burrow.
+pub spec fn is_tempting(tank: Colony, index: Int, site: Site) -> Bool {
   0 <= index < tank.eels.size
     and tank.is_free(site)
     and tank.eels[index].site.distance(site)
       <= (if tank.outlook(index).is_content() { 225 } else { 600 })
     and tank.appeal(index, site) > tank.appeal(index, tank.eels[index].site)
-    and costs_nobody(tank, tank.moved(index, site), index)
+}
+
+// Whether it's also no loss to a neighbor.
+pub spec fn is_worth_taking(tank: Colony, index: Int, site: Site) -> Bool {
+  is_tempting(tank, index, site) and costs_nobody(tank, tank.moved(index, site), index)
 }
 
 // Whether everyone but the mover has as much room, as much food and as much lookout as before.
@@ -268,13 +272,35 @@ pub fn Colony.options(self, index: Int) -> List<Site> {
   }
 
   had = @outlooks()
-  @better_sites(index).filter(site => @moved(index, site).suits_others(index, had))
+  prove every i in 0..@eels.size { had[i] == @outlook(i) }
+  tempting = @better_sites(index)
+  var found = List<Site>()
+  for at, site in tempting {
+    invariant every one in found { is_worth_taking(self, index, one) }
+    invariant every one in tempting[..at] {
+      if is_worth_taking(self, index, one) { found.has(one) }
+    }
+
+    after = @moved(index, site)
+    is_welcome = after.suits_others(index, had)
+    prove is_welcome == costs_nobody(self, after, index)
+    if is_welcome { found.push(site) }
+  }
+
+  found
 }
 
 // Those that it could have if its neighbors had no say.
 fn Colony.better_sites(self, index: Int) -> List<Site> {
   require 0 <= index < @eels.size
+  claim every site: Site { result.has(site) == is_tempting(self, index, site) }
+  claim if @outlook(index).is_content() {
+    every site in result {
+      @outlook_at(index, site).is_content() and @eels[index].mate is not none
+    }
+  }
 
+  proof seabed.every_site_is_listed()
   home = @eels[index].site
   range = if @outlook(index).is_content() { edging_range } else { roaming_range }
   to_beat = @appeal(index, home)

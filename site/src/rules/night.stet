@@ -175,6 +175,7 @@ fn resettle_everyone(edit tank: Colony) -> List<Event> {
   claim tells_the_moves(result, dusk.eels, tank.eels)
   claim justifies_the_moves(result, dusk, tank.eels)
   claim have_had_turns(dusk.eels.size, dusk, tank.eels)
+  claim every event in result { event is :moved(_) | :stuck(_, _) }
 
   var events = List<Event>()
   for i in 0..tank.eels.size {
@@ -209,6 +210,7 @@ fn take_turn(edit tank: Colony, index: Int) -> Event? {
   }
 
   claim is_best_choice(tank.eels[index].site, index, was)
+  claim result is none | some(:moved(_) | :stuck(_, _))
 
   // Nothing else changes.
   claim tank.eels.size == was.eels.size and only_eels_changed(was, tank)
@@ -266,6 +268,7 @@ fn add_eels(edit tank: Colony, parents: [Int], is_open: Bool) -> List<Event> {
   spec was = old tank
   claim is_undisturbed(was, tank)
   claim tells_of_the_new(result, was.eels.size, tank.eels.size)
+  claim every event in result { event is not :moved(_) }
 
   var events = List<Event>(), vacancies = tank.vacancies()
   for parent in parents {
