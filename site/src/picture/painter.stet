@@ -25,7 +25,8 @@ import ../rules/visit { Visit }
 pub data Overlay { guide: Guide?, chart: Chart?, marks: List<Mark>, selected: Int? }
 
 // The sand is slow to paint and seldom changes, so it's kept on a canvas of its own. The tags are
-// slow to place, so their sheet is kept too, with the figures, the choice and the marks that it was made for.
+// slow to place, so their sheet is kept too, with the figures, the choice and the marks that it was
+// made for.
 pub type Painter {
   pen: Pen,
   sand_pen: Pen,
@@ -128,7 +129,10 @@ fn Painter.place_tags(edit self, tank: Colony, complaints: [Need?], chosen: Int?
   width = @pen.canvas.client_width.clamp(placement.narrowest, placement.widest)
   figures = placement.figures_of(tank, complaints, width)
   marked = marks.frames_of(shown, tank.sand, width)
-  if width == @sheet.width and figures == @figures and chosen == @chosen and marked == @marked { return }
+  if width == @sheet.width and figures == @figures and chosen == @chosen and marked == @marked {
+    return
+  }
+
   @sheet = placement.lay_out(width, figures, chosen, marked)
   @figures = figures
   @chosen = chosen

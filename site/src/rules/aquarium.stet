@@ -130,6 +130,7 @@ fn Aquarium.follow_the_clock(edit self) {
 fn Aquarium.pass_midnight(edit self) {
   require @is_midnight()
   claim (old self).led_to(self)
+  claim night.have_settled_well(old @colony.eels.size, @colony)
 
   @last_night = night.pass(edit @colony)
   @today.turn_in(@colony, night_beats)

@@ -133,8 +133,12 @@ pub fn Colony.company_of(self, index: Int) -> Company {
       == any i, other in @eels { other.site == site and i != index and mate != i }
   }
 
+  claim result.strangers == strangers_among(@eels, @eels.size, index, mate)
+
   var company = Company {}
   for i, other in @eels {
+    invariant company.strangers.size <= i
+    invariant company.strangers == strangers_among(@eels, i, index, mate)
     invariant company.mate == if mate is some(j) and j < i { some(@eels[j].site) } else { none }
 
     if @eels[index].mate == i {
@@ -145,6 +149,38 @@ pub fn Colony.company_of(self, index: Int) -> Company {
   }
 
   company
+}
+
+// The burrows of the first `count` eels, in order, but for one eel and its mate.
+spec fn strangers_among(eels: [Eel], count: Int, index: Int, mate: Int?) -> [Site] {
+  if not 0 < count <= eels.size { return [] }
+  earlier = strangers_among(eels, count - 1, index, mate)
+  if count - 1 == index or mate == count - 1 { earlier } else { earlier + [eels[count - 1].site] }
+}
+
+proof fn the_same_strangers(a: [Eel], b: [Eel], count: Int, index: Int, mate: Int?) {
+  require nobody_moved(a, b)
+
+  claim strangers_among(a, count, index, mate) == strangers_among(b, count, index, mate)
+
+  if count > 0 { the_same_strangers(a, b, count - 1, index, mate) }
+}
+
+pub spec fn is_laid_out_like(a: Colony, b: Colony) -> Bool {
+  a.sand == b.sand
+    and a.flow == b.flow
+    and nobody_moved(a.eels, b.eels)
+    and every i, one in a.eels { b.eels[i].mate == one.mate }
+}
+
+// What an eel expects depends only on the sand, the current, the burrows and who its mate is.
+pub proof fn layout_decides_outlook(a: Colony, b: Colony, index: Int) {
+  require is_laid_out_like(a, b) and 0 <= index < a.eels.size
+
+  claim if a.outlook(index) returns had { b.outlook(index) returns _ and b.outlook(index) == had }
+
+  the_same_strangers(a.eels, b.eels, a.eels.size, index, a.eels[index].mate)
+  prove identical(a.company_of(index), b.company_of(index))
 }
 
 // What an eel expects if it lives at `site`, and the others stay where they are.
@@ -403,11 +439,85 @@ pub fn Colony.wish(self, index: Int) -> Wish? {
   none
 }
 
-// The free sites where a new, single eel would be content, and would cost no eel anything.
+// Whether a site is free, and a new, single eel would be content there and cost no eel anything.
+pub spec fn is_vacancy(tank: Colony, site: Site) -> Bool {
+  opaque
+  tank.eels.size < 36
+    and tank.is_free(site)
+    and is_content(tank.joined_at(site), tank.eels.size)
+    and nobody_loses(tank, tank.joined_at(site))
+}
+
+pub spec fn is_content(tank: Colony, index: Int) -> Bool {
+  0 <= index < tank.eels.size and tank.outlook(index) returns _ and tank.outlook(index).is_content()
+}
+
+// Whether each eel that was there has as much room, as much food and as much lookout as before.
+pub spec fn nobody_loses(before: Colony, after: Colony) -> Bool {
+  opaque
+  after.eels.size >= before.eels.size and every i in 0..before.eels.size {
+    if before.outlook(i) returns had {
+      after.outlook(i) returns _ and every need: Need { after.outlook(i).of(need) >= had.of(need) }
+    }
+  }
+}
+
+pub proof fn no_losses_add_up(a: Colony, b: Colony, c: Colony) {
+  require nobody_loses(a, b) and nobody_loses(b, c)
+
+  claim nobody_loses(a, c)
+}
+
 pub fn Colony.vacancies(self) -> List<Site> {
+  claim every site: Site { result.has(site) == is_vacancy(self, site) }
+
   if @is_full() { return [] }
   had = @outlooks()
-  seabed.all_sites.filter(site => @is_free(site) and @joined_at(site).suits_everyone(had))
+  proof seabed.every_site_is_listed()
+  prove every i in 0..@eels.size { @outlook(i) returns _ and had[i] == @outlook(i) }
+  var found = List<Site>()
+  for at, site in seabed.all_sites {
+    invariant every one in found { is_vacancy(self, one) }
+    invariant every one in seabed.all_sites[..at] {
+      if is_vacancy(self, one) { found.has(one) }
+    }
+
+    if not @is_free(site) { continue }
+    after = @joined_at(site)
+    is_vacant = after.outlook(had.size).is_content() and after.leaves_all_with(had)
+    prove nobody_loses(self, after) == all_keep(after, had)
+    prove is_vacant == is_vacancy(self, site)
+    if is_vacant { found.push(site) }
+  }
+
+  found
+}
+
+// Whichever single eel takes a vacancy, it's content and costs nobody anything.
+pub proof fn a_vacancy_suits_any_eel(before: Colony, after: Colony, site: Site) {
+  spec new = before.eels.size
+
+  require is_vacancy(before, site)
+  require after.sand == before.sand and after.flow == before.flow and after.eels.size == new + 1
+  require every i, one in before.eels {
+    after.eels[i].site == one.site and after.eels[i].mate == one.mate
+  }
+
+  require after.eels[new].site == site and after.eels[new].mate is none
+
+  claim is_content(after, new) and nobody_loses(before, after)
+
+  spec tried = before.joined_at(site)
+  prove is_laid_out_like(tried, after)
+  prove every i in 0..=new {
+    if tried.outlook(i) returns had { after.outlook(i) returns _ and after.outlook(i) == had }
+  } by {
+    layout_decides_outlook(tried, after, i)
+  }
+
+  prove is_content(tried, new) and nobody_loses(before, tried)
+  prove nobody_loses(tried, after)
+  no_losses_add_up(before, tried, after)
 }
 
 // Any single eel will do, since neither its kind nor its age changes what anyone expects.
@@ -419,9 +529,16 @@ fn Colony.joined_at(self, site: Site) -> Colony {
   after
 }
 
-// Whether the newest eel is content, and the others have all that they had before it came.
-fn Colony.suits_everyone(self, had: [Outlook]) -> Bool {
-  require had.size == @eels.size - 1
+spec fn all_keep(tank: Colony, had: [Outlook]) -> Bool {
+  opaque
+  had.size <= tank.eels.size and every i in 0..had.size {
+    tank.outlook(i) returns _ and tank.outlook(i).has_all_of(had[i])
+  }
+}
 
-  @outlook(had.size).is_content() and had.size.all_below(i => @outlook(i).has_all_of(had[i]))
+fn Colony.leaves_all_with(self, had: [Outlook]) -> Bool {
+  require had.size <= @eels.size
+  claim result == all_keep(self, had)
+
+  had.size.all_below(i => @outlook(i).has_all_of(had[i]))
 }

@@ -1,5 +1,5 @@
 // What happens between one visit and the next: courtship, moves and arrivals.
-import ./colony { Colony, only_eels_changed }
+import ./colony { Colony, is_vacancy, nobody_loses, only_eels_changed }
 import ./eel { Eel, Species, Trust }
 import ./needs { Need }
 import ./seabed { Site }
@@ -126,6 +126,30 @@ pub spec fn tells_of_the_new(events: [Event], first: Int, end: Int) -> Bool {
   }
 }
 
+// Whether each eel from `first` on is content at dawn, and took a vacancy in the tank as it found
+// it, where every eel still has all that it had just before that one came.
+pub spec fn have_settled_well(first: Int, dawn: Colony) -> Bool {
+  opaque
+  first >= 0 and every new in first..dawn.eels.size {
+    colony.is_content(dawn, new) and any found: Colony {
+      found.eels.size == new
+        and is_undisturbed(found, dawn)
+        and is_vacancy(found, dawn.eels[new].site)
+        and nobody_loses(found, dawn)
+    }
+  }
+}
+
+// Whether an eel is said to be turned away only from a tank that isn't full and has no vacancy
+// left.
+pub spec fn turns_away_fairly(events: [Event], dawn: Colony) -> Bool {
+  every event in events {
+    if event is :childless(_, _) | :drifted_on {
+      dawn.eels.size < 36 and every site: Site { not is_vacancy(dawn, site) }
+    }
+  }
+}
+
 // Returns what happened, in order.
 pub fn pass(edit tank: Colony) -> List<Event> {
   spec dusk = old tank
@@ -136,6 +160,7 @@ pub fn pass(edit tank: Colony) -> List<Event> {
   claim have_had_turns(dusk.eels.size, dusk, tank.eels)
 
   claim tells_of_the_new(result, dusk.eels.size, tank.eels.size)
+  claim have_settled_well(dusk.eels.size, tank) and turns_away_fairly(result, tank)
 
   // Courtship and arrivals go by the day that has just ended, before anyone has moved.
   is_thriving =
@@ -254,7 +279,7 @@ fn is_ready_to_spawn(tank: Colony, index: Int, is_thriving: [Bool]) -> Bool {
 }
 
 // Whether the eels that were there are in the same burrows with the same mates, in the same tank.
-spec fn is_undisturbed(before: Colony, after: Colony) -> Bool {
+pub spec fn is_undisturbed(before: Colony, after: Colony) -> Bool {
   only_eels_changed(before, after)
     and after.eels.size >= before.eels.size
     and every i, one in before.eels {
@@ -269,13 +294,19 @@ fn add_eels(edit tank: Colony, parents: [Int], is_open: Bool) -> List<Event> {
   claim is_undisturbed(was, tank)
   claim tells_of_the_new(result, was.eels.size, tank.eels.size)
   claim every event in result { event is not :moved(_) }
+  claim have_settled_well(was.eels.size, tank) and turns_away_fairly(result, tank)
 
   var events = List<Event>(), vacancies = tank.vacancies()
   for parent in parents {
+    invariant every site: Site { vacancies.has(site) == is_vacancy(tank, site) }
+    invariant have_settled_well(was.eels.size, tank) and turns_away_fairly(events, tank)
+
     if tank.is_full() { break }
     home = tank.eels[parent].site
     if vacancies.min_by(site => (site.distance(home), site.row, site.column)) is some(site) {
+      spec found = tank
       events.push(hatch(edit tank, parent, site))
+      proof one_more_settles_well(was.eels.size, found, tank, site)
       vacancies = tank.vacancies()
     } else {
       events.push(:childless(parent, tank.eels[parent].mate else panic("a parent has a mate")))
@@ -283,17 +314,45 @@ fn add_eels(edit tank: Colony, parents: [Int], is_open: Bool) -> List<Event> {
   }
 
   if is_open and not tank.is_full() {
-    chosen = vacancies.min_by(site => whim(site, tank.day))
-    events.push(if chosen is some(site) { welcome(edit tank, site) } else { :drifted_on })
+    if vacancies.min_by(site => whim(site, tank.day)) is some(site) {
+      spec found = tank
+      events.push(welcome(edit tank, site))
+      proof one_more_settles_well(was.eels.size, found, tank, site)
+    } else {
+      events.push(:drifted_on)
+    }
   }
 
   events
 }
 
+spec fn has_gained_an_eel(before: Colony, after: Colony, site: Site) -> Bool {
+  is_undisturbed(before, after)
+    and after.eels.size == before.eels.size + 1
+    and after.eels[before.eels.size].site == site
+    and after.eels[before.eels.size].mate is none
+}
+
+// An eel that takes a vacancy costs nobody anything, so those who came before it stay content.
+proof fn one_more_settles_well(first: Int, before: Colony, after: Colony, site: Site) {
+  require have_settled_well(first, before) and is_vacancy(before, site)
+  require has_gained_an_eel(before, after, site)
+
+  claim have_settled_well(first, after)
+
+  colony.a_vacancy_suits_any_eel(before, after, site)
+  prove every found: Colony {
+    if nobody_loses(found, before) { nobody_loses(found, after) }
+  } by {
+    colony.no_losses_add_up(found, before, after)
+  }
+
+  prove every new in first..before.eels.size { colony.is_content(after, new) }
+}
+
 // A young eel learns most of its parent's trust.
 fn hatch(edit tank: Colony, index: Int, site: Site) -> Event {
-  claim is_undisturbed(old tank, tank)
-  claim tank.eels.size == old tank.eels.size + 1 and result == :hatched(old tank.eels.size, index)
+  claim has_gained_an_eel(old tank, tank, site) and result == :hatched(old tank.eels.size, index)
 
   parent = tank.eels[index]
   trust = Trust(parent.trust.level() * 3 / 4)
@@ -306,8 +365,7 @@ fn hatch(edit tank: Colony, index: Int, site: Site) -> Event {
 fn is_inviting(is_thriving: [Bool]) -> Bool { 2 * is_thriving.count(it => it) >= is_thriving.size }
 
 fn welcome(edit tank: Colony, site: Site) -> Event {
-  claim is_undisturbed(old tank, tank)
-  claim tank.eels.size == old tank.eels.size + 1 and result == :arrived(old tank.eels.size)
+  claim has_gained_an_eel(old tank, tank, site) and result == :arrived(old tank.eels.size)
 
   species = Species.all[tank.day % Species.all.size]
   settle(edit tank, Eel { species, site, trust: Trust(tank.trust() / 2) })
