@@ -1,6 +1,7 @@
 // What the night would do if it fell now. It's found by passing that night in a copy of the colony,
 // so it has no rules of its own to get wrong.
 import ./colony { Colony, Wish }
+import ./eel { Eel }
 import ./night { Event, Move }
 import ./seabed { Site }
 
@@ -18,14 +19,38 @@ pub fn Forecast.moves(self) -> List<Move> {
   @plans.filter_map(plan => if plan is :move(move) { some(move) } else { none })
 }
 
-pub fn of(tank: Colony) -> Forecast {
+fn after_a_night(tank: Colony) -> (Colony, List<Event>) {
+  claim night.tells_the_moves(result.1, tank.eels, result.0.eels)
+
   var dawn = copy tank
   events = night.pass(edit dawn)
+  (dawn, events)
+}
+
+// Whether the eels would be just where the forecast says at dawn, the new ones included.
+pub spec fn Forecast.foretells(self, dusk: [Eel], dawn: [Eel]) -> Bool {
+  @plans.size == dusk.size
+    and dawn.size == dusk.size + @new_burrows.size
+    and (every i, plan in @plans {
+      dawn[i].site == if plan is :move(move) { move.to } else { dusk[i].site }
+    })
+    and every i, site in @new_burrows { dawn[dusk.size + i].site == site }
+}
+
+pub fn of(tank: Colony) -> Forecast {
+  claim result.foretells(tank.eels, after_a_night(tank).0.eels)
+
+  (dawn, events) = after_a_night(tank)
 
   // A wish depends on the tank as its eel finds it, so this goes back over the night turn by turn.
   var seen = copy tank, plans = List<Plan>()
   if events.first() is some(:paired(first, second)) { seen.pair(first, second) }
   for i in 0..tank.eels.size {
+    invariant plans.size == i
+    invariant every j, plan in plans {
+      dawn.eels[j].site == if plan is :move(move) { move.to } else { tank.eels[j].site }
+    }
+
     plan = plan_of(i, seen, events)
     if plan is :move(move) { seen = seen.moved(i, move.to) }
     plans.push(plan)
@@ -40,6 +65,12 @@ pub fn of(tank: Colony) -> Forecast {
 }
 
 fn plan_of(index: Int, seen: Colony, events: [Event]) -> Plan {
+  claim if result is :move(move) {
+    move.mover == index and events.has(:moved(move))
+  } else {
+    events.count(event => event is :moved(move) and move.mover == index) == 0
+  }
+
   for event in events {
     if event is :moved(move) and move.mover == index { return :move(move) }
   }

@@ -1,5 +1,5 @@
 import ./current { Current }
-import ./eel { Eel, Species, Trust }
+import ./eel { Species, Trust }
 import ./needs { Percent }
 import ./samples { burrows, colony_at, feed_everyone, raise_dune, site }
 import ./seabed { Column, Row }

@@ -32,6 +32,17 @@ pub fn Outlook.has_all_of(self, had: Outlook) -> Bool {
 
 // The first of room, food and lookout that's less well met than it was.
 pub fn Outlook.first_loss_from(self, had: Outlook) -> Need? {
+  claim result
+    == if @room < had.room {
+      some(:room)
+    } else if @food < had.food {
+      some(:food)
+    } else if @lookout < had.lookout {
+      some(:lookout)
+    } else {
+      none
+    }
+
   Need.all.first_where(need => @of(need) < had.of(need))
 }
 
