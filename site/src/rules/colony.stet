@@ -137,8 +137,6 @@ pub fn Colony.company_of(self, index: Int) -> Company {
 
   var company = Company {}
   for i, other in @eels {
-    invariant company.strangers.size <= i
-    invariant company.strangers == strangers_among(@eels, i, index, mate)
     invariant company.mate == if mate is some(j) and j < i { some(@eels[j].site) } else { none }
 
     if @eels[index].mate == i {
@@ -180,7 +178,6 @@ pub proof fn layout_decides_outlook(a: Colony, b: Colony, index: Int) {
   claim if a.outlook(index) returns had { b.outlook(index) returns _ and b.outlook(index) == had }
 
   the_same_strangers(a.eels, b.eels, a.eels.size, index, a.eels[index].mate)
-  prove identical(a.company_of(index), b.company_of(index))
 }
 
 // What an eel expects if it lives at `site`, and the others stay where they are.
@@ -308,7 +305,6 @@ pub fn Colony.options(self, index: Int) -> List<Site> {
   }
 
   had = @outlooks()
-  prove every i in 0..@eels.size { had[i] == @outlook(i) }
   tempting = @better_sites(index)
   var found = List<Site>()
   for at, site in tempting {
@@ -498,7 +494,6 @@ pub fn Colony.vacancies(self) -> List<Site> {
   if @is_full() { return [] }
   had = @outlooks()
   proof seabed.every_site_is_listed()
-  prove every i in 0..@eels.size { @outlook(i) returns _ and had[i] == @outlook(i) }
   var found = List<Site>()
   for at, site in seabed.all_sites {
     invariant every one in found { is_vacancy(self, one) }
@@ -510,7 +505,6 @@ pub fn Colony.vacancies(self) -> List<Site> {
     after = @joined_at(site)
     is_vacant = after.outlook(had.size).is_content() and after.leaves_all_with(had)
     prove nobody_loses(self, after) == all_keep(after, had)
-    prove is_vacant == is_vacancy(self, site)
     if is_vacant { found.push(site) }
   }
 
@@ -532,16 +526,11 @@ pub proof fn a_vacancy_suits_any_eel(before: Colony, after: Colony, site: Site) 
   claim is_content(after, new) and nobody_loses(before, after)
 
   spec tried = before.joined_at(site)
-  prove is_laid_out_like(tried, after)
   prove every i in 0..=new {
     if tried.outlook(i) returns had { after.outlook(i) returns _ and after.outlook(i) == had }
   } by {
     layout_decides_outlook(tried, after, i)
   }
-
-  prove is_content(tried, new) and nobody_loses(before, tried)
-  prove nobody_loses(tried, after)
-  no_losses_add_up(before, tried, after)
 }
 
 // Any single eel will do, since neither its kind nor its age changes what anyone expects.

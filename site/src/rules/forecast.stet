@@ -47,9 +47,6 @@ pub fn of(tank: Colony) -> Forecast {
   if events.first() is some(:paired(first, second)) { seen.pair(first, second) }
   for i in 0..tank.eels.size {
     invariant plans.size == i
-    invariant every j, plan in plans {
-      dawn.eels[j].site == if plan is :move(move) { move.to } else { tank.eels[j].site }
-    }
 
     plan = plan_of(i, seen, events)
     if plan is :move(move) { seen = seen.moved(i, move.to) }

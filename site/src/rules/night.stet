@@ -299,6 +299,8 @@ fn add_eels(edit tank: Colony, parents: [Int], is_open: Bool) -> List<Event> {
   var events = List<Event>(), vacancies = tank.vacancies()
   for parent in parents {
     invariant every site: Site { vacancies.has(site) == is_vacancy(tank, site) }
+
+    // Once one eel is turned away there's no vacancy, so nobody settles after it.
     invariant have_settled_well(was.eels.size, tank) and turns_away_fairly(events, tank)
 
     if tank.is_full() { break }
