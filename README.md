@@ -11,7 +11,7 @@ It's written in Stet, whose pages are experimental. It has only been tried in Ch
 ## How to play
 
 - **Visit.** Put the pointer, or a finger, in the tank and keep it still. A gold ring fills round each eel nearby as it gets used to you, by up to 15% a day. Press on an eel, or on its tag, to see how it's doing.
-- **Shape.** Hold Heap or Scoop on the sand, and drag with Aim to point the current. Each eel needs room, food and a neighbor in sight. A level bed feeds only about a dozen, so bank the sand up downstream. Show Food and Show Sight map the wakes and the lines of sight.
+- **Shape.** Hold Heap or Scoop on the sand, and drag with Aim to point the current. Each eel needs room, food and a neighbor in sight. Left as it is, a new tank has room for 9. A current to the back makes that 16, and a bank of sand downstream makes it more. Show Food and Show Sight map the wakes and the lines of sight.
 - **Look ahead.** Show Tonight forecasts the night as if it fell now: who will move, where there's a vacancy, and where a new eel will settle. An eel's card says what it will do, or who refuses its move.
 - **Let night fall.** Unhappy eels move, pairs court and edge closer, and a thriving colony gains young and newcomers, up to 36, wherever there's a vacancy.
 
@@ -37,13 +37,16 @@ Every speck on the screen is a real one, and an eel's meals are the specks that 
 - **Proved, of the scores:** of two sites, the more comfortable scores higher, and nearness to a mate decides only between those that are equally comfortable. So no eel moves to where it expects less comfort. A site that meets a need better and none worse scores higher, and one that meets no need better does so only if it's nearer to a mate. A content eel moves only if it has a mate, and only to where it expects to stay content.
 - **Proved, of the page:** playing changes burrows only at midnight, by one such night, and night falls only when it's asked for. The only other ways are to start over, which takes a yes, and to take on the saved colony, as when another tab changes it. Through all of those, the visit keeps track of each eel as out, bolting or hiding, and the chosen eel exists.
 - **Checked on loading:** a saved colony is refused if two eels share a burrow, or an eel's mate isn't another whose mate it is. Nothing checks that it was reached by fair play. If it's refused, the page says so and starts a new tank, and the old text stays in the browser's storage as `colony.unread`.
-- **Only tested:** how much room, food and lookout a site gives, how comfort weighs a gain in one against a loss in another, that an eel finds at its new burrow what it expected, which of two equal sites it takes, that mates edge closer, which controls ask for night, saving, two tabs acting at once, and who courts, hatches or arrives, and where.
+- **Only tested:** how much room, food and lookout a site gives, how comfort weighs a gain in one against a loss in another, that an eel finds at its new burrow what it expected, which of two equal sites it takes, that mates edge closer, which controls ask for night, saving, two tabs acting at once, and who courts.
 
 ### Every new eel is content at dawn, and its coming lowers no other eel's room, food or lookout
 
 A vacancy is a free site where a new, single eel would be content, and where it would cost no eel, its parents included, any room, food or lookout, as the cards show them. A tank of 36 has none.
 
 After the moves, the young that are due settle, those of the oldest parent first, and then a newcomer. Each takes only a vacancy, and counts those who have just settled. A hatchling takes the one that's nearest its elder parent, then the frontmost, then the leftmost. A newcomer goes by a whim that changes from day to day. With no vacancy the eel doesn't come, and its parents needn't wait to try again. The diary says so, unless the tank holds 36. So does the hint at the end of a good day, if tonight has no vacancy. A colony that was saved overcrowded opens as it was, and no eel leaves.
+
+- **Proved, of every night:** each new eel takes a site that's a vacancy when it comes, and is content at dawn. At dawn every eel has all the room, food and lookout that it had just before any younger one came that night. The night records an eel as turned away only if the tank ends with under 36 eels and no vacancy. The list of vacancies has every one, and no other site.
+- **Only tested:** who is due and in what order, which vacancy each takes, that each one who's turned away is recorded, that its parents needn't wait, and the words of the diary and the hint. As above, so is how much room, food and lookout a site gives.
 
 ### If the sand, the current and the meals don't change before midnight, the night does exactly what was forecast
 
@@ -52,6 +55,14 @@ The forecast is of the night as if it fell now, that night's courtship included,
 An eel that stays only because neighbors refuse has a wish: the site that it would have taken at its turn if they had no say. The objector is the oldest eel who would lose by that move, and its loss is the first of room, food and lookout that would fall.
 
 Show Tonight draws an arrow for each move, the vacancies as they'll be after the moves, and a stronger mark wherever a new eel will settle. For the chosen eel alone, it draws the wish and marks the objector. It says in words how many eels will move, settle and be turned away. Whatever Show is on, the card says that its eel will move and why, or would move but for its objector, or is unhappy at its turn and can find no better site, or will stay.
+
+The marks differ in shape: a ring for a vacancy, an arrow for a move, a star for a new eel, a dashed line to a cross for a wish, and a stop sign on the objector's burrow. The words and a legend are under Let night fall.
+
+- **Proved:** the forecast of a colony puts every eel, old and new, just where a night in that same colony would. It's found by passing that night in a copy, and can't change the colony that it's given.
+- **Proved, of a wish:** in the tank that it's worked out for, no free site in range is better, the objector is the oldest eel who would lose by the move, and the loss is its first. An eel that has a better site in range either has a wish or is free to move.
+- **Only tested:** that trust makes no difference, since the page forecasts with trust left out. So are the reasons for the moves, the count of those turned away, that wishes and vacancies are worked out at the right point of the night, which of two equal sites is wished for, that the page keeps the forecast up to date and hides it at night, and all that's drawn and said.
+- **Measured by hand:** the forecast is worked out in a worker, where 36 eels take about a tenth of a second in Chromium, or up to three tenths on a busy machine. Digging has the frame rate that it had without it. If the worker can't be loaded, the page does that work itself.
+- **Where that stops:** a star may be on a site that has no ring, if it's an eel who has just settled that makes it a vacancy. A dune can put two sites on one point of the picture, and then their marks overlap.
 
 ### Alarm spreads only between eels that can see each other
 
@@ -91,11 +102,11 @@ It's also proved that nothing a colony does, a fright included, takes away trust
 
 - Comfort is an eel's three needs added up, with the worst counted three times. An eel may trade one of its own needs for another, if that leaves it more comfortable.
 - Neighbors refuse a move that would cost them any room, food or lookout, as their cards show them, whatever else they'd gain. Without that, hungry eels leapfrog upstream until all are jammed against the glass.
-- A chosen eel's name goes where it hides the least, even if that's far from the eel.
+- A chosen eel's name goes where it hides the least, even if that's far from the eel. It would rather hide an eel than one of the forecast's marks.
 - Sight is checked at 11 points, so it can miss a dune that just grazes the line.
 - Eels never die or leave. A neglected colony just stops growing.
 - At dusk all the eels go to bed, which isn't an alarm.
-- The diary has only the last night, and isn't saved.
+- The diary has only the last night, and isn't saved. Its line for the unhappy eels who stayed comes last, whether or not they had a wish.
 - A tab that has missed another's saves takes them on, and drops its own last step.
 - If the browser has no room to save, the page says so, and tries again at the next change. A browser that's killed can lose the last minute.
 
@@ -103,9 +114,9 @@ It's also proved that nothing a colony does, a fright included, takes away trust
 
 | In site/src | What's there |
 |-|-|
-| rules/ | The tank itself, in whole numbers, with no vars or views. Start with colony.stet, plankton.stet and visit.stet. aquarium.stet has all that's being played, in one record |
+| rules/ | The tank itself, in whole numbers, with no vars or views. Start with colony.stet, plankton.stet and visit.stet, and then night.stet and forecast.stet. aquarium.stet has all that's being played, in one record |
 | picture/ | The drawing, from painter.stet down, with the tags' layout in placement.stet. Nothing in it changes the tank |
-| tank.stet, controls.stet, lenses.stet | The vars, the frames' clock, and what the pointer and the keys do |
+| tank.stet, controls.stet, lenses.stet, tonight.stet | The vars, the frames' clock, what the pointer and the keys do, and the worker that forecasts |
 | app.stet and the rest | The views and their words |
 
-It uses Stet's look, icons, dialog, toasts, shortcuts and data_table. It leaves extra/gestures, since nothing pans or zooms and a press has to act at once, and widgets/tabs, since the tool and map buttons switch no panel. It leaves widgets/tooltips too, since the line of hints explains each tool and works on a touch screen. The signs on the tags aren't from icons, since the canvas has to paint them too, solid enough to read at 13 pixels.
+It uses Stet's look, icons, dialog, toasts, shortcuts and data_table. It leaves extra/gestures, since nothing pans or zooms and a press has to act at once, and widgets/tabs, since the tool and map buttons switch no panel. It leaves widgets/tooltips too, since the line of hints explains each tool and works on a touch screen. The signs on the tags and the forecast's marks aren't from icons, since the canvas has to paint them too, solid enough to read at 13 pixels.

@@ -71,7 +71,7 @@ pub view Guide() {
         </Topic>
         <Topic title="Make a vacancy">
           "Young and newcomers settle only in a vacancy: a free site where they'd be content, and would cost no eel any room, food or lookout. "
-          "A hatchling takes the one nearest its elder parent. With none they don't come, and the diary says so, but parents can try again the next night. "
+          "A hatchling takes the one nearest its elder parent. With no vacancy they don't come, and the diary says so, but parents can try again the next night. "
           "Turn the current or heap sand downstream to make more, for up to {colony.capacity} eels."
         </Topic>
         <Topic title="See who refuses">
