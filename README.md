@@ -8,6 +8,10 @@ A tank of shy garden eels, drawn on a canvas. On the first day they vanish at yo
 
 It's written in Stet, whose pages are experimental. It has only been tried in Chromium.
 
+## An open question
+
+Should an eel follow a mate that it can't see? The request for mates to duck together doesn't mention sight, but SPEC.md says that alarm spreads only between eels that can see each other. That rule is kept, so an eel stays up if its mate is behind a dune, or more than five and a half sites away.
+
 ## How to play
 
 - **Visit.** Put the pointer, or a finger, in the tank and keep it still. A gold ring fills round each eel nearby as it gets used to you, by up to 15% a day. Press on an eel, or on its tag, to see how it's doing.
@@ -65,6 +69,8 @@ The marks differ in shape: a ring for a vacancy, an arrow for a move, a star for
 - **Where that stops:** a star may be on a site that has no ring, if it's an eel who has just settled that makes it a vacancy. A dune can put two sites on one point of the picture, and then their marks overlap.
 
 ### Alarm spreads only between eels that can see each other
+
+Mates duck together. An eel that sees its mate bolt follows it a tenth of a second later, however much it trusts you, from the morning after they begin courting. That counts as following a neighbor: it gets the same line, costs the same 2% of the day's trust, and passes the panic on, faded by a step. The follower hides for its usual time, and then stays up until there's a fresh fright. An eel that's already down isn't affected, and one that would bolt anyway, for the hand or a neighbor, does just what a single eel would.
 
 - **Proved, of each beat:** an eel that's out bolts just when the hand frightens it, or it can see a neighbor bolting whose panic is greater than its own trust. If it bolts for a neighbor alone it gets one warning, from such a neighbor, and there are no other warnings. The picture is given a line for each, and no other.
 - **Proved, of the hand:** a still one frightens only an eel that's within three sites and has under 75% trust. No hand frightens from twelve sites or further. An eel with no trust is frightened by any hand within three sites, and by water that's stirred as hard as digging does within ten.
