@@ -6,8 +6,8 @@ import ./sight
 // An eel is `bolting` for the one beat in which its neighbors can see it go.
 pub type Nerve = out | bolting(panic: Int) | hiding(beats: Int)
 
-// An eel follows a neighbor whose panic is greater than its own trust. Panic fades as it's passed
-// on.
+// An eel follows a neighbor whose panic is greater than its own trust, and its mate whatever the
+// panic. Panic fades as it's passed on.
 const first_panic = 70
 const fading = 6
 
@@ -27,11 +27,35 @@ pub spec fn warns(tank: Colony, nerves: [Nerve], from: Int, to: Int) -> Bool {
     and sight.can_see(tank.sand, tank.eels[to].site, tank.eels[from].site)
 }
 
-// The first neighbor that an eel sees bolting in enough of a panic, and what's left of that panic.
+// Whether one eel is bolting, in sight of another whose mate it is.
+pub spec fn leads_its_mate(tank: Colony, nerves: [Nerve], from: Int, to: Int) -> Bool {
+  nerves.size == tank.eels.size
+    and 0 <= from < nerves.size
+    and 0 <= to < nerves.size
+    and nerves[from] is :bolting(_)
+    and tank.eels[to].mate == from
+    and sight.can_see(tank.sand, tank.eels[to].site, tank.eels[from].site)
+}
+
+// Whether an eel may follow this other one down. Its mate counts only if no neighbor warns it.
+pub spec fn alarms(tank: Colony, nerves: [Nerve], from: Int, to: Int) -> Bool {
+  warns(tank, nerves, from, to)
+    or (leads_its_mate(tank, nerves, from, to)
+      and not any other in 0..nerves.size { warns(tank, nerves, other, to) })
+}
+
+pub spec fn is_alarmed(tank: Colony, nerves: [Nerve], index: Int) -> Bool {
+  any from in 0..nerves.size {
+    warns(tank, nerves, from, index) or leads_its_mate(tank, nerves, from, index)
+  }
+}
+
+// The first neighbor that an eel sees bolting in enough of a panic, or else its mate if it sees
+// that bolting, and what's left of the panic.
 pub fn alarm_seen(tank: Colony, nerves: [Nerve], index: Int) -> (Int, Int)? {
   require nerves.size == tank.eels.size and 0 <= index < nerves.size
-  claim (result is none) == not any from in 0..nerves.size { warns(tank, nerves, from, index) }
-  claim if result is some((from, _)) { warns(tank, nerves, from, index) }
+  claim (result is none) == not is_alarmed(tank, nerves, index)
+  claim if result is some((from, _)) { alarms(tank, nerves, from, index) }
 
   watcher = tank.eels[index]
   for i, nerve in nerves {
@@ -42,16 +66,21 @@ pub fn alarm_seen(tank: Colony, nerves: [Nerve], index: Int) -> (Int, Int)? {
     }
   }
 
+  if watcher.mate is some(mate)
+      and nerves[mate] is :bolting(panic)
+      and sight.can_see(tank.sand, watcher.site, tank.eels[mate].site) {
+    return (mate, panic - fading)
+  }
+
   none
 }
 
 // What one eel does in the next beat.
 pub fn react(tank: Colony, nerves: [Nerve], visitor: Hand?, index: Int) -> Nerve {
   require nerves.size == tank.eels.size and 0 <= index < nerves.size
-  spec is_warned = any from in 0..nerves.size { warns(tank, nerves, from, index) }
-
   claim (result is :bolting(_))
-    == (nerves[index] is :out and (is_frightened(tank, visitor, index) or is_warned))
+    == (nerves[index] is :out
+      and (is_frightened(tank, visitor, index) or is_alarmed(tank, nerves, index)))
   claim if nerves[index] is :out { result is not :hiding(_) }
 
   match nerves[index] {

@@ -32,6 +32,28 @@ test "an eel that arrives in the night comes out with the rest" {
   expect playing.colony.eels.size == 3 and playing.today.out_count() == 3
 }
 
+test "mates go to bed with no warning, and keep the day's trust" {
+  var playing = Aquarium(samples.wary_and_trusting(earned: 80, today: 15))
+  playing.run(30)
+  expect playing.today.out_count() == 2
+  playing.begin_night()
+  for _ in 0..80 { expect playing.tick().warnings == [] }
+  expect playing.colony.day == 2 and playing.colony.eels[1].trust.level() == 95
+}
+
+test "two eels duck together from the morning after they begin courting" {
+  var tank = samples.colony_of([(site(10, 3), 40), (site(10, 7), 100)])
+  samples.feed_everyone(edit tank)
+  var playing = Aquarium(tank)
+  is_next_day = each(false, true)
+  if is_next_day { playing.begin_night() }
+  playing.run(80)
+  expect (playing.colony.eels[1].mate == 0) == is_next_day and playing.today.nerves[1] is :out
+  playing.set_hand(Hand { spot: playing.colony.eels[0].site.spot() })
+  playing.run(2)
+  expect (playing.today.nerves[1] is :bolting(_)) == is_next_day
+}
+
 test "a smaller colony from another tab clears the choice of an eel that it lacks" {
   var playing = Aquarium(night.founders())
   playing.select(6)

@@ -18,6 +18,30 @@ pub fn colony_at(sites: [Site], trust: Percent = 0) -> Colony {
   result
 }
 
+// Each eel has its own trust, from earlier days.
+pub fn colony_of(eels: [(Site, Percent)]) -> Colony {
+  var result = Colony.empty()
+  for (burrow, trust) in eels {
+    _ = result.admit(Eel { species: :spotted, site: burrow, trust: Trust(trust) })
+  }
+
+  result
+}
+
+// The first two eels are mates.
+pub fn with_a_pair(eels: [(Site, Percent)]) -> Colony {
+  var result = colony_of(eels)
+  result.pair(0, 1)
+  result
+}
+
+// Noodle is wary, and its mate Tango is right behind it. Tango gained `today` of its trust today.
+pub fn wary_and_trusting(earned: Percent = 100, today: Int = 0) -> Colony {
+  var result = with_a_pair([(site(10, 5), 40), (site(10, 6), earned)])
+  for _ in 0..today { result.reassure(1) }
+  result
+}
+
 pub fn burrows(of: Colony) -> List<Site> { of.eels.map(one => one.site) }
 
 pub fn raise_dune(edit of: Colony, top: Site, strokes: Int = 13) {

@@ -85,17 +85,27 @@ pub fn Visit.beat(edit self, edit tank: Colony) -> Beat {
     }
   }
 
-  // It does bolt for either, and an eel that's already down doesn't.
+  // It does bolt for the hand, a neighbor's panic or its mate, and an eel that's already down
+  // doesn't.
   claim every i in 0..was.size {
     (@nerves[i] is :bolting(_))
       == (was[i] is :out
-        and (alarm.is_frightened(before, visitor, i)
-          or any from in 0..was.size { alarm.warns(before, was, from, i) }))
+        and (alarm.is_frightened(before, visitor, i) or alarm.is_alarmed(before, was, i)))
+  }
+
+  // A single eel bolts just for the hand or a neighbor's panic.
+  claim every i, one in before.eels {
+    if one.mate is none {
+      (@nerves[i] is :bolting(_))
+        == (was[i] is :out
+          and (alarm.is_frightened(before, visitor, i)
+            or any from in 0..was.size { alarm.warns(before, was, from, i) }))
+    }
   }
 
   // Each warning runs from an eel that was bolting, to one that could see it and has now bolted.
   claim every warning in result.warnings {
-    alarm.warns(before, was, warning.from, warning.to)
+    alarm.alarms(before, was, warning.from, warning.to)
       and was[warning.to] is :out
       and @nerves[warning.to] is :bolting(_)
   }
@@ -206,13 +216,13 @@ spec fn Visit.heeds_a_neighbor(self, tank: Colony, index: Int) -> Bool {
 
   @nerves[index] is :out
     and not alarm.is_frightened(tank, @visitor, index)
-    and any from in 0..@nerves.size { alarm.warns(tank, @nerves, from, index) }
+    and alarm.is_alarmed(tank, @nerves, index)
 }
 
 fn Visit.warnings(self, tank: Colony) -> List<Warning> {
   require @nerves.size == tank.eels.size
   claim every warning in result {
-    alarm.warns(tank, @nerves, warning.from, warning.to)
+    alarm.alarms(tank, @nerves, warning.from, warning.to)
       and @nerves[warning.to] is :out
       and not alarm.is_frightened(tank, @visitor, warning.to)
   }

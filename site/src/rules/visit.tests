@@ -1,5 +1,6 @@
 import ./current { Current }
-import ./samples { colony_at, raise_dune, site }
+import ./needs { Percent }
+import ./samples { colony_at, colony_of, raise_dune, site, wary_and_trusting, with_a_pair }
 import ./seabed { Site }
 
 fn Visit.run(edit self, edit tank: Colony, seconds: Int) -> List<Warning> {
@@ -106,6 +107,108 @@ test "a fright costs two points of the day's trust" {
   today.visitor = still_hand(site(5, 4))
   _ = today.run(edit tank, 1)
   expect trusts(tank) == [13, 13]
+}
+
+// Puts a hand straight in and keeps it still for a second. Tells who bolted in each beat, and whose
+// line ran to it.
+fn Visit.reach_in(edit self, edit tank: Colony, at: Site) -> List<Text> {
+  @visitor = Hand { spot: at.spot() }
+  var story = List<Text>()
+  for time in 0..beats_per_second {
+    warnings = @beat(edit tank).warnings
+    for i, nerve in @nerves {
+      if nerve is :bolting(_) { story.push("{time}: {i} bolts") }
+    }
+
+    for warning in warnings {
+      story.push("{time}: line from {warning.from} to {warning.to}")
+    }
+  }
+
+  story
+}
+
+fn story_of(take start: Colony, hand_at: Site) -> List<Text> {
+  var tank = start
+  var today = settled(edit tank)
+  today.reach_in(edit tank, hand_at)
+}
+
+test "an eel follows its mate down in the next beat, however much it trusts the hand" {
+  expect story_of(wary_and_trusting(), site(10, 4))
+    == ["0: 0 bolts", "1: 1 bolts", "1: line from 0 to 1"]
+}
+
+test "the follower comes up in its usual time, and stays up while its mate is still down" {
+  var tank = wary_and_trusting()
+  var today = settled(edit tank)
+  _ = today.reach_in(edit tank, site(10, 4))
+  for time in 10..100 {
+    expect today.beat(edit tank).warnings == []
+    expect today.nerves[0] is :hiding(_) and (today.nerves[1] is :out) == (time >= 40)
+  }
+
+  today.visitor = none
+  expect today.run(edit tank, 2) == [] and today.out_count() == 2
+  expect today.reach_in(edit tank, site(10, 4))
+    == ["0: 0 bolts", "1: 1 bolts", "1: line from 0 to 1"]
+}
+
+test "a trusting eel doesn't follow a neighbor that isn't its mate" {
+  expect story_of(colony_of([(site(10, 5), 40), (site(10, 6), 100)]), site(10, 4)) == ["0: 0 bolts"]
+  others = with_a_pair([(site(10, 6), 100), (site(11, 6), 100), (site(10, 5), 40)])
+  expect story_of(others, site(10, 4)) == ["0: 2 bolts"]
+}
+
+test "the elder follows the younger too, and they needn't be side by side" {
+  expect story_of(with_a_pair([(site(10, 5), 100), (site(13, 7), 40)]), site(13, 6))
+    == ["0: 1 bolts", "1: 0 bolts", "1: line from 1 to 0"]
+}
+
+test "a mate passes the panic on, faded by a step" {
+  pair: List<(Site, Percent)> = [(site(4, 5), 40), (site(8, 5), 100)]
+  followed: List<Text> = ["0: 0 bolts", "1: 1 bolts", "1: line from 0 to 1"]
+  expect story_of(with_a_pair(pair + [(site(12, 5), 63)]), site(4, 4))
+    == followed + ["2: 2 bolts", "2: line from 1 to 2"]
+  expect story_of(with_a_pair(pair + [(site(12, 5), 64)]), site(4, 4)) == followed
+}
+
+test "an eel follows a mate that bolted for a neighbor" {
+  tank = with_a_pair([(site(8, 5), 60), (site(8, 6), 100), (site(4, 5), 40)])
+  expect story_of(tank, site(4, 4))
+    == ["0: 2 bolts", "1: 0 bolts", "1: line from 2 to 0", "2: 1 bolts", "2: line from 0 to 1"]
+}
+
+test "following a mate costs two points of the day's trust, and none from an earlier day" {
+  (gained, left) = each((15, 93), (1, 80), (0, 80))
+  var tank = wary_and_trusting(earned: 80, today: gained)
+  var today = settled(edit tank)
+  expect trusts(tank) == [40, 80 + gained]
+  _ = today.reach_in(edit tank, site(10, 4))
+  expect today.out_count() == 0 and trusts(tank) == [40, left]
+}
+
+test "an eel doesn't follow a mate that's behind a dune, or too far off to see" {
+  var walled = with_a_pair([(site(6, 5), 40), (site(11, 5), 100)])
+  expect story_of(walled, site(6, 4)).has("1: 1 bolts")
+  raise_dune(edit walled, site(8, 5))
+  tank = each(walled, with_a_pair([(site(6, 5), 40), (site(12, 5), 100)]))
+  expect story_of(tank, site(6, 4)) == ["0: 0 bolts"]
+}
+
+test "mates that the hand sends down together get no line, and pay once" {
+  var tank = wary_and_trusting(earned: 0, today: 10)
+  var today = settled(edit tank)
+  expect today.reach_in(edit tank, site(10, 4)) == ["0: 0 bolts", "0: 1 bolts"]
+  expect trusts(tank) == [40, 8]
+}
+
+test "an eel that a neighbor would send down anyway takes its line and its panic from that one" {
+  var tank = with_a_pair([(site(8, 5), 100), (site(8, 6), 60), (site(4, 5), 40)])
+  var today = settled(edit tank)
+  today.nerves = [:bolting(58), :out, :bolting(70)]
+  expect today.beat(edit tank).warnings == [Warning { from: 2, to: 1 }]
+  expect today.nerves[1] == :bolting(64)
 }
 
 test "fresh water lacks just the specks that an eel or the sand would have stopped on their way" (
