@@ -4,7 +4,8 @@ import ./picture/flashes
 import ./rules/colony { Colony }
 import ./rules/samples { colony_at, raise_dune, site }
 import ./screens {
-  at, color, glass, open_saved, open_tank, on_screen, point_at, shows_orange, tally, touch,
+  at, color, glass, open_saved, open_tank, on_screen, point_at, shows_orange, stored_colony, tally,
+  touch,
 }
 
 with test_tabs
@@ -146,6 +147,50 @@ fn shows_warning(tab: BrowserTab, tank: Colony, from: Int, to: Int) -> Bool {
     shade = color(tab, start + (end - start) * (thirds / 3.0))
     shade.r > shade.g + 45
   })
+}
+
+test "a trusting eel goes down with its mate, comes up alone, and stays up" {
+  set_time_limit(120s)
+  tab = open_saved(samples.wary_and_trusting(earned: 80, today: 15))
+  wait(4s)
+  expect tally(tab, "out") == "2 of 2 out"
+  point_at(tab, at(10, 4))
+  wait(1s)
+  expect tally(tab, "out") == "0 of 2 out"
+  expect stored_colony(tab).eels.map(one => one.trust.level()) == [40, 93]
+  wait(2600ms)
+  expect tally(tab, "out") == "0 of 2 out"
+  wait(800ms)
+  expect tally(tab, "out") == "1 of 2 out"
+  wait(5s)
+  expect tally(tab, "out") == "1 of 2 out"
+  tab.hover(css("h1"))
+  wait(2s)
+  expect tally(tab, "out") == "2 of 2 out"
+}
+
+test "a red line runs to a trusting eel from its mate, and not from a stranger" {
+  set_time_limit(120s)
+  var tank = samples.colony_of([(site(10, 5), 100), (site(13, 7), 40)])
+  are_mates = each(true, false)
+  if are_mates { tank.pair(0, 1) }
+  tab = open_saved(tank)
+  wait(4s)
+  tab.set_frame_rate(10)
+  point_at(tab, at(13, 6))
+  wait(400ms)
+  expect tally(tab, "out") == if are_mates { "0 of 2 out" } else { "1 of 2 out" }
+  expect shows_warning(tab, tank, 1, 0) == are_mates
+}
+
+test "Guide says that mates duck together" {
+  set_time_limit(120s)
+  tab = open_tab("/")
+  tab.click("Guide")
+  expect tab.has_text(
+    css(".guide"),
+    "day's trust. An eel that sees its mate bolt follows it down, however much it trusts you.",
+  )
 }
 
 test "on a phone, a resting finger that wobbles wins trust" {

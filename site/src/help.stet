@@ -53,7 +53,8 @@ pub view Guide() {
       <div class="topics">
         <Topic title="Be patient">
           "Hold your hand still near the eels, and each will trust you up to {eel.daily_trust}% more in a day. "
-          "A sudden move sends them down, with the warier neighbors who see them go, and undoes a little of the day's trust."
+          "A sudden move sends them down, with the warier neighbors who see them go, and undoes a little of the day's trust. "
+          "An eel that sees its mate bolt follows it down, however much it trusts you."
         </Topic>
         <Topic title="Share out the food">
           "Each speck goes to the first eel in its way, so those behind go without. "
