@@ -2,7 +2,7 @@
 import ./alarm { Nerve }
 import ./colony { Colony, nobody_moved, only_eels_changed }
 import ./current { Place }
-import ./eel
+import ./eel { Eel }
 import ./hand { Hand }
 import ./plankton { Catch, Plankton, Speck }
 import ./sight
@@ -120,6 +120,9 @@ pub fn Visit.beat(edit self, edit tank: Colony) -> Beat {
       }
   }
 
+  // An eel is bolting for just one beat, so it pays for each bolt once.
+  claim charges_for_bolts(@nerves, before.eels, tank.eels)
+
   // Eels feed without leaving their burrows, and not while they're hiding.
   claim nobody_moved(before.eels, tank.eels) and only_eels_changed(before, tank)
   claim @nerves.size == was.size
@@ -172,6 +175,19 @@ pub fn Visit.beat(edit self, edit tank: Colony) -> Beat {
   Beat { catches, warnings }
 }
 
+// Whether each eel that's bolting has lost two points of the day's trust, or all that it had, and
+// no other trust is lost.
+spec fn charges_for_bolts(nerves: [Nerve], before: [Eel], after: [Eel]) -> Bool {
+  before.size == nerves.size and after.size == nerves.size and every i, nerve in nerves {
+    after[i].trust.earned == before[i].trust.earned
+      and if nerve is :bolting(_) {
+        after[i].trust.today == max(before[i].trust.today - 2, 0)
+      } else {
+        after[i].trust.today >= before[i].trust.today
+      }
+  }
+}
+
 pub spec fn mouth_of(tank: Colony, index: Int) -> Place {
   require 0 <= index < tank.eels.size
 
@@ -193,6 +209,8 @@ fn serve(edit tank: Colony, catches: [Catch]) {
   claim every i, one in before.eels {
     tank.eels[i].meals == min(one.meals + catches.count(caught => caught.eater == i), eel.appetite)
   }
+
+  claim every i, one in before.eels { tank.eels[i].trust == one.trust }
 
   for caught in catches { tank.feed(caught.eater) }
 }
@@ -248,10 +266,15 @@ fn Visit.warnings(self, tank: Colony) -> List<Warning> {
 }
 
 fn Visit.update_trust(self, edit tank: Colony) {
+  require @nerves.size == tank.eels.size
   claim nobody_moved(old tank.eels, tank.eels) and only_eels_changed(old tank, tank)
   claim every i, one in old tank.eels { tank.eels[i].meals == one.meals }
+  claim charges_for_bolts(@nerves, old tank.eels, tank.eels)
 
   for i, nerve in @nerves {
+    invariant charges_for_bolts(@nerves[..i], (old tank.eels)[..i], tank.eels[..i])
+    invariant every j in i..@nerves.size { tank.eels[j].trust == (old tank.eels)[j].trust }
+
     if nerve is :bolting(_) { tank.frighten(i) }
     if nerve is :out and @is_warming(tank, i) { tank.reassure(i) }
   }
