@@ -70,12 +70,13 @@ The marks differ in shape: a ring for a vacancy, an arrow for a move, a star for
 
 ### Alarm spreads only between eels that can see each other
 
-Mates duck together. An eel that sees its mate bolt follows it a tenth of a second later, however much it trusts you, from the morning after they begin courting. That counts as following a neighbor: it gets the same line, costs the same 2% of the day's trust, and passes the panic on, faded by a step. The follower hides for its usual time, and then stays up until there's a fresh fright. An eel that's already down isn't affected, and one that would bolt anyway, for the hand or a neighbor, does just what a single eel would.
+Mates duck together. An eel that sees its mate bolt follows it a tenth of a second later, however much it trusts you, from the morning after they begin courting. That counts as following a neighbor: it gets the same line, costs the same 2% of the day's trust, and passes the panic on, faded by a step. The follower hides for its usual time, and then stays up until there's a fresh fright. An eel that's already down isn't affected, and one that would bolt anyway, for the hand or a neighbor, gets no extra line or cost.
 
-- **Proved, of each beat:** an eel that's out bolts just when the hand frightens it, or it can see a neighbor bolting whose panic is greater than its own trust. If it bolts for a neighbor alone it gets one warning, from such a neighbor, and there are no other warnings. The picture is given a line for each, and no other.
+- **Proved, of each beat:** an eel that's out bolts just when the hand frightens it, or it can see a neighbor bolting whose panic is greater than its own trust, or it can see its mate bolting. A single eel bolts for just the first two, and an eel that's down doesn't bolt. Unless the hand frightened it, one that bolts gets one warning: from such a neighbor if there is one, and otherwise from its mate. There are no other warnings. The picture is given a line for each, and no other.
+- **Proved, of the cost:** a bolt lasts one beat, and costs its eel 2% of the day's trust, or all of that if it has less. No other trust is lost in a beat, and none from an earlier day.
 - **Proved, of the hand:** a still one frightens only an eel that's within three sites and has under 75% trust. No hand frightens from twelve sites or further. An eel with no trust is frightened by any hand within three sites, and by water that's stirred as hard as digging does within ten.
 - **Proved, of sight:** it's mutual. Two eels see each other just when they're within five and a half sites, and the line between their eyes clears the sand at 11 even points. So none sees through a ridge that crosses the bed, straight back or from side to side, if it's two sites thick and above the eyes of both. Of the burrows that it's given, the map for Show Sight joins just those that see each other.
-- **Only tested:** that those 11 points miss no other dune by more than a graze, how the pointer's movement stirs the water, how panic fades, how long an eel hides, and that the warnings are painted.
+- **Only tested:** that those 11 points miss no other dune by more than a graze, how the pointer's movement stirs the water, how panic fades, which of several neighbors gives the warning, how long an eel hides, that a new pair ducks together from its first morning, and that the warnings are painted.
 
 ### The diary credits a move only with what the eel expected to gain
 
