@@ -2,7 +2,7 @@
 
 ## 2027-01-09, of 0fde867
 
-Two bugs were found. Sites are (column, row), from 0.
+Three bugs were found. Sites are (column, row), from 0.
 
 ### 1. After a failed save and a save by another tab, a tab never saves again
 
@@ -24,6 +24,14 @@ In a page test: `set_storage_full(true)`, Brisk, `set_storage_full(false)`, Lazy
 
 Which widths it happens at depends on the figures and on the font. At 360 the tank also drops, if those eels have 100% trust.
 
+### 3. A dune near the front has a hole in it, where the water shows through
+
+**Input.** In a new tank, in a window 1280 by 800, choose Heap and hold it on (10, 1) for two seconds.
+
+**Right answer.** The dune is sand down to the bottom of the picture, as the rest of the bed is.
+
+**What it did.** Its foot is an arch of flat blue, about 350 pixels wide and 90 high, with the sand's ripples of light drawn across it. It's still there after a reload. Dunes on (3, 3) and (17, 0) have one too, and it shows on a phone as well.
+
 ### For the owner to decide
 
 - **Mates that can't see each other don't duck together.** That's the open question in README.md. A mate with 100% trust at (10, 5) stayed up when its own at (4, 5) bolted. Ordinary play gets there: new tanks were fed for six nights in each of the 16 currents, and then had it turned by a quarter. The next morning, five of them had a pair too far apart to see each other.
@@ -39,6 +47,8 @@ Nothing was found by these. Except where a model is named, they were on the buil
 - 104 nights of random tanks, with dunes, random currents and 2 to 36 eels, against a separate model of the rules. Every burrow and pair at dawn agreed, as did the forecast's counts and 208 cards.
 - In that model, how far a dune can rise through a line of sight unnoticed. The worst was 5 units, where an eel is 250 tall.
 - An eel in another's wake, which ate nothing in 20 seconds.
+- On a phone, a tap on each of the 14 tags of a tank of 36. A solid block of 36 eels, and three burrows that a dune puts close together, which are as README.md says.
+- A full bank at the back, and the front scooped to the bottom, with eels in the corners.
 - Twelve nights with 36 eels and two windows showing at once. Going Back to a page after another tab had passed two nights. Reloading at dusk, and after midnight.
 - Storage that fills and is freed, with one tab. Two unreadable saves in a row. Going offline.
 - N with each dialog open, and choosing an eel from a sorted roll call.
