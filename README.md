@@ -23,25 +23,31 @@ Guide has more, and lists the keys. The colony is kept in the browser, and time 
 
 ## The rules, and how they're kept
 
-A proof here is about calls that return. Only the tags' layout is proved never to panic. No proof says what's painted or what a view shows.
+The tank runs in beats, ten to a second. Three gaps are shared by all the rules below:
+
+- What the page draws and says, and how it reads the pointer and the keys, are only tested.
+- How much room, food and lookout a site gives is only tested. The proofs take those three figures as the cards show them.
+- The proofs don't rule out a crash, except in laying out the tags.
 
 ### Food caught upstream never reaches an eel downstream
 
 Every speck on the screen is a real one, and an eel's meals are the specks that it catches.
 
-- **Proved:** in each beat, a speck that drifts within reach of any eels that are out is caught by the one that's furthest upstream. Away from the glass, each mouth is over its own eel's burrow, whichever way the water flows. An eel that's hiding catches nothing. A speck that's caught feeds one eel, and isn't caught again in that beat or any later one, even after a night. New specks enter upstream of every mouth. In a beat, an eel's meals rise by just its own catches, until it's full, and no burrow moves. An eel expects no food if another is directly upstream at the same height.
-- **Proved, of fresh water:** the water isn't saved. It's filled afresh on opening or reloading, on starting over, and on taking on another tab's colony that has other burrows or another day. No speck then starts where it could have got only by passing through an eel's reach or through sand.
+- **Proved:** in each beat, a speck that drifts within reach of any eels that are out is caught by the one that's furthest upstream. Away from the glass, each mouth is over its own eel's burrow, whichever way the water flows. An eel that's hiding catches nothing. A speck that's caught feeds one eel, and isn't caught again in that beat or any later one, even after a night. New specks enter upstream of every mouth. An eel's meals rise by just its own catches, until it's full, and it feeds without leaving its burrow.
+- **Proved, of fresh water:** no speck starts in the wake of an eel or a dune. The water isn't saved, so it's fresh on opening or reloading, on starting over, and on taking on another tab's colony that has other burrows or another day.
 - **Where that stops:** a speck that drifts past an eel in its burrow is anybody's, so an eel with Food 0% can have eaten. That includes the second or two after opening, before the eels have come out. Each tab has its own water, and takes on the meals that another tab has saved.
-- **Only tested:** the mouths of eels at the glass, that the picture and the rules agree on which way is downstream, how many specks there are, that fresh water is full everywhere else, that dunes stop the specks as they drift, and that the forecast of an eel's share is within 25 points of what it really catches.
+- **Only tested:** the mouths of eels at the glass, that the picture and the rules agree on which way is downstream, how many specks there are, that fresh water is full everywhere else, where a dune is in a speck's way, and that it stops the speck. It's also only tested that an eel right behind another has Food 0%, and that the share of the passing specks that an eel expects is within 25 points of what it really catches.
 
 ### An eel relocates only to a free site that it expects to be better, and keeps exactly one burrow
 
+An unhappy eel's range is six sites, and a content one's is two and a quarter. Comfort is its three needs added up, with the worst counted three times.
+
 - **Proved, of any colony:** each eel has one burrow, and no two share one.
-- **Proved, of a whole night:** no eel is lost, and each has a turn, oldest first. It moves at most once, to a site that's free at that moment and that it scores higher than its own. It takes the best such site that's within its range and leaves every other eel, a mate included, with as much room, as much food and as much lookout as just before that move. It stays only if there's none. The night's records have just the moves that were made, and each new eel.
-- **Proved, of the scores:** of two sites, the more comfortable scores higher, and nearness to a mate decides only between those that are equally comfortable. So no eel moves to where it expects less comfort. A site that meets a need better and none worse scores higher, and one that meets no need better does so only if it's nearer to a mate. A content eel moves only if it has a mate, and only to where it expects to stay content.
-- **Proved, of the page:** playing changes burrows only at midnight, by one such night, and night falls only when it's asked for. The only other ways are to start over, which takes a yes, and to take on the saved colony, as when another tab changes it. Through all of those, the visit keeps track of each eel as out, bolting or hiding, and the chosen eel exists.
+- **Proved, of a whole night:** no eel is lost, and each has a turn, oldest first. It moves at most once, to a site that's free at that moment and that it expects to be better than its own. It takes the best such site that's within its range and leaves every other eel, a mate included, with as much room, as much food and as much lookout as just before that move. It stays only if there's none. The night's records have just the moves that were made, and each new eel.
+- **Proved, of what's better:** of two sites, the more comfortable is better, and nearness to a mate decides only between those that are equally comfortable. So no eel moves to where it expects less comfort. A gain in one need with no loss in another is always better. A site with no gain is better only if it's nearer to a mate. A content eel moves only if it has a mate, and only to where it expects to stay content.
+- **Proved, of the page:** playing changes burrows only at midnight, by one such night, and night falls only when it's asked for. The only other ways are to start over, which takes a yes, and to take on the saved colony, as when another tab changes it.
 - **Checked on loading:** a saved colony is refused if two eels share a burrow, or an eel's mate isn't another whose mate it is. Nothing checks that it was reached by fair play. If it's refused, the page says so and starts a new tank, and the old text stays in the browser's storage as `colony.unread`.
-- **Only tested:** how much room, food and lookout a site gives, how comfort weighs a gain in one against a loss in another, that an eel finds at its new burrow what it expected, which of two equal sites it takes, that mates edge closer, which controls ask for night, saving, two tabs acting at once, and who courts.
+- **Only tested:** how comfort weighs a gain in one need against a loss in another, that an eel finds at its new burrow what it expected, which of two equal sites it takes, that mates edge closer, who courts, saving, and two tabs acting at once.
 
 ### Every new eel is content at dawn, and its coming lowers no other eel's room, food or lookout
 
@@ -50,7 +56,7 @@ A vacancy is a free site where a new, single eel would be content, and where it 
 After the moves, the young that are due settle, those of the oldest parent first, and then a newcomer. Each takes only a vacancy, and counts those who have just settled. A hatchling takes the one that's nearest its elder parent, then the frontmost, then the leftmost. A newcomer goes by a whim that changes from day to day. With no vacancy the eel doesn't come, and its parents needn't wait to try again. The diary says so, unless the tank holds 36. So does the hint at the end of a good day, if tonight has no vacancy. A colony that was saved overcrowded opens as it was, and no eel leaves.
 
 - **Proved, of every night:** each new eel takes a site that's a vacancy when it comes, and is content at dawn. At dawn every eel has all the room, food and lookout that it had just before any younger one came that night. The night records an eel as turned away only if the tank ends with under 36 eels and no vacancy. The list of vacancies has every one, and no other site.
-- **Only tested:** who is due and in what order, which vacancy each takes, that each one who's turned away is recorded, that its parents needn't wait, and the words of the diary and the hint. As above, so is how much room, food and lookout a site gives.
+- **Only tested:** who is due and in what order, which vacancy each takes, that each one who's turned away is recorded, that its parents needn't wait, and the words of the diary and the hint.
 
 ### If the sand, the current and the meals don't change before midnight, the night does exactly what was forecast
 
@@ -62,9 +68,9 @@ Show Tonight draws an arrow for each move, the vacancies as they'll be after the
 
 The marks differ in shape: a ring for a vacancy, an arrow for a move, a star for a new eel, a dashed line to a cross for a wish, and a stop sign on the objector's burrow. The words and a legend are under Let night fall.
 
-- **Proved:** the forecast of a colony puts every eel, old and new, just where a night in that same colony would. It's found by passing that night in a copy, and can't change the colony that it's given.
+- **Proved:** the forecast puts every eel, old and new, just where they end up in a trial night, which it passes in a copy of the colony. It can't change the colony itself.
 - **Proved, of a wish:** in the tank that it's worked out for, no free site in range is better, the objector is the oldest eel who would lose by the move, and the loss is its first. An eel that has a better site in range either has a wish or is free to move.
-- **Only tested:** that trust makes no difference, since the page forecasts with trust left out. So are the reasons for the moves, the count of those turned away, that wishes and vacancies are worked out at the right point of the night, which of two equal sites is wished for, that the page keeps the forecast up to date and hides it at night, and all that's drawn and said.
+- **Only tested:** that the real night comes out as the trial did. Both run the same code, but the trial leaves out trust. So are the reasons for the moves, the count of those turned away, that wishes and vacancies are worked out at the right point of the night, which of two equal sites is wished for, and that the page keeps the forecast up to date and hides it at night.
 - **Measured by hand:** the forecast is worked out in a worker, where 36 eels take about a tenth of a second in Chromium, or up to three tenths on a busy machine. Digging has the frame rate that it had without it. If the worker can't be loaded, the page does that work itself.
 - **Where that stops:** a star may be on a site that has no ring, if it's an eel who has just settled that makes it a vacancy. A dune can put two sites on one point of the picture, and then their marks overlap.
 
@@ -72,11 +78,11 @@ The marks differ in shape: a ring for a vacancy, an arrow for a move, a star for
 
 Mates duck together. An eel that sees its mate bolt follows it a tenth of a second later, however much it trusts you, from the morning after they begin courting. That counts as following a neighbor: it gets the same line, costs the same 2% of the day's trust, and passes the panic on, faded by a step. The follower hides for its usual time, and then stays up until there's a fresh fright. An eel that's already down isn't affected, and one that would bolt anyway, for the hand or a neighbor, gets no extra line or cost.
 
-- **Proved, of each beat:** an eel that's out bolts just when the hand frightens it, or it can see a neighbor bolting whose panic is greater than its own trust, or it can see its mate bolting. A single eel bolts for just the first two, and an eel that's down doesn't bolt. Unless the hand frightened it, one that bolts gets one warning: from such a neighbor if there is one, and otherwise from its mate. There are no other warnings. The picture is given a line for each, and no other.
-- **Proved, of the cost:** a bolt lasts one beat, and costs its eel 2% of the day's trust, or all of that if it has less. No other trust is lost in a beat, and none from an earlier day.
-- **Proved, of the hand:** a still one frightens only an eel that's within three sites and has under 75% trust. No hand frightens from twelve sites or further. An eel with no trust is frightened by any hand within three sites, and by water that's stirred as hard as digging does within ten.
+- **Proved, of each beat:** an eel that's out bolts just when the hand frightens it, or it can see a neighbor bolting whose panic is greater than its own trust, or it can see its mate bolting. A single eel bolts for just the first two, and an eel that's down doesn't bolt. Unless the hand frightened it, one that bolts gets one line of warning: from such a neighbor if there is one, and otherwise from its mate. There are no other lines.
+- **Proved, of the cost:** a bolt costs its eel 2 points of the trust that it has won that day, once, or all of that if it has less. No other trust is lost during a visit, and no bolt touches the trust that the eel has kept from earlier days.
+- **Proved, of the hand:** once the water has settled, a hand frightens only an eel that's within three sites and has under 75% trust. No hand frightens from twelve sites or further. An eel with no trust is frightened by any hand within three sites, and by water that's stirred as hard as digging does within ten.
 - **Proved, of sight:** it's mutual. Two eels see each other just when they're within five and a half sites, and the line between their eyes clears the sand at 11 even points. So none sees through a ridge that crosses the bed, straight back or from side to side, if it's two sites thick and above the eyes of both. Of the burrows that it's given, the map for Show Sight joins just those that see each other.
-- **Only tested:** that those 11 points miss no other dune by more than a graze, how the pointer's movement stirs the water, how panic fades, which of several neighbors gives the warning, how long an eel hides, that a new pair ducks together from its first morning, and that the warnings are painted.
+- **Only tested:** that those 11 points miss no other dune by more than a graze, how a hand stirs the water as it comes in or moves, that the water settles round a still one, how great a panic is and how it fades, which of several neighbors gives the warning, how long an eel hides, that a new pair ducks together from its first morning, and that a night adds the day's trust to what's kept.
 
 ### The diary credits a move only with what the eel expected to gain
 
@@ -88,6 +94,8 @@ It compares the old burrow with the new one at the moment of the move. Of the ne
 ### With Show on Moods, every complaint can be read, and it's plain whose it is
 
 An unhappy eel is outlined in the color of its worst complaint, even through a dune, and a tag points to its burrow. The tag has a sign, which Guide explains. It has the word too if there's open sand for it, and the tank is at least 600 pixels wide. A chosen eel's name gets a tag of its own, which moves no other. Lettering is at least 10 pixels high.
+
+The pixels here are for a tank from 320 to 1,000 pixels wide. Outside that, the tags and their distances shrink or grow with the picture.
 
 - **Proved:** the layout always finds room, for up to 36 complaints and a name, at any width. It has a tag for each complaint that it's given and for the chosen name, with the right word if it has one, and no other tag, even when the painter reuses it. Each is wholly in the picture, and no two touch.
 - **Proved, of whose it is:** a complaint comes within 50 pixels of its burrow, across and down, unless the tags before it leave no room there. The top left corner doesn't count as room, since it's kept for a name. Every pointer ends in the middle of its own eel's burrow, or close by and nearer to that burrow than to any other.
@@ -103,11 +111,11 @@ With Visit, that goes for a complaint or a name, by a mouse, a finger or Space, 
 
 ### The rest
 
-It's also proved that nothing a colony does, a fright included, takes away trust from an earlier day. Everything else that the page draws and says is only tested: the page tests play it in Chromium, and read back its figures and some of its pixels. One test plays two weeks, to check that a meadow can be reached, and that patience alone isn't enough.
+It's also proved that trust, once a night has kept it, is never taken away from an eel. Everything else is only tested: the page tests play it in Chromium, and read back its figures and some of its pixels. One test plays two weeks, to check that a meadow can be reached, and that patience alone isn't enough.
 
 ## Choices where the brief is silent
 
-- Comfort is an eel's three needs added up, with the worst counted three times. An eel may trade one of its own needs for another, if that leaves it more comfortable.
+- An eel may trade one of its own needs for another, if that leaves it more comfortable.
 - Neighbors refuse a move that would cost them any room, food or lookout, as their cards show them, whatever else they'd gain. Without that, hungry eels leapfrog upstream until all are jammed against the glass.
 - A chosen eel's name goes where it hides the least, even if that's far from the eel. It would rather hide an eel than one of the forecast's marks.
 - Sight is checked at 11 points, so it can miss a dune that just grazes the line.
