@@ -8,10 +8,6 @@ A tank of shy garden eels, drawn on a canvas. On the first day they vanish at yo
 
 It's written in Stet, whose pages are experimental. It has only been tried in Chromium.
 
-## An open question
-
-Should an eel follow a mate that it can't see? The request for mates to duck together doesn't mention sight, but SPEC.md says that alarm spreads only between eels that can see each other. That rule is kept, so an eel stays up if its mate is behind a dune, or more than five and a half sites away.
-
 ## How to play
 
 - **Visit.** Put the pointer, or a finger, in the tank and keep it still. A gold ring fills round each eel nearby as it gets used to you, by up to 15% a day. Press on an eel, or on its tag, to see how it's doing.
@@ -76,7 +72,7 @@ The marks differ in shape: a ring for a vacancy, an arrow for a move, a star for
 
 ### Alarm spreads only between eels that can see each other
 
-Mates duck together. An eel that sees its mate bolt follows it a tenth of a second later, however much it trusts you, from the morning after they begin courting. That counts as following a neighbor: it gets the same line, costs the same 2% of the day's trust, and passes the panic on, faded by a step. The follower hides for its usual time, and then stays up until there's a fresh fright. An eel that's already down isn't affected, and one that would bolt anyway, for the hand or a neighbor, gets no extra line or cost.
+Mates duck together. An eel that sees its mate bolt follows it a tenth of a second later, however much it trusts you, from the morning after they begin courting. It doesn't follow a mate that it can't see, so it stays up if its mate is behind a dune, or more than five and a half sites away. Following a mate counts as following a neighbor: it gets the same line, costs the same 2% of the day's trust, and passes the panic on, faded by a step. The follower hides for its usual time, and then stays up until there's a fresh fright. An eel that's already down isn't affected, and one that would bolt anyway, for the hand or a neighbor, gets no extra line or cost.
 
 - **Proved, of each beat:** an eel that's out bolts just when the hand frightens it, or it can see a neighbor bolting whose panic is greater than its own trust, or it can see its mate bolting. A single eel bolts for just the first two, and an eel that's down doesn't bolt. Unless the hand frightened it, one that bolts gets one line of warning: from such a neighbor if there is one, and otherwise from its mate. There are no other lines.
 - **Proved, of the cost:** a bolt costs its eel 2 points of the trust that it has won that day, once, or all of that if it has less. No other trust is lost during a visit, and no bolt touches the trust that the eel has kept from earlier days.
