@@ -78,6 +78,47 @@ test "the tank carries on when the browser has no room to save it" {
   expect day(tab) == "Day 2" and tab.attribute("Brisk", "aria-pressed") == "true"
 }
 
+const unsaved_notice = "Your changes couldn't be saved on this device."
+
+// A new tank whose first night couldn't be saved, in a browser that has room again.
+fn open_after_a_failed_save() -> BrowserTab {
+  tab = open_tank()
+  wait(12s)
+  tab.set_storage_full(true)
+  pass_night(tab)
+  expect tab.is_visible(unsaved_notice)
+  wait(15s)
+  tab.click("Dismiss")
+  tab.set_storage_full(false)
+  tab
+}
+
+test "a tab whose save failed takes on another tab's, and saves the nights that follow" {
+  set_time_limit(180s)
+  first = open_after_a_failed_save()
+  second = open_tab("/")
+  expect day(first) == "Day 2" and day(second) == "Day 1"
+  second.click("Brisk")
+  second.close()
+  first.click("Lazy")
+  for _ in 0..3 { pass_night(first) }
+  expect day(first) == "Day 4"
+  kept = stored_colony(first)
+  expect kept.eels.all(one => shows_hole(first, at(one.site.column, one.site.row)))
+  first.reload()
+  expect day(first) == "Day 4" and burrows(stored_colony(first)) == burrows(kept)
+}
+
+test "with no other tab, what couldn't be saved is kept once there's room" {
+  set_time_limit(180s)
+  tab = open_after_a_failed_save()
+  tab.click("Lazy")
+  for _ in 0..3 { pass_night(tab) }
+  expect day(tab) == "Day 5"
+  tab.reload()
+  expect day(tab) == "Day 5" and tab.attribute("Lazy", "aria-pressed") == "true"
+}
+
 // A tab that was frozen, or couldn't save, hears only where the other has got to.
 test "the diary is cleared if another tab's night went differently" {
   set_time_limit(120s)
