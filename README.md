@@ -119,7 +119,7 @@ It's also proved that trust, once a night has kept it, is never taken away from 
 - At dusk all the eels go to bed, which isn't an alarm.
 - The diary has only the last night, and isn't saved. Its line for the unhappy eels who stayed comes last, whether or not they had a wish.
 - A tab that has missed another's saves takes them on, and drops its own last step.
-- If the browser has no room to save, the page says so, and tries again at the next change. A browser that's killed can lose the last minute.
+- If the browser has no room to save, the page says so, and tries again at the next change. If another tab saves first, this one takes that on, drops what it couldn't save, and then saves as usual. If the storage is erased or damaged instead, it keeps its own colony. A browser that's killed can lose the last minute.
 
 ## The code
 

@@ -1,4 +1,5 @@
 // The tank's state, and the clock that drives it.
+import json
 import storage
 import widgets/toasts
 import ./picture/camera { Point }
@@ -7,6 +8,7 @@ import ./picture/journeys
 import ./picture/placement { Sheet }
 import ./picture/scene { Scene }
 import ./rules/aquarium { Aquarium, Digging }
+import ./rules/colony { Colony }
 import ./rules/current { Current, Heading, Strength }
 import ./rules/hand { Hand }
 import ./rules/night
@@ -16,6 +18,11 @@ import ./rules/visit
 const beat_seconds = 1.0 / F64(visit.beats_per_second)
 
 live saved = storage.slot("colony", night.founders(), on.outside_change: follow_other_tab())
+
+// Once a save has failed, the slot ignores other tabs, and won't change what they've saved. So
+// until a save works, their saves are noticed here, by how the storage differs from when it failed.
+live other_tabs = storage.watch("colony", on.outside_change: if @saved.has_failed { save() })
+var stored_at_failure: Text? = none
 
 var playing = as_saved()
 pub var scene = Scene {}
@@ -62,14 +69,20 @@ task keep_saved {
 
 // A tab that has missed another's saves gives way to them, since they may hold days of play.
 fn save() {
-  (known, ours) = (copy @saved.value, copy @colony)
-  is_behind = @saved.change(newest => {
-    if newest != known { return true }
-    newest = copy ours
-    false
-  })
+  if @saved.has_failed {
+    @saved.set(saved_since_failure() else @colony)
+  } else {
+    (known, ours) = (copy @saved.value, copy @colony)
+    @saved.change(newest => if newest == known { newest = copy ours })
+  }
 
-  if is_behind { follow_other_tab() }
+  if @saved.has_failed { @stored_at_failure = Storage.get(:local, "colony") }
+  if @saved.value != @colony { follow_other_tab() }
+}
+
+fn saved_since_failure() -> Colony? {
+  stored = try Storage.get(:local, "colony")
+  if stored == @stored_at_failure { none } else { json.try_decode<Colony>(stored) }
 }
 
 fn as_saved() -> Aquarium { Aquarium(@saved.value) }

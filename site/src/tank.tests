@@ -119,6 +119,33 @@ test "with no other tab, what couldn't be saved is kept once there's room" {
   expect day(tab) == "Day 5" and tab.attribute("Lazy", "aria-pressed") == "true"
 }
 
+test "a tab whose save failed follows another at once, and says so if a save fails again" {
+  set_time_limit(120s)
+  tab = open_saved(night.founders())
+  tab.set_storage_full(true)
+  tab.click("Brisk")
+  tab.click("Dismiss")
+  tab.set_storage_full(false)
+  tab.store(:local, "colony", json.encode(samples.well_kept(2)))
+  expect day(tab) == "Day 3" and not tab.is_visible(unsaved_notice)
+  tab.set_storage_full(true)
+  tab.click("Lazy")
+  expect tab.is_visible(unsaved_notice)
+}
+
+test "a colony that couldn't be saved outlasts storage that's erased or damaged" {
+  set_time_limit(120s)
+  tab = open_saved(samples.well_kept(2))
+  tab.set_storage_full(true)
+  tab.click("Brisk")
+  tab.set_storage_full(false)
+  text: Text? = each(none, "nonsense")
+  tab.store(:local, "colony", text, is_heard: each(true, false))
+  tab.click("Lazy")
+  expect day(tab) == "Day 3" and stored_colony(tab).day == 3
+  expect stored_colony(tab).flow.strength == :lazy and tab.stored(:local, "colony.unread") == text
+}
+
 // A tab that was frozen, or couldn't save, hears only where the other has got to.
 test "the diary is cleared if another tab's night went differently" {
   set_time_limit(120s)
