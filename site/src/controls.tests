@@ -1,9 +1,12 @@
 import json
 import test_tabs { BrowserTab, css, wait }
+import ./picture/camera { Point }
 import ./rules/colony { Colony }
 import ./rules/samples { colony_at, site }
-import ./rules/seabed { Sand, Site }
-import ./screens { at, click_at, color, day, glass, open_saved, open_tank, point_at, tally, touch }
+import ./rules/seabed { Column, Sand, Site }
+import ./screens {
+  at, click_at, color, day, glass, on_screen, open_saved, open_tank, point_at, tally, touch,
+}
 
 with test_tabs
 
@@ -133,4 +136,59 @@ test "digging frightens eels that would stay out for a still hand" {
   tab.pointer_down()
   wait(1s)
   expect tally(tab, "out") == "0 of 2 out"
+}
+
+// Holds the button for two seconds, while the mouse wobbles sideways by one pixel.
+fn hold_trembling(tab: BrowserTab, point: Point) {
+  pixel = on_screen(tab, point)
+  tab.point_at(glass(), pixel.x, pixel.y)
+  tab.pointer_down()
+  for i in 1..=10 {
+    wait(200ms)
+    tab.point_at(glass(), pixel.x + F64(i % 2), pixel.y)
+  }
+
+  tab.pointer_up()
+}
+
+fn heights_in(sand: Sand, column: Column) -> List<Int> {
+  List.filled_by(seabed.rows, row => sand.height(site(column, row)))
+}
+
+test "a trembling mouse heaps where it was pressed" {
+  set_time_limit(120s)
+  tab = open_tank()
+  tab.click("Heap")
+  hold_trembling(tab, at(10, 9))
+  sand = saved_sand(tab)
+  expect seabed.all_sites.max_by(one => sand.height(one)) == site(10, 9)
+  expect heights_in(sand, 10)[..4] == [60, 60, 60, 60]
+}
+
+test "a trembling mouse scoops where it was pressed" {
+  set_time_limit(120s)
+  tab = open_tank()
+  tab.click("Scoop")
+  hold_trembling(tab, at(10, 5))
+  heights = heights_in(saved_sand(tab), 10)
+  expect heights[5] < heights[4] and heights[5] < heights[6] and heights.min() == heights[5]
+}
+
+test "a bank that's dragged along the back stays at the back" {
+  set_time_limit(120s)
+  tab = open_tank()
+  tab.set_frame_rate(10)
+  tab.click("Heap")
+  point_at(tab, at(4, 9))
+  tab.pointer_down()
+  for i in 1..=40 {
+    wait(100ms)
+    point_at(tab, at(4, 9) + (at(16, 9) - at(4, 9)) * (F64(i) / 40.0))
+  }
+
+  tab.pointer_up()
+  for column in 5..=15 {
+    heights = heights_in(saved_sand(tab), column)
+    expect heights[9] > heights[8] and heights[9] > heights[10] and heights.max() == heights[9]
+  }
 }
