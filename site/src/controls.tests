@@ -1,9 +1,10 @@
 import json
+import random
 import test_tabs { BrowserTab, css, wait }
 import ./picture/camera { Point }
 import ./rules/colony { Colony }
 import ./rules/samples { colony_at, site }
-import ./rules/seabed { Column, Sand, Site }
+import ./rules/seabed { Column, Sand, Site, Spot }
 import ./screens {
   at, click_at, color, day, glass, on_screen, open_saved, open_tank, point_at, tally, touch,
 }
@@ -190,5 +191,82 @@ test "a bank that's dragged along the back stays at the back" {
   for column in 5..=15 {
     heights = heights_in(saved_sand(tab), column)
     expect heights[9] > heights[8] and heights[9] > heights[10] and heights.max() == heights[9]
+  }
+}
+
+type Means = mouse | finger | keys
+
+fn Means.press(self, tab: BrowserTab, point: Point) {
+  if self != :finger { point_at(tab, point) }
+  match self {
+    :mouse => tab.pointer_down()
+    :finger => touch(tab, point)
+    :keys => {
+      tab.focus(glass())
+      tab.key_down("space")
+    }
+  }
+}
+
+// Takes the hand to a point that's one press of an arrow key away.
+fn Means.step(self, tab: BrowserTab, to: Point, key: Str, direction: Point) {
+  match self {
+    :mouse => point_at(tab, to)
+    :finger => {
+      pixel = on_screen(tab, to) + direction * tremor
+      tab.finger_move(glass(), pixel.x, pixel.y)
+    }
+    :keys => tab.press(key)
+  }
+}
+
+fn Means.release(self, tab: BrowserTab) {
+  match self {
+    :mouse => tab.pointer_up()
+    :finger => tab.finger_up()
+    :keys => tab.key_up("space")
+  }
+}
+
+// Whether a few beats of digging at one spot turn the first sand into the second.
+fn was_dug_at(spot: Spot, tool: Tool, before: Sand, after: Sand) -> Bool {
+  var sand = copy before
+  for _ in 0..4 {
+    if tool == :heap { sand.heap(spot) } else { sand.scoop(spot) }
+    if sand == after { return true }
+  }
+
+  false
+}
+
+const arrows = [
+  ("left", Point { x: -1.0 }),
+  ("right", Point { x: 1.0 }),
+  ("up", Point { y: -1.0 }),
+  ("down", Point { y: 1.0 }),
+]
+
+// The strokes start close together, so that each lands on what the others have dug.
+test "every stroke digs where the hand falls on the sand as it was at that stroke's press" {
+  set_time_limit(180s)
+  means = each(Means.mouse, Means.finger, Means.keys)
+  var rng = random.new(u64(Int(means)))
+  tab = open_saved(samples.well_kept(0))
+  for tool in [Tool.heap, Tool.heap, Tool.scoop, Tool.heap, Tool.scoop, Tool.scoop] {
+    tab.click(tool.label)
+    var point = Point { x: 470.0 + 60.0 * rng.float(), y: 300.0 + 60.0 * rng.float() }
+    (key, direction) = arrows[rng.below(arrows.size)]
+    at_press = saved_sand(tab)
+    means.press(tab, point)
+    expect was_dug_at(camera.spot_at(at_press, point), tool, at_press, saved_sand(tab))
+    for _ in 0..4 {
+      before = saved_sand(tab)
+      point += direction * key_step
+      means.step(tab, point, key, direction)
+      wait(200ms)
+      expect was_dug_at(camera.spot_at(at_press, point), tool, before, saved_sand(tab))
+    }
+
+    means.release(tab)
   }
 }
