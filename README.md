@@ -105,6 +105,13 @@ With Visit, that goes for a complaint or a name, by a mouse, a finger or Space, 
 - **Proved:** of the tags that the choosing is given, a press that falls on one chooses its eel.
 - **Only tested:** that it's given just the tags that are showing, which points count as on a tag, that the mouse, a finger and Space all lead to it, and which eel any other press chooses.
 
+### Sand goes where you put it
+
+From press to release, Heap and Scoop dig where the pointer falls on the sand as it was at the press. The next press goes by the sand as it then is, so pressing on a dune digs that dune. That goes for a mouse, a finger and the keys.
+
+- **Proved:** a stroke keeps the sand as it was at its press, and nothing changes that copy while the stroke lasts, short of starting over or taking on another tab's colony.
+- **Only tested:** that the hand is placed by that copy, and that the sand moves where the hand is.
+
 ### The rest
 
 It's also proved that trust, once a night has kept it, is never taken away from an eel. Everything else is only tested: the page tests play it in Chromium, and read back its figures and some of its pixels. One test plays two weeks, to check that a meadow can be reached, and that patience alone isn't enough.

@@ -41,6 +41,9 @@ pub fn end_day() {
 
 fn press_at(point: Point) {
   if not tank.is_day { return }
+
+  // Space and a button can overlap, and each press begins a stroke of its own.
+  stop_using_tool()
   move_to(point)
   match @tool {
     :visit => tank.select(picking.eel_at(tank.colony, tank.scene, point))

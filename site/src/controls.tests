@@ -270,3 +270,16 @@ test "every stroke digs where the hand falls on the sand as it was at that strok
     means.release(tab)
   }
 }
+
+test "a press of Space in the middle of a stroke goes by the sand as it then is" {
+  set_time_limit(120s)
+  tab = open_saved(samples.well_kept(0))
+  tab.click("Heap")
+  point = at(10, 5) + Point { y: 1.0 }
+  Means.mouse.press(tab, point)
+  wait(600ms)
+  before = saved_sand(tab)
+  tab.key_down("space")
+  expect camera.spot_at(before, point).y < 400
+  expect was_dug_at(camera.spot_at(before, point), :heap, before, saved_sand(tab))
+}

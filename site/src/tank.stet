@@ -126,7 +126,7 @@ pub fn begin_night() { @playing.begin_night() }
 // The stir comes from how far the hand is seen to move, so waving it in open water counts too.
 pub fn move_hand(to: Point) {
   if not @is_day { return }
-  spot = camera.spot_at(@colony.sand, to)
+  spot = camera.spot_at(@playing.ground(), to)
   var moved = Hand { spot }
   if @today.visitor is some(near) and @scene.fingertip is some(from) {
     moved = near

@@ -4,6 +4,7 @@ import ./colony { Colony, nobody_moved }
 import ./current { Current }
 import ./hand { Hand }
 import ./night { Event }
+import ./seabed { Sand }
 import ./visit { Beat, Visit }
 
 const dusk_beats = 10
@@ -15,13 +16,16 @@ pub type Phase = day | dusk(Int) | small_hours(Int)
 // What the hand does to the sand in each beat, for as long as it's pressed.
 pub type Digging = heap | scoop
 
+// It lasts from a press to its release, and `ground` is the sand as it was at the press.
+data Stroke { kind: Digging, ground: Sand }
+
 pub type Aquarium {
   pub readonly colony: Colony,
   pub readonly today: Visit,
   pub readonly phase: Phase = :day,
   pub readonly last_night: List<Event>? = none,
   pub readonly selected: Int? = none,  // The eel whose card is showing.
-  digging: Digging? = none,
+  stroke: Stroke? = none,
 }
   claim @today.nerves.size == @colony.eels.size
   claim if @selected is some(index) { 0 <= index < @colony.eels.size }
@@ -42,6 +46,10 @@ pub type Aquarium {
     every id: Int {
       if (old @today.water).has_lost(id) { @today.water.has_lost(id) }
     }
+  }
+  // Nothing shifts the ground under a stroke.
+  claim every method except [start_digging, stop_digging, follow, start_over] {
+    @stroke == old @stroke
   }
   // Night never falls unasked.
   claim every method except [begin_night] {
@@ -139,18 +147,23 @@ fn Aquarium.pass_midnight(edit self) {
 
 pub fn Aquarium.set_hand(edit self, visitor: Hand?) { @today.visitor = visitor }
 
-// The first stroke comes at once, so that even the quickest click does something.
+// The sand that the hand is placed on. What a stroke has raised or lowered doesn't shift that stroke.
+pub fn Aquarium.ground(self) -> Sand { @stroke?.ground else @colony.sand }
+
+// The sand first moves at once, so that even the quickest click does something.
 pub fn Aquarium.start_digging(edit self, kind: Digging) {
-  @digging = kind
+  claim @ground() == old @colony.sand
+
+  @stroke = Stroke { kind, ground: @colony.sand }
   @dig()
 }
 
-pub fn Aquarium.stop_digging(edit self) { @digging = none }
+pub fn Aquarium.stop_digging(edit self) { @stroke = none }
 
 fn Aquarium.dig(edit self) {
   claim @phase == old @phase and @last_night == old @last_night
 
-  kind = @digging else return
+  kind = @stroke?.kind else return
   if edit @today.visitor is some(near) {
     near.dig()
     match kind {
