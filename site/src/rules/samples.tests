@@ -84,7 +84,7 @@ pub fn after_the_first_brood() -> Colony {
   tank
 }
 
-fn visit_everyone(edit of: Colony) {
+pub fn visit_everyone(edit of: Colony) {
   feed_everyone(edit of)
   for i in 0..of.eels.size {
     for _ in 0..eel.daily_trust { of.reassure(i) }
