@@ -4,7 +4,7 @@ import test_tabs { BoundingBox, BrowserTab, css, open_blank_tab, wait }
 import ./picture/camera { Point }
 import ./rules/colony { Colony }
 import ./rules/samples { colony_at, site }
-import ./screens { at, choose, glass, on_screen, tally, touch }
+import ./screens { at, choose, glass, on_screen, pass_night, point_at, tally, touch }
 
 with test_tabs
 
@@ -71,4 +71,97 @@ test "on a narrow phone, the header's figures grow without moving the tank under
   // They duck for the splash within a second, and from then on only come up.
   expect outs[2] < 11 and outs[2..] == outs[2..].sorted() and outs.last() == 11
   expect trusts == trusts.sorted() and trusts[49] > 10 and tally(tab, "fed") == "11 fed"
+}
+
+// Every figure in the header is as long as it gets in years of play.
+fn largest() -> Colony {
+  var tank = colony_at(samples.burrows(samples.overcrowded()), trust: 100)
+  tank.sand = samples.overcrowded().sand
+  tank.flow = samples.overcrowded().flow
+  while tank.day < 888 { tank.begin_next_day() }
+  samples.feed_everyone(edit tank)
+  tank
+}
+
+test "at any width, the tank is in the same place whatever the header shows, and none is cut off" {
+  set_time_limit(180s)
+  tab = open_on_phone(colony_at([site(10, 5)]), 320, 800)
+  widths = List.filled_by(16, i => 320 + 8 * i) + [480, 640, 641, 768, 960, 961, 1000, 1280]
+  places = widths.map(width => {
+    tab.resize(width, 800)
+    tab.bounding_box(glass())
+  })
+
+  tab.store(:local, "colony", json.encode(largest()))
+  wait(4s)
+  expect tally(tab, "out") == "36 of 36 out" and tally(tab, "trust") == "100% trust"
+  for i, width in widths {
+    tab.resize(width, 800)
+    expect tab.bounding_box(glass()) == places[i]
+    expect not tab.overflows_horizontally(css("html, .tally, .tally li"))
+  }
+}
+
+test "scrolled to the end, the tank stays under a finger whatever the hint and the panel show" {
+  set_time_limit(180s)
+  width = each(320, 430, 768, 1024)
+  tab = open_on_phone(samples.first_evening(), width, 800)
+
+  // The page is as long as it gets, with a diary, the forecast and a card.
+  pass_night(tab)
+  tab.click("Tonight")
+  choose(tab, "Noodle")
+  wait(200ms)
+  tab.resize(width, (tab.bounding_box(css("main")).height - 150.0).to_int_clamped())
+  scroll_to_end(tab)
+  box = tab.bounding_box(glass())
+  expect box.y < 0.0
+  touch(tab, at(2, 0))
+  expect tab.bounding_box(glass()) == box
+  for key in ["1", "h", "s", "a", "2", "3", "4", "5", "v"] {
+    tab.press(key)
+    wait(200ms)
+    expect tab.bounding_box(glass()) == box
+  }
+
+  tab.press("n")
+  for _ in 0..5 {
+    wait(1s)
+    expect tab.bounding_box(glass()) == box
+  }
+
+  tab.store(:local, "colony", json.encode(colony_at([site(10, 5)])))
+  tab.press("1")
+  expect tab.count(css(".diary, .tonight, .resident .gauge")) == 0
+  expect tab.bounding_box(glass()) == box
+
+  // Whatever blank space that left is gone once the page is scrolled back.
+  tab.finger_up()
+  tab.scroll_by(css(".toolbar"), 0.0, -5000.0)
+  scroll_to_end(tab)
+  expect tab.bounding_box(glass()).y > box.y + 100.0
+}
+
+// A window that's wider than the page moves the tank sideways as it's resized.
+test "the page shifting under a finger or a mouse doesn't move the hand, but its own movement does" {
+  set_time_limit(180s)
+  tab = open_on_phone(colony_at([site(10, 3)]), 1400, 600)
+  is_finger = each(true, false)
+  (box, pixel) = (tab.bounding_box(glass()), on_screen(tab, at(10, 8)))
+  if is_finger { touch(tab, at(10, 8)) } else { point_at(tab, at(10, 8)) }
+  wait(8s)
+  expect tally(tab, "out") == "1 of 1 out"
+  tab.resize(1700, 600)
+  now = tab.bounding_box(glass())
+  expect now.x > box.x + 100.0
+  for (x, out) in [(1.0, "1 of 1 out"), (0.0, "1 of 1 out"), (80.0, "0 of 1 out")] {
+    if is_finger {
+      keep_finger_at(tab, box, pixel + Point { x })
+    } else {
+      tab.point_at(glass(), pixel.x + x + box.x - now.x, pixel.y)
+    }
+
+    wait(400ms)
+    expect tally(tab, "out") == out
+  }
 }
