@@ -27,6 +27,8 @@
 }
 
 html, body { background: var(--deep) }
+/* A scroll bar that came and went with the panel's length would move the tank. */
+html:not(:has(dialog[open])) { overflow-y: scroll }
 
 main {
   display: grid;
@@ -40,7 +42,9 @@ main {
   background: none;
 }
 
-main > header { grid-column: 1 / -1; display: flex; flex-wrap: wrap; align-items: center; gap: 0.25rem 1.5rem }
+/* The figures never wrap, since a header that grew would move the tank under a resting hand. */
+main > header { grid-column: 1 / -1; display: flex; align-items: center; gap: 0.25rem 1.5rem }
+main > header > .row, h1 { flex: none }
 h1 { margin: 0; font-size: 1.65rem; font-weight: 500 }
 
 canvas { display: block; border-radius: 14px; box-shadow: 0 0 0 1px var(--edge); user-select: none; width: 100%; aspect-ratio: 1000 / 640; background: #0a4468; touch-action: none }
@@ -48,8 +52,8 @@ canvas { display: block; border-radius: 14px; box-shadow: 0 0 0 1px var(--edge);
 canvas { max-width: max(320px, (100svh - 3.5rem) * 1000 / 640); margin-inline: auto }
 canvas.reaching { cursor: none }
 
-.tally { display: flex; flex-wrap: wrap; gap: 0 1.25rem; margin: 0; padding: 0; list-style: none; color: var(--soft) }
-.tally li { margin: 0; white-space: nowrap }
+.tally { display: flex; gap: 0 1.25rem; min-width: 0; margin: 0; padding: 0; list-style: none; color: var(--soft) }
+.tally li { margin: 0; overflow: hidden; text-overflow: ellipsis; white-space: nowrap }
 .tally b { color: var(--foreground); font-size: 1.1rem; font-variant-numeric: tabular-nums }
 
 .toolbar { container-type: inline-size; display: flex; flex-wrap: wrap; justify-content: space-between; gap: 0.5rem 0.75rem; margin-top: 0.6rem }
@@ -113,6 +117,7 @@ dialog h2 { font-family: var(--font-heading); font-size: 1.4rem; font-weight: 50
 
 @media (max-width: 60rem) {
   main { grid-template-columns: minmax(0, 1fr); padding: 0.6rem }
+  main > header { flex-wrap: wrap }
   aside { display: grid; grid-template-columns: repeat(auto-fit, minmax(16rem, 1fr)) }
   aside > button { grid-column: 1 / -1 }
   .tally { order: 1; width: 100%; gap: 0 0.9rem }
@@ -122,7 +127,8 @@ dialog h2 { font-family: var(--font-heading); font-size: 1.4rem; font-weight: 50
 @media (max-width: 40rem) {
   main > header { column-gap: 0.5rem }
   h1 { font-size: 1.4rem }
-  .tally { justify-content: space-between; gap: 0 0.5rem; font-size: 0.85rem }
+  .tally { justify-content: space-between; gap: 0 0.3rem; font-size: min(0.85rem, 3.5vw) }
+  .tally b { font-size: 1.3em }
   .glass { margin-inline: -0.6rem }
   canvas { border-radius: 0 }
   .toolbar fieldset, .segmented, .segmented button { flex-grow: 1 }

@@ -49,6 +49,19 @@ fn animate(canvas: HTMLCanvasElement) {
   }
 }
 
+// A page that's scrolled to its end slides down if it gets shorter, as when a card closes, and the
+// tank would go with it. So it's kept long enough to fill the window from where it's scrolled to.
+task hold_the_scroll {
+  body = document.body
+  loop {
+    await Window.wait_for(["scroll", "resize"])
+
+    // Some browsers let the page be pulled past its end, which mustn't lengthen it.
+    reached = min(window.scroll_y + F64(window.inner_height), body.get_bounding_client_rect().height)
+    body.style.min_height = "{reached}px"
+  }
+}
+
 action ask_to_start_over() {
   skip if running
 

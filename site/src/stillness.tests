@@ -1,10 +1,10 @@
 // A hand that keeps still is still, whatever the rest of the page does.
 import json
-import test_tabs { BoundingBox, BrowserTab, css, open_blank_tab, wait }
+import test_tabs { BrowserTab, css, open_blank_tab, wait }
 import ./picture/camera { Point }
 import ./rules/colony { Colony }
 import ./rules/samples { colony_at, site }
-import ./screens { at, choose, glass, on_screen, pass_night, point_at, tally, touch }
+import ./screens { at, choose, glass, on_screen, pass_night, tally }
 
 with test_tabs
 
@@ -21,10 +21,26 @@ fn open_on_phone(saved: Colony, width: Int, height: Int) -> BrowserTab {
 
 fn scroll_to_end(tab: BrowserTab) { tab.scroll_by(css(".toolbar"), 0.0, 5000.0) }
 
-// Moves a finger to where a point of the tank was in the window, when the tank was in `box`.
-fn keep_finger_at(tab: BrowserTab, box: BoundingBox, pixel: Point) {
-  now = tab.bounding_box(glass())
-  tab.finger_move(glass(), pixel.x + box.x - now.x, pixel.y + box.y - now.y)
+// Where a point of the picture is in the window.
+fn in_window(tab: BrowserTab, point: Point) -> Point {
+  box = tab.bounding_box(glass())
+  Point { x: box.x, y: box.y } + on_screen(tab, point)
+}
+
+// These go by the window. A step that named the tank would scroll to it, and move along with it.
+fn touch_window(tab: BrowserTab, pixel: Point) {
+  page = tab.bounding_box(css("body"))
+  tab.finger_down(css("body"), pixel.x - page.x, pixel.y - page.y)
+}
+
+fn slide_finger(tab: BrowserTab, pixel: Point) {
+  page = tab.bounding_box(css("body"))
+  tab.finger_move(css("body"), pixel.x - page.x, pixel.y - page.y)
+}
+
+fn move_mouse(tab: BrowserTab, pixel: Point) {
+  page = tab.bounding_box(css("body"))
+  tab.point_at(css("body"), pixel.x - page.x, pixel.y - page.y)
 }
 
 test "touching the sand after scrolling down to read a card closes it, and frightens nobody" {
@@ -36,11 +52,11 @@ test "touching the sand after scrolling down to read a card closes it, and frigh
   tab = open_on_phone(saved, 390, 844)
   choose(tab, "Noodle")
   scroll_to_end(tab)
-  (box, pixel) = (tab.bounding_box(glass()), on_screen(tab, at(11, 0)))
+  (box, pixel) = (tab.bounding_box(glass()), in_window(tab, at(11, 0)))
   expect box.y < 0.0
-  touch(tab, at(11, 0))
+  touch_window(tab, pixel)
   for i in 1..=15 {
-    keep_finger_at(tab, box, pixel + Point { x: F64(i % 2) })
+    slide_finger(tab, pixel + Point { x: F64(i % 2) })
     wait(200ms)
     expect tab.bounding_box(glass()) == box
     expect tally(tab, "out") == "9 of 9 out" and tally(tab, "trust") == "45% trust"
@@ -57,11 +73,11 @@ test "on a narrow phone, the header's figures grow without moving the tank under
   while saved.day < 12 { saved.begin_next_day() }
   tab = open_on_phone(saved, 344, 740)
   expect tally(tab, "out") == "11 of 11 out"
-  (box, pixel) = (tab.bounding_box(glass()), on_screen(tab, at(10, 6)))
-  touch(tab, at(10, 6))
+  (box, pixel) = (tab.bounding_box(glass()), in_window(tab, at(10, 6)))
+  touch_window(tab, pixel)
   var outs = List<Int>(), trusts = List<Int>()
   for i in 1..=50 {
-    keep_finger_at(tab, box, pixel + Point { x: F64(i % 2) })
+    slide_finger(tab, pixel + Point { x: F64(i % 2) })
     wait(400ms)
     expect tab.bounding_box(glass()) == box
     outs.push(tally(tab, "out").cut(' ').0.to_int() else panic("no count"))
@@ -116,7 +132,7 @@ test "scrolled to the end, the tank stays under a finger whatever the hint and t
   scroll_to_end(tab)
   box = tab.bounding_box(glass())
   expect box.y < 0.0
-  touch(tab, at(2, 0))
+  touch_window(tab, in_window(tab, at(2, 0)))
   expect tab.bounding_box(glass()) == box
   for key in ["1", "h", "s", "a", "2", "3", "4", "5", "v"] {
     tab.press(key)
@@ -147,18 +163,17 @@ test "the page shifting under a finger or a mouse doesn't move the hand, but its
   set_time_limit(180s)
   tab = open_on_phone(colony_at([site(10, 3)]), 1400, 600)
   is_finger = each(true, false)
-  (box, pixel) = (tab.bounding_box(glass()), on_screen(tab, at(10, 8)))
-  if is_finger { touch(tab, at(10, 8)) } else { point_at(tab, at(10, 8)) }
+  (box, pixel) = (tab.bounding_box(glass()), in_window(tab, at(10, 8)))
+  if is_finger { touch_window(tab, pixel) } else { move_mouse(tab, pixel) }
   wait(8s)
   expect tally(tab, "out") == "1 of 1 out"
   tab.resize(1700, 600)
-  now = tab.bounding_box(glass())
-  expect now.x > box.x + 100.0
+  expect tab.bounding_box(glass()).x > box.x + 100.0
   for (x, out) in [(1.0, "1 of 1 out"), (0.0, "1 of 1 out"), (80.0, "0 of 1 out")] {
     if is_finger {
-      keep_finger_at(tab, box, pixel + Point { x })
+      slide_finger(tab, pixel + Point { x })
     } else {
-      tab.point_at(glass(), pixel.x + x + box.x - now.x, pixel.y)
+      move_mouse(tab, pixel + Point { x })
     }
 
     wait(400ms)
