@@ -112,6 +112,14 @@ From press to release, Heap and Scoop dig where the pointer falls on the sand as
 - **Proved:** a stroke keeps the sand as it was at its press, and nothing changes that copy while the stroke lasts, short of starting over or taking on another tab's colony.
 - **Only tested:** that the hand is placed by that copy, and that the sand moves where the hand is.
 
+### Only your own movement moves your hand
+
+The tank keeps its place on the screen, whatever the header, the hint or the panel shows, in any window from 320 pixels wide. The header's figures stay on one line, and are smaller on a narrow phone. If the panel gets shorter while the page is scrolled to its end, the space stays blank until you scroll back.
+
+Scrolling or resizing the window doesn't move the hand either. A finger, or a mouse whose button is held, goes on from where it was in the tank. Any other mouse takes the hand to what's now under it when it next moves, and stirs the water only by that move.
+
+- **Only tested:** all of this.
+
 ### The rest
 
 It's also proved that trust, once a night has kept it, is never taken away from an eel. Everything else is only tested: the page tests play it in Chromium, and read back its figures and some of its pixels. One test plays two weeks, to check that a meadow can be reached, and that patience alone isn't enough.

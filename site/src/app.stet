@@ -57,7 +57,8 @@ task hold_the_scroll {
     await Window.wait_for(["scroll", "resize"])
 
     // Some browsers let the page be pulled past its end, which mustn't lengthen it.
-    reached = min(window.scroll_y + F64(window.inner_height), body.get_bounding_client_rect().height)
+    reached =
+      min(window.scroll_y + F64(window.inner_height), body.get_bounding_client_rect().height)
     body.style.min_height = "{reached}px"
   }
 }

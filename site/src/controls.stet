@@ -66,19 +66,37 @@ fn move_to(point: Point) {
   }
 }
 
-fn point_of(event: PointerEvent) -> Point {
-  Point { x: event.x, y: event.y } * (camera.width / event.width)
-}
-
 // The pointer that's pressed. Any other finger is ignored until it lifts.
 var pressed_id: Int? = none
 
 fn is_other_finger(event: PointerEvent) -> Bool { @pressed_id is some(id) and id != event.id }
 
+// Where the pointer was at its last event.
+data Place { in_window: Point, in_picture: Point }
+var last_place: Place? = none
+
+fn in_window(event: PointerEvent) -> Point { Point { x: event.client_x, y: event.client_y } }
+
+// Gives the pointer's point of the picture. If the page has shifted under it, as by scrolling, one
+// that's pressed goes on from where it was. Any other has to point at what's now under it, so the
+// hand is put there without stirring the water.
+fn track(event: PointerEvent) -> Point {
+  scale = camera.width / event.width
+  var point = Point { x: event.x, y: event.y } * scale
+  if @last_place is some(last) {
+    unshifted = last.in_picture + (in_window(event) - last.in_window) * scale
+    if @pressed_id is none { tank.shift_fingertip(point - unshifted) } else { point = unshifted }
+  }
+
+  @last_place = Place { in_window: in_window(event), in_picture: point }
+  point
+}
+
 pub fn press(event: PointerEvent) {
   if event.button != 0 or is_other_finger(event) { return }
+  point = track(event)
   @pressed_id = event.id
-  press_at(point_of(event))
+  press_at(point)
 }
 
 // A finger that's resting still wobbles by up to this many of the screen's pixels.
@@ -86,13 +104,15 @@ const tremor = 8.0
 
 pub fn move(event: PointerEvent) {
   if is_other_finger(event) or (event.touch and @pressed_id is none) { return }
+  if in_window(event) == @last_place?.in_window { return }  // Only the page has moved.
+  point = track(event)
   if event.touch and tank.scene.fingertip is some(tip) {
     // The hand trails the finger, so a wobble doesn't move it and a slow drift doesn't jerk it.
-    way = point_of(event) - tip
+    way = point - tip
     slack = tremor * camera.width / event.width
     if way.length() > slack { move_to(tip + way * (1.0 - slack / way.length())) }
   } else {
-    move_to(point_of(event))
+    move_to(point)
   }
 }
 
@@ -109,6 +129,7 @@ pub fn leave(event: PointerEvent) {
 }
 
 pub fn withdraw() {
+  @last_place = none
   @pressed_id = none
   stop_using_tool()
   tank.withdraw_hand()

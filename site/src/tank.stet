@@ -137,6 +137,9 @@ pub fn move_hand(to: Point) {
   @scene.fingertip = to
 }
 
+// The hand's next move is measured from here, so this much of it stirs nothing.
+pub fn shift_fingertip(way: Point) { @scene.fingertip = @scene.fingertip.map(tip => tip + way) }
+
 pub fn withdraw_hand() {
   @playing.set_hand(none)
   @scene.fingertip = none
