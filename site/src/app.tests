@@ -20,6 +20,32 @@ test "the tank has blue water above and pale sand below" {
   expect water.b > water.r + 60 and sand.r > sand.b + 20
 }
 
+// Whether sand shows at a point, and not the blue of the water behind it.
+fn shows_sand(tab: BrowserTab, point: Point) -> Bool {
+  shade = color(tab, point)
+  shade.r > 60 and shade.b < shade.r + 60
+}
+
+test "a dune near the front is sand from its top to the bottom of the picture, after a reload too" {
+  set_time_limit(120s)
+  top = each(site(10, 1), site(3, 3), site(17, 0))
+  tab = open_saved(colony_at([site(10, 10)]))
+  tab.click("Heap")
+  point_at(tab, at(top.column, top.row))
+  tab.pointer_down()
+  wait(2s)
+  tab.pointer_up()
+  tab.hover(css("h1"))
+  peak = camera.above(stored_colony(tab).sand, top.spot())
+  for is_reloaded in [false, true] {
+    if is_reloaded { tab.reload() }
+    wait(200ms)
+    for i in 1..=12 {
+      expect shows_sand(tab, Point { x: peak.x, y: camera.mix(peak.y, 638.0, F64(i) / 12.0) })
+    }
+  }
+}
+
 test "the eels rise from their own burrows" {
   set_time_limit(120s)
   tab = open_tab("/")
