@@ -5,9 +5,10 @@ import ./pens { Color, Pen }
 import ./water
 import ../rules/seabed { Sand }
 
+// The strips run on past the front glass, until even the highest sand has left the picture.
 const farthest = 1420.0
 const strip_depth = 12.0
-const strip_count = 132
+const strip_count = 142
 const column_width = 12.5
 const column_count = 81
 
