@@ -29,7 +29,8 @@ def serve_site():
 def start_browser():
     with tempfile.TemporaryDirectory(ignore_cleanup_errors=True) as profile:
         chromium = os.environ.get("CHROME_PATH", "chromium")
-        flags = ["--headless", "--remote-debugging-pipe", f"--user-data-dir={profile}"]
+        flags = ["--headless", "--hide-scrollbars", "--remote-debugging-pipe"]
+        flags.append(f"--user-data-dir={profile}")
         if os.geteuid() == 0:
             flags.append("--no-sandbox")  # Root can't have one.
 
@@ -70,6 +71,13 @@ HELPERS = """
 window.tank = () => document.querySelector("canvas");
 window.restored = 0;
 addEventListener("contextrestored", () => restored++, true);
+window.pens = new Set();
+const getContext = HTMLCanvasElement.prototype.getContext;
+HTMLCanvasElement.prototype.getContext = function (...options) {
+  const pen = getContext.apply(this, options);
+  pens.add(pen);
+  return pen;
+};
 window.colorsAt = points => {
   const pen = new OffscreenCanvas(1000, 640).getContext("2d");
   pen.drawImage(tank(), 0, 0, 1000, 640);
@@ -154,5 +162,23 @@ def test_a_restart(browser, address):
     tab.close()
 
 
+# The browser returns each canvas in its own time, blank and with its pen reset. This does that to
+# every canvas that the page has, one at a time, so it covers any that are added later.
+def test_each_canvas_alone(browser, address, *screen):
+    tab = Tab(browser, address, *screen)
+    for index in range(tab.run("pens.size")):
+        tab.run(f"""{{
+          const pen = [...pens][{index}];
+          pen.reset();
+          pen.canvas.dispatchEvent(new Event("contextrestored"));
+        }}""")
+        time.sleep(1)
+        expect_whole_picture(tab)
+    tab.close()
+
+
 with serve_site() as address, start_browser() as browser:
+    # In the first of these, the tank is 1000 pixels wide, so a reset pen has the right scale.
+    for screen in [(1352, 900, 1), (390, 844, 3), (1280, 800, 2)]:
+        test_each_canvas_alone(browser, address, *screen)
     test_a_restart(browser, address)
