@@ -147,7 +147,8 @@ fn Aquarium.pass_midnight(edit self) {
 
 pub fn Aquarium.set_hand(edit self, visitor: Hand?) { @today.visitor = visitor }
 
-// The sand that the hand is placed on. What a stroke has raised or lowered doesn't shift that stroke.
+// The sand that the hand is placed on. What a stroke has raised or lowered doesn't shift that
+// stroke.
 pub fn Aquarium.ground(self) -> Sand { @stroke?.ground else @colony.sand }
 
 // The sand first moves at once, so that even the quickest click does something.
