@@ -29,6 +29,7 @@
 html, body { background: var(--deep) }
 /* A scroll bar that came and went with the panel's length would move the tank. */
 html:not(:has(dialog[open])) { overflow-y: scroll }
+html:has(dialog[open]) { scrollbar-gutter: stable }
 
 main {
   display: grid;
