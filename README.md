@@ -3,7 +3,7 @@
 A tank of shy garden eels, drawn on a canvas. On the first day they vanish at your first movement. Visit them patiently, shape their sand and aim their current, and in about two weeks of the tank's days they become a waving meadow that leans in to meet your hand.
 
     stet run --watch    # serves it at http://127.0.0.1:8080
-    stet test           # the page tests need Chromium
+    stet test           # the page tests need Chromium, and --scripts needs Python too
     stet prove
 
 It's written in Stet, whose pages are experimental. It has only been tried in Chromium.
@@ -32,7 +32,7 @@ Every speck on the screen is a real one, and an eel's meals are the specks that 
 - **Proved:** in each beat, a speck that drifts within reach of any eels that are out is caught by the one that's furthest upstream. Away from the glass, each mouth is over its own eel's burrow, whichever way the water flows. An eel that's hiding catches nothing. A speck that's caught feeds one eel, and isn't caught again in that beat or any later one, even after a night. New specks enter upstream of every mouth. An eel's meals rise by just its own catches, until it's full, and it feeds without leaving its burrow.
 - **Proved, of fresh water:** no speck starts in the wake of an eel or a dune. The water isn't saved, so it's fresh on opening or reloading, on starting over, and on taking on another tab's colony that has other burrows or another day.
 - **Where that stops:** a speck that drifts past an eel in its burrow is anybody's, so an eel with Food 0% can have eaten. That includes the second or two after opening, before the eels have come out. Each tab has its own water, and takes on the meals that another tab has saved.
-- **Only tested:** the mouths of eels at the glass, that the picture and the rules agree on which way is downstream, how many specks there are, that fresh water is full everywhere else, where a dune is in a speck's way, and that it stops the speck. It's also only tested that an eel right behind another has Food 0%, and that the share of the passing specks that an eel expects is within 25 points of what it really catches.
+- **Only tested:** the mouths of eels at the glass, that the picture and the rules agree on which way is downstream, how many specks there are, that fresh water is full everywhere else, where a dune is in a speck's way, and that it stops the speck. It's also only tested that an eel right behind another has Food 0%, and that the share of the passing specks that an eel expects is within 25 points of what it really catches. A rare tank misses that by a few points, as REVIEWS.md shows.
 
 ### An eel relocates only to a free site that it expects to be better, and keeps exactly one burrow
 
@@ -105,6 +105,13 @@ With Visit, that goes for a complaint or a name, by a mouse, a finger or Space, 
 - **Proved:** of the tags that the choosing is given, a press that falls on one chooses its eel.
 - **Only tested:** that it's given just the tags that are showing, which points count as on a tag, that the mouse, a finger and Space all lead to it, and which eel any other press chooses.
 
+### After any change that's made with room to save, a reload opens the colony that was showing
+
+That holds whatever failed earlier. If the browser has no room to save, the page says so, and tries again at the next change. If another tab saves first, this one takes that on, drops what it couldn't save, and then saves as usual. If the storage is erased or damaged instead, it keeps its own colony.
+
+- **Only tested:** all of this, on long random runs of changes, full storage and other tabs' saves.
+- **Where that stops:** a browser that's killed can lose the last minute.
+
 ### Sand goes where you put it
 
 From press to release, Heap and Scoop dig where the pointer falls on the sand as it was at the press. The next press goes by the sand as it then is, so pressing on a dune digs that dune. That goes for a mouse, a finger and the keys.
@@ -120,6 +127,12 @@ Scrolling or resizing the window doesn't move the hand either. A finger, or a mo
 
 - **Only tested:** all of this.
 
+### The picture is whole
+
+However the bed is shaped, it's sand right down to the bottom of the picture. If the browser restarts its graphics, the picture is back at its proper size within a second of the canvas being returned, and the colony is unchanged.
+
+- **Only tested:** both. test/graphics_restart.py has Chromium really restart its graphics.
+
 ### The rest
 
 It's also proved that trust, once a night has kept it, is never taken away from an eel. Everything else is only tested: the page tests play it in Chromium, and read back its figures and some of its pixels. One test plays two weeks, to check that a meadow can be reached, and that patience alone isn't enough.
@@ -134,7 +147,6 @@ It's also proved that trust, once a night has kept it, is never taken away from 
 - At dusk all the eels go to bed, which isn't an alarm.
 - The diary has only the last night, and isn't saved. Its line for the unhappy eels who stayed comes last, whether or not they had a wish.
 - A tab that has missed another's saves takes them on, and drops its own last step.
-- If the browser has no room to save, the page says so, and tries again at the next change. If another tab saves first, this one takes that on, drops what it couldn't save, and then saves as usual. If the storage is erased or damaged instead, it keeps its own colony. A browser that's killed can lose the last minute.
 
 ## The code
 
