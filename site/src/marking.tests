@@ -3,7 +3,7 @@ import test_tabs { BrowserTab, TestColor, css, open_blank_tab, wait }
 import ./picture/camera { Point }
 import ./rules/colony { Colony }
 import ./rules/forecast
-import ./rules/samples { burrows, site }
+import ./rules/samples { block, burrows, site }
 import ./rules/seabed { Site }
 import ./screens {
   at, choose, click_at, day, glass, on_screen, open_saved, pass_night, stored_colony, tally,
@@ -131,7 +131,7 @@ test "the marks and the words count those who'll be turned away" {
   set_time_limit(120s)
   tab = open_tonight(samples.three_pairs(), each(1280, 360))
   expect summary(tab) == ["0 will move, 1 will settle and 3 will be turned away."]
-  expect rings(tab) == seabed.all_sites.filter(it => 2 <= it.column <= 5 and 2 <= it.row <= 3)
+  expect rings(tab) == block(2, 5, 2, 3)
   expect stars(tab) == [site(2, 2)]
 }
 
@@ -148,8 +148,7 @@ test "within a second of digging, the marks show the vacancies that it made" {
   wait(1s)
 
   // Row 9 is behind the dune, at the same place in the picture as row 8.
-  expect rings(tab).filter(it => it.row != 9)
-    == seabed.all_sites.filter(it => 4 <= it.column <= 5 and 6 <= it.row <= 8)
+  expect rings(tab).filter(it => it.row != 9) == block(4, 5, 6, 8)
   expect stars(tab).filter(it => it.row != 9) == [site(4, 6), site(4, 8)]
 }
 

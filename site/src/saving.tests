@@ -5,6 +5,7 @@ import test_tabs { BrowserTab, open_tab }
 import ./rules/colony { Colony }
 import ./rules/current { Strength }
 import ./rules/night
+import ./rules/samples
 import ./screens { day }
 
 with test_tabs
@@ -40,7 +41,7 @@ fn change_the_current(tab: BrowserTab) -> Strength {
 
 fn founders_on(wanted: Int) -> Colony {
   var tank = night.founders()
-  while tank.day < wanted { tank.begin_next_day() }
+  samples.skip_to_day(edit tank, wanted)
   tank
 }
 

@@ -47,7 +47,7 @@ test "touching the sand after scrolling down to read a card closes it, and frigh
   set_time_limit(120s)
   var saved = colony_at(List.filled_by(9, i => site(2 + 2 * i, 4)), trust: 30)
   saved.flow.heading = 4
-  while saved.day < 3 { saved.begin_next_day() }
+  samples.skip_to_day(edit saved, 3)
   samples.visit_everyone(edit saved)
   tab = open_on_phone(saved, 390, 844)
   choose(tab, "Noodle")
@@ -70,7 +70,7 @@ test "on a narrow phone, the header's figures grow without moving the tank under
   set_time_limit(180s)
   var saved = colony_at(List.filled_by(11, i => site(2 * i, 2)), trust: 10)
   saved.flow.heading = 4
-  while saved.day < 12 { saved.begin_next_day() }
+  samples.skip_to_day(edit saved, 12)
   tab = open_on_phone(saved, 344, 740)
   expect tally(tab, "out") == "11 of 11 out"
   (box, pixel) = (tab.bounding_box(glass()), in_window(tab, at(10, 6)))
@@ -94,7 +94,7 @@ fn largest() -> Colony {
   var tank = colony_at(samples.burrows(samples.overcrowded()), trust: 100)
   tank.sand = samples.overcrowded().sand
   tank.flow = samples.overcrowded().flow
-  while tank.day < 888 { tank.begin_next_day() }
+  samples.skip_to_day(edit tank, 888)
   samples.feed_everyone(edit tank)
   tank
 }

@@ -1,17 +1,10 @@
 import ./rules/aquarium { Aquarium }
-import ./rules/colony { Colony }
 import ./rules/current { Current }
 import ./rules/needs { Outlook }
 import ./rules/night
-import ./rules/samples { burrows, colony_at, raise_dune, site }
+import ./rules/samples { burrows, colony_at, raise_dune, site, with_a_pair }
 import ./rules/seabed { Site }
 import ./rules/visit
-
-fn mates_at(first: Site, second: Site) -> Colony {
-  var tank = colony_at([first, second])
-  tank.pair(0, 1)
-  tank
-}
 
 // These are the fourth and sixth evenings of a tank that was left alone, back when new eels settled
 // at anyone's cost.
@@ -46,14 +39,14 @@ test "the pairs who found no vacancy share a line, after the new eels and before
 }
 
 test "a lonely eel that still sees nobody has only edged closer to its mate" {
-  var tank = mates_at(site(8, 0), site(18, 8))
+  var tank = with_a_pair([(site(8, 0), 0), (site(18, 8), 0)])
   expect diary(night.pass(edit tank))
     == ["Noodle edged closer to its mate.", "Tango moved to be in sight of a neighbor."]
   expect burrows(tank) == [site(13, 3), site(14, 4)]
 }
 
 test "a starving eel that gains only a lookout isn't said to have found food" {
-  var tank = mates_at(site(0, 7), site(17, 7))
+  var tank = with_a_pair([(site(0, 7), 0), (site(17, 7), 0)])
   expect diary(night.pass(edit tank))
     == ["Noodle edged closer to its mate.", "Tango moved to be in sight of a neighbor."]
   expect burrows(tank) == [site(6, 7), site(11, 7)] and tank.outlook(1).food == 0
@@ -148,7 +141,7 @@ test "a new tank's first six nights, with the hand out and half a minute of each
 }
 
 test "an eel doesn't settle right upstream of its mate, though that would give both a lookout" {
-  var tank = mates_at(site(0, 2), site(7, 0))
+  var tank = with_a_pair([(site(0, 2), 0), (site(7, 0), 0)])
   told = diary(night.pass(edit tank))
   expect burrows(tank) == [site(5, 1), site(6, 0)]
   expect told == ["Noodle moved to be in sight of a neighbor.", "Tango edged closer to its mate."]
@@ -176,7 +169,7 @@ test "an eel doesn't give up food to be nearer its mate" {
 }
 
 test "an eel takes a site with more food over one that's nearer its mate" {
-  var tank = mates_at(site(0, 1), site(18, 0))
+  var tank = with_a_pair([(site(0, 1), 0), (site(18, 0), 0)])
   tank.flow.strength = :lazy
   told = diary(night.pass(edit tank))
   expect burrows(tank) == [site(6, 1), site(13, 3)] and tank.outlook(1).food == 100

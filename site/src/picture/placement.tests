@@ -117,10 +117,7 @@ test "any colony's tags are whole, apart and large enough, at any width" (
 
 test "there's room for every tag when 36 eels are packed into a corner" {
   (left, front) = (each(0, 15), each(0, 5))
-  var tank = colony_at(
-    seabed.all_sites.filter(it => left <= it.column < left + 6 and front <= it.row < front + 6)
-  )
-
+  var tank = colony_at(samples.block(left, left + 5, front, front + 5))
   if each(false, true) { raise_dune(edit tank, site(left + 3, front + 3)) }
   width = each(320, 928)
   expect illegible(tank, width, 21) == [] and misleading(tank, width, 21) == []

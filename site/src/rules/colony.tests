@@ -165,8 +165,8 @@ test "a vacancy is in sight of an eel, clear of it, and neither in its wake nor 
 
 test "an empty tank has no vacancy, and nor has a full one, though it has the sand for one" {
   expect Colony.empty().vacancies() == []
-  block = seabed.all_sites.filter(it => it.column < 6 and it.row < 6)
-  expect colony_at(block[..35]).vacancies().has(site(2, 9)) and colony_at(block).vacancies() == []
+  corner = samples.block(0, 5, 0, 5)
+  expect colony_at(corner[..35]).vacancies().has(site(2, 9)) and colony_at(corner).vacancies() == []
 }
 
 // Worked out slowly, from what the cards would show with a new eel at each site.

@@ -1,14 +1,9 @@
 import ./current { Current }
 import ./eel { Species, Trust }
 import ./needs { Percent }
-import ./samples { burrows, colony_at, feed_everyone, raise_dune, site }
-import ./seabed { Column, Row }
+import ./samples { block, burrows, colony_at, feed_everyone, raise_dune, site }
 
 fn Forecast.arrows(self) -> List<(Int, Site)> { @moves().map(move => (move.mover, move.to)) }
-
-fn block(left: Column, right: Column, front: Row, back: Row) -> List<Site> {
-  seabed.all_sites.filter(it => left <= it.column <= right and front <= it.row <= back)
-}
 
 test "on a new tank's first evening, four will move, one will settle and Spigot is refused" {
   tonight = of(samples.first_evening())

@@ -1,6 +1,5 @@
 import ./plankton { Plankton }
-
-fn site(column: seabed.Column, row: seabed.Row) -> Site { Site { column, row } }
+import ./samples { dune_at, site }
 
 fn among(take strangers: List<Site>, flow: Current = Current {}) -> Outlook {
   outlook(Sand.level(), flow, site(10, 5), Company { strangers })
@@ -32,8 +31,7 @@ test "two neighbors upstream, a row to each side, leave only the middle fifth" {
 }
 
 test "an eel on a dune feeds above the heads of those upstream" {
-  var sand = Sand.level()
-  for _ in 0..5 { sand.heap(site(10, 5).spot()) }
+  sand = dune_at(site(10, 5), 5)
   expect outlook(sand, Current {}, site(10, 5), Company { strangers: [site(6, 5)] }).food == 100
 }
 

@@ -4,18 +4,23 @@ import ./colony { Colony }
 import ./eel { Eel, Trust }
 import ./needs { Percent }
 import ./night
-import ./seabed { Column, Row, Site }
+import ./seabed { Column, Row, Sand, Site }
 
 pub fn site(column: Column, row: Row) -> Site { Site { column, row } }
 
+pub fn block(left: Column, right: Column, front: Row, back: Row) -> List<Site> {
+  seabed.all_sites.filter(it => left <= it.column <= right and front <= it.row <= back)
+}
+
+pub fn dune_at(top: Site, strokes: Int) -> Sand {
+  var sand = Sand.level()
+  for _ in 0..strokes { sand.heap(top.spot()) }
+  sand
+}
+
 // A site that's named twice gets one eel.
 pub fn colony_at(sites: [Site], trust: Percent = 0) -> Colony {
-  var result = Colony.empty()
-  for one in sites {
-    _ = result.admit(Eel { species: :spotted, site: one, trust: Trust(trust) })
-  }
-
-  result
+  colony_of(sites.map(one => (one, trust)))
 }
 
 // Each eel has its own trust, from earlier days.
@@ -46,6 +51,11 @@ pub fn burrows(of: Colony) -> List<Site> { of.eels.map(one => one.site) }
 
 pub fn raise_dune(edit of: Colony, top: Site, strokes: Int = 13) {
   for _ in 0..strokes { of.sand.heap(top.spot()) }
+}
+
+// No night passes, so nobody moves.
+pub fn skip_to_day(edit of: Colony, day: Int) {
+  while of.day < day { of.begin_next_day() }
 }
 
 pub fn feed_everyone(edit of: Colony) {

@@ -1,12 +1,5 @@
+import ./samples { dune_at, site }
 import ./seabed
-
-fn site(column: seabed.Column, row: seabed.Row) -> Site { Site { column, row } }
-
-fn dune_at(top: Site, strokes: Int) -> Sand {
-  var sand = Sand.level()
-  for _ in 0..strokes { sand.heap(top.spot()) }
-  sand
-}
 
 test "on level sand, only distance hides one eel from another" (a: Site, b: Site) {
   (across, back) = (a.column - b.column, a.row - b.row)
