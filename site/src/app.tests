@@ -4,7 +4,7 @@ import ./picture/flashes
 import ./rules/colony { Colony }
 import ./rules/samples { colony_at, raise_dune, site }
 import ./screens {
-  at, color, glass, open_saved, open_tank, on_screen, point_at, shows_orange, stored_colony, tally,
+  at, color, glass, on_screen, open_saved, open_tank, point_at, shows_orange, stored_colony, tally,
   touch,
 }
 

@@ -1,12 +1,11 @@
-import json
 import random
 import test_tabs { BrowserTab, css, wait }
 import ./picture/camera { Point }
-import ./rules/colony { Colony }
 import ./rules/samples { colony_at, site }
 import ./rules/seabed { Column, Sand, Site, Spot }
 import ./screens {
-  at, click_at, color, day, glass, on_screen, open_saved, open_tank, point_at, tally, touch,
+  Means, at, click_at, color, day, glass, on_screen, open_saved, open_tank, point_at, stored_colony,
+  tally, touch,
 }
 
 with test_tabs
@@ -91,10 +90,6 @@ test "the buttons turn the current, and set its strength" {
   expect tab.attribute("Gentle", "aria-pressed") == "false"
 }
 
-fn saved_sand(tab: BrowserTab) -> Sand {
-  json.decode<Colony>(tab.stored(:local, "colony") else "").sand
-}
-
 test "the keys move the hand and dig, and digging stops when Space is let go or the focus leaves" {
   set_time_limit(120s)
   tab = open_tank()
@@ -105,11 +100,11 @@ test "the keys move the hand and dig, and digging stops when Space is let go or 
   tab.key_down("space")
   wait(400ms)
   if each(true, false) { tab.key_up("space") } else { tab.focus("Visit") }
-  sand = saved_sand(tab)
+  sand = stored_colony(tab).sand
   expect sand.height(Site { column: 6, row: 6 }) > 100
   expect sand.height(Site { column: 10, row: 6 }) == 60
   wait(2s)
-  expect saved_sand(tab) == sand
+  expect stored_colony(tab).sand == sand
 }
 
 test "N brings the night once, and ? opens the guide" {
@@ -161,7 +156,7 @@ test "a trembling mouse heaps where it was pressed" {
   tab = open_tank()
   tab.click("Heap")
   hold_trembling(tab, at(10, 9))
-  sand = saved_sand(tab)
+  sand = stored_colony(tab).sand
   expect seabed.all_sites.max_by(one => sand.height(one)) == site(10, 9)
   expect heights_in(sand, 10)[..4] == [60, 60, 60, 60]
 }
@@ -171,7 +166,7 @@ test "a trembling mouse scoops where it was pressed" {
   tab = open_tank()
   tab.click("Scoop")
   hold_trembling(tab, at(10, 5))
-  heights = heights_in(saved_sand(tab), 10)
+  heights = heights_in(stored_colony(tab).sand, 10)
   expect heights[5] < heights[4] and heights[5] < heights[6] and heights.min() == heights[5]
 }
 
@@ -189,22 +184,8 @@ test "a bank that's dragged along the back stays at the back" {
 
   tab.pointer_up()
   for column in 5..=15 {
-    heights = heights_in(saved_sand(tab), column)
+    heights = heights_in(stored_colony(tab).sand, column)
     expect heights[9] > heights[8] and heights[9] > heights[10] and heights.max() == heights[9]
-  }
-}
-
-type Means = mouse | finger | keys
-
-fn Means.press(self, tab: BrowserTab, point: Point) {
-  if self != :finger { point_at(tab, point) }
-  match self {
-    :mouse => tab.pointer_down()
-    :finger => touch(tab, point)
-    :keys => {
-      tab.focus(glass())
-      tab.key_down("space")
-    }
   }
 }
 
@@ -217,14 +198,6 @@ fn Means.step(self, tab: BrowserTab, to: Point, key: Str, direction: Point) {
       tab.finger_move(glass(), pixel.x, pixel.y)
     }
     :keys => tab.press(key)
-  }
-}
-
-fn Means.release(self, tab: BrowserTab) {
-  match self {
-    :mouse => tab.pointer_up()
-    :finger => tab.finger_up()
-    :keys => tab.key_up("space")
   }
 }
 
@@ -256,15 +229,15 @@ test "every stroke digs where the hand falls on the sand as it was at that strok
     tab.click(tool.label)
     var point = Point { x: 470.0 + 60.0 * rng.float(), y: 300.0 + 60.0 * rng.float() }
     (key, direction) = arrows[rng.below(arrows.size)]
-    at_press = saved_sand(tab)
+    at_press = stored_colony(tab).sand
     means.press(tab, point)
-    expect was_dug_at(camera.spot_at(at_press, point), tool, at_press, saved_sand(tab))
+    expect was_dug_at(camera.spot_at(at_press, point), tool, at_press, stored_colony(tab).sand)
     for _ in 0..4 {
-      before = saved_sand(tab)
+      before = stored_colony(tab).sand
       point += direction * key_step
       means.step(tab, point, key, direction)
       wait(200ms)
-      expect was_dug_at(camera.spot_at(at_press, point), tool, before, saved_sand(tab))
+      expect was_dug_at(camera.spot_at(at_press, point), tool, before, stored_colony(tab).sand)
     }
 
     means.release(tab)
@@ -278,8 +251,8 @@ test "a press of Space in the middle of a stroke goes by the sand as it then is"
   point = at(10, 5) + Point { y: 1.0 }
   Means.mouse.press(tab, point)
   wait(600ms)
-  before = saved_sand(tab)
+  before = stored_colony(tab).sand
   tab.key_down("space")
   expect camera.spot_at(before, point).y < 400
-  expect was_dug_at(camera.spot_at(before, point), :heap, before, saved_sand(tab))
+  expect was_dug_at(camera.spot_at(before, point), :heap, before, stored_colony(tab).sand)
 }

@@ -6,24 +6,25 @@ import ./rules/forecast
 import ./rules/samples { block, burrows, site }
 import ./rules/seabed { Site }
 import ./screens {
-  at, choose, click_at, day, glass, on_screen, open_saved, pass_night, stored_colony, tally,
+  at, choose, click_at, color_on_screen, day, glass, on_screen, open_saved, open_stored, pass_night,
+  stored_colony, tally,
 }
 
 import ./words
 
 with test_tabs
 
-fn open_tonight(saved: Colony, width: Int) -> BrowserTab {
-  tab = open_saved(saved)
-  tab.resize(width, 800)
+fn show_tonight(tab: BrowserTab) {
   tab.press("5")
   wait(400ms)
-  tab
 }
 
-fn is_green(color: TestColor) -> Bool { color.r < 70 and color.g > color.b + 25 and color.g < 145 }
-fn is_blue(color: TestColor) -> Bool { color.r < 90 and color.b > color.g + 80 }
-fn is_red(color: TestColor) -> Bool { color.r > 170 and color.g < 75 and color.b < 75 }
+fn is_vacancy_green(color: TestColor) -> Bool {
+  color.r < 70 and color.g > color.b + 25 and color.g < 145
+}
+
+fn is_move_blue(color: TestColor) -> Bool { color.r < 90 and color.b > color.g + 80 }
+fn is_refusal_red(color: TestColor) -> Bool { color.r > 170 and color.g < 75 and color.b < 75 }
 
 // Where each site is on the screen, in the order of `all_sites`.
 fn pixels(tab: BrowserTab) -> List<Point> {
@@ -46,18 +47,21 @@ fn sites_with(tab: BrowserTab, offsets: [F64], has_color: fn(TestColor) -> Bool)
 // A ring is green only at its rim, and a star in the middle too.
 fn rings(tab: BrowserTab) -> List<Site> {
   rim = if tab.bounding_box(glass()).width < 500.0 { 4.0 } else { 7.0 }
-  sites_with(tab, [rim, -rim], color => is_green(color))
+  sites_with(tab, [rim, -rim], color => is_vacancy_green(color))
 }
 
-fn stars(tab: BrowserTab) -> List<Site> { sites_with(tab, [0.0], color => is_green(color)) }
-fn refusals(tab: BrowserTab) -> List<Site> { sites_with(tab, [0.0], color => is_red(color)) }
+fn stars(tab: BrowserTab) -> List<Site> { sites_with(tab, [0.0], color => is_vacancy_green(color)) }
+
+fn refusals(tab: BrowserTab) -> List<Site> {
+  sites_with(tab, [0.0], color => is_refusal_red(color))
+}
 
 fn has_arrow(tab: BrowserTab, from: Site, to: Site) -> Bool {
   start = on_screen(tab, at(from.column, from.row))
   way = on_screen(tab, at(to.column, to.row)) - start
   [0.1, 0.5, 0.85].all(part => {
     pixel = start + way * part
-    is_blue(tab.color_at(glass(), pixel.x, pixel.y))
+    is_move_blue(color_on_screen(tab, pixel))
   })
 }
 
@@ -66,7 +70,8 @@ fn summary(tab: BrowserTab) -> List<Text> { tab.texts(css(".tonight p")) }
 test "Show Tonight marks a new tank's first night, follows the current, and changes nothing" {
   set_time_limit(180s)
   tank = samples.first_evening()
-  tab = open_tonight(tank, each(1280, 360))
+  tab = open_saved(tank, width: each(1280, 360))
+  show_tonight(tab)
   expect tab.attribute("Tonight", "aria-pressed") == "true"
   for strength in ["Gentle", "Lazy", "Gentle"] {
     tab.click(strength)
@@ -89,7 +94,8 @@ test "Show Tonight marks a new tank's first night, follows the current, and chan
 
 test "the marks show only with Show Tonight, and only by day" {
   set_time_limit(180s)
-  tab = open_tonight(samples.first_evening(), 1280)
+  tab = open_saved(samples.first_evening())
+  show_tonight(tab)
   tab.click("Clear")
   wait(200ms)
   expect rings(tab) == [] and summary(tab) == []
@@ -109,7 +115,8 @@ test "the marks show only with Show Tonight, and only by day" {
 
 test "only the chosen eel's wish and objector are marked" {
   set_time_limit(180s)
-  tab = open_tonight(samples.first_evening(), each(1280, 360))
+  tab = open_saved(samples.first_evening(), width: each(1280, 360))
+  show_tonight(tab)
   expect refusals(tab) == []
   choose(tab, "Spigot")
   wait(200ms)
@@ -123,13 +130,14 @@ test "only the chosen eel's wish and objector are marked" {
 // It's red above and below a white bar.
 fn has_stop_sign(tab: BrowserTab, burrow: Site) -> Bool {
   pixel = on_screen(tab, at(burrow.column, burrow.row))
-  tab.color_at(glass(), pixel.x, pixel.y).g > 200
-    and [-4.0, 4.0].all(y => is_red(tab.color_at(glass(), pixel.x, pixel.y + y)))
+  color_on_screen(tab, pixel).g > 200
+    and [-4.0, 4.0].all(y => is_refusal_red(tab.color_at(glass(), pixel.x, pixel.y + y)))
 }
 
 test "the marks and the words count those who'll be turned away" {
   set_time_limit(120s)
-  tab = open_tonight(samples.three_pairs(), each(1280, 360))
+  tab = open_saved(samples.three_pairs(), width: each(1280, 360))
+  show_tonight(tab)
   expect summary(tab) == ["0 will move, 1 will settle and 3 will be turned away."]
   expect rings(tab) == block(2, 5, 2, 3)
   expect stars(tab) == [site(2, 2)]
@@ -137,7 +145,8 @@ test "the marks and the words count those who'll be turned away" {
 
 test "within a second of digging, the marks show the vacancies that it made" {
   set_time_limit(120s)
-  tab = open_tonight(samples.after_the_first_brood(), 1280)
+  tab = open_saved(samples.after_the_first_brood())
+  show_tonight(tab)
   expect rings(tab) == []
   tab.click("Heap")
   for _ in 0..5 {
@@ -154,10 +163,7 @@ test "within a second of digging, the marks show the vacancies that it made" {
 
 test "an overcrowded colony opens as it was saved, with no vacancy and no word of one" {
   set_time_limit(180s)
-  tab = open_blank_tab()
-  tab.store(:local, "colony", samples.overcrowded_save)
-  tab.visit("/")
-  tab.set_frame_rate(5)
+  tab = open_stored(samples.overcrowded_save)
   tab.resize(360, 740)
   tab.click("Tonight")
   wait(10s)
@@ -182,26 +188,28 @@ test "on a phone, no eel's name hides its wish, even in a crowded tank" {
   set_time_limit(120s)
   var tank = samples.overcrowded()
   tank.flow.heading = 6
-  tab = open_tonight(tank, 360)
+  tab = open_saved(tank, width: 360)
+  show_tonight(tab)
   for i, plan in forecast.of(tank).plans {
     :refused(wish) = plan else continue
     choose(tab, words.name(i))
     wait(200ms)
     pixel = on_screen(tab, camera.above(tank.sand, wish.site.spot()))
-    expect is_red(tab.color_at(glass(), pixel.x, pixel.y))
+    expect is_refusal_red(color_on_screen(tab, pixel))
   }
 }
 
 test "on a phone, the ring, the star, the arrow, the cross and the stop sign differ in shape" {
   set_time_limit(120s)
-  tab = open_tonight(samples.first_evening(), 360)
+  tab = open_saved(samples.first_evening(), width: 360)
+  show_tonight(tab)
   choose(tab, "Spigot")
   wait(200ms)
   shapes = [at(3, 0), at(7, 0), at(5, 3), at(5, 5), at(14, 4)].map(point => {
     middle = on_screen(tab, point)
     List.filled_by(169, i => {
       color = tab.color_at(glass(), middle.x + F64(i % 13 - 6), middle.y + F64(i / 13 - 6))
-      is_green(color) or is_blue(color) or is_red(color)
+      is_vacancy_green(color) or is_move_blue(color) or is_refusal_red(color)
     })
   })
 

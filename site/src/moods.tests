@@ -8,23 +8,16 @@ import ./rules/colony { Colony }
 import ./rules/needs { Need }
 import ./rules/night
 import ./rules/samples { colony_at, raise_dune, site }
-import ./screens { at, click_at, glass, on_screen, open_saved, point_at, tally, touch }
+import ./screens {
+  Means, at, card, click_at, color_on_screen, glass, on_screen, open_saved, store_colony, tally,
+}
 import ./words
 
 with test_tabs
 
-fn open_in_window(saved: Colony, width: Int, height: Int = 800) -> BrowserTab {
-  tab = open_saved(saved)
-  tab.resize(width, height)
-  wait(200ms)
-  tab
-}
-
-fn shade(tab: BrowserTab, pixel: Point) -> TestColor { tab.color_at(glass(), pixel.x, pixel.y) }
-
 // The paper of an underfed eel's tag.
 fn is_rust(tab: BrowserTab, pixel: Point) -> Bool {
-  color = shade(tab, pixel)
+  color = color_on_screen(tab, pixel)
   color.g + 50 < color.r < 170
 }
 
@@ -41,7 +34,8 @@ fn pixels_between(from: Point, to: Point, step: Int) -> List<Point> {
 
 test "the tag of an eel in the corner doesn't run off the picture" {
   set_time_limit(120s)
-  tab = open_in_window(colony_at([site(16, 1), site(20, 1), site(19, 0)]), each(1280, 360))
+  tab = open_saved(colony_at([site(16, 1), site(20, 1), site(19, 0)]), width: each(1280, 360))
+  wait(200ms)
   corner = on_screen(tab, Point { x: camera.width, y: camera.height }) - Point { x: 1.0, y: 1.0 }
   from = on_screen(tab, at(18, 3))
   expect pixels_between(from, corner, 3).count(pixel => is_rust(tab, pixel)) >= 5
@@ -52,10 +46,8 @@ test "the tag of an eel in the corner doesn't run off the picture" {
 
 test "an eel that rises in front of a tag hides none of it" {
   set_time_limit(120s)
-  tab = open_in_window(
-    colony_at([site(10, 5), site(10, 4), site(9, 3), site(11, 3), site(6, 5)]),
-    1280,
-  )
+  tab = open_saved(colony_at([site(10, 5), site(10, 4), site(9, 3), site(11, 3), site(6, 5)]))
+  wait(200ms)
   burrow = on_screen(tab, at(10, 5))
   holes = [burrow, on_screen(tab, at(10, 4))]
 
@@ -66,7 +58,7 @@ test "an eel that rises in front of a tag hides none of it" {
     3,
   )
     .filter(pixel => holes.all(hole => (pixel - hole).length() > 20.0) and is_rust(tab, pixel))
-    .filter(pixel => shade(tab, pixel).g < 70)
+    .filter(pixel => color_on_screen(tab, pixel).g < 70)
 
   expect paper.size >= 8 and tally(tab, "out") == "0 of 5 out"
   wait(4s)
@@ -92,7 +84,8 @@ fn strokes(row: [TestColor]) -> Int {
 
 test "a chosen eel's name is at least 10 pixels high on a phone" {
   set_time_limit(120s)
-  tab = open_in_window(colony_at([site(10, 5), site(10, 9)]), 360)
+  tab = open_saved(colony_at([site(10, 5), site(10, 9)]), width: 360)
+  wait(200ms)
   click_at(tab, at(10, 5))
   tab.hover(css("h1"))
   wait(200ms)
@@ -101,8 +94,8 @@ test "a chosen eel's name is at least 10 pixels high on a phone" {
     pixels_between(burrow + Point { x: -80.0, y: -30.0 }, burrow + Point { x: -80.0, y: 30.0 }, 1)
   lettered = left.count(start => {
     end = start + Point { x: 160.0 }
-    pixels_between(start, end, 4).any(pixel => is_cream(shade(tab, pixel)))
-      and strokes(pixels_between(start, end, 1).map(pixel => shade(tab, pixel))) >= 4
+    pixels_between(start, end, 4).any(pixel => is_cream(color_on_screen(tab, pixel)))
+      and strokes(pixels_between(start, end, 1).map(pixel => color_on_screen(tab, pixel))) >= 4
   })
 
   expect lettered >= 10
@@ -136,7 +129,7 @@ fn difference(seen: TestColor, color: Color) -> F64 {
 
 // How much of a pixel is a tag's ink, or none if it isn't a blend of that ink and its paper.
 fn inkiness(tab: BrowserTab, topic: Topic, pixel: Point) -> F64? {
-  seen = shade(tab, pixel + Point { x: 0.5, y: 0.5 })
+  seen = color_on_screen(tab, pixel + Point { x: 0.5, y: 0.5 })
   fraction = (F64(seen.g) - paper(topic).g) / (ink(topic).g - paper(topic).g)
   blend = paper(topic).toward(ink(topic), fraction)
   if difference(seen, blend) < 12.0 { fraction } else { none }
@@ -160,7 +153,7 @@ fn is_whole(tab: BrowserTab, tag: Tag) -> Bool {
 
 // The complaint whose color is round a burrow, if any. A speck may be drifting over one side.
 fn collar_at(tab: BrowserTab, burrow: Point) -> Need? {
-  sides = [-11.0, 11.0].map(x => shade(tab, on_screen(tab, burrow + Point { x, y: 1.0 })))
+  sides = [-11.0, 11.0].map(x => screens.color(tab, burrow + Point { x, y: 1.0 }))
   Need.all.first_where(need => sides.any(seen => difference(seen, paper(:complaint(need))) < 60.0))
 }
 
@@ -168,7 +161,8 @@ test "in a tank of 36, each unhappy eel has a whole tag and wears its color, and
   set_time_limit(120s)
   tank = samples.overcrowded()
   width = each(1280, 360)
-  tab = open_in_window(tank, width)
+  tab = open_saved(tank, width)
+  wait(200ms)
   if width == 1280 {
     collars = tank.eels.map(one => collar_at(tab, camera.above(tank.sand, one.site.spot())))
     expect collars == tank.outlooks().map(outlook => outlook.complaint())
@@ -184,12 +178,12 @@ test "in the corners and behind a neighbor, a complaint and a name show whole, e
   set_time_limit(180s)
   sites = [site(0, 0), site(20, 0), site(10, 5), site(10, 4)]
   tank = colony_at(sites, trust: 100)
-  tab = open_in_window(tank, each(1280, 360))
-  wait(4s)
+  tab = open_saved(tank, width: each(1280, 360))
+  wait(4200ms)
   for i in 0..3 {
     click_at(tab, at(sites[i].column, sites[i].row))
     wait(3s)
-    expect tab.texts(css(".resident h2")) == [words.name(i)]
+    expect card(tab) == words.name(i)
     tags = planned_tags(tab, tank, i)
     expect tags.map(tag => tag.owner) == [0, 1, 2, 3, i]
     expect tags.filter(tag => not is_whole(tab, tag)) == []
@@ -199,7 +193,8 @@ test "in the corners and behind a neighbor, a complaint and a name show whole, e
 test "on a phone the three signs differ in shape" {
   set_time_limit(120s)
   tank = colony_at([site(2, 9), site(10, 2), site(11, 2)])
-  tab = open_in_window(tank, 360)
+  tab = open_saved(tank, width: 360)
+  wait(200ms)
   tags = planned_tags(tab, tank)
   expect tags.map(tag => tag.topic) == [:complaint(:lookout), :complaint(:room), :complaint(:food)]
   shapes =
@@ -214,20 +209,22 @@ test "an unhappy eel shows through the dune that hides it, and its tag follows t
   set_time_limit(120s)
   var tank = colony_at([site(10, 8)])
   raise_dune(edit tank, site(10, 3))
-  tab = open_in_window(tank, 1280)
+  tab = open_saved(tank)
+  wait(200ms)
   burrow = camera.above(tank.sand, site(10, 8).spot())
   expect camera.spot_at(tank.sand, burrow).y < 400 and collar_at(tab, burrow) == :lookout
   expect is_whole(tab, planned_tags(tab, tank)[0])
 
   raise_dune(edit tank, site(10, 8), strokes: 6)
-  tab.store(:local, "colony", json.encode(tank))
+  store_colony(tab, tank)
   wait(400ms)
   expect is_whole(tab, planned_tags(tab, tank)[0])
 }
 
 test "the guide explains each sign" {
   set_time_limit(120s)
-  tab = open_in_window(colony_at([site(10, 5)]), 360)
+  tab = open_saved(colony_at([site(10, 5)]), width: 360)
+  wait(200ms)
   tab.click("Guide")
   expect tab.texts(css(".signs li")) == [
     "Crowded. Two arrows press in: it needs room.",
@@ -248,7 +245,8 @@ test "the hint doesn't cover the name of an eel at the top of a high bank" {
     _ = night.pass(edit tank)
   }
 
-  tab = open_in_window(tank, 700)
+  tab = open_saved(tank, width: 700)
+  wait(200ms)
   (picture, hint) = (tab.bounding_box(glass()), tab.bounding_box(css(".hint")))
   for chosen in 0..tank.eels.size {
     for tag in planned_tags(tab, tank, chosen) {
@@ -279,8 +277,6 @@ test "no words or controls lie over the tank at any width, and no hint moves the
   }
 }
 
-fn card(tab: BrowserTab) -> Text { tab.texts(css(".resident h2"))[0] }
-
 // The middle of a tag, in the picture.
 fn middle_of(tab: BrowserTab, tag: Tag) -> Point {
   spine = tag.frame.spine()
@@ -290,7 +286,8 @@ fn middle_of(tab: BrowserTab, tag: Tag) -> Point {
 test "in a tank of 36, a press on each complaint opens the card of its own eel" {
   set_time_limit(120s)
   tank = samples.overcrowded()
-  tab = open_in_window(tank, each(1280, 360))
+  tab = open_saved(tank, width: each(1280, 360))
+  wait(200ms)
   tags = planned_tags(tab, tank)
   var opened = List<Text>()
   for tag in tags {
@@ -304,30 +301,19 @@ test "in a tank of 36, a press on each complaint opens the card of its own eel" 
 test "a mouse, a finger and Space each choose a tag's eel, by its complaint and then by its name" {
   set_time_limit(180s)
   tank = samples.overcrowded()
-  (width, way) = each((1280, "mouse"), (1280, "space"), (360, "finger"), (1920, "finger"))
-  tab = open_in_window(tank, width, height: 1200)
+  (width, means) =
+    each((1280, Means.mouse), (1280, Means.keys), (360, Means.finger), (1920, Means.finger))
+
+  tab = open_saved(tank, width, height: 1200)
+  wait(200ms)
   tab.focus(glass())
   for complaint in planned_tags(tab, tank) {
     name = planned_tags(tab, tank, complaint.owner).last() else panic("the name comes last")
-    press_with(tab, way, middle_of(tab, complaint))
+    means.tap(tab, middle_of(tab, complaint))
     expect card(tab) == words.name(complaint.owner)
     wait(200ms)  // The name shows in the next frame.
-    press_with(tab, way, middle_of(tab, name))
+    means.tap(tab, middle_of(tab, name))
     expect card(tab) == words.name(complaint.owner)
-  }
-}
-
-fn press_with(tab: BrowserTab, way: Str, point: Point) {
-  match way {
-    "mouse" => click_at(tab, point)
-    "finger" => {
-      touch(tab, point)
-      tab.finger_up()
-    }
-    else => {
-      point_at(tab, point)
-      tab.press("space")
-    }
   }
 }
 
@@ -335,7 +321,8 @@ fn press_with(tab: BrowserTab, way: Str, point: Point) {
 test "where a complaint was, a press chooses what lay under it once Show is on Clear" {
   set_time_limit(120s)
   tank = samples.overcrowded()
-  tab = open_in_window(tank, 1280)
+  tab = open_saved(tank)
+  wait(200ms)
   point = middle_of(tab, planned_tags(tab, tank)[0])
   var opened = List<Text>()
   for lens in ["Clear", "Moods", "Clear"] {
@@ -351,9 +338,10 @@ test "where a complaint was, a press chooses what lay under it once Show is on C
 test "a press before the next frame doesn't choose by the tags of a colony that has gone" {
   set_time_limit(120s)
   tank = samples.overcrowded()
-  tab = open_in_window(tank, 1280)
+  tab = open_saved(tank)
+  wait(200ms)
   tag = planned_tags(tab, tank).last() else panic("some are unhappy")
-  tab.store(:local, "colony", json.encode(colony_at([tank.eels[tag.owner].site])))
+  store_colony(tab, colony_at([tank.eels[tag.owner].site]))
   click_at(tab, middle_of(tab, tag))
   expect tally(tab, "out") == "0 of 1 out" and card(tab) == "Noodle"
 }

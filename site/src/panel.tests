@@ -2,7 +2,9 @@ import test_tabs { BrowserTab, css, wait }
 import ./picture/camera { Point }
 import ./rules/eel { Eel, Trust }
 import ./rules/samples { colony_at, site }
-import ./screens { at, click_at, color, day, open_saved, open_tank, pass_night, point_at, tally }
+import ./screens {
+  at, card, click_at, color, day, diary, open_saved, open_tank, pass_night, point_at, tally,
+}
 
 with test_tabs
 
@@ -29,7 +31,7 @@ test "after a night, the diary tells who moved, and the tank shows it" {
   wait(1s)
   expect has_burrow(tab, at(12, 8)) and not has_burrow(tab, at(12, 6))
   expect day(tab) == "Day 2" and tally(tab, "out") == "0 of 8 out"
-  expect tab.texts(css(".diary li")) == [
+  expect diary(tab) == [
     "Noodle and Spigot began courting.",
     "Noodle edged closer to its mate.",
     "Wicket moved to have more room.",
@@ -39,7 +41,7 @@ test "after a night, the diary tells who moved, and the tank shows it" {
   ]
 
   click_at(tab, at(5, 7))
-  expect tab.texts(css(".resident h2")) == ["Spigot"]
+  expect card(tab) == "Spigot"
   expect tab.has_text(css(".resident"), "Courting Noodle")
 }
 
@@ -83,7 +85,7 @@ test "pressing on an eel shows its card, and pressing on bare sand puts it away"
   set_time_limit(120s)
   tab = open_tank()
   click_at(tab, at(12, 6) - Point { y: 60.0 })
-  expect tab.texts(css(".resident h2")) == ["Pickle"]
+  expect card(tab) == "Pickle"
   expect tab.texts(css(".resident p"))
     == ["Taylor's garden eel", "Underfed · Single", "Tonight: will move to find more food."]
 
@@ -93,7 +95,7 @@ test "pressing on an eel shows its card, and pressing on bare sand puts it away"
   click_at(tab, at(7, 3))
   expect tab.texts(css(".resident .gauge"))[3] == "Eaten 2 of 3"
   click_at(tab, at(1, 1))
-  expect tab.texts(css(".resident h2")) == ["The residents"]
+  expect card(tab) == "The residents"
 }
 
 test "the roll call lists every eel, and leads to its card" {
@@ -115,7 +117,7 @@ test "the roll call lists every eel, and leads to its card" {
   ]
 
   tab.click("Wicket")
-  expect tab.count(css("dialog")) == 0 and tab.texts(css(".resident h2")) == ["Wicket"]
+  expect tab.count(css("dialog")) == 0 and card(tab) == "Wicket"
 }
 
 test "pressing on an eel's neck shows its own card, and not that of the eel behind it" {

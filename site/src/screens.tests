@@ -15,12 +15,38 @@ pub fn open_tank() -> BrowserTab {
   tab
 }
 
-pub fn open_saved(saved: Colony) -> BrowserTab {
+// Opens the page on a saved colony. It has drawn no frame yet, so the eels are still down.
+pub fn open_saved(
+  saved: Colony,
+  width: Int = 1280,
+  height: Int = 800,
+  has_touch_screen: Bool = false,
+) -> BrowserTab {
   tab = open_blank_tab()
-  tab.store(:local, "colony", json.encode(saved))
+  if has_touch_screen { tab.add_touch_screen() }
+  tab.resize(width, height)
+  store_colony(tab, saved)
   tab.visit("/")
   tab.set_frame_rate(5)
   tab
+}
+
+// Opens the page on any text at all, in place of a saved colony.
+pub fn open_stored(text: Str?) -> BrowserTab {
+  tab = open_blank_tab()
+  tab.store(:local, "colony", text)
+  tab.visit("/")
+  tab.set_frame_rate(5)
+  tab
+}
+
+// To an open page, this is a save by another tab.
+pub fn store_colony(tab: BrowserTab, saved: Colony, is_heard: Bool = true) {
+  tab.store(:local, "colony", json.encode(saved), is_heard)
+}
+
+pub fn stored_colony(tab: BrowserTab) -> Colony {
+  json.decode<Colony>(tab.stored(:local, "colony") else "")
 }
 
 // Where a site is in the picture, on level sand.
@@ -32,9 +58,12 @@ pub fn on_screen(tab: BrowserTab, point: Point) -> Point {
   point * (tab.bounding_box(glass()).width / camera.width)
 }
 
-pub fn color(tab: BrowserTab, point: Point) -> TestColor {
-  pixel = on_screen(tab, point)
+pub fn color_on_screen(tab: BrowserTab, pixel: Point) -> TestColor {
   tab.color_at(glass(), pixel.x, pixel.y)
+}
+
+pub fn color(tab: BrowserTab, point: Point) -> TestColor {
+  color_on_screen(tab, on_screen(tab, point))
 }
 
 // Whether a splendid eel's orange shows just above a burrow.
@@ -50,16 +79,40 @@ pub fn point_at(tab: BrowserTab, point: Point) {
   tab.point_at(glass(), pixel.x, pixel.y)
 }
 
-pub fn click_at(tab: BrowserTab, point: Point) {
-  point_at(tab, point)
-  tab.pointer_down()
-  tab.pointer_up()
-}
-
 pub fn touch(tab: BrowserTab, point: Point, finger: Int = 1) {
   pixel = on_screen(tab, point)
   tab.finger_down(glass(), pixel.x, pixel.y, finger)
 }
+
+// The ways to press in the tank.
+pub type Means = mouse | finger | keys
+
+pub fn Means.press(self, tab: BrowserTab, point: Point) {
+  if self != :finger { point_at(tab, point) }
+  match self {
+    :mouse => tab.pointer_down()
+    :finger => touch(tab, point)
+    :keys => {
+      tab.focus(glass())
+      tab.key_down("space")
+    }
+  }
+}
+
+pub fn Means.release(self, tab: BrowserTab) {
+  match self {
+    :mouse => tab.pointer_up()
+    :finger => tab.finger_up()
+    :keys => tab.key_up("space")
+  }
+}
+
+pub fn Means.tap(self, tab: BrowserTab, point: Point) {
+  @press(tab, point)
+  @release(tab)
+}
+
+pub fn click_at(tab: BrowserTab, point: Point) { Means.mouse.tap(tab, point) }
 
 // The figure in the header that ends with this word.
 pub fn tally(tab: BrowserTab, word: Str) -> Text {
@@ -73,9 +126,12 @@ pub fn pass_night(tab: BrowserTab) {
 
 pub fn day(tab: BrowserTab) -> Text { tab.texts(css(".tally li"))[0] }
 
-pub fn stored_colony(tab: BrowserTab) -> Colony {
-  json.decode<Colony>(tab.stored(:local, "colony") else "")
-}
+pub fn hint(tab: BrowserTab) -> Text { tab.texts(css(".hint"))[0] }
+
+// The heading of the card, which is the chosen eel's name if there is one.
+pub fn card(tab: BrowserTab) -> Text { tab.texts(css(".resident h2"))[0] }
+
+pub fn diary(tab: BrowserTab) -> List<Text> { tab.texts(css(".diary li")) }
 
 // Opens an eel's card, without putting a hand in the tank.
 pub fn choose(tab: BrowserTab, name: Str) {

@@ -4,20 +4,9 @@ import test_tabs { BrowserTab, css, open_blank_tab, wait }
 import ./picture/camera { Point }
 import ./rules/colony { Colony }
 import ./rules/samples { colony_at, site }
-import ./screens { at, choose, glass, on_screen, pass_night, tally }
+import ./screens { at, card, choose, glass, on_screen, open_saved, pass_night, store_colony, tally }
 
 with test_tabs
-
-fn open_on_phone(saved: Colony, width: Int, height: Int) -> BrowserTab {
-  tab = open_blank_tab()
-  tab.add_touch_screen()
-  tab.resize(width, height)
-  tab.store(:local, "colony", json.encode(saved))
-  tab.visit("/")
-  tab.set_frame_rate(5)
-  wait(4s)
-  tab
-}
 
 fn scroll_to_end(tab: BrowserTab) { tab.scroll_by(css(".toolbar"), 0.0, 5000.0) }
 
@@ -49,7 +38,8 @@ test "touching the sand after scrolling down to read a card closes it, and frigh
   saved.flow.heading = 4
   samples.skip_to_day(edit saved, 3)
   samples.visit_everyone(edit saved)
-  tab = open_on_phone(saved, 390, 844)
+  tab = open_saved(saved, width: 390, height: 844, has_touch_screen: true)
+  wait(4s)
   choose(tab, "Noodle")
   scroll_to_end(tab)
   (box, pixel) = (tab.bounding_box(glass()), in_window(tab, at(11, 0)))
@@ -63,7 +53,7 @@ test "touching the sand after scrolling down to read a card closes it, and frigh
   }
 
   tab.finger_up()
-  expect tab.texts(css(".resident h2")) == ["The residents"]
+  expect card(tab) == "The residents"
 }
 
 test "on a narrow phone, the header's figures grow without moving the tank under a finger" {
@@ -71,7 +61,8 @@ test "on a narrow phone, the header's figures grow without moving the tank under
   var saved = colony_at(List.filled_by(11, i => site(2 * i, 2)), trust: 10)
   saved.flow.heading = 4
   samples.skip_to_day(edit saved, 12)
-  tab = open_on_phone(saved, 344, 740)
+  tab = open_saved(saved, width: 344, height: 740, has_touch_screen: true)
+  wait(4s)
   expect tally(tab, "out") == "11 of 11 out"
   (box, pixel) = (tab.bounding_box(glass()), in_window(tab, at(10, 6)))
   touch_window(tab, pixel)
@@ -101,14 +92,15 @@ fn largest() -> Colony {
 
 test "at any width, the tank is in the same place whatever the header shows, and none is cut off" {
   set_time_limit(180s)
-  tab = open_on_phone(colony_at([site(10, 5)]), 320, 800)
+  tab = open_saved(colony_at([site(10, 5)]), width: 320, has_touch_screen: true)
+  wait(4s)
   widths = List.filled_by(16, i => 320 + 8 * i) + [480, 640, 641, 768, 960, 961, 1000, 1280]
   places = widths.map(width => {
     tab.resize(width, 800)
     tab.bounding_box(glass())
   })
 
-  tab.store(:local, "colony", json.encode(largest()))
+  store_colony(tab, largest())
   wait(4s)
   expect tally(tab, "out") == "36 of 36 out" and tally(tab, "trust") == "100% trust"
   for i, width in widths {
@@ -121,7 +113,8 @@ test "at any width, the tank is in the same place whatever the header shows, and
 test "scrolled to the end, the tank stays under a finger whatever the hint and the panel show" {
   set_time_limit(180s)
   width = each(320, 430, 768, 1024)
-  tab = open_on_phone(samples.first_evening(), width, 800)
+  tab = open_saved(samples.first_evening(), width, has_touch_screen: true)
+  wait(4s)
 
   // The page is as long as it gets, with a diary, the forecast and a card.
   pass_night(tab)
@@ -146,7 +139,7 @@ test "scrolled to the end, the tank stays under a finger whatever the hint and t
     expect tab.bounding_box(glass()) == box
   }
 
-  tab.store(:local, "colony", json.encode(colony_at([site(10, 5)])))
+  store_colony(tab, colony_at([site(10, 5)]))
   tab.press("1")
   expect tab.count(css(".diary, .tonight, .resident .gauge")) == 0
   expect tab.bounding_box(glass()) == box
@@ -161,7 +154,8 @@ test "scrolled to the end, the tank stays under a finger whatever the hint and t
 // A window that's wider than the page moves the tank sideways as it's resized.
 test "the page shifting under a finger or a mouse doesn't move the hand, but its own movement does" {
   set_time_limit(180s)
-  tab = open_on_phone(colony_at([site(10, 3)]), 1400, 600)
+  tab = open_saved(colony_at([site(10, 3)]), width: 1400, height: 600, has_touch_screen: true)
+  wait(4s)
   is_finger = each(true, false)
   (box, pixel) = (tab.bounding_box(glass()), in_window(tab, at(10, 8)))
   if is_finger { touch_window(tab, pixel) } else { move_mouse(tab, pixel) }

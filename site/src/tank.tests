@@ -1,11 +1,11 @@
 import json
 import test_tabs { BrowserTab, css, open_blank_tab, open_tab, wait }
 import ./picture/camera { Point }
-import ./rules/colony { Colony }
 import ./rules/samples { burrows, colony_at, raise_dune, site }
 import ./rules/seabed
 import ./screens {
-  at, click_at, color, day, open_saved, open_tank, pass_night, point_at, stored_colony, tally,
+  at, card, click_at, color, day, diary, open_saved, open_stored, open_tank, pass_night, point_at,
+  store_colony, stored_colony, tally,
 }
 
 with test_tabs
@@ -19,7 +19,7 @@ test "the colony, its sand and its current are there after a reload" {
   click_at(tab, at(3, 3))
   tab.reload()
   expect day(tab) == "Day 2" and tab.attribute("Brisk", "aria-pressed") == "true"
-  kept = json.decode<Colony>(tab.stored(:local, "colony") else "")
+  kept = stored_colony(tab)
   expect kept.sand.height(site(3, 3)) > 75 and kept.eels[3].site == site(12, 8)
 }
 
@@ -27,9 +27,7 @@ test "a saved colony with two eels in one burrow is refused" {
   set_time_limit(120s)
   good = json.encode(colony_at([site(3, 3), site(3, 7)]))
   (text, count) = each((good, "2"), (good.replace(`"row":7`, `"row":3`), "7"), ("nonsense", "7"))
-  tab = open_blank_tab()
-  tab.store(:local, "colony", text)
-  tab.visit("/")
+  tab = open_stored(text)
   expect tally(tab, "out") == "0 of {count} out"
 }
 
@@ -64,7 +62,7 @@ test "starting over asks first, and works in the middle of a night" {
   tab.click("Start a new tank")
   wait(5s)
   expect day(tab) == "Day 1" and tally(tab, "out") == "7 of 7 out"
-  expect tab.count(css(".diary")) == 0 and tab.texts(css(".resident h2")) == ["The residents"]
+  expect tab.count(css(".diary")) == 0 and card(tab) == "The residents"
   tab.reload()
   expect tally(tab, "trust") == "0% trust"
 }
@@ -126,7 +124,7 @@ test "a tab whose save failed follows another at once, and says so if a save fai
   tab.click("Brisk")
   tab.click("Dismiss")
   tab.set_storage_full(false)
-  tab.store(:local, "colony", json.encode(samples.well_kept(2)))
+  store_colony(tab, samples.well_kept(2))
   expect day(tab) == "Day 3" and not tab.is_visible(unsaved_notice)
   tab.set_storage_full(true)
   tab.click("Lazy")
@@ -151,10 +149,10 @@ test "the diary is cleared if another tab's night went differently" {
   set_time_limit(120s)
   tab = open_tank()
   pass_night(tab)
-  expect tab.texts(css(".diary li")).has("Pickle moved to find more food.")
-  var theirs = json.decode<Colony>(tab.stored(:local, "colony") else "")
+  expect diary(tab).has("Pickle moved to find more food.")
+  var theirs = stored_colony(tab)
   theirs.flow.strength = :lazy
-  tab.store(:local, "colony", json.encode(theirs))
+  store_colony(tab, theirs)
   wait(400ms)
   expect tab.attribute("Lazy", "aria-pressed") == "true" and tab.count(css(".diary")) == 1
 
@@ -162,7 +160,7 @@ test "the diary is cleared if another tab's night went differently" {
   var unmoved = night.founders()
   unmoved.begin_next_day()
   expect unmoved.eels.size == theirs.eels.size and unmoved.eels[3].site != theirs.eels[3].site
-  tab.store(:local, "colony", json.encode(unmoved))
+  store_colony(tab, unmoved)
   wait(400ms)
   expect day(tab) == "Day 2" and tab.count(css(".diary")) == 0
 }
@@ -179,7 +177,7 @@ test "two tabs that let night fall together pass one night, and agree on it" {
   expect day(first) == "Day 2" and day(second) == "Day 2"
   var expected = night.founders()
   _ = night.pass(edit expected)
-  kept = json.decode<Colony>(first.stored(:local, "colony") else "")
+  kept = stored_colony(first)
   expect kept.day == 2 and burrows(kept) == burrows(expected)
 }
 
@@ -193,7 +191,7 @@ test "an eel that moves in the night is drawn only at its new burrow, and leaves
 
   // By now it's light again.
   wait(5400ms)
-  new = json.decode<Colony>(tab.stored(:local, "colony") else "").eels[0].site
+  new = stored_colony(tab).eels[0].site
   expect shows_hole(tab, at(new.column, new.row)) and not shows_hole(tab, at(2, 2))
   expect color(tab, at(2, 2)).r > color(tab, at(2, 2) - Point { x: 20.0 }).r + 25
 }
@@ -207,7 +205,7 @@ test "a tab that slept through another's days doesn't undo them when it wakes" {
   set_time_limit(120s)
   tab = open_saved(night.founders())
   tab.hide()
-  tab.store(:local, "colony", json.encode(samples.well_kept(5)), is_heard: false)
+  store_colony(tab, samples.well_kept(5), is_heard: false)
   tab.show()
   wait(4s)
   expect stored_colony(tab).day == 6 and day(tab) == "Day 6"
@@ -218,7 +216,7 @@ test "whatever a tab does, it never saves over a change that it hasn't heard of"
   tab = open_saved(night.founders())
   var theirs = each(night.founders(), samples.well_kept(2))
   raise_dune(edit theirs, site(3, 3))
-  tab.store(:local, "colony", json.encode(theirs), is_heard: false)
+  store_colony(tab, theirs, is_heard: false)
   match each("Brisk", "Let night fall", "Scoop") {
     "Scoop" => {
       tab.click("Scoop")
@@ -240,9 +238,7 @@ const unreadable_notice = "Your saved colony couldn't be read, so this is a new 
 
 test "someone whose saved colony was cut short is told why the tank is new" {
   set_time_limit(120s)
-  tab = open_blank_tab()
-  tab.store(:local, "colony", json.encode(samples.well_kept(5)).first_bytes(900))
-  tab.visit("/")
+  tab = open_stored(json.encode(samples.well_kept(5)).first_bytes(900))
   expect tab.is_visible(unreadable_notice)
 }
 
@@ -258,9 +254,7 @@ test "the page warns just when there's a save that it refuses, and keeps that te
   )
 
   is_refused = text is not none and text != good
-  tab = open_blank_tab()
-  tab.store(:local, "colony", text)
-  tab.visit("/")
+  tab = open_stored(text)
   expect tab.is_visible(unreadable_notice) == is_refused
   tab.click("Brisk")
   expect tab.stored(:local, "colony.unread") == if is_refused { text } else { none }

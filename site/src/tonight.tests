@@ -1,7 +1,6 @@
-import json
 import test_tabs { BrowserTab, css, open_tab, wait }
 import ./rules/samples { colony_at, site }
-import ./screens { choose, day, open_saved, pass_night, stored_colony }
+import ./screens { choose, day, diary, hint, open_saved, pass_night, store_colony, stored_colony }
 import ./words
 
 with test_tabs
@@ -37,7 +36,7 @@ test "a card tells of a lookout that would be lost, and follows another tab's co
   expect plan_of(tab, "Noodle") == "Tonight: would move, but Wicket would lose lookout."
   expect plan_of(tab, "Tango") == "Tonight: will edge closer to its mate."
 
-  tab.store(:local, "colony", json.encode(colony_at([site(0, 0), site(20, 10)])))
+  store_colony(tab, colony_at([site(0, 0), site(20, 10)]))
   wait(200ms)
   for name in ["Noodle", "Tango"] {
     expect plan_of(tab, name) == "Tonight: can find no better site."
@@ -48,7 +47,7 @@ test "until a larger colony from another tab has its own forecast, no card has o
   set_time_limit(120s)
   tab = open_saved(colony_at([site(10, 5)]))
   wait(200ms)
-  tab.store(:local, "colony", json.encode(colony_at([site(2, 2), site(11, 5)])))
+  store_colony(tab, colony_at([site(2, 2), site(11, 5)]))
   choose(tab, "Tango")
   expect tab.count(css(".resident .gauge")) == 5 and plan(tab) == []
   wait(200ms)
@@ -88,8 +87,6 @@ test "when two tabs change the tank at once, both end with the forecast of what 
   expect kept == "Tonight: would move, but Clementine would lose food."
 }
 
-fn hint(tab: BrowserTab) -> Text { tab.texts(css(".hint"))[0] }
-
 const no_vacancy = "There's no vacancy for another eel. Turn the current or heap sand downstream, then let night fall."
 
 test "the hint says that there's no vacancy, until a dune makes some" {
@@ -101,11 +98,11 @@ test "the hint says that there's no vacancy, until a dune makes some" {
   // Another tab digs, since a hand here would cost some of the day's trust.
   var heaped = stored_colony(tab)
   samples.raise_dune(edit heaped, site(5, 7), strokes: 5)
-  tab.store(:local, "colony", json.encode(heaped))
+  store_colony(tab, heaped)
   wait(200ms)
   expect hint(tab) == "A good day's visit. Let night fall."
   pass_night(tab)
-  expect tab.texts(css(".diary li")) == [
+  expect diary(tab) == [
     "Bootlace hatched, a child of Wicket.",
     "Periscope hatched, a child of Clementine.",
     "A passing eel found no vacancy, and drifted on.",
