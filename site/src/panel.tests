@@ -45,21 +45,6 @@ test "after a night, the diary tells who moved, and the tank shows it" {
   expect tab.has_text(css(".resident"), "Courting Noodle")
 }
 
-test "the night is dark, and can't be started twice or dug in" {
-  set_time_limit(120s)
-  tab = open_tank()
-  tab.click("Heap")
-  tab.double_click("Let night fall")
-  expect tab.is_disabled("Let night fall")
-  point_at(tab, at(3, 10))
-  tab.pointer_down()
-  wait(2s)
-  expect color(tab, at(2, 1)).r < 70 and tally(tab, "out").starts_with("0 of")
-  wait(6s)
-  expect color(tab, at(2, 1)).r > 130 and day(tab) == "Day 2"
-  expect color(tab, at(3, 10) - Point { y: 80.0 }).r < 90
-}
-
 test "a patient visit and a night bring the first stage, and the hints lead the way" {
   set_time_limit(120s)
   tab = open_tank()

@@ -74,6 +74,11 @@ pub fn shows_orange(tab: BrowserTab, burrow: Point) -> Bool {
   })
 }
 
+// Whether a burrow's dark shows anywhere beside the eel that's in it.
+pub fn shows_hole(tab: BrowserTab, burrow: Point) -> Bool {
+  19.any_below(i => color(tab, burrow + Point { x: F64(i - 9), y: 1.0 }).r < 110)
+}
+
 pub fn point_at(tab: BrowserTab, point: Point) {
   pixel = on_screen(tab, point)
   tab.point_at(glass(), pixel.x, pixel.y)
