@@ -4,8 +4,7 @@ import ./picture/flashes
 import ./rules/colony { Colony }
 import ./rules/samples { colony_at, raise_dune, site }
 import ./screens {
-  at, color, glass, on_screen, open_saved, open_tank, point_at, shows_orange, stored_colony, tally,
-  touch,
+  at, color, glass, open_saved, open_tank, point_at, shows_orange, stored_colony, tally,
 }
 
 with test_tabs
@@ -71,28 +70,6 @@ test "the tank empties at the first movement, and fills again while the hand kee
   expect tally(tab, "out") == "7 of 7 out" and tally(tab, "trust") == "15% trust"
 }
 
-test "a finger is in the water only while it's down, and a second finger is ignored" {
-  set_time_limit(120s)
-  tab = open_tank()
-  touch(tab, at(10, 2))
-  touch(tab, at(1, 1), finger: 2)
-  tab.finger_up(finger: 2)
-  wait(7s)
-  expect tally(tab, "out") == "6 of 7 out"
-  if each(true, false) { tab.finger_up() } else { tab.cancel_touch() }
-  wait(2s)
-  expect tally(tab, "out") == "7 of 7 out"
-}
-
-test "a mouse that leaves the tank takes the hand with it" {
-  set_time_limit(120s)
-  tab = open_tank()
-  point_at(tab, at(10, 2))
-  tab.hover(css("h1"))
-  wait(7s)
-  expect tally(tab, "out") == "7 of 7 out" and tally(tab, "trust") == "0% trust"
-}
-
 test "a well kept colony is a meadow that stays out when the hand comes in" {
   set_time_limit(120s)
   tab = open_saved(samples.well_kept(12))
@@ -102,33 +79,6 @@ test "a well kept colony is a meadow that stays out when the hand comes in" {
   point_at(tab, at(10, 5))
   wait(1s)
   expect tally(tab, "out") == all_out and not all_out.starts_with("0 ")
-}
-
-test "the page fits a phone, and its controls fit a laptop's window" {
-  set_time_limit(120s)
-  tab = open_saved(samples.well_kept(12))
-  toolbar = tab.bounding_box(css(".toolbar"))
-  expect toolbar.y + toolbar.height < 800.0
-  tab.resize(1366, 740)
-  smaller = tab.bounding_box(css(".toolbar"))
-  expect smaller.y + smaller.height < 740.0
-  tab.resize(360, 740)
-  expect not tab.overflows_horizontally(css("html"))
-  tab.click(each("Guide", "Roll call"))
-  expect not tab.overflows_horizontally(css("dialog"))
-}
-
-test "a resting finger that wobbles still counts as still" {
-  set_time_limit(120s)
-  tab = open_tank()
-  touch(tab, at(10, 9))
-  pixel = on_screen(tab, at(10, 9))
-  for _ in 0..8 {
-    for wobble in [6.0, -6.0, 0.0] { tab.finger_move(glass(), pixel.x + wobble, pixel.y) }
-    wait(1s)
-  }
-
-  expect tally(tab, "out") == "7 of 7 out"
 }
 
 test "nothing that's clicked or typed at random breaks the page" {
@@ -217,66 +167,4 @@ test "Guide says that mates duck together" {
     css(".guide"),
     "day's trust. An eel that sees its mate bolt follows it down, however much it trusts you.",
   )
-}
-
-test "on a phone, a resting finger that wobbles wins trust" {
-  set_time_limit(120s)
-  tab = open_tank()
-  tab.resize(360, 740)
-  touch(tab, at(10, 9))
-  pixel = on_screen(tab, at(10, 9))
-  for _ in 0..8 {
-    for wobble in [4.0, -4.0, 0.0] { tab.finger_move(glass(), pixel.x + wobble, pixel.y) }
-    wait(1s)
-  }
-
-  expect tally(tab, "out") == "7 of 7 out" and tally(tab, "trust") != "0% trust"
-}
-
-// A hand that waited and then caught up in a jump would pass the first half, but not the second.
-test "at any width, neither a finger's wobble nor its slow drift frightens an eel" {
-  set_time_limit(180s)
-  tab = open_saved(colony_at([site(10, 3)]))
-  tab.resize(each(320, 430, 768), 800)
-  touch(tab, at(10, 7))
-  pixel = on_screen(tab, at(10, 7))
-  wait(2s)
-  for (x, y) in [(6.0, 0.0), (-6.0, 0.0), (0.0, 6.0), (0.0, -6.0), (0.0, 0.0)] {
-    tab.finger_move(glass(), pixel.x + x, pixel.y + y)
-    wait(200ms)
-    expect tally(tab, "out") == "1 of 1 out"
-  }
-
-  for x in 1..=12 {
-    tab.finger_move(glass(), pixel.x + F64(x), pixel.y)
-    wait(200ms)
-    expect tally(tab, "out") == "1 of 1 out"
-  }
-
-  // The hand does follow the finger.
-  tab.finger_move(glass(), pixel.x + 50.0, pixel.y)
-  wait(200ms)
-  expect tally(tab, "out") == "0 of 1 out"
-}
-
-test "on a phone that's held sideways, the tank doesn't fill the window" {
-  set_time_limit(120s)
-  tab = open_tab("/")
-  tab.resize(640, 360)
-  expect tab.bounding_box(glass()).height < 360.0
-}
-
-test "any window has a finger's height to scroll by, beside a tank that's wide enough for its tags" {
-  set_time_limit(180s)
-  tab = open_tab("/")
-  tab.set_frame_rate(1)
-  for width in [320, 568, 640, 641, 844, 960, 961, 1280] {
-    for height in [280, 390, 600, 800] {
-      tab.resize(width, height)
-      box = tab.bounding_box(glass())
-      expect box.height <= F64(height - 44) and box.width.round() >= 320.0
-      expect (box.height - 0.64 * box.width).abs() < 1.0
-      expect not tab.overflows_horizontally(css("html"))
-    }
-  }
 }

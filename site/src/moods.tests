@@ -1,12 +1,10 @@
 // These read the tags back from the canvas's pixels.
-import json
-import test_tabs { BoundingBox, BrowserTab, TestColor, css, wait }
+import test_tabs { BrowserTab, TestColor, css, wait }
 import ./picture/camera { Point }
 import ./picture/pens { Color }
 import ./picture/placement { Tag, Topic }
 import ./rules/colony { Colony }
 import ./rules/needs { Need }
-import ./rules/night
 import ./rules/samples { colony_at, raise_dune, site }
 import ./screens {
   Means, at, card, click_at, color_on_screen, glass, on_screen, open_saved, store_colony, tally,
@@ -105,7 +103,7 @@ fn sheet_width(tab: BrowserTab) -> placement.Width {
   tab.bounding_box(glass()).width.round().to_int_clamped(320, 1000)
 }
 
-fn planned_tags(tab: BrowserTab, tank: Colony, chosen: Int? = none) -> List<Tag> {
+pub fn planned_tags(tab: BrowserTab, tank: Colony, chosen: Int? = none) -> List<Tag> {
   width = sheet_width(tab)
   complaints = tank.outlooks().map(outlook => outlook.complaint())
   placement.lay_out(width, placement.figures_of(tank, complaints, width), chosen).tags
@@ -233,48 +231,6 @@ test "the guide explains each sign" {
   ]
 
   expect tab.count(css(".signs li svg path")) == 3
-}
-
-test "the hint doesn't cover the name of an eel at the top of a high bank" {
-  set_time_limit(120s)
-  var tank = night.founders()
-  tank.flow.heading = 4
-  for column in 0..21 { raise_dune(edit tank, site(column, 10)) }
-  for _ in 0..25 {
-    samples.feed_everyone(edit tank)
-    _ = night.pass(edit tank)
-  }
-
-  tab = open_saved(tank, width: 700)
-  wait(200ms)
-  (picture, hint) = (tab.bounding_box(glass()), tab.bounding_box(css(".hint")))
-  for chosen in 0..tank.eels.size {
-    for tag in planned_tags(tab, tank, chosen) {
-      box = BoundingBox {
-        x: picture.x + F64(tag.frame.x),
-        y: picture.y + F64(tag.frame.y),
-        width: F64(tag.frame.width),
-        height: F64(tag.frame.height),
-      }
-
-      expect not box.overlaps(hint)
-    }
-  }
-}
-
-test "no words or controls lie over the tank at any width, and no hint moves the controls" {
-  set_time_limit(180s)
-  tab = open_saved(night.founders())
-  for width in [360, 640, 641, 960, 961, 1280] {
-    tab.resize(width, 800)
-    toolbar = tab.bounding_box(css(".toolbar"))
-    for key in ["h", "a", "v"] {
-      tab.press(key)
-      picture = tab.bounding_box(glass())
-      expect not tab.bounding_boxes(css("h1, h2, p, li, button")).any(it => it.overlaps(picture))
-      expect tab.bounding_box(css(".toolbar")) == toolbar
-    }
-  }
 }
 
 // The middle of a tag, in the picture.

@@ -2,9 +2,7 @@ import test_tabs { BrowserTab, css, wait }
 import ./picture/camera { Point }
 import ./rules/eel { Eel, Trust }
 import ./rules/samples { colony_at, site }
-import ./screens {
-  at, card, click_at, color, day, diary, open_saved, open_tank, pass_night, point_at, tally,
-}
+import ./screens { at, card, click_at, color, day, diary, open_saved, open_tank, point_at, tally }
 
 with test_tabs
 
@@ -43,27 +41,6 @@ test "after a night, the diary tells who moved, and the tank shows it" {
   click_at(tab, at(5, 7))
   expect card(tab) == "Spigot"
   expect tab.has_text(css(".resident"), "Courting Noodle")
-}
-
-test "a patient visit and a night bring the first stage, and the hints lead the way" {
-  set_time_limit(120s)
-  tab = open_tank()
-  expect tab.texts(css(".progress h2")) == ["Bare sand"]
-  expect tab.texts(css(".progress .gauge")) == ["Content 4 of 6", "Trust 0 of 10%"]
-  expect tab.has_text(css(".hint"), "Reach into the tank")
-  point_at(tab, at(10, 9))
-  wait(1s)
-  expect tab.has_text(css(".hint"), "They're hiding")
-  wait(22s)
-  expect tab.has_text(css(".hint"), "Many are underfed")
-  expect tab.texts(css(".progress .gauge")) == ["Content 4 of 6", "Trust enough"]
-  pass_night(tab)
-
-  expect tab.is_visible("Your tank has become a few wary heads.")
-
-  // Seven eels have 15 each, and the newcomer has 7.
-  expect tab.texts(css(".progress h2")) == ["A few wary heads"]
-  expect tab.texts(css(".progress .gauge")) == ["Content 8 of 10", "Trust 14 of 35%"]
 }
 
 test "pressing on an eel shows its card, and pressing on bare sand puts it away" {

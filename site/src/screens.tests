@@ -89,6 +89,30 @@ pub fn touch(tab: BrowserTab, point: Point, finger: Int = 1) {
   tab.finger_down(glass(), pixel.x, pixel.y, finger)
 }
 
+pub fn scroll_to_end(tab: BrowserTab) { tab.scroll_by(css(".toolbar"), 0.0, 5000.0) }
+
+// Where a point of the picture is in the window.
+pub fn in_window(tab: BrowserTab, point: Point) -> Point {
+  box = tab.bounding_box(glass())
+  Point { x: box.x, y: box.y } + on_screen(tab, point)
+}
+
+// These go by the window. A step that named the tank would scroll to it, and move along with it.
+pub fn touch_window(tab: BrowserTab, pixel: Point) {
+  page = tab.bounding_box(css("body"))
+  tab.finger_down(css("body"), pixel.x - page.x, pixel.y - page.y)
+}
+
+pub fn slide_finger(tab: BrowserTab, pixel: Point) {
+  page = tab.bounding_box(css("body"))
+  tab.finger_move(css("body"), pixel.x - page.x, pixel.y - page.y)
+}
+
+pub fn move_mouse(tab: BrowserTab, pixel: Point) {
+  page = tab.bounding_box(css("body"))
+  tab.point_at(css("body"), pixel.x - page.x, pixel.y - page.y)
+}
+
 // The ways to press in the tank.
 pub type Means = mouse | finger | keys
 

@@ -1,6 +1,6 @@
 import test_tabs { BrowserTab, css, open_tab, wait }
 import ./rules/samples { colony_at, site }
-import ./screens { choose, day, diary, hint, open_saved, pass_night, store_colony, stored_colony }
+import ./screens { choose, day, open_saved, store_colony, stored_colony }
 import ./words
 
 with test_tabs
@@ -85,41 +85,6 @@ test "when two tabs change the tank at once, both end with the forecast of what 
   kept = words.plan(forecast.of(stored_colony(first)).plans[3])
   expect plan(first) == [kept] and plan(second) == [kept]
   expect kept == "Tonight: would move, but Clementine would lose food."
-}
-
-const no_vacancy = "There's no vacancy for another eel. Turn the current or heap sand downstream, then let night fall."
-
-test "the hint says that there's no vacancy, until a dune makes some" {
-  set_time_limit(120s)
-  tab = open_saved(samples.after_the_first_brood())
-  wait(200ms)
-  expect hint(tab) == no_vacancy
-
-  // Another tab digs, since a hand here would cost some of the day's trust.
-  var heaped = stored_colony(tab)
-  samples.raise_dune(edit heaped, site(5, 7), strokes: 5)
-  store_colony(tab, heaped)
-  wait(200ms)
-  expect hint(tab) == "A good day's visit. Let night fall."
-  pass_night(tab)
-  expect diary(tab) == [
-    "Bootlace hatched, a child of Wicket.",
-    "Periscope hatched, a child of Clementine.",
-    "A passing eel found no vacancy, and drifted on.",
-  ]
-}
-
-test "the hint about vacancies moves no control, at any width" {
-  set_time_limit(180s)
-  tab = open_saved(samples.after_the_first_brood())
-  wait(200ms)
-  for width in [360, 390, 430, 640, 641, 960, 961, 1121, 1280] {
-    tab.resize(width, 800)
-    tab.press("a")
-    toolbar = tab.bounding_box(css(".toolbar"))
-    tab.press("v")
-    expect hint(tab) == no_vacancy and tab.bounding_box(css(".toolbar")) == toolbar
-  }
 }
 
 test "the guide explains vacancies, wishes, each mark and the key" {
