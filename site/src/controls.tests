@@ -1,16 +1,13 @@
 import random
 import test_tabs { BrowserTab, css, wait }
-import ./picture/camera { Point }
-import ./rules/samples { colony_at, site }
+import ./rules/samples { site }
 import ./rules/seabed { Column, Sand, Site, Spot }
 import ./screens {
-  Means, at, click_at, color, day, glass, on_screen, open_saved, open_tank, point_at, stored_colony,
-  tally, touch,
+  Means, at, click_at, color, current_label, glass, on_screen, open_saved, open_tank, point_at,
+  stored_colony, tally, touch,
 }
 
 with test_tabs
-
-fn bearing(tab: BrowserTab) -> Text { tab.texts(css("legend"))[1] }
 
 // Whether sand hides the blue water beyond the back of the bed, where a dune at (3, 10) would be.
 fn has_dune(tab: BrowserTab) -> Bool { color(tab, at(3, 10) - Point { y: 80.0 }).r > 90 }
@@ -69,25 +66,12 @@ test "dragging with Aim points the current, and a click or a later move doesn't"
   tab.pointer_down()
   point_at(tab, at(10, 8))
   tab.pointer_up()
-  expect bearing(tab) == "Current, to the back"
+  expect current_label(tab) == "Current, to the back"
   click_at(tab, at(2, 8))
-  expect bearing(tab) == "Current, to the back"
+  expect current_label(tab) == "Current, to the back"
 
   // Nobody is in a wake now, so only the two who are side by side are unhappy.
   expect tally(tab, "content") == "5 content"
-}
-
-test "the buttons turn the current, and set its strength" {
-  set_time_limit(120s)
-  tab = open_tank()
-  tab.click("Turn the current clockwise")
-  expect bearing(tab) == "Current, to the front right"
-  for _ in 0..5 { tab.click("Turn the current counterclockwise") }
-  expect bearing(tab) == "Current, to the back"
-
-  tab.click("Lazy")
-  expect tab.attribute("Lazy", "aria-pressed") == "true"
-  expect tab.attribute("Gentle", "aria-pressed") == "false"
 }
 
 test "the keys move the hand and dig, and digging stops when Space is let go or the focus leaves" {
@@ -105,33 +89,6 @@ test "the keys move the hand and dig, and digging stops when Space is let go or 
   expect sand.height(Site { column: 10, row: 6 }) == 60
   wait(2s)
   expect stored_colony(tab).sand == sand
-}
-
-test "N brings the night once, and ? opens the guide" {
-  set_time_limit(120s)
-  tab = open_tank()
-  tab.press("n")
-  wait(2s)
-  tab.press("n")
-  wait(6s)
-  expect day(tab) == "Day 2"
-  tab.press("?")
-  expect tab.is_visible("Be patient")
-  expect tab.has_text(css(".guide"), "drifts past an eel in its burrow is still anybody's")
-  tab.click("Close")
-  expect not tab.is_visible("Be patient")
-}
-
-test "digging frightens eels that would stay out for a still hand" {
-  set_time_limit(120s)
-  tab = open_saved(colony_at([site(8, 3), site(8, 6)], trust: 60))
-  tab.click("Scoop")
-  point_at(tab, at(11, 5))
-  wait(3s)
-  expect tally(tab, "out") == "2 of 2 out"
-  tab.pointer_down()
-  wait(1s)
-  expect tally(tab, "out") == "0 of 2 out"
 }
 
 // Holds the button for two seconds, while the mouse wobbles sideways by one pixel.

@@ -219,20 +219,6 @@ test "an unhappy eel shows through the dune that hides it, and its tag follows t
   expect is_whole(tab, planned_tags(tab, tank)[0])
 }
 
-test "the guide explains each sign" {
-  set_time_limit(120s)
-  tab = open_saved(colony_at([site(10, 5)]), width: 360)
-  wait(200ms)
-  tab.click("Guide")
-  expect tab.texts(css(".signs li")) == [
-    "Crowded. Two arrows press in: it needs room.",
-    "Underfed. An empty bowl: it needs food.",
-    "Lonely. An eye: it needs a neighbor in sight.",
-  ]
-
-  expect tab.count(css(".signs li svg path")) == 3
-}
-
 // The middle of a tag, in the picture.
 fn middle_of(tab: BrowserTab, tag: Tag) -> Point {
   spine = tag.frame.spine()

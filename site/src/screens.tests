@@ -155,6 +155,8 @@ pub fn pass_night(tab: BrowserTab) {
 
 pub fn day(tab: BrowserTab) -> Text { tab.texts(css(".tally li"))[0] }
 
+pub fn current_label(tab: BrowserTab) -> Text { tab.texts(css("legend"))[1] }
+
 pub fn hint(tab: BrowserTab) -> Text { tab.texts(css(".hint"))[0] }
 
 // The heading of the card, which is the chosen eel's name if there is one.
