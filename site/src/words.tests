@@ -1,10 +1,9 @@
-import ./rules/aquarium { Aquarium }
+// What the diary says of a night. Where the eels move is tested with the rules.
 import ./rules/current { Current }
 import ./rules/needs { Outlook }
 import ./rules/night
 import ./rules/samples { burrows, colony_at, raise_dune, site, with_a_pair }
 import ./rules/seabed { Site }
-import ./rules/visit
 
 // These are the fourth and sixth evenings of a tank that was left alone, back when new eels settled
 // at anyone's cost.
@@ -106,72 +105,4 @@ test "the diary tells every move by what it gained at that moment" (
   told = diary(night.pass(edit tank))
   expect told.filter(line => line.contains(" moved ") or line.contains(" edged ")) == expected
   expect burrows(tank) == burrows(replay)
-}
-
-test "a new tank's first six nights, with the hand out and half a minute of each day" {
-  var playing = Aquarium(night.founders())
-  var diaries = List<List<Text>>(), moves = List<List<Site>>()
-  for _ in 0..6 {
-    for _ in 0..30 * visit.beats_per_second { _ = playing.tick() }
-    playing.begin_night()
-    while playing.phase != :day { _ = playing.tick() }
-    events = playing.last_night else panic("a night has passed")
-    diaries.push(diary(events))
-    moves.push(events.filter_map(event => if event is :moved(move) { some(move.to) } else { none }))
-  }
-
-  expect moves == [
-    [site(5, 3), site(10, 6), site(12, 8), site(15, 9)],
-    [site(14, 8)],
-    [site(12, 2), site(12, 4)],
-    [],
-    [],
-    [],
-  ]
-
-  no_vacancy = "Pickle and Fennel found no vacancy for their young. A passing eel found no vacancy, and drifted on."
-  expect diaries.map(lines => lines.join(" ")) == [
-    "Noodle and Spigot began courting. Noodle edged closer to its mate. Wicket moved to have more room. Pickle moved to find more food. Fennel moved to find more food. Udon drifted in and dug a burrow.",
-    "Pickle and Fennel began courting. Pickle edged closer to its mate. Bootlace drifted in and dug a burrow.",
-    "Tango and Clementine began courting. Tango edged closer to its mate. Clementine edged closer to its mate. {no_vacancy}",
-    no_vacancy,
-    no_vacancy,
-    no_vacancy,
-  ]
-}
-
-test "an eel doesn't settle right upstream of its mate, though that would give both a lookout" {
-  var tank = with_a_pair([(site(0, 2), 0), (site(7, 0), 0)])
-  told = diary(night.pass(edit tank))
-  expect burrows(tank) == [site(5, 1), site(6, 0)]
-  expect told == ["Noodle moved to be in sight of a neighbor.", "Tango edged closer to its mate."]
-}
-
-test "an eel doesn't cut a neighbor's food, though that would give the neighbor room" {
-  var tank = colony_at([site(2, 2), site(2, 1)])
-  tank.flow.strength = :lazy
-  told = diary(night.pass(edit tank))
-  expect burrows(tank) == [site(2, 3), site(2, 1)] and tank.outlook(1).food == 100
-  expect told == ["Noodle moved to have more room."]
-}
-
-test "an eel doesn't give up food to be nearer its mate" {
-  var tank = colony_at([site(19, 5), site(6, 9), site(8, 1)])
-  tank.pair(0, 1)
-  tank.flow.heading = 2
-  told = diary(night.pass(edit tank))
-  expect burrows(tank) == [site(14, 5), site(11, 6), site(9, 2)] and tank.outlook(0).food == 100
-  expect told == [
-    "Noodle edged closer to its mate.",
-    "Tango moved to be in sight of a neighbor.",
-    "Wicket moved to be in sight of a neighbor.",
-  ]
-}
-
-test "an eel takes a site with more food over one that's nearer its mate" {
-  var tank = with_a_pair([(site(0, 1), 0), (site(18, 0), 0)])
-  tank.flow.strength = :lazy
-  told = diary(night.pass(edit tank))
-  expect burrows(tank) == [site(6, 1), site(13, 3)] and tank.outlook(1).food == 100
-  expect told == ["Noodle edged closer to its mate.", "Tango moved to find more food."]
 }

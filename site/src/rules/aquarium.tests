@@ -1,4 +1,6 @@
 import ./samples { colony_at, site }
+import ./seabed { Site }
+import ../words
 
 fn Aquarium.run(edit self, beats: Int) {
   for _ in 0..beats { _ = @tick() }
@@ -86,4 +88,36 @@ test "neither starting over nor taking on another tab's colony feeds an eel in a
   playing.run(200)
   (ahead, behind) = if is_starting_over { (5, 6) } else { (0, 1) }
   expect playing.colony.eels[ahead].meals == 3 and playing.colony.eels[behind].meals == 0
+}
+
+test "a new tank's first six nights, with the hand out and half a minute of each day" {
+  var playing = Aquarium(night.founders())
+  var diaries = List<List<Text>>(), moves = List<List<Site>>()
+  for _ in 0..6 {
+    for _ in 0..30 * visit.beats_per_second { _ = playing.tick() }
+    playing.begin_night()
+    while playing.phase != :day { _ = playing.tick() }
+    events = playing.last_night else panic("a night has passed")
+    diaries.push(words.diary(events))
+    moves.push(events.filter_map(event => if event is :moved(move) { some(move.to) } else { none }))
+  }
+
+  expect moves == [
+    [site(5, 3), site(10, 6), site(12, 8), site(15, 9)],
+    [site(14, 8)],
+    [site(12, 2), site(12, 4)],
+    [],
+    [],
+    [],
+  ]
+
+  no_vacancy = "Pickle and Fennel found no vacancy for their young. A passing eel found no vacancy, and drifted on."
+  expect diaries.map(lines => lines.join(" ")) == [
+    "Noodle and Spigot began courting. Noodle edged closer to its mate. Wicket moved to have more room. Pickle moved to find more food. Fennel moved to find more food. Udon drifted in and dug a burrow.",
+    "Pickle and Fennel began courting. Pickle edged closer to its mate. Bootlace drifted in and dug a burrow.",
+    "Tango and Clementine began courting. Tango edged closer to its mate. Clementine edged closer to its mate. {no_vacancy}",
+    no_vacancy,
+    no_vacancy,
+    no_vacancy,
+  ]
 }

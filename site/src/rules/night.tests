@@ -1,5 +1,6 @@
 import ./current { Current }
-import ./samples { burrows, colony_at, feed_everyone, raise_dune, site }
+import ./samples { burrows, colony_at, feed_everyone, raise_dune, site, with_a_pair }
+import ../words
 
 fn good_day(edit tank: Colony) -> List<Event> {
   feed_everyone(edit tank)
@@ -20,6 +21,42 @@ test "unhappy eels move whether or not they've eaten, and say why" {
 test "an eel with nowhere better to go stays" {
   var tank = colony_at([site(10, 5)])
   expect pass(edit tank) == [:stuck(0, :lookout)]
+}
+
+test "an eel doesn't settle right upstream of its mate, though that would give both a lookout" {
+  var tank = with_a_pair([(site(0, 2), 0), (site(7, 0), 0)])
+  told = words.diary(pass(edit tank))
+  expect burrows(tank) == [site(5, 1), site(6, 0)]
+  expect told == ["Noodle moved to be in sight of a neighbor.", "Tango edged closer to its mate."]
+}
+
+test "an eel doesn't cut a neighbor's food, though that would give the neighbor room" {
+  var tank = colony_at([site(2, 2), site(2, 1)])
+  tank.flow.strength = :lazy
+  told = words.diary(pass(edit tank))
+  expect burrows(tank) == [site(2, 3), site(2, 1)] and tank.outlook(1).food == 100
+  expect told == ["Noodle moved to have more room."]
+}
+
+test "an eel doesn't give up food to be nearer its mate" {
+  var tank = colony_at([site(19, 5), site(6, 9), site(8, 1)])
+  tank.pair(0, 1)
+  tank.flow.heading = 2
+  told = words.diary(pass(edit tank))
+  expect burrows(tank) == [site(14, 5), site(11, 6), site(9, 2)] and tank.outlook(0).food == 100
+  expect told == [
+    "Noodle edged closer to its mate.",
+    "Tango moved to be in sight of a neighbor.",
+    "Wicket moved to be in sight of a neighbor.",
+  ]
+}
+
+test "an eel takes a site with more food over one that's nearer its mate" {
+  var tank = with_a_pair([(site(0, 1), 0), (site(18, 0), 0)])
+  tank.flow.strength = :lazy
+  told = words.diary(pass(edit tank))
+  expect burrows(tank) == [site(6, 1), site(13, 3)] and tank.outlook(1).food == 100
+  expect told == ["Noodle edged closer to its mate.", "Tango moved to find more food."]
 }
 
 test "two thriving eels pair, edge together and have young every third night" {
