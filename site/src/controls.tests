@@ -1,6 +1,6 @@
 import random
 import test_tabs { BrowserTab, css, wait }
-import ./rules/samples { site }
+import ./rules/samples { highest_site, site, third_day }
 import ./rules/seabed { Column, Sand, Site, Spot }
 import ./screens {
   Means, at, click_at, color, current_label, glass, on_screen, open_saved, open_tank, point_at,
@@ -91,6 +91,49 @@ test "the keys move the hand and dig, and digging stops when Space is let go or 
   expect stored_colony(tab).sand == sand
 }
 
+fn is_hand_in(tab: BrowserTab) -> Bool { tab.count(css("canvas.reaching")) == 1 }
+
+// A page test can't hold the right button down, but any press that digs does so at once.
+test "Ctrl with an arrow puts no hand in the water, and the right button doesn't dig" {
+  set_time_limit(120s)
+  tab = open_saved(third_day([site(2, 2)]))
+  tab.click("Heap")
+  tab.press_in(glass(), "ctrl+left")
+  expect not is_hand_in(tab)
+  tab.press("left")
+  expect is_hand_in(tab)
+  point_at(tab, at(10, 5))
+  tab.right_click(glass())
+  wait(1s)
+  expect stored_colony(tab).sand == Sand.level()
+}
+
+test "Escape takes the hand out and ends its stroke, and so does the window losing the focus" {
+  set_time_limit(120s)
+  tab = open_saved(third_day([site(2, 2)]))
+  tab.click("Heap")
+  tab.focus(glass())
+  tab.key_down("space")
+  wait(500ms)
+  expect is_hand_in(tab)
+  if each(true, false) {
+    tab.press("escape")
+  } else {
+    tab.hide()
+    tab.show()
+  }
+
+  sand = stored_colony(tab).sand
+  expect not is_hand_in(tab) and 100 < sand.height(highest_site(sand)) < 240
+  wait(2s)
+  expect stored_colony(tab).sand == sand
+
+  // A hand that comes back doesn't go on digging.
+  tab.press_in(glass(), "left")
+  wait(400ms)
+  expect is_hand_in(tab) and stored_colony(tab).sand == sand
+}
+
 // Holds the button for two seconds, while the mouse wobbles sideways by one pixel.
 fn hold_trembling(tab: BrowserTab, point: Point) {
   pixel = on_screen(tab, point)
@@ -114,7 +157,7 @@ test "a trembling mouse heaps where it was pressed" {
   tab.click("Heap")
   hold_trembling(tab, at(10, 9))
   sand = stored_colony(tab).sand
-  expect seabed.all_sites.max_by(one => sand.height(one)) == site(10, 9)
+  expect highest_site(sand) == site(10, 9)
   expect heights_in(sand, 10)[..4] == [60, 60, 60, 60]
 }
 

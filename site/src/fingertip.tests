@@ -1,10 +1,11 @@
 // Where the hand is. One that keeps still is still, whatever the rest of the page does.
 import test_tabs { css, wait }
 import ./picture/camera { Point }
-import ./rules/samples { colony_at, site }
+import ./rules/samples { colony_at, highest_site, site, third_day }
+import ./rules/seabed
 import ./screens {
   at, card, choose, glass, in_window, move_mouse, on_screen, open_saved, open_tank, point_at,
-  scroll_to_end, slide_finger, tally, touch, touch_window,
+  scroll_to_end, slide_finger, stored_colony, tally, touch, touch_window,
 }
 
 with test_tabs
@@ -86,9 +87,7 @@ test "at any width, neither a finger's wobble nor its slow drift frightens an ee
 
 test "touching the sand after scrolling down to read a card closes it, and frightens nobody" {
   set_time_limit(120s)
-  var saved = colony_at(List.filled_by(9, i => site(2 + 2 * i, 4)), trust: 30)
-  saved.flow.heading = 4
-  samples.skip_to_day(edit saved, 3)
+  var saved = third_day(List.filled_by(9, i => site(2 + 2 * i, 4)), trust: 30)
   samples.visit_everyone(edit saved)
   tab = open_saved(saved, width: 390, height: 844, has_touch_screen: true)
   wait(4s)
@@ -154,4 +153,23 @@ test "the page shifting under a finger or a mouse doesn't move the hand, but its
     wait(400ms)
     expect tally(tab, "out") == out
   }
+}
+
+test "a held mouse goes on heaping where it was, though the page shifts under it" {
+  set_time_limit(120s)
+  tab = open_saved(third_day([site(2, 2)]), width: 1400, height: 600)
+  tab.click("Heap")
+  (box, pixel) = (tab.bounding_box(glass()), in_window(tab, at(10, 5)))
+  move_mouse(tab, pixel)
+  tab.pointer_down()
+  tab.resize(1700, 600)
+  expect tab.bounding_box(glass()).x == box.x + 150.0
+  for i in 1..=10 {
+    move_mouse(tab, pixel + Point { x: F64(i % 2) })
+    wait(200ms)
+  }
+
+  tab.pointer_up()
+  sand = stored_colony(tab).sand
+  expect highest_site(sand) == site(10, 5) and sand.height(site(5, 5)) == seabed.level_sand
 }

@@ -24,3 +24,14 @@ test "the roll call lists every eel, and leads to its card" {
   tab.click("Wicket")
   expect tab.count(css("dialog")) == 0 and card(tab) == "Wicket"
 }
+
+test "sorted by food, the roll call still leads to the card of the eel that's pressed" {
+  set_time_limit(120s)
+  tab = open_tank()
+  tab.click("Roll call")
+  tab.click("Food %")
+  names = tab.texts(css("tbody button"))
+  expect names == ["Pickle", "Fennel", "Noodle", "Tango", "Wicket", "Clementine", "Spigot"]
+  tab.click(names[1])
+  expect tab.count(css("dialog")) == 0 and card(tab) == "Fennel"
+}

@@ -157,6 +157,8 @@ pub fn day(tab: BrowserTab) -> Text { tab.texts(css(".tally li"))[0] }
 
 pub fn current_label(tab: BrowserTab) -> Text { tab.texts(css("legend"))[1] }
 
+pub fn stage_shown(tab: BrowserTab) -> Text { tab.texts(css(".progress h2"))[0] }
+
 pub fn hint(tab: BrowserTab) -> Text { tab.texts(css(".hint"))[0] }
 
 // The heading of the card, which is the chosen eel's name if there is one.

@@ -1,7 +1,7 @@
 import test_tabs { css, wait }
-import ./rules/samples { colony_at, raise_dune, site }
+import ./rules/samples { colony_at, feed_everyone, raise_dune, site, third_day }
 import ./rules/seabed
-import ./screens { at, card, color, day, open_saved, open_tank, point_at, tally }
+import ./screens { at, card, color, day, open_saved, open_tank, point_at, stage_shown, tally }
 
 with test_tabs
 
@@ -40,4 +40,21 @@ test "the night is dark, and can't be started twice or dug in" {
   wait(6s)
   expect color(tab, at(2, 1)).r > 130 and day(tab) == "Day 2"
   expect color(tab, at(3, 10) - Point { y: 80.0 }).r < 90
+}
+
+test "a stage is announced when it's first reached, and not when it's regained" {
+  set_time_limit(120s)
+  var wary = third_day(List.filled_by(6, i => site(2 + 2 * i, 4)), trust: 10)
+  wary.flow.strength = :brisk
+  feed_everyone(edit wary)
+  tab = open_saved(wary)
+  expect stage_shown(tab) == "Bare sand"
+  tab.click("Gentle")
+  expect tab.is_visible("Your tank has become a few wary heads.") and tab.count(css(".toast")) == 1
+  tab.click("Dismiss")
+  tab.click("Brisk")
+  expect stage_shown(tab) == "Bare sand"
+  tab.click("Gentle")
+  wait(1s)
+  expect stage_shown(tab) == "A few wary heads" and tab.count(css(".toast")) == 0
 }

@@ -5,7 +5,8 @@ import ./picture/flashes
 import ./rules/colony { Colony }
 import ./rules/samples { colony_at, raise_dune, site }
 import ./screens {
-  at, click_at, color, open_saved, open_tank, point_at, shows_orange, stored_colony, tally,
+  at, click_at, color, open_saved, open_tank, point_at, shows_orange, stage_shown, stored_colony,
+  tally,
 }
 
 with test_tabs
@@ -28,7 +29,7 @@ test "a well kept colony is a meadow that stays out when the hand comes in" {
   set_time_limit(120s)
   tab = open_saved(samples.well_kept(12))
   wait(4s)
-  expect tab.texts(css(".progress h2")) == ["A waving meadow"] and tab.count(css(".toast")) == 0
+  expect stage_shown(tab) == "A waving meadow" and tab.count(css(".toast")) == 0
   all_out = tally(tab, "out")
   point_at(tab, at(10, 5))
   wait(1s)

@@ -18,6 +18,10 @@ pub fn dune_at(top: Site, strokes: Int) -> Sand {
   sand
 }
 
+pub fn highest_site(sand: Sand) -> Site {
+  seabed.all_sites.max_by(one => sand.height(one)) else panic("the bed has sites")
+}
+
 // A site that's named twice gets one eel.
 pub fn colony_at(sites: [Site], trust: Percent = 0) -> Colony {
   colony_of(sites.map(one => (one, trust)))
@@ -56,6 +60,14 @@ pub fn raise_dune(edit of: Colony, top: Site, strokes: Int = 13) {
 // No night passes, so nobody moves.
 pub fn skip_to_day(edit of: Colony, day: Int) {
   while of.day < day { of.begin_next_day() }
+}
+
+// Single eels on level sand, in a gentle current to the back.
+pub fn third_day(sites: [Site], trust: Percent = 0) -> Colony {
+  var tank = colony_at(sites, trust)
+  tank.flow.heading = 4
+  skip_to_day(edit tank, 3)
+  tank
 }
 
 pub fn feed_everyone(edit of: Colony) {
