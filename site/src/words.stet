@@ -85,7 +85,7 @@ pub fn diary(events: [Event]) -> List<Text> {
       :arrived(newcomer) => lines.push("{name(newcomer)} drifted in and dug a burrow.")
       :childless(first, second) => childless.push("{name(first)} and {name(second)}")
       :drifted_on => continue
-      :stuck(resident, _) => stuck.push(name(resident))
+      :stuck(resident) => stuck.push(name(resident))
     }
   }
 
@@ -112,14 +112,13 @@ fn some_of(eels: [Text]) -> Text {
 
 expect diary([]) == ["Everyone stayed put."]
 
-expect diary([:stuck(1, :food), :paired(0, 2), :hatched(7, 0), :stuck(3, :room), :stuck(4, :food)])
-  == [
-    "Noodle and Wicket began courting.",
-    "Udon hatched, a child of Noodle.",
-    "Tango and 2 others couldn't get a better site.",
-  ]
+expect diary([:stuck(1), :paired(0, 2), :hatched(7, 0), :stuck(3), :stuck(4)]) == [
+  "Noodle and Wicket began courting.",
+  "Udon hatched, a child of Noodle.",
+  "Tango and 2 others couldn't get a better site.",
+]
 
-expect diary([:stuck(1, :food), :hatched(7, 0), :childless(2, 3), :drifted_on]) == [
+expect diary([:stuck(1), :hatched(7, 0), :childless(2, 3), :drifted_on]) == [
   "Udon hatched, a child of Noodle.",
   "Wicket and Pickle found no vacancy for their young.",
   "A passing eel found no vacancy, and drifted on.",

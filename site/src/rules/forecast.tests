@@ -99,7 +99,7 @@ test "the night does what was forecast, however trust rises and falls before mid
     expect tonight.new_burrows.first() is none or tonight.vacancies.has(tonight.new_burrows[0])
     expect tonight.turned_away == 0 or tank.vacancies() == []
     for i, plan in tonight.plans {
-      is_stuck = events.any(it => it is :stuck(resident, _) and resident == i)
+      is_stuck = events.any(it => it is :stuck(resident) and resident == i)
       expect plan is :refused(_) or is_stuck == (plan == :stuck)
     }
   }

@@ -14,7 +14,7 @@ pub data Move { mover: Int, from: Site, to: Site, reason: Need? }
 pub type Event =
   | paired(first: Int, second: Int)
   | moved(Move)
-  | stuck(resident: Int, complaint: Need)
+  | stuck(resident: Int)
   | hatched(child: Int, parent: Int)
   | arrived(newcomer: Int)
   | childless(first: Int, second: Int)  // Their young was due, and found no vacancy.
@@ -200,7 +200,7 @@ fn resettle_everyone(edit tank: Colony) -> List<Event> {
   claim tells_the_moves(result, dusk.eels, tank.eels)
   claim justifies_the_moves(result, dusk, tank.eels)
   claim have_had_turns(dusk.eels.size, dusk, tank.eels)
-  claim every event in result { event is :moved(_) | :stuck(_, _) }
+  claim every event in result { event is :moved(_) | :stuck(_) }
 
   var events = List<Event>()
   for i in 0..tank.eels.size {
@@ -235,7 +235,7 @@ fn take_turn(edit tank: Colony, index: Int) -> Event? {
   }
 
   claim is_best_choice(tank.eels[index].site, index, was)
-  claim result is none | some(:moved(_) | :stuck(_, _))
+  claim result is none | some(:moved(_) | :stuck(_))
 
   // Nothing else changes.
   claim tank.eels.size == was.eels.size and only_eels_changed(was, tank)
@@ -244,7 +244,10 @@ fn take_turn(edit tank: Colony, index: Int) -> Event? {
 
   before = copy tank
   had = before.outlook(index)
-  if not tank.resettle(index) { return :stuck(index, try had.complaint()) }
+  if not tank.resettle(index) {
+    return if had.is_content() { none } else { :stuck(index) }
+  }
+
   (from, to) = (before.eels[index].site, tank.eels[index].site)
   reason = before.outlook_at(index, to).chief_gain_over(had)
   proof if reason is none { colony.only_a_mate_draws_it(before, index, to) }

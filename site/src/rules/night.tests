@@ -20,7 +20,7 @@ test "unhappy eels move whether or not they've eaten, and say why" {
 
 test "an eel with nowhere better to go stays" {
   var tank = colony_at([site(10, 5)])
-  expect pass(edit tank) == [:stuck(0, :lookout)]
+  expect pass(edit tank) == [:stuck(0)] and tank.outlook(0).complaint() == :lookout
 }
 
 test "an eel doesn't settle right upstream of its mate, though that would give both a lookout" {
