@@ -2,13 +2,13 @@ import browser
 import widgets/dialog
 import widgets/toasts
 import ./controls
+import ./game
 import ./help
 import ./lenses
 import ./panel { Panel }
 import ./picture/painter { Overlay, Painter }
 import ./rules/aquarium { Aquarium }
 import ./rules/progress
-import ./tank
 import ./tonight
 import ./toolbar { Toolbar }
 import ./words
@@ -17,12 +17,12 @@ import ./words
 claim before Aquarium.start_over(_) { dialog.confirm returned true }
 
 // There's no other way to swap it for another, but to follow what a second tab has saved.
-claim never uses Aquarium.follow except [tank.follow_other_tab]
-claim never uses Aquarium.new except [tank.as_saved, Aquarium.follow, Aquarium.start_over]
+claim never uses Aquarium.follow except [game.follow_other_tab]
+claim never uses Aquarium.new except [game.as_saved, Aquarium.follow, Aquarium.start_over]
 
-live advice = progress.advice(tank.colony, tank.today, tank.outlooks, tonight.expected)
+live advice = progress.advice(game.colony, game.today, game.outlooks, tonight.expected)
 
-live hint: Text = if tank.is_day {
+live hint: Text = if game.is_day {
   lenses.lens.hint else controls.tool.hint else words.advice(@advice)
 } else {
   "Night falls, and those who can do better move."
@@ -35,17 +35,17 @@ fn animate(canvas: HTMLCanvasElement) {
     now = await Window.next_frame()
 
     // A hidden tab gets no frames, so a long gap counts as a short one.
-    tank.advance(min(now - last_frame, 250.0) / 1000.0)
+    game.advance(min(now - last_frame, 250.0) / 1000.0)
     last_frame = now
     overlay = Overlay {
       guide: controls.guide,
       chart: lenses.chart,
       marks: lenses.shown_marks,
-      selected: tank.selected,
+      selected: game.selected,
     }
 
-    painter.paint(tank.colony, tank.today, tank.scene, overlay)
-    tank.note_painted(painter.sheet)
+    painter.paint(game.colony, game.today, game.scene, overlay)
+    game.note_painted(painter.sheet)
   }
 }
 
@@ -73,7 +73,7 @@ action ask_to_start_over() {
     accept: "Start a new tank",
     is_destructive: true,
   ) {
-    tank.start_over()
+    game.start_over()
   }
 }
 
@@ -101,7 +101,7 @@ view Page() {
 view Glass() {
   <div class="glass">
     <canvas
-      class.reaching={tank.today.visitor is not none}
+      class.reaching={game.today.visitor is not none}
       role="application"
       aria-label="The tank. The arrow keys move your hand, and Space presses."
       tabindex="0"
@@ -121,13 +121,13 @@ view Glass() {
 }
 
 view Tally() {
-  live size = tank.colony.eels.size
+  live size = game.colony.eels.size
 
   <ul class="tally">
-    <li>"Day " <b>{tank.colony.day}</b></li>
-    <li><b>{tank.today.out_count()}</b> " of {@size} out"</li>
-    <li><b>{tank.colony.eels.count(one => one.is_fed())}</b> " fed"</li>
-    <li><b>{tank.content_count}</b> " content"</li>
-    <li><b>"{tank.trust}%"</b> " trust"</li>
+    <li>"Day " <b>{game.colony.day}</b></li>
+    <li><b>{game.today.out_count()}</b> " of {@size} out"</li>
+    <li><b>{game.colony.eels.count(one => one.is_fed())}</b> " fed"</li>
+    <li><b>{game.content_count}</b> " content"</li>
+    <li><b>"{game.trust}%"</b> " trust"</li>
   </ul>
 }

@@ -1,10 +1,10 @@
 // What the pointer and the keys do in the tank.
+import ./game
 import ./picture/camera { Point }
 import ./picture/guides { Guide }
 import ./picture/picking
 import ./rules/current
 import ./rules/hand
-import ./tank
 
 pub table Tool | label: Str | hint: Str? {
   visit        | "Visit"    | none
@@ -21,9 +21,9 @@ var aim_from: Point? = none
 // A drag has to be this long to have a direction.
 const shortest_drag = 20.0
 
-pub live guide: Guide? = match (@tool, tank.today.visitor) {
-  (:aim, _) => :arrow(tank.scene.flow_angle)
-  (:visit, some(near)) if near.is_calm() and tank.is_trust_growing =>
+pub live guide: Guide? = match (@tool, game.today.visitor) {
+  (:aim, _) => :arrow(game.scene.flow_angle)
+  (:visit, some(near)) if near.is_calm() and game.is_trust_growing =>
     :ring(near.spot, hand.company_range)
   (:heap | :scoop, some(near)) => :ring(near.spot, 130)
   else => none
@@ -36,33 +36,33 @@ pub fn choose(chosen: Tool) {
 
 pub fn end_day() {
   withdraw()
-  tank.begin_night()
+  game.begin_night()
 }
 
 fn press_at(point: Point) {
-  if not tank.is_day { return }
+  if not game.is_day { return }
 
   // Space and a button can overlap, and each press begins a stroke of its own.
   stop_using_tool()
   move_to(point)
   match @tool {
-    :visit => tank.select(picking.eel_at(tank.colony, tank.scene, point))
-    :heap => tank.start_digging(:heap)
-    :scoop => tank.start_digging(:scoop)
+    :visit => game.select(picking.eel_at(game.colony, game.scene, point))
+    :heap => game.start_digging(:heap)
+    :scoop => game.start_digging(:scoop)
     :aim => @aim_from = point
   }
 }
 
 fn stop_using_tool() {
   @aim_from = none
-  tank.stop_digging()
+  game.stop_digging()
 }
 
 fn move_to(point: Point) {
-  tank.move_hand(point)
+  game.move_hand(point)
   drag = point - (@aim_from else return)
   if drag.length() >= shortest_drag {
-    tank.aim_current(current.heading_toward(drag.x, -drag.y / camera.foreshortening))
+    game.aim_current(current.heading_toward(drag.x, -drag.y / camera.foreshortening))
   }
 }
 
@@ -85,7 +85,7 @@ fn track(event: PointerEvent) -> Point {
   var point = Point { x: event.x, y: event.y } * scale
   if @last_place is some(last) {
     unshifted = last.in_picture + (in_window(event) - last.in_window) * scale
-    if @pressed_id is none { tank.shift_fingertip(point - unshifted) } else { point = unshifted }
+    if @pressed_id is none { game.shift_fingertip(point - unshifted) } else { point = unshifted }
   }
 
   @last_place = Place { in_window: in_window(event), in_picture: point }
@@ -106,7 +106,7 @@ pub fn move(event: PointerEvent) {
   if is_other_finger(event) or (event.touch and @pressed_id is none) { return }
   if in_window(event) == @last_place?.in_window { return }  // Only the page has moved.
   point = track(event)
-  if event.touch and tank.scene.fingertip is some(tip) {
+  if event.touch and game.scene.fingertip is some(tip) {
     // The hand trails the finger, so a wobble doesn't move it and a slow drift doesn't jerk it.
     way = point - tip
     slack = tremor * camera.width / event.width
@@ -132,7 +132,7 @@ pub fn withdraw() {
   @last_place = none
   @pressed_id = none
   stop_using_tool()
-  tank.withdraw_hand()
+  game.withdraw_hand()
 }
 
 // How far an arrow key moves the hand. It's little enough that single presses are gentle.
@@ -140,7 +140,7 @@ const key_step = 8.0
 
 pub fn key_down(event: KeyEvent) {
   if event.ctrl or event.alt or event.meta { return }
-  tip = tank.scene.fingertip else Point { x: camera.width / 2.0, y: camera.height * 0.6 }
+  tip = game.scene.fingertip else Point { x: camera.width / 2.0, y: camera.height * 0.6 }
   match event.key {
     "ArrowLeft" => move_to(within_picture(tip - Point { x: key_step }))
     "ArrowRight" => move_to(within_picture(tip + Point { x: key_step }))

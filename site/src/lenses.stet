@@ -1,9 +1,9 @@
 // What the person has chosen to see over the tank.
+import ./game
 import ./picture/charts { Chart }
 import ./picture/marks { Mark }
 import ./rules/forecast { Forecast }
 import ./rules/survey { Layout }
-import ./tank
 import ./tonight
 
 pub table Lens | label: Str | hint: Str? {
@@ -19,13 +19,13 @@ pub var lens = Lens.moods
 pub fn choose(chosen: Lens) { @lens = chosen }
 
 live layout = Layout {
-  sand: tank.colony.sand,
-  flow: tank.colony.flow,
-  burrows: tank.colony.eels.map(one => one.site),
+  sand: game.colony.sand,
+  flow: game.colony.flow,
+  burrows: game.colony.eels.map(one => one.site),
 }
 
 pub live chart: Chart? = match @lens {
-  :moods => :moods(tank.outlooks)
+  :moods => :moods(game.outlooks)
   :food => :food(@layout.food_map())
   :sight => :sight(@layout.sight_lines())
   :clear | :tonight => none
@@ -34,7 +34,7 @@ pub live chart: Chart? = match @lens {
 pub live shown_forecast: Forecast? = if @lens == :tonight { tonight.expected } else { none }
 
 pub live shown_marks: List<Mark> = if @shown_forecast is some(expected) {
-  marks.of(expected, @layout.burrows, tank.selected)
+  marks.of(expected, @layout.burrows, game.selected)
 } else {
   []
 }

@@ -1,6 +1,7 @@
 // The column beside the tank.
 import icons { Icon }
 import ./controls
+import ./game
 import ./legend { Legend }
 import ./lenses
 import ./profiles
@@ -8,13 +9,12 @@ import ./roll_call { RollCall }
 import ./rules/eel
 import ./rules/needs { Need }
 import ./rules/progress { Stage }
-import ./tank
 import ./tonight
 import ./words
 
 pub view Panel() {
   <aside>
-    <button class="primary" disabled={not tank.is_day} on.click={controls.end_day()}>
+    <button class="primary" disabled={not game.is_day} on.click={controls.end_day()}>
       <Icon name={icons.moon}/>
       "Let night fall"
     </button>
@@ -37,31 +37,31 @@ view Tonight() {
 
 view Progress() {
   <section class="progress">
-    <h2>{tank.stage.title}</h2>
+    <h2>{game.stage.title}</h2>
     <div class="steps" aria-hidden="true">
       for stage in Stage.all {
-        <span class.reached={Int(stage) <= Int(tank.stage)}></span>
+        <span class.reached={Int(stage) <= Int(game.stage)}></span>
       }
     </div>
-    if tank.stage.next() is some(goal) {
+    if game.stage.next() is some(goal) {
       <p>"To become " {goal.title.lower_ascii()} ":"</p>
       <Gauge
         label="Content"
-        amount={tank.content_count}
+        amount={game.content_count}
         of={goal.content}
         text={
-          if tank.content_count >= goal.content {
+          if game.content_count >= goal.content {
             "enough"
           } else {
-            "{tank.content_count} of {goal.content}"
+            "{game.content_count} of {goal.content}"
           }
         }
       />
       <Gauge
         label="Trust"
-        amount={tank.trust}
+        amount={game.trust}
         of={goal.trust}
-        text={if tank.trust >= goal.trust { "enough" } else { "{tank.trust} of {goal.trust}%" }}
+        text={if game.trust >= goal.trust { "enough" } else { "{game.trust} of {goal.trust}%" }}
       />
     } else {
       <p>"They know you now. Move gently among them, and they'll lean in to meet your hand."</p>
@@ -75,11 +75,11 @@ view Residents() {
   <section class="resident">
     <header>
       <h2>
-        if tank.selected is some(index) { {words.name(index)} } else { "The residents" }
+        if game.selected is some(index) { {words.name(index)} } else { "The residents" }
       </h2>
       <button class="link" on.click={@shows_roll_call = true}>"Roll call"</button>
     </header>
-    if tank.selected is some(index) {
+    if game.selected is some(index) {
       <Card index={index}/>
     } else {
       <p>
@@ -91,9 +91,9 @@ view Residents() {
 }
 
 view Card(index: Int) {
-  outlook = tank.outlooks.get(index) else return
-  profile = profiles.of(tank.colony, index, outlook)
-  meals = tank.colony.eels[index].meals
+  outlook = game.outlooks.get(index) else return
+  profile = profiles.of(game.colony, index, outlook)
+  meals = game.colony.eels[index].meals
 
   <p>{profile.kind}</p>
   <p><b class.unhappy={not outlook.is_content()}>{profile.mood}</b> " · {profile.family}"</p>
@@ -121,7 +121,7 @@ view Gauge(label: Str, amount: Int, of: Int, text: Str) {
 }
 
 view Diary() {
-  if tank.last_night is some(events) {
+  if game.last_night is some(events) {
     <section class="diary" aria-live="polite">
       <h2>"Last night"</h2>
       <ul>

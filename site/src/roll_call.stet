@@ -1,11 +1,11 @@
 // A table of the whole colony.
 import extra/data_table
 import widgets/dialog
+import ./game
 import ./profiles
-import ./tank
 
 pub view RollCall(on.close) {
-  live rows = List.filled_by(tank.outlooks.size, i => profiles.of(tank.colony, i, tank.outlooks[i]))
+  live rows = List.filled_by(game.outlooks.size, i => profiles.of(game.colony, i, game.outlooks[i]))
   live columns = [
     data_table.column("name", "Name"),
     data_table.column("mood", "Mood", width: 110),
@@ -28,7 +28,7 @@ pub view RollCall(on.close) {
           <button
             class="link"
             on.click={
-              tank.select(row.index)
+              game.select(row.index)
               on.close()
             }
           >

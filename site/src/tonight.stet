@@ -1,18 +1,18 @@
 // Keeps the forecast up with the tank. A crowded night takes many frames' time to work out, so
 // that's done in a worker.
 import worker
+import ./game
 import ./rules/colony { Colony }
 import ./rules/forecast { Forecast }
-import ./tank
 
 data Report { basis: Colony, says: Forecast }
 
-live basis = tank.colony.without_trust()
+live basis = game.colony.without_trust()
 var latest: Report? = none
 
 // This may lag behind the sand, the current and the meals, but is never of another day or of other
 // burrows. It's none from dusk until morning.
-pub live expected: Forecast? = if tank.is_day
+pub live expected: Forecast? = if game.is_day
     and @latest is some(report)
     and report.basis.day == @basis.day
     and report.basis.has_the_burrows_of(@basis) {

@@ -1,9 +1,9 @@
 // The controls under the tank.
 import icons { Icon }
 import ./controls { Tool }
+import ./game
 import ./lenses { Lens }
 import ./rules/current { Strength }
-import ./tank
 
 pub view Toolbar() {
   <div class="toolbar">
@@ -42,24 +42,24 @@ view ToolIcon(tool: Tool) {
 }
 
 view CurrentControls() {
-  live flow = tank.colony.flow
+  live flow = game.colony.flow
 
   <fieldset>
     <legend>"Current, " {bearing(@flow.heading)}</legend>
     <div class="segmented">
-      <button aria-label="Turn the current counterclockwise" on.click={tank.turn_current(1)}>
+      <button aria-label="Turn the current counterclockwise" on.click={game.turn_current(1)}>
         <Icon name={icons.rotate_ccw}/>
       </button>
       <svg class="dial" viewBox="-12 -12 24 24" aria-hidden="true">
         <path d="M -8 0 H 8 M 3 -5 L 8 0 L 3 5" transform="rotate({-@flow.angle().to_degrees()})"/>
       </svg>
-      <button aria-label="Turn the current clockwise" on.click={tank.turn_current(-1)}>
+      <button aria-label="Turn the current clockwise" on.click={game.turn_current(-1)}>
         <Icon name={icons.rotate_cw}/>
       </button>
     </div>
     <div class="segmented">
       for strength in Strength.all {
-        <button aria-pressed={@flow.strength == strength} on.click={tank.set_strength(strength)}>
+        <button aria-pressed={@flow.strength == strength} on.click={game.set_strength(strength)}>
           {strength.label}
         </button>
       }

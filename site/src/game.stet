@@ -1,4 +1,4 @@
-// The tank's state, and the clock that drives it.
+// The game that's being played on the page: its state, and the clock that drives it.
 import json
 import storage
 import widgets/toasts
