@@ -38,7 +38,7 @@ fn animate(canvas: HTMLCanvasElement) {
     game.advance(min(now - last_frame, 250.0) / 1000.0)
     last_frame = now
     overlay = Overlay {
-      guide: controls.guide,
+      cue: controls.cue,
       chart: lenses.chart,
       marks: lenses.shown_marks,
       selected: game.selected,

@@ -1,7 +1,7 @@
 // What the pointer and the keys do in the tank.
 import ./game
 import ./picture/camera { Point }
-import ./picture/guides { Guide }
+import ./picture/cues { Cue }
 import ./picture/picking
 import ./rules/current
 import ./rules/hand
@@ -21,7 +21,7 @@ var aim_from: Point? = none
 // A drag has to be this long to have a direction.
 const shortest_drag = 20.0
 
-pub live guide: Guide? = match (@tool, game.today.visitor) {
+pub live cue: Cue? = match (@tool, game.today.visitor) {
   (:aim, _) => :arrow(game.scene.flow_angle)
   (:visit, some(near)) if near.is_calm() and game.is_trust_growing =>
     :ring(near.spot, hand.company_range)
@@ -72,8 +72,8 @@ var pressed_id: Int? = none
 fn is_other_finger(event: PointerEvent) -> Bool { @pressed_id is some(id) and id != event.id }
 
 // Where the pointer was at its last event.
-data Place { in_window: Point, in_picture: Point }
-var last_place: Place? = none
+data Reading { in_window: Point, in_picture: Point }
+var last_reading: Reading? = none
 
 fn in_window(event: PointerEvent) -> Point { Point { x: event.client_x, y: event.client_y } }
 
@@ -83,12 +83,12 @@ fn in_window(event: PointerEvent) -> Point { Point { x: event.client_x, y: event
 fn track(event: PointerEvent) -> Point {
   scale = camera.width / event.width
   var point = Point { x: event.x, y: event.y } * scale
-  if @last_place is some(last) {
+  if @last_reading is some(last) {
     unshifted = last.in_picture + (in_window(event) - last.in_window) * scale
     if @pressed_id is none { game.shift_fingertip(point - unshifted) } else { point = unshifted }
   }
 
-  @last_place = Place { in_window: in_window(event), in_picture: point }
+  @last_reading = Reading { in_window: in_window(event), in_picture: point }
   point
 }
 
@@ -104,7 +104,7 @@ const tremor = 8.0
 
 pub fn move(event: PointerEvent) {
   if is_other_finger(event) or (event.touch and @pressed_id is none) { return }
-  if in_window(event) == @last_place?.in_window { return }  // Only the page has moved.
+  if in_window(event) == @last_reading?.in_window { return }  // Only the page has moved.
   point = track(event)
   if event.touch and game.scene.fingertip is some(tip) {
     // The hand trails the finger, so a wobble doesn't move it and a slow drift doesn't jerk it.
@@ -129,7 +129,7 @@ pub fn leave(event: PointerEvent) {
 }
 
 pub fn withdraw() {
-  @last_place = none
+  @last_reading = none
   @pressed_id = none
   stop_using_tool()
   game.withdraw_hand()

@@ -39,7 +39,7 @@ test "the hint says that there's no vacancy, until a dune makes some" {
 
   // Another tab digs, since a hand here would cost some of the day's trust.
   var heaped = stored_colony(tab)
-  samples.raise_dune(edit heaped, site(5, 7), strokes: 5)
+  samples.raise_dune(edit heaped, site(5, 7), handfuls: 5)
   store_colony(tab, heaped)
   wait(200ms)
   expect hint(tab) == "A good day's visit. Let night fall."

@@ -66,8 +66,9 @@ test "an eel that rises in front of a tag hides none of it" {
 
 fn is_cream(color: TestColor) -> Bool { color.r > 246 and color.g > 240 and color.b > 215 }
 
-// How many dark strokes a row of pixels crosses, counting those that come just after cream.
-fn strokes(row: [TestColor]) -> Int {
+// How many dark stems of letters a row of pixels crosses, counting those that come just after
+// cream.
+fn stems(row: [TestColor]) -> Int {
   var count = 0, since_cream = 99
   for color in row {
     since_cream = if is_cream(color) { 0 } else { since_cream + 1 }
@@ -93,7 +94,7 @@ test "a chosen eel's name is at least 10 pixels high on a phone" {
   lettered = left.count(start => {
     end = start + Point { x: 160.0 }
     pixels_between(start, end, 4).any(pixel => is_cream(color_on_screen(tab, pixel)))
-      and strokes(pixels_between(start, end, 1).map(pixel => color_on_screen(tab, pixel))) >= 4
+      and stems(pixels_between(start, end, 1).map(pixel => color_on_screen(tab, pixel))) >= 4
   })
 
   expect lettered >= 10
@@ -213,7 +214,7 @@ test "an unhappy eel shows through the dune that hides it, and its tag follows t
   expect camera.spot_at(tank.sand, burrow).y < 400 and collar_at(tab, burrow) == :lookout
   expect is_whole(tab, planned_tags(tab, tank)[0])
 
-  raise_dune(edit tank, site(10, 8), strokes: 6)
+  raise_dune(edit tank, site(10, 8), handfuls: 6)
   store_colony(tab, tank)
   wait(400ms)
   expect is_whole(tab, planned_tags(tab, tank)[0])

@@ -62,7 +62,7 @@ test "a red line runs to an eel that saw its neighbor bolt, and not to one behin
   set_time_limit(120s)
   var tank = colony_at([site(7, 2), site(12, 2), site(12, 7)])
   is_walled = each(false, true)
-  if is_walled { raise_dune(edit tank, site(12, 4), strokes: 9) }
+  if is_walled { raise_dune(edit tank, site(12, 4), handfuls: 9) }
   tab = open_saved(tank)
   wait(4s)
   expect tally(tab, "out") == "3 of 3 out"

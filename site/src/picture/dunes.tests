@@ -7,10 +7,10 @@ fn reaches_the_bottom(sand: Sand) -> Bool {
 }
 
 test "however the bed is dug, the sand reaches the bottom of the picture" (
-  strokes: List<(Site, Bool)>,
+  digs: List<(Site, Bool)>,
 ) {
   var sand = Sand.level()
-  for (site, is_heap) in strokes {
+  for (site, is_heap) in digs {
     for _ in 0..13 {
       if is_heap { sand.heap(site.spot()) } else { sand.scoop(site.spot()) }
     }

@@ -1,4 +1,4 @@
-// Brief marks for what has just happened.
+// Brief flashes for what has just happened.
 import browser
 import math { tau }
 import ./camera { Point }
@@ -7,17 +7,17 @@ import ../rules/colony { Colony }
 import ../rules/sight
 import ../rules/visit { Beat }
 
-pub type Mark = gulp(at: Point) | warning(from: Point, to: Point)
+pub type Cause = gulp(at: Point) | warning(from: Point, to: Point)
 
 // `age` runs from 0 to 1, in about a second.
-pub data Flash { mark: Mark, age: F64 = 0.0 }
+pub data Flash { cause: Cause, age: F64 = 0.0 }
 
 pub fn of_beat(beat: Beat, tank: Colony) -> List<Flash> {
   // There's a line for each warning, from the one eel's eyes to the other's, and no other line.
   claim result.size == beat.catches.size + beat.warnings.size
-  claim every flash in result[..beat.catches.size] { flash.mark is :gulp(_) }
+  claim every flash in result[..beat.catches.size] { flash.cause is :gulp(_) }
   claim every i, warning in beat.warnings {
-    result[beat.catches.size + i].mark is :warning(from, to)
+    result[beat.catches.size + i].cause is :warning(from, to)
       and identical(from, eyes(tank, warning.from))
       and identical(to, eyes(tank, warning.to))
   }
@@ -25,10 +25,10 @@ pub fn of_beat(beat: Beat, tank: Colony) -> List<Flash> {
   gulps = beat.catches.map(caught => {
     place = caught.speck.place
     (x, y) = camera.from_flow(tank.flow.angle(), F64(place.along), F64(place.across))
-    Flash { mark: :gulp(camera.project(x, y, F64(place.height))) }
+    Flash { cause: :gulp(camera.project(x, y, F64(place.height))) }
   })
 
-  gulps + beat.warnings.map(it => Flash { mark: :warning(eyes(tank, it.from), eyes(tank, it.to)) })
+  gulps + beat.warnings.map(it => Flash { cause: :warning(eyes(tank, it.from), eyes(tank, it.to)) })
 }
 
 // Where an eel's lines of sight begin.
@@ -37,7 +37,7 @@ pub fn eyes(tank: Colony, index: Int) -> Point {
 }
 
 pub fn Flash.draw(self, pen: Pen) {
-  match @mark {
+  match @cause {
     :gulp(at) => {
       pen.begin_path()
       pen.arc(at.x, at.y, 4.0 + 22.0 * @age, 0, tau)

@@ -2,11 +2,11 @@
 import browser
 import ./camera
 import ./charts { Chart }
+import ./cues { Cue }
 import ./dunes { Relief }
 import ./eels
 import ./frames { Frame }
 import ./glove
-import ./guides { Guide }
 import ./marks { Mark }
 import ./pens { Pen }
 import ./placement { Figure, Sheet }
@@ -22,7 +22,7 @@ import ../rules/seabed { Sand }
 import ../rules/visit { Visit }
 
 // What's drawn over the tank to explain it.
-pub data Overlay { guide: Guide?, chart: Chart?, marks: List<Mark>, selected: Int? }
+pub data Overlay { cue: Cue?, chart: Chart?, marks: List<Mark>, selected: Int? }
 
 // The sand is slow to paint and seldom changes, so it's kept on a canvas of its own. The tags are
 // slow to place, so their sheet is kept too, with the figures, the choice and the marks that it was
@@ -53,7 +53,7 @@ pub fn Painter.new(canvas: HTMLCanvasElement) -> Painter? {
 pub fn Painter.paint(edit self, tank: Colony, today: Visit, scene: Scene, overlay: Overlay) {
   @prepare(tank.sand)
   @draw_ground(tank, scene)
-  if overlay.guide is some(shown) { shown.draw(@pen, tank.sand) }
+  if overlay.cue is some(shown) { shown.draw(@pen, tank.sand) }
   chart = if scene.darkness < 0.5 { overlay.chart } else { none }
   if chart is some(shown) { shown.draw(@pen, tank, scene.seconds) }
   complaints = List.filled_by(tank.eels.size, i => chart?.complaint_of(i))

@@ -1,4 +1,4 @@
-// Small strokes that all of the picture uses.
+// Small shapes that all of the picture uses.
 import browser
 import math { tau }
 import ./camera { Point }

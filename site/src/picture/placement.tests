@@ -138,10 +138,10 @@ test "in a grown tank each tag plainly belongs to its eel and buries none, in an
 
 test "the tags stay plain on each day of a colony's first month" {
   set_time_limit(120s)
-  (heading, strokes) = each((0, 1), (2, 3), (4, 5), (9, 10))
+  (heading, handfuls) = each((0, 1), (2, 3), (4, 5), (9, 10))
   var tank = night.founders()
   tank.flow.heading = heading
-  for column in 0..21 { raise_dune(edit tank, site(column, 10), strokes: strokes) }
+  for column in 0..21 { raise_dune(edit tank, site(column, 10), handfuls: handfuls) }
   for _ in 0..30 {
     samples.feed_everyone(edit tank)
     _ = night.pass(edit tank)
@@ -188,7 +188,7 @@ test "where a dune lifts one burrow close to another in the picture, no pointer 
   burrows = samples.burrows(samples.overcrowded())
   for top in seabed.all_sites.filter(it => (it.column + it.row) % 5 == 0) {
     var tank = colony_at(burrows)
-    raise_dune(edit tank, top, strokes: 8)
+    raise_dune(edit tank, top, handfuls: 8)
     expect misleading(tank, 928, none) == []
   }
 }

@@ -1,7 +1,7 @@
 // Words and signs that float by the eels.
 import browser
 import ./camera { Point }
-import ./guides
+import ./cues
 import ./pens { Pen }
 import ./placement { Sheet, Tag, collar }
 import ./signs
@@ -73,7 +73,7 @@ pub fn draw_collar(pen: Pen, need: Need, spine: [Point]) {
 }
 
 pub fn draw_chosen_ring(pen: Pen, tank: Colony, index: Int) {
-  pens.line(pen, guides.circle(tank.sand, tank.eels[index].site.spot(), 62.0)[26..47], cream, 2.5)
+  pens.line(pen, cues.circle(tank.sand, tank.eels[index].site.spot(), 62.0)[26..47], cream, 2.5)
 }
 
 // A heart goes between mates.

@@ -145,7 +145,7 @@ test "each eel in turn wishes for and takes the sites that a plain reading of th
   set_time_limit(120s)
   var tank = colony_at(sites[..each(3, 7)])
   tank.flow = flow
-  raise_dune(edit tank, dune, strokes: 6)
+  raise_dune(edit tank, dune, handfuls: 6)
   for i in 1..min(tank.eels.size, 4) by 2 { tank.pair(i - 1, i) }
   for i in 0..tank.eels.size {
     expect tank.wish(i) == plain_wish(tank, i)
@@ -189,7 +189,7 @@ test "the vacancies are those that a plain reading of the cards would find" (
   set_time_limit(120s)
   var tank = colony_at(sites[..each(2, 7)])
   tank.flow = flow
-  raise_dune(edit tank, dune, strokes: 6)
+  raise_dune(edit tank, dune, handfuls: 6)
   for i in 1..min(tank.eels.size, 4) by 2 { tank.pair(i - 1, i) }
   expect tank.vacancies() == plain_vacancies(tank)
 }

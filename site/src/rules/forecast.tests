@@ -38,7 +38,7 @@ test "one hatchling uses up eight vacancies, and a dune makes six more" {
   _ = night.pass(edit tank)
   feed_everyone(edit tank)
   expect of(tank).vacancies == []
-  raise_dune(edit tank, site(5, 7), strokes: 5)
+  raise_dune(edit tank, site(5, 7), handfuls: 5)
   tonight = of(tank)
   expect tonight.vacancies == block(4, 5, 6, 8)
   expect tonight.new_burrows == [site(4, 6), site(4, 8)] and tonight.turned_away == 1
@@ -78,7 +78,7 @@ test "the night does what was forecast, however trust rises and falls before mid
   }
 
   tank.flow = flow
-  raise_dune(edit tank, dune, strokes: 6)
+  raise_dune(edit tank, dune, handfuls: 6)
   for _ in 0..4 {
     for i in 0..tank.eels.size {
       for _ in 0..(if i == Int(unfed) % 8 { 2 } else { 3 }) { tank.feed(i) }

@@ -93,7 +93,7 @@ fn room(strength: Strength, site: Site, strangers: [Site]) -> Percent {
   percent(site.distance(nearest), strength.room_needed)
 }
 
-// A forecast follows 20 lines of drift through a mouth's reach, so each is 5% of its food.
+// To know what food to expect, an eel follows 20 lines of drift through its reach. Each is 5%.
 const side_offsets = [-72, -36, 0, 36, 72]
 const upward_offsets = [-45, -15, 15, 45]
 

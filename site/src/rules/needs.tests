@@ -35,7 +35,7 @@ test "an eel on a dune feeds above the heads of those upstream" {
   expect outlook(sand, Current {}, site(10, 5), Company { strangers: [site(6, 5)] }).food == 100
 }
 
-test "the forecast is close to what the eels really catch" (
+test "the food that eels expect is close to what they really catch" (
   flow: Current,
   sites: [Site; 6],
   dunes: [Site; 2],
@@ -48,7 +48,7 @@ test "the forecast is close to what the eels really catch" (
 
   mouths = all_different(sites).map(each_site => flow.mouth_at(sand, each_site))
   for i, caught in percents_caught(sand, flow, mouths) {
-    // The forecast's lines are a fifth of a reach apart across, and a quarter up and down.
+    // The lines of drift are a fifth of a reach apart across, and a quarter up and down.
     expect (caught - share(sand, flow, mouths[i], mouths)).abs() <= 25
   }
 }

@@ -155,7 +155,7 @@ test "parents who found no vacancy try again the next night, and a dune makes ro
   expect pass(edit tank) == [:hatched(7, 0), :childless(2, 3), :childless(4, 5), :drifted_on]
   expect tank.eels[7].site == site(2, 2) and tank.vacancies() == []
 
-  raise_dune(edit tank, site(5, 7), strokes: 5)
+  raise_dune(edit tank, site(5, 7), handfuls: 5)
   expect good_day(edit tank) == [:hatched(8, 2), :hatched(9, 4), :drifted_on]
   expect burrows(tank)[8..] == [site(4, 6), site(4, 8)]
 }
@@ -208,7 +208,7 @@ test "a new eel is content at dawn, and everyone has what they'd have had withou
   set_time_limit(120s)
   var tank = colony_at(sites)
   tank.flow = flow
-  raise_dune(edit tank, dune, strokes: 6)
+  raise_dune(edit tank, dune, handfuls: 6)
   for _ in 0..4 {
     residents = tank.eels.size
     _ = good_day(edit tank)

@@ -12,9 +12,9 @@ pub fn block(left: Column, right: Column, front: Row, back: Row) -> List<Site> {
   seabed.all_sites.filter(it => left <= it.column <= right and front <= it.row <= back)
 }
 
-pub fn dune_at(top: Site, strokes: Int) -> Sand {
+pub fn dune_at(top: Site, handfuls: Int) -> Sand {
   var sand = Sand.level()
-  for _ in 0..strokes { sand.heap(top.spot()) }
+  for _ in 0..handfuls { sand.heap(top.spot()) }
   sand
 }
 
@@ -53,8 +53,8 @@ pub fn wary_and_trusting(earned: Percent = 100, today: Int = 0) -> Colony {
 
 pub fn burrows(of: Colony) -> List<Site> { of.eels.map(one => one.site) }
 
-pub fn raise_dune(edit of: Colony, top: Site, strokes: Int = 13) {
-  for _ in 0..strokes { of.sand.heap(top.spot()) }
+pub fn raise_dune(edit of: Colony, top: Site, handfuls: Int = 13) {
+  for _ in 0..handfuls { of.sand.heap(top.spot()) }
 }
 
 // No night passes, so nobody moves.
@@ -130,7 +130,7 @@ pub fn well_kept(days: Int) -> Colony {
     for column in 2..19 { kept.sand.heap(site(column, 9).spot()) }
   }
 
-  raise_dune(edit kept, site(16, 9), strokes: 4)
+  raise_dune(edit kept, site(16, 9), handfuls: 4)
   for _ in 0..days {
     visit_everyone(edit kept)
     _ = night.pass(edit kept)

@@ -13,8 +13,8 @@ pub const depth = (rows - 1) * spacing
 pub const level_sand = 60
 pub const highest_sand = 360
 
-// How much one stroke of the trowel adds or takes away, right under it.
-const stroke = 24
+// How much one beat of digging adds or takes away, right under the hand.
+const handful = 24
 
 pub type Column = Int where 0 <= it < columns
 pub type Row = Int where 0 <= it < rows
@@ -112,7 +112,7 @@ fn blend(from: Int, to: Int, units: Int) -> Int {
 
 // Pours sand on a spot. It runs down the sides, so a dune widens as it grows.
 pub fn Sand.heap(edit self, spot: Spot) {
-  peak = min(@height_at(spot) + stroke, highest_sand)
+  peak = min(@height_at(spot) + handful, highest_sand)
   for i, site in all_sites {
     @heights[i] = (peak - fall(site.spot().distance(spot))).clamp(@heights[i], highest_sand)
   }
@@ -120,7 +120,7 @@ pub fn Sand.heap(edit self, spot: Spot) {
 
 // Digs at a spot. The sides cave in, so a hollow widens as it deepens.
 pub fn Sand.scoop(edit self, spot: Spot) {
-  bottom = max(@height_at(spot) - stroke, 0)
+  bottom = max(@height_at(spot) - handful, 0)
   for i, site in all_sites {
     @heights[i] = (bottom + fall(site.spot().distance(spot))).clamp(0, @heights[i])
   }

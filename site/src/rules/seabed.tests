@@ -32,9 +32,9 @@ test "a dune stops growing at the limit, and a hollow stops at the glass" {
   expect sand.height(middle) == 0
 }
 
-test "heaping never lowers sand, and scooping never raises it" (strokes: [(Spot, Bool)]) {
+test "heaping never lowers sand, and scooping never raises it" (digs: [(Spot, Bool)]) {
   var sand = Sand.level()
-  for (spot, is_heap) in strokes {
+  for (spot, is_heap) in digs {
     before = copy sand
     if is_heap { sand.heap(spot) } else { sand.scoop(spot) }
     for site in all_sites {
@@ -45,7 +45,7 @@ test "heaping never lowers sand, and scooping never raises it" (strokes: [(Spot,
   }
 }
 
-test "a stroke works between sites too" (spot: Spot) {
+test "digging works between sites too" (spot: Spot) {
   var sand = Sand.level()
   for _ in 0..40 { sand.heap(spot) }
   expect sand.height_at(spot) > 300

@@ -1,4 +1,4 @@
-// Marks on the sand that show what the hand is about to do.
+// Rings and arrows that show what the hand is about to do.
 import browser
 import math { tau }
 import ./camera { Point }
@@ -6,9 +6,9 @@ import ./pens { Pen }
 import ../rules/seabed { Sand, Spot }
 
 // The arrow is for aiming the current, and shows its angle.
-pub type Guide = ring(center: Spot, radius: Int) | arrow(angle: F64)
+pub type Cue = ring(center: Spot, radius: Int) | arrow(angle: F64)
 
-pub fn Guide.draw(self, pen: Pen, sand: Sand) {
+pub fn Cue.draw(self, pen: Pen, sand: Sand) {
   match self {
     :ring(center, radius) => {
       pen.set_line_dash([2.0, 9.0])
