@@ -2,6 +2,7 @@ import browser
 import widgets/dialog
 import widgets/toasts
 import ./controls
+import ./fingertip
 import ./game
 import ./help
 import ./lenses
@@ -38,6 +39,7 @@ fn animate(canvas: HTMLCanvasElement) {
     game.advance(min(now - last_frame, 250.0) / 1000.0)
     last_frame = now
     overlay = Overlay {
+      fingertip: fingertip.point,
       cue: controls.cue,
       chart: lenses.chart,
       marks: lenses.shown_marks,

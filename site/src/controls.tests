@@ -194,7 +194,7 @@ fn Means.step(self, tab: BrowserTab, to: Point, key: Str, direction: Point) {
   match self {
     :mouse => point_at(tab, to)
     :finger => {
-      pixel = on_screen(tab, to) + direction * tremor
+      pixel = on_screen(tab, to) + direction * fingertip.tremor
       tab.finger_move(glass(), pixel.x, pixel.y)
     }
     :keys => tab.press(key)

@@ -1,6 +1,5 @@
 // Where the hand is. One that keeps still is still, whatever the rest of the page does.
 import test_tabs { css, wait }
-import ./picture/camera { Point }
 import ./rules/samples { colony_at, highest_site, site, third_day }
 import ./rules/seabed
 import ./screens {

@@ -1,6 +1,4 @@
 // The game that's being played on the page: its state, and the clock that drives it.
-import json
-import storage
 import widgets/toasts
 import ./picture/camera { Point }
 import ./picture/flashes
@@ -11,18 +9,12 @@ import ./rules/aquarium { Aquarium, Digging }
 import ./rules/colony { Colony }
 import ./rules/current { Current, Heading, Strength }
 import ./rules/hand { Hand }
-import ./rules/night
 import ./rules/progress
+import ./rules/seabed { Spot }
 import ./rules/visit
+import ./saving
 
 const beat_seconds = 1.0 / F64(visit.beats_per_second)
-
-live saved = storage.slot("colony", night.founders(), on.outside_change: follow_other_tab())
-
-// Once a save has failed, the slot ignores other tabs, and won't change what they've saved. So
-// until a save works, their saves are noticed here, by how the storage differs from when it failed.
-live other_tabs = storage.watch("colony", on.outside_change: if @saved.has_failed { save() })
-var stored_at_failure: Text? = none
 
 var playing = as_saved()
 pub var scene = Scene {}
@@ -51,44 +43,11 @@ task celebrate {
   }
 }
 
-task warn_if_unreadable {
-  if @saved.is_unreadable {
-    toasts.show(
-      "Your saved colony couldn't be read, so this is a new tank.",
-      kind: :warning,
-      duration: 0s,
-    )
-  }
-}
+fn as_saved() -> Aquarium { Aquarium(saving.latest) }
 
-task keep_saved {
-  restart on @colony
-
-  if @colony != @saved.value { save() }
-}
-
-// A tab that has missed another's saves gives way to them, since they may hold days of play.
-fn save() {
-  if @saved.has_failed {
-    @saved.set(saved_since_failure() else @colony)
-  } else {
-    (known, ours) = (copy @saved.value, copy @colony)
-    @saved.change(newest => if newest == known { newest = copy ours })
-  }
-
-  if @saved.has_failed { @stored_at_failure = Storage.get(:local, "colony") }
-  if @saved.value != @colony { follow_other_tab() }
-}
-
-fn saved_since_failure() -> Colony? {
-  stored = try Storage.get(:local, "colony")
-  if stored == @stored_at_failure { none } else { json.try_decode<Colony>(stored) }
-}
-
-fn as_saved() -> Aquarium { Aquarium(@saved.value) }
-
-fn follow_other_tab() {
-  if not @playing.follow(@saved.value) { begin_afresh() }
+// It takes no colony, so that no other file can swap in any but the one that's saved.
+pub fn follow_other_tab() {
+  if not @playing.follow(saving.latest) { begin_afresh() }
 }
 
 pub fn start_over() {
@@ -123,27 +82,10 @@ pub fn note_painted(sheet: Sheet) {
 
 pub fn begin_night() { @playing.begin_night() }
 
-// The stir comes from how far the hand is seen to move, so waving it in open water counts too.
-pub fn move_hand(to: Point) {
-  if not @is_day { return }
-  spot = camera.spot_at(@playing.ground(), to)
-  var moved = Hand { spot }
-  if @today.visitor is some(near) and @scene.fingertip is some(from) {
-    moved = near
-    moved.move_to(spot, ((to - from).length() / camera.scale(0.0)).round().to_int_clamped(0, 400))
-  }
+// The spot on the bed that a hand is over, at a point of the picture.
+pub fn spot_at(point: Point) -> Spot { camera.spot_at(@playing.ground(), point) }
 
-  @playing.set_hand(moved)
-  @scene.fingertip = to
-}
-
-// The hand's next move is measured from here, so this much of it stirs nothing.
-pub fn shift_fingertip(way: Point) { @scene.fingertip = @scene.fingertip.map(tip => tip + way) }
-
-pub fn withdraw_hand() {
-  @playing.set_hand(none)
-  @scene.fingertip = none
-}
+pub fn set_hand(visitor: Hand?) { @playing.set_hand(visitor) }
 
 pub fn start_digging(kind: Digging) { @playing.start_digging(kind) }
 

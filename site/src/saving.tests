@@ -1,10 +1,7 @@
 // The colony in the browser's storage: reloading, other tabs, and what can go wrong.
-import json
 import random
 import test_tabs { BrowserTab, css, open_tab, wait }
-import ./rules/colony { Colony }
 import ./rules/current { Strength }
-import ./rules/night
 import ./rules/samples { burrows, colony_at, raise_dune, site }
 import ./screens {
   at, click_at, day, diary, open_saved, open_stored, open_tank, pass_night, shows_hole,
@@ -208,6 +205,16 @@ test "a tab whose save failed follows another at once, and says so if a save fai
   tab.set_storage_full(true)
   tab.click("Lazy")
   expect tab.is_visible(unsaved_notice)
+}
+
+test "with nothing unsaved, erased storage brings a new tank, but damaged storage doesn't" {
+  set_time_limit(120s)
+  tab = open_saved(samples.well_kept(2))
+  text: Text? = each(none, "nonsense")
+  tab.store(:local, "colony", text, is_heard: each(true, false))
+  tab.click("Lazy")
+  expect day(tab) == if text is none { "Day 1" } else { "Day 3" }
+  expect tab.stored(:local, "colony.unread") == text
 }
 
 test "a colony that couldn't be saved outlasts storage that's erased or damaged" {

@@ -1,6 +1,6 @@
 // Paints a frame, layer by layer.
 import browser
-import ./camera
+import ./camera { Point }
 import ./charts { Chart }
 import ./cues { Cue }
 import ./dunes { Relief }
@@ -21,8 +21,8 @@ import ../rules/needs { Need }
 import ../rules/seabed { Sand }
 import ../rules/visit { Visit }
 
-// What's drawn over the tank to explain it.
-pub data Overlay { cue: Cue?, chart: Chart?, marks: List<Mark>, selected: Int? }
+// What's drawn over the tank: the hand, and all that explains the tank.
+pub data Overlay { fingertip: Point?, cue: Cue?, chart: Chart?, marks: List<Mark>, selected: Int? }
 
 // The sand is slow to paint and seldom changes, so it's kept on a canvas of its own. The tags are
 // slow to place, so their sheet is kept too, with the figures, the choice and the marks that it was
@@ -57,11 +57,17 @@ pub fn Painter.paint(edit self, tank: Colony, today: Visit, scene: Scene, overla
   chart = if scene.darkness < 0.5 { overlay.chart } else { none }
   if chart is some(shown) { shown.draw(@pen, tank, scene.seconds) }
   complaints = List.filled_by(tank.eels.size, i => chart?.complaint_of(i))
-  for index in poses.back_to_front(tank) { @draw_resident(tank, scene, index, complaints[index]) }
+  for index in poses.back_to_front(tank) {
+    @draw_resident(tank, today, scene, index, complaints[index])
+  }
+
   if overlay.selected is some(index) { tags.draw_chosen_ring(@pen, tank, index) }
   water.draw_sunbeams(@pen, scene.seconds)
   water.draw_night(@pen, scene.darkness)
   @draw_afloat(tank, today, scene)
+  if overlay.fingertip is some(tip) and today.visitor is some(near) {
+    glove.draw(@pen, tip, near, scene.seconds)
+  }
 
   // Tags come last, so that nothing hides one.
   @place_tags(tank, complaints, overlay.selected, overlay.marks)
@@ -87,12 +93,16 @@ fn Painter.draw_afloat(self, tank: Colony, today: Visit, scene: Scene) {
   lead = speed * scene.beat_fraction
   specks.draw(@pen, today.water.specks, scene.flow_angle, speed, lead, scene.darkness)
   for flash in scene.flashes { flash.draw(@pen) }
-  if scene.fingertip is some(tip) and today.visitor is some(near) {
-    glove.draw(@pen, tip, near, scene.seconds)
-  }
 }
 
-fn Painter.draw_resident(self, tank: Colony, scene: Scene, index: Int, complaint: Need?) {
+fn Painter.draw_resident(
+  self,
+  tank: Colony,
+  today: Visit,
+  scene: Scene,
+  index: Int,
+  complaint: Need?,
+) {
   (one, pose) = (tank.eels[index], scene.poses[index])
   spot = one.site.spot()
   burrow = camera.above(tank.sand, spot)
@@ -114,7 +124,7 @@ fn Painter.draw_resident(self, tank: Colony, scene: Scene, index: Int, complaint
   @pen.scale(size, size)
   if complaint is none { eels.draw_mound(@pen) }
   eels.draw_hole(@pen)
-  if scene.fingertip is not none { eels.draw_warmth(@pen, one.trust) }
+  if today.visitor is not none { eels.draw_warmth(@pen, one.trust) }
   if not spine.is_empty() {
     eels.clip_to_burrow(@pen)
     eels.draw(@pen, one.species, index, spine, pose)

@@ -1,4 +1,5 @@
-// What the picture remembers from one frame to the next. None of it affects the rules.
+// What the picture remembers from one frame to the next. The rules see none of it. The game times
+// its beats by `beat_fraction`, and a press chooses an eel by the poses and the tags.
 import math { pi, tau }
 import ./camera { Point }
 import ./flashes { Flash }
@@ -9,7 +10,6 @@ import ../rules/colony { Colony }
 import ../rules/visit { Visit }
 
 pub data Scene {
-  fingertip: Point? = none,
   flashes: List<Flash> = [],
   darkness: F64 = 0.0,           // From 0 by day to 1 at night.
   journeys: List<Journey> = [],  // Last night's.
