@@ -135,7 +135,7 @@ pub spec fn have_settled_well(first: Int, dawn: Colony) -> Bool {
       found.eels.size == new
         and is_undisturbed(found, dawn)
         and is_vacancy(found, dawn.eels[new].site)
-        and nobody_loses(found, dawn)
+        and nobody_loses(found, dawn, mover: none)
     }
   }
 }
@@ -347,7 +347,7 @@ proof fn one_more_settles_well(first: Int, before: Colony, after: Colony, site: 
 
   colony.a_vacancy_suits_any_eel(before, after, site)
   prove every found: Colony {
-    if nobody_loses(found, before) { nobody_loses(found, after) }
+    if nobody_loses(found, before, mover: none) { nobody_loses(found, after, mover: none) }
   } by {
     colony.no_losses_add_up(found, before, after)
   }

@@ -17,7 +17,7 @@ pub spec fn is_tempting(tank: Colony, index: Int, site: Site) -> Bool {
 
 // Whether it's also no loss to a neighbor.
 pub spec fn is_worth_taking(tank: Colony, index: Int, site: Site) -> Bool {
-  is_tempting(tank, index, site) and costs_nobody(tank, tank.moved(index, site), index)
+  is_tempting(tank, index, site) and nobody_loses(tank, tank.moved(index, site), mover: index)
 }
 
 // Moves an eel to the best of its options, if it has any. Returns whether it moved.
@@ -54,7 +54,7 @@ pub fn Colony.resettle(edit self, index: Int) -> Bool {
   claim identical(self, Colony { ..before, eels: @eels })
 
   // No neighbor is left with less of anything.
-  claim costs_nobody(before, self, index)
+  claim nobody_loses(before, self, mover: index)
 
   // A content eel never moves into want, and moves only if it has a mate.
   claim if result and before.outlook(index).is_content() {
@@ -85,10 +85,7 @@ pub fn Colony.options(self, index: Int) -> List<Site> {
       if is_worth_taking(self, index, one) { found.has(one) }
     }
 
-    after = @moved(index, site)
-    is_welcome = after.suits_others(index, had)
-    prove is_welcome == costs_nobody(self, after, index)
-    if is_welcome { found.push(site) }
+    if @loses_nothing_in(@moved(index, site), had, mover: index) { found.push(site) }
   }
 
   found

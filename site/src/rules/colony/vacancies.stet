@@ -7,7 +7,7 @@ pub spec fn is_vacancy(tank: Colony, site: Site) -> Bool {
   tank.eels.size < 36
     and tank.is_free(site)
     and is_content(tank.joined_at(site), tank.eels.size)
-    and nobody_loses(tank, tank.joined_at(site))
+    and nobody_loses(tank, tank.joined_at(site), mover: none)
 }
 
 pub fn Colony.vacancies(self) -> List<Site> {
@@ -25,9 +25,9 @@ pub fn Colony.vacancies(self) -> List<Site> {
 
     if not @is_free(site) { continue }
     after = @joined_at(site)
-    is_vacant = after.outlook(had.size).is_content() and after.leaves_all_with(had)
-    prove nobody_loses(self, after) == all_keep(after, had)
-    if is_vacant { found.push(site) }
+    if after.outlook(had.size).is_content() and @loses_nothing_in(after, had, mover: none) {
+      found.push(site)
+    }
   }
 
   found
@@ -45,7 +45,7 @@ pub proof fn a_vacancy_suits_any_eel(before: Colony, after: Colony, site: Site) 
 
   require after.eels[new].site == site and after.eels[new].mate is none
 
-  claim is_content(after, new) and nobody_loses(before, after)
+  claim is_content(after, new) and nobody_loses(before, after, mover: none)
 
   spec tried = before.joined_at(site)
   prove every i in 0..=new {

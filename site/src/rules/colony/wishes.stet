@@ -32,7 +32,9 @@ pub fn Colony.wish(self, index: Int) -> Wish? {
   site = try @favorite(index, @better_sites(index))
   after = @moved(index, site)
   for objector in 0..@eels.size {
-    invariant every i in 0..objector { i == index or after.outlook(i).has_all_of(@outlook(i)) }
+    invariant every i in 0..objector {
+      i == index or (after.outlook(i) returns _ and after.outlook(i).has_all_of(@outlook(i)))
+    }
 
     if objector == index { continue }
     if after.outlook(objector).first_loss_from(@outlook(objector)) is some(loss) {
