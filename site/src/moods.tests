@@ -3,6 +3,7 @@ import test_tabs { BrowserTab, TestColor, css, wait }
 import ./picture/camera { Point }
 import ./picture/pens { Color }
 import ./picture/placement { Tag, Topic }
+import ./picture/zoom
 import ./rules/colony { Colony }
 import ./rules/needs { Need }
 import ./rules/samples { colony_at, raise_dune, site }
@@ -100,14 +101,13 @@ test "a chosen eel's name is at least 10 pixels high on a phone" {
   expect lettered >= 10
 }
 
-fn sheet_width(tab: BrowserTab) -> placement.Width {
+fn sheet_width(tab: BrowserTab) -> zoom.Width {
   tab.bounding_box(glass()).width.round().to_int_clamped(320, 1000)
 }
 
 pub fn planned_tags(tab: BrowserTab, tank: Colony, chosen: Int? = none) -> List<Tag> {
   width = sheet_width(tab)
-  complaints = tank.outlooks().map(outlook => outlook.complaint())
-  placement.lay_out(width, placement.figures_of(tank, complaints, width), chosen).tags
+  placement.lay_out(width, placement.figures_in(tank, width), chosen).tags
 }
 
 table paper(topic: Topic) -> Color {

@@ -1,15 +1,21 @@
 // The last resort for a tag. No colony that's been tried needs one, but they show that there's
 // always room.
 import ./frames { Frame }
-import ./placement { Width, is_in_picture }
+import ./placement { is_in_picture }
+import ./zoom { Width, is_narrow }
 import ../rules/colony { capacity }
 
 // This corner of open water is kept clear of complaints, and will hold any name.
 pub const name_corner = Frame { x: 2, y: 2, width: 92, height: 16 }
 
+// The side of the largest tag that has just a sign.
+fn largest_sign(width: Width) -> Int {
+  if is_narrow(width) { 14 } else { 19 }
+}
+
 // No complaint's tag is larger than this.
 pub spec fn is_small(frame: Frame, width: Width) -> Bool {
-  if width < 600 {
+  if is_narrow(width) {
     frame.width <= 14 and frame.height <= 14
   } else {
     frame.width <= 90 and frame.height <= 19
@@ -20,7 +26,7 @@ pub spec fn is_small(frame: Frame, width: Width) -> Bool {
 fn berth(width: Width, side: Int, number: Int) -> Frame {
   require 0 <= number < capacity and 0 <= side <= 19
 
-  if width < 600 {
+  if is_narrow(width) {
     Frame { x: 2 + number % 9 * 32, y: 20 + number / 9 * 32, width: side, height: side }
   } else {
     Frame { x: 2 + number % 4 * 112, y: 20 + number / 4 * 40, width: side, height: side }
@@ -29,7 +35,7 @@ fn berth(width: Width, side: Int, number: Int) -> Frame {
 
 // A place for a sign that touches none of the tags so far.
 pub fn first_free(width: Width, side: Int, taken: [Frame]) -> Frame {
-  require 0 <= side <= (if width < 600 { 14 } else { 19 }) and taken.size < capacity
+  require 0 <= side <= largest_sign(width) and taken.size < capacity
   proved require every frame in taken { is_small(frame, width) }
   claim never panics
   claim result.width == side and result.height == side
@@ -54,7 +60,7 @@ spec fn blocker(width: Width, side: Int, taken: [Frame], number: Int) -> Int {
 }
 
 proof fn no_tag_touches_two(width: Width, side: Int, frame: Frame, a: Int, b: Int) {
-  require 0 <= side <= (if width < 600 { 14 } else { 19 }) and is_small(frame, width)
+  require 0 <= side <= largest_sign(width) and is_small(frame, width)
   require 0 <= a < capacity and 0 <= b < capacity and a != b
 
   claim frame.is_apart_from(berth(width, side, a)) or frame.is_apart_from(berth(width, side, b))
@@ -63,7 +69,7 @@ proof fn no_tag_touches_two(width: Width, side: Int, frame: Frame, a: Int, b: In
 // If every berth were blocked, each would have its own blocker, and there are too few tags for
 // that.
 proof fn one_berth_is_free(width: Width, side: Int, taken: [Frame]) {
-  require 0 <= side <= (if width < 600 { 14 } else { 19 }) and taken.size < capacity
+  require 0 <= side <= largest_sign(width) and taken.size < capacity
   require every frame in taken { is_small(frame, width) }
 
   claim not every number in 0..capacity { blocker(width, side, taken, number) >= 0 }

@@ -4,7 +4,7 @@ import browser
 import ./camera { Point }
 import ./frames { Frame, to_pixels }
 import ./pens { Pen }
-import ./placement { Width }
+import ./zoom { Width }
 import ../rules/forecast { Forecast }
 import ../rules/seabed { Sand, Site }
 
@@ -49,7 +49,7 @@ pub fn of(tonight: Forecast, burrows: [Site], chosen: Int?) -> List<Mark> {
 fn size_at(width: Width) -> F64 { max(F64(width) / 900.0, 0.56) }
 
 fn pixel_of(site: Site, sand: Sand, width: Width) -> Point {
-  camera.above(sand, site.spot()) * (F64(width) / camera.width)
+  zoom.to_screen(camera.above(sand, site.spot()), width)
 }
 
 // Boxes that cover the marks on the screen: one for each shape, and a row of them along each line.
@@ -75,7 +75,7 @@ pub fn draw(pen: Pen, shown: [Mark], sand: Sand, width: Width) {
   for mark in shown {
     at = pixel_of(mark.site, sand, width)
     pen.save()
-    pen.scale(camera.width / F64(width), camera.width / F64(width))
+    zoom.draw_in_pixels(pen, width)
     pen.translate(at.x, at.y)
     pen.scale(size, size)
     way = (at - pixel_of(mark.from else mark.site, sand, width)) / size

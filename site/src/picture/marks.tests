@@ -1,3 +1,4 @@
+import ./placement
 import ../rules/colony { Colony }
 import ../rules/samples { burrows, site }
 

@@ -16,6 +16,7 @@ import ./scene { Scene }
 import ./specks
 import ./tags
 import ./water
+import ./zoom
 import ../rules/colony { Colony }
 import ../rules/needs { Need }
 import ../rules/seabed { Sand }
@@ -46,7 +47,7 @@ pub fn Painter.new(canvas: HTMLCanvasElement) -> Painter? {
     sand_pen: try spare.get_context("2d"),
     sand: Sand.level(),
     relief: Relief(Sand.level()),
-    sheet: placement.lay_out(placement.widest, [], none),
+    sheet: placement.lay_out(zoom.widest, [], none),
   }
 }
 
@@ -136,7 +137,7 @@ fn Painter.draw_resident(
 fn Painter.place_tags(edit self, tank: Colony, complaints: [Need?], chosen: Int?, shown: [Mark]) {
   claim @sheet.says(complaints, chosen)  // Even if it's a sheet that was kept.
 
-  width = @pen.canvas.client_width.clamp(placement.narrowest, placement.widest)
+  width = @pen.canvas.client_width.clamp(zoom.narrowest, zoom.widest)
   figures = placement.figures_of(tank, complaints, width)
   marked = marks.frames_of(shown, tank.sand, width)
   if width == @sheet.width and figures == @figures and chosen == @chosen and marked == @marked {
@@ -173,10 +174,10 @@ fn is_ready(pen: Pen, pixels: Int) -> Bool { pen.canvas.width == pixels and pen.
 
 // This also wipes the canvas.
 fn resize(pen: Pen, pixels: Int) {
-  zoom = F64(pixels) / camera.width
+  scale = F64(pixels) / camera.width
   pen.canvas.width = pixels
-  pen.canvas.height = (camera.height * zoom).round()
-  pen.scale(zoom, zoom)
+  pen.canvas.height = (camera.height * scale).round()
+  pen.scale(scale, scale)
   pen.line_cap = :round
   pen.line_join = :round
 }

@@ -1,4 +1,5 @@
-import ./placement { Width }
+import ./placement
+import ./zoom { Width }
 import ../rules/current { Current }
 import ../rules/samples { colony_at, raise_dune, site }
 import ../rules/seabed { Site }
@@ -64,7 +65,7 @@ test "a press on any part of a tag chooses its eel, and one just off it chooses 
   tank.flow = flow
   raise_dune(edit tank, dune)
   bare = scene_after(edit tank, 25)
-  figures = placement.figures_of(tank, tank.outlooks().map(it => it.complaint()), width)
+  figures = placement.figures_in(tank, width)
   sheet = placement.lay_out(width, figures, Int(chosen) % tank.eels.size)
   tagged = Scene { ..bare, sheet }
   for tag in sheet.tags {

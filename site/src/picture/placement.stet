@@ -5,14 +5,10 @@ import ./berths { is_small, name_corner }
 import ./camera { Point }
 import ./frames { Frame, Line, Pixels, to_pixels }
 import ./poses
+import ./zoom { Width, height_of }
 import ../rules/colony { Colony }
 import ../rules/needs { Need }
 import ../words
-
-// On a screen that's outside this range, tags are scaled along with the rest of the picture.
-pub type Width = Int where narrowest <= it <= widest
-pub const narrowest = 320
-pub const widest = 1000
 
 // At this size a capital is 10 pixels high. Any word is squeezed, if need be, to fit its tag.
 pub const font_size = 14
@@ -33,10 +29,9 @@ pub fn figures_of(tank: Colony, complaints: [Need?], width: Width) -> List<Figur
   require complaints.size == tank.eels.size
   claim result.map(figure => figure.complaint) == complaints
 
-  zoom = F64(width) / camera.width
   List.filled_by(tank.eels.size, i => Figure {
-    foot: camera.above(tank.sand, tank.eels[i].site.spot()) * zoom,
-    size: poses.size_of(tank, i) * zoom,
+    foot: zoom.to_screen(camera.above(tank.sand, tank.eels[i].site.spot()), width),
+    size: poses.size_of(tank, i) * zoom.of(width),
     complaint: complaints[i],
   })
 }
@@ -63,16 +58,12 @@ pub spec fn is_wording_for(owner: Int, topic: Topic, text: Text?) -> Bool {
 }
 
 // Where a point of the picture is on the sheet.
-pub fn Sheet.pixel_at(self, point: Point) -> Point { point * (F64(@width) / camera.width) }
+pub fn Sheet.pixel_at(self, point: Point) -> Point { zoom.to_screen(point, @width) }
 
 // The eel whose tag is at a point of the picture.
 pub fn Sheet.owner_at(self, point: Point) -> Int? {
   @tags.first_where(tag => tag.frame.covers(@pixel_at(point)))?.owner
 }
-
-fn height_of(width: Width) -> Int { width * 640 / 1000 }
-
-expect F64(height_of(1000)) == camera.height * 1000.0 / camera.width
 
 pub fn is_in_picture(frame: Frame, width: Width) -> Bool {
   margin <= frame.x <= width - margin - frame.width
@@ -177,7 +168,7 @@ spec fn Sheet.leaves_room(self) -> Bool {
 // A place that costs less than this hides next to nothing, and is close to the burrow.
 const open_sand = 24.0
 
-// The word goes beside the sign if there's open sand for it. On a phone it would dwarf the eel.
+// The word goes beside the sign if there's open sand for it.
 fn Sheet.add_complaint(edit self, figures: [Figure], owner: Int, need: Need) {
   require 0 <= owner < figures.size <= colony.capacity and @tags.size < colony.capacity
   proved require @leaves_room()
@@ -187,7 +178,7 @@ fn Sheet.add_complaint(edit self, figures: [Figure], owner: Int, need: Need) {
 
   (topic, word) = (Topic.complaint(need), need.lack.lower_ascii())
   long = lettered_height + word.size * letter_width + 10
-  if @width >= 600
+  if not zoom.is_narrow(@width)
       and @best_frame(figures, owner, topic, long, lettered_height, limit: open_sand)
         is some(frame) {
     return @add(figures, owner, topic, word, frame)

@@ -3,7 +3,7 @@ import ../rules/night
 import ../rules/samples { colony_at, raise_dune, site }
 import ../rules/seabed { Site }
 
-fn figures_in(tank: Colony, width: Width) -> List<Figure> {
+pub fn figures_in(tank: Colony, width: Width) -> List<Figure> {
   figures_of(tank, tank.outlooks().map(outlook => outlook.complaint()), width)
 }
 

@@ -5,6 +5,7 @@ import ./cues
 import ./pens { Pen }
 import ./placement { Sheet, Tag, collar }
 import ./signs
+import ./zoom
 import ../rules/colony { Colony }
 import ../rules/needs { Need }
 
@@ -13,7 +14,7 @@ const cream = "#fffbe8"
 // Pointers go under all of the tags, so that none runs across a word.
 pub fn draw(pen: Pen, sheet: Sheet, opacity: F64) {
   pen.save()
-  pen.scale(camera.width / F64(sheet.width), camera.width / F64(sheet.width))
+  zoom.draw_in_pixels(pen, sheet.width)
   pen.global_alpha = opacity
   pen.font = "600 {placement.font_size}px system-ui, sans-serif"
   pen.text_align = :center
