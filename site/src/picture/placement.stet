@@ -1,8 +1,9 @@
-// Where each tag goes. This measures in the screen's pixels, so that tags don't shrink with the
-// tank.
+// Where each tag goes, in the screen's pixels. This has the places that a tag may take, and the
+// proof that there's always one. costs.stet says which of them is best.
 import math { tau }
 import ./berths { is_small, name_corner }
 import ./camera { Point }
+import ./costs
 import ./frames { Frame, Line, Pixels, to_pixels }
 import ./poses
 import ./zoom { Width, height_of }
@@ -165,9 +166,6 @@ spec fn Sheet.leaves_room(self) -> Bool {
   }
 }
 
-// A place that costs less than this hides next to nothing, and is close to the burrow.
-const open_sand = 24.0
-
 // The word goes beside the sign if there's open sand for it.
 fn Sheet.add_complaint(edit self, figures: [Figure], owner: Int, need: Need) {
   require 0 <= owner < figures.size <= colony.capacity and @tags.size < colony.capacity
@@ -179,7 +177,7 @@ fn Sheet.add_complaint(edit self, figures: [Figure], owner: Int, need: Need) {
   (topic, word) = (Topic.complaint(need), need.lack.lower_ascii())
   long = lettered_height + word.size * letter_width + 10
   if not zoom.is_narrow(@width)
-      and @best_frame(figures, owner, topic, long, lettered_height, limit: open_sand)
+      and @best_frame(figures, owner, topic, long, lettered_height, limit: costs.open_sand)
         is some(frame) {
     return @add(figures, owner, topic, word, frame)
   }
@@ -300,7 +298,7 @@ fn Sheet.has_room_for(self, frame: Frame, topic: Topic) -> Bool {
 pub const collar = Point { x: 38.0, y: 17.0 }
 
 // From a tag to the rim of its eel's burrow.
-fn Figure.pointer_from(self, frame: Frame) -> Line {
+pub fn Figure.pointer_from(self, frame: Frame) -> Line {
   from = frame.spine().nearest_to(@foot)
   way = from - @foot
   radii = (way.x / collar.x).hypot(way.y / collar.y) / @size
@@ -313,11 +311,8 @@ const directions: List<Point> = List.filled_by(16, i => {
   Point { x: angle.sin(), y: angle.cos() }
 })
 
-// The cost of hiding a pixel of the forecast, which is far more than that of an eel.
-const hiding_a_mark = 20.0
-
 // Tries places in widening rings round a burrow, out to the far side of the picture, for the one
-// that costs least. Costs are in the pixels of pointer that would be as bad.
+// that costs least.
 fn Sheet.best_frame(
   self,
   figures: [Figure],
@@ -340,7 +335,7 @@ fn Sheet.best_frame(
   figure = figures[owner]
   (x, y) = (to_pixels(figure.foot.x), to_pixels(figure.foot.y))
   touching = collar * figure.size + Point { x: F64(width), y: F64(height) } / 2.0
-  parts = figures.flat_map(one => one.parts())
+  parts = figures.flat_map(one => costs.parts_of(one))
   var best: Frame? = none, lowest = limit
   for ring in 0..28 {
     gap = 2.0 + F64(ring * ring)
@@ -352,12 +347,10 @@ fn Sheet.best_frame(
         continue
       }
 
-      var cost = gap + 2.0 * (1.0 - way.y) + burial(parts, frame)
-      if cost < lowest {
-        cost += marked.sum(mark => hiding_a_mark * F64(frame.shared_area(mark)))
-      }
-
-      if cost < lowest { cost += @doubt(figures, owner, frame) }
+      // The slower costs are added only while the place could still win.
+      var cost = costs.of_distance(gap, way) + costs.of_hiding_eels(frame, parts)
+      if cost < lowest { cost += costs.of_hiding_marks(frame, marked) }
+      if cost < lowest { cost += costs.of_doubt(frame, owner, figures, @tags) }
       if cost < lowest {
         best = frame
         lowest = cost
@@ -374,51 +367,4 @@ fn Sheet.nudged_inside(self, frame: Frame) -> Frame {
     x: max(margin, min(frame.x, @width - margin - frame.width)),
     y: max(margin, min(frame.y, height_of(@width) - margin - frame.height)),
   }
-}
-
-// The places where an eel may be, and the cost of hiding a pixel of each. Its burrow stays put and
-// its trunk nearly so, but its head sweeps a wide space, and is in any one part of that only now
-// and then, though more often the smaller it's drawn.
-fn Figure.parts(self) -> List<(Frame, F64)> {
-  [
-    (@part(rise: 0.0, width: 92.0, height: 46.0), 1.0),
-    (@part(rise: 110.0, width: 44.0, height: 220.0), 0.8),
-    (@part(rise: 190.0, width: 130.0, height: 130.0), 0.008 / (@size * @size)),
-  ]
-}
-
-fn Figure.part(self, rise: F64, width: F64, height: F64) -> Frame {
-  Frame.around(
-    @foot - Point { y: rise * @size },
-    to_pixels(width * @size),
-    to_pixels(height * @size),
-  )
-}
-
-fn burial(parts: [(Frame, F64)], frame: Frame) -> F64 {
-  parts.sum(((part, cost)) => cost * F64(frame.shared_area(part)))
-}
-
-// How hard it would be to tell whose tag this is.
-fn Sheet.doubt(self, figures: [Figure], owner: Int, frame: Frame) -> F64 {
-  (spine, pointer) = (frame.spine(), figures[owner].pointer_from(frame))
-  own = spine.distance_to(figures[owner].foot)
-  radius = F64(frame.height) / 2.0
-  var cost = 0.0
-  for i, other in figures {
-    if spine.distance_to(other.foot) < radius + 2.0 { cost += 200.0 }
-    if i == owner { continue }
-    if spine.distance_to(other.foot) < own + radius { cost += open_sand }
-    if pointer.distance_to(other.foot) < 24.0 * other.size { cost += 40.0 }
-    trunk = Line { from: other.foot, to: other.foot - Point { y: 220.0 * other.size } }
-    if pointer.crosses(trunk) { cost += 12.0 }
-  }
-
-  for tag in @tags {
-    if pointer.crosses(tag.pointer) { cost += 40.0 }
-    if pointer.gap_to(tag.frame.spine()) < F64(tag.frame.height) / 2.0 { cost += 80.0 }
-    if tag.pointer.gap_to(spine) < radius { cost += 80.0 }
-  }
-
-  cost
 }
