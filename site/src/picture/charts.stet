@@ -2,8 +2,8 @@
 import browser
 import ./camera
 import ./flashes
+import ./hearts
 import ./pens { Pen }
-import ./tags
 import ../rules/colony { Colony }
 import ../rules/needs { Need, Outlook, Percent }
 import ../rules/seabed { Site }
@@ -12,7 +12,7 @@ pub type Chart = moods(List<Outlook>) | food(List<(Site, Percent)>) | sight(List
 
 pub fn Chart.draw(self, pen: Pen, tank: Colony, seconds: F64) {
   match self {
-    :moods(_) => tags.draw_bonds(pen, tank, seconds)
+    :moods(_) => hearts.draw(pen, tank, seconds)
     :food(sites) => {
       for (site, food) in sites { draw_food(pen, tank, site, food) }
     }

@@ -21,12 +21,20 @@ pub fn Cue.draw(self, pen: Pen, sand: Sand) {
   }
 }
 
-// A circle that's draped over the sand.
-pub fn circle(sand: Sand, center: Spot, radius: F64) -> List<Point> {
-  List.filled_by(49, i => {
-    angle = tau * F64(i) / 48.0
+const sides = 48
+
+// A circle that's draped over the sand. It starts at the right, and goes round the back first.
+fn circle(sand: Sand, center: Spot, radius: F64) -> List<Point> {
+  List.filled_by(sides + 1, i => {
+    angle = tau * F64(i) / F64(sides)
     camera.on_sand(sand, F64(center.x) + radius * angle.cos(), F64(center.y) + radius * angle.sin())
   })
+}
+
+// The half that's nearer to the glass, less a little at each end.
+pub fn front_of_circle(sand: Sand, center: Spot, radius: F64) -> List<Point> {
+  trim = 2
+  circle(sand, center, radius)[sides / 2 + trim..=sides - trim]
 }
 
 fn draw_arrow(pen: Pen, angle: F64, across: F64) {

@@ -104,11 +104,9 @@ fn draw_bands(pen: Pen, spine: [Point]) {
     pen.line_to(to.x, to.y)
   }
 
-  pen.line_cap = :butt
   pen.stroke_style = "#fff6e4"
   pen.line_width = 12
-  pen.stroke()
-  pen.line_cap = :round
+  pens.stroke_with_square_ends(pen)
 }
 
 // Garden eels have huge eyes and a permanent pout.

@@ -152,32 +152,14 @@ fn Painter.place_tags(edit self, tank: Colony, complaints: [Need?], chosen: Int?
 
 // Matches the canvases to the screen, and repaints the sand if it's out of date.
 fn Painter.prepare(edit self, sand: Sand) {
-  if is_lost(@pen) or is_lost(@sand_pen) { return }
+  if pens.is_lost(@pen) or pens.is_lost(@sand_pen) { return }
   ratio = min(window.device_pixel_ratio, 2.0)
   pixels = (F64(@pen.canvas.client_width) * ratio).to_int_clamped(320, 2400)
-  if not is_ready(@pen, pixels) { resize(@pen, pixels) }
-  if not is_ready(@sand_pen, pixels) or sand != @sand {
+  if not pens.is_ready(@pen, pixels) { pens.resize(@pen, pixels) }
+  if not pens.is_ready(@sand_pen, pixels) or sand != @sand {
     @sand = sand
     @relief = Relief(sand)
-    resize(@sand_pen, pixels)
+    pens.resize(@sand_pen, pixels)
     @relief.draw(@sand_pen)
   }
-}
-
-// A browser takes its canvases away while it restarts its graphics. Not all can be asked.
-fn is_lost(pen: Pen) -> Bool {
-  pen.is_context_lost() catch _ { false }
-}
-
-// A canvas that's given back is blank, and its pen has been reset, which shows in its line cap.
-fn is_ready(pen: Pen, pixels: Int) -> Bool { pen.canvas.width == pixels and pen.line_cap == :round }
-
-// This also wipes the canvas.
-fn resize(pen: Pen, pixels: Int) {
-  scale = F64(pixels) / camera.width
-  pen.canvas.width = pixels
-  pen.canvas.height = (camera.height * scale).round()
-  pen.scale(scale, scale)
-  pen.line_cap = :round
-  pen.line_join = :round
 }

@@ -1,9 +1,37 @@
-// Small shapes that all of the picture uses.
+// Setting up a canvas's pen, and small shapes that all of the picture uses.
 import browser
 import math { tau }
 import ./camera { Point }
 
 pub type Pen = CanvasRenderingContext2D
+
+// Sets a pen up to draw the picture on a canvas this wide. This also wipes the canvas.
+pub fn resize(pen: Pen, pixels: Int) {
+  scale = F64(pixels) / camera.width
+  pen.canvas.width = pixels
+  pen.canvas.height = (camera.height * scale).round()
+  pen.scale(scale, scale)
+  pen.line_cap = :round
+  pen.line_join = :round
+}
+
+// A browser takes its canvases away while it restarts its graphics. Not all can be asked.
+pub fn is_lost(pen: Pen) -> Bool {
+  pen.is_context_lost() catch _ { false }
+}
+
+// A canvas that's given back is blank, and its pen has been reset. That shows in its line cap,
+// which `resize` makes round. So nothing may leave it otherwise, or every frame would start afresh.
+pub fn is_ready(pen: Pen, pixels: Int) -> Bool {
+  pen.canvas.width == pixels and pen.line_cap == :round
+}
+
+// Use this for square ends, since it puts back the line cap that `is_ready` looks for.
+pub fn stroke_with_square_ends(pen: Pen) {
+  pen.line_cap = :butt
+  pen.stroke()
+  pen.line_cap = :round
+}
 
 pub fn trace_line(pen: Pen, points: [Point]) {
   pen.begin_path()
