@@ -119,7 +119,7 @@ test "a red line runs to a trusting eel from its mate, and not from a stranger" 
   expect shows_warning(tab, tank, 1, 0) == are_mates
 }
 
-fn meals(tab: BrowserTab) -> List<Int> { stored_colony(tab).eels.map(one => one.meals) }
+fn meals_eaten(tab: BrowserTab) -> List<Int> { stored_colony(tab).eels.map(one => one.meals) }
 
 test "reloading brings no meal to an eel in another's wake" {
   set_time_limit(180s)
@@ -128,7 +128,7 @@ test "reloading brings no meal to an eel in another's wake" {
     if load > 0 { tab.reload() }
     tab.set_frame_rate(5)
     wait(20s)
-    expect meals(tab) == [3, 0]
+    expect meals_eaten(tab) == [3, 0]
   }
 
   click_at(tab, at(7, 5))
@@ -141,5 +141,5 @@ test "an eel in another's wake eats while a resting hand keeps that one in its b
   tab = open_saved(colony_at([site(2, 5), site(7, 5)]))
   point_at(tab, at(1, 5))
   wait(1m)
-  expect meals(tab) == [0, 3]
+  expect meals_eaten(tab) == [0, 3]
 }
